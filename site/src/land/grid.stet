@@ -68,3 +68,7 @@ pub fn cells_near(point: Point, radius: F64) -> List<Cell> {
 
   cells
 }
+
+// The cell that's one of those steps away. There's nothing past the first and last rows, so a step
+// that way goes nowhere.
+pub fn beside(cell: Cell, step: Int) -> Cell { Cell.of(cell + step) else cell }
