@@ -41,19 +41,20 @@ pub fn Drainage.new(ground: Ground) -> Drainage {
 pub fn Drainage.course(self, ground: Ground, from: Cell) -> List<Cell> {
   var course: List<Cell> = [from], here = from
   while not ground.is_shore(here) {
-    here = @downhill(here) else break
+    here = @downhill(ground, here) else break
     course.push(here)
   }
 
   course
 }
 
-fn Drainage.downhill(self, here: Cell) -> Cell? {
+// The sea may touch a cell's corner, but water enters it only from the shore.
+fn Drainage.downhill(self, ground: Ground, here: Cell) -> Cell? {
   var best: Cell? = none, steepest = 0.0
   for step in all_steps {
     there = beside(here, step)
     fall = (@levels[here] - @levels[there]) / distance(here, there)
-    if fall > steepest { (best, steepest) = (there, fall) }
+    if ground.is_land(there) and fall > steepest { (best, steepest) = (there, fall) }
   }
 
   best

@@ -1,0 +1,35 @@
+// The island as it is at one moment.
+import ./drainage { Drainage }
+import ./grid { Cell, Layer }
+import ./ground { Ground }
+import ./landmark { Landmark, LandmarkId }
+import ./shore { Shore }
+
+pub data Ports { west: Cell, east: Cell }
+
+// The last three fields are worked out from the ground whenever an Island is made. No other module
+// can set them, so they can't go stale.
+pub type Island {
+  pub readonly ground: Ground,
+  pub readonly landmarks: List<Landmark>,
+  pub readonly ports: Ports,
+  pub readonly shore: Shore,
+  pub readonly shore_distances: Layer<F64>,
+  pub readonly drainage: Drainage,
+}
+
+pub fn Island.new(take ground: Ground, take landmarks: List<Landmark>, ports: Ports) -> Island {
+  coast = Shore(ground)
+  (shore_distances, flow) = (coast.distances(), Drainage(ground))
+  Island { ground, landmarks, ports, shore: coast, shore_distances, drainage: flow }
+}
+
+// The way that water runs today from a cell to the shore. From a spring, that's its stream.
+pub fn Island.course(self, from: Cell) -> List<Cell> { @drainage.course(@ground, from) }
+
+pub fn Island.mouth(self, spring: Cell) -> Cell { @course(spring).last() else spring }
+
+// The landmarks that are still there.
+pub fn Island.standing(self) -> List<LandmarkId> {
+  List.filled_by(@landmarks.size, id => id).filter(id => @landmarks[id].stands())
+}

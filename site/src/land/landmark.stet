@@ -1,0 +1,27 @@
+// The named things that a treaty can refer to.
+import ./grid { Cell }
+
+// `fate` says how such a thing is lost.
+pub table Kind | fate: Str {
+  cape         | "was swallowed by new coast"
+  stream       | "ran dry when lava sealed its spring"
+  summit       | "was blown away"
+  chapel       | "was buried by lava"
+  tree         | "was burned and buried"
+  mill         | "was buried by lava"
+  cairn        | "was buried by lava"
+  cone         | "was buried by newer lava"
+}
+
+// A landmark's position in its island's list. The list only grows, so an id is never given again.
+pub type LandmarkId = Int
+
+// A cape's site is its tip, and a stream's is its spring.
+pub data Landmark { name: Text, kind: Kind, site: Cell, lost_in: Int? = none }
+
+pub fn Landmark.stands(self) -> Bool { @lost_in is none }
+
+// What it's called as a single point, in the middle of a sentence.
+pub fn Landmark.point_name(self) -> Text {
+  if @kind == :stream { "the spring of {@name}" } else { @name }
+}
