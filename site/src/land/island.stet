@@ -19,10 +19,14 @@ pub type Island {
 }
 
 pub fn Island.new(take ground: Ground, take landmarks: List<Landmark>, ports: Ports) -> Island {
+  claim identical(result.ground, ground) and result.landmarks == landmarks
+
   coast = Shore(ground)
   (shore_distances, flow) = (coast.distances(), Drainage(ground))
   Island { ground, landmarks, ports, shore: coast, shore_distances, drainage: flow }
 }
+
+pub fn Island.add(edit self, take mark: Landmark) { @landmarks.push(mark) }
 
 // The way that water runs today from a cell to the shore. From a spring, that's its stream.
 pub fn Island.course(self, from: Cell) -> List<Cell> { @drainage.course(@ground, from) }

@@ -1,0 +1,62 @@
+// What an eruption does to the island's landmarks.
+import ./grid { Cell, center, middle }
+import ./ground { Ground }
+import ./island { Island }
+import ./landmark { Kind, Landmark }
+import ./lava { Flow }
+import ./names
+
+// The island once a flow has been poured on it.
+pub fn after(before: Island, flow: Flow) -> Island {
+  claim every cell in 0..grid.cell_count {
+    if before.ground.is_land(cell) { result.ground.is_land(cell) }
+  }
+
+  // A name never passes to something else: no landmark moves, and none that's lost comes back.
+  claim result.landmarks.size == before.landmarks.size
+  claim every id in 0..before.landmarks.size {
+    is_same_thing(before.landmarks[id], result.landmarks[id])
+  }
+
+  // Whatever still stands is clear of the lava, and a cape is still on the shore.
+  claim every mark in result.landmarks {
+    if mark.stands() {
+      not flow.covers(mark.site) and (mark.kind != :cape or result.ground.is_shore(mark.site))
+    }
+  }
+
+  land = flow.poured_on(before.ground)
+  marks = before.landmarks.map(mark => {
+    if mark.stands() and is_destroyed(mark, flow, land) {
+      Landmark { ..mark, lost_in: flow.year }
+    } else {
+      mark
+    }
+  })
+
+  Island(land, marks, before.ports)
+}
+
+spec fn is_same_thing(was: Landmark, now: Landmark) -> Bool {
+  now.name == was.name
+    and now.kind == was.kind
+    and now.site == was.site
+    and (was.stands() or now.lost_in == was.lost_in)
+}
+
+fn is_destroyed(mark: Landmark, flow: Flow, land: Ground) -> Bool {
+  flow.covers(mark.site) or (mark.kind == :cape and not land.is_shore(mark.site))
+}
+
+// Once the lava has cooled, people name the cone at its vent and the tip of the coast that it
+// built.
+pub fn name_new_places(edit land: Island, flow: Flow, index: Size) {
+  claim identical(land.ground, old land.ground)
+  claim land.landmarks.size >= old land.landmarks.size
+  claim land.landmarks[..old land.landmarks.size] == old land.landmarks
+
+  land.add(Landmark { name: names.cones[index], kind: :cone, site: flow.vent })
+  new_shore = land.shore.cells.filter(cell => flow.covers(cell))
+  tip = new_shore.max_by(cell => center(cell).distance_to(middle)) else return
+  land.add(Landmark { name: names.new_capes[index], kind: :cape, site: tip })
+}
