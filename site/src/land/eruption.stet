@@ -28,7 +28,8 @@ pub fn after(before: Island, flow: Flow) -> Island {
   land = flow.poured_on(before.ground)
   marks = before.landmarks.map(mark => {
     if mark.stands() and is_destroyed(mark, flow, land) {
-      Landmark { ..mark, lost_in: flow.year }
+      dry_bed = if mark.kind == :stream { before.stream(mark) } else { List<Cell>() }
+      Landmark { ..mark, lost_in: flow.year, dry_bed }
     } else {
       mark
     }

@@ -20,11 +20,15 @@ test "a cape is lost when new coast closes round it, though the lava never touch
 
 test "lava across a stream moves its mouth, and lava on its spring ends it" {
   before = island_on(pyramid())
-  expect before.mouth(at(90, 90)) == at(90, 115)
+  expect before.stream(before.landmarks[brook]).last() == at(90, 115)
 
   dammed = after(before, blob(91, 104, 4.0))
-  expect lost(dammed) == [] and center(dammed.mouth(at(90, 90))).x < 88.0
-  expect lost(after(before, blob(90, 90, 2.0))) == ["the Brook"]
+  expect lost(dammed) == []
+    and center(dammed.stream(dammed.landmarks[brook]).last() else 179).x < 88.0
+
+  sealed = after(before, blob(90, 90, 2.0))
+  expect lost(sealed) == ["the Brook"]
+  expect sealed.landmarks[brook].dry_bed == List.filled_by(26, i => at(90, 90 + i))
 }
 
 test "new coast gets a new name, and the cape that it swallowed stays lost" {

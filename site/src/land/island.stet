@@ -28,10 +28,15 @@ pub fn Island.new(take ground: Ground, take landmarks: List<Landmark>, ports: Po
 
 pub fn Island.add(edit self, take mark: Landmark) { @landmarks.push(mark) }
 
-// The way that water runs today from a cell to the shore. From a spring, that's its stream.
+// The way that water runs today from a cell to the shore.
 pub fn Island.course(self, from: Cell) -> List<Cell> { @drainage.course(@ground, from) }
 
-pub fn Island.mouth(self, spring: Cell) -> Cell { @course(spring).last() else spring }
+// A stream's course from its spring to the shore. For one that's lost, it's the dry bed, carried on
+// over any coast that has been built since.
+pub fn Island.stream(self, mark: Landmark) -> List<Cell> {
+  old_mouth = mark.dry_bed.last() else return @course(mark.site)
+  mark.dry_bed + @course(old_mouth)[1..]
+}
 
 // The landmarks that are still there.
 pub fn Island.standing(self) -> List<LandmarkId> {

@@ -16,8 +16,14 @@ pub table Kind | fate: Str {
 // A landmark's position in its island's list. The list only grows, so an id is never given again.
 pub type LandmarkId = Int
 
-// A cape's site is its tip, and a stream's is its spring.
-pub data Landmark { name: Text, kind: Kind, site: Cell, lost_in: Int? = none }
+// A cape's site is its tip, and a stream's is its spring. A stream that's lost leaves a dry bed.
+pub data Landmark {
+  name: Text,
+  kind: Kind,
+  site: Cell,
+  lost_in: Int? = none,
+  dry_bed: List<Cell> = [],
+}
 
 pub fn Landmark.stands(self) -> Bool { @lost_in is none }
 

@@ -6,7 +6,9 @@ test "a new island has its landmarks on land, its capes on the shore and streams
 
   for mark in raised.landmarks {
     if mark.kind == :cape { expect raised.ground.is_shore(mark.site) }
-    if mark.kind == :stream { expect raised.ground.is_shore(raised.mouth(mark.site)) }
+    if mark.kind == :stream {
+      expect raised.ground.is_shore(raised.stream(mark).last() else 0)
+    }
   }
 }
 

@@ -1,0 +1,122 @@
+// Works out where the words of one clause lead. A route is a list of cells that are joined by
+// straight lines.
+import ../land/grid { Cell, Layer, Point, all_steps, beside, cell_at, cell_count, center, distance }
+import ../land/island { Island }
+import ../land/landmark { Landmark }
+import ./clause { Phrase }
+
+// `marks` fills the phrase's blanks. An opening ignores `from`, and its route is a single cell.
+pub fn follow(phrase: Phrase, marks: [Landmark], from: Cell, land: Island) -> List<Cell> {
+  match phrase {
+    :from_between_capes => [land.shore.halfway(marks[0].site, marks[1].site)]
+    :from_cape | :from_nearest_shore => [nearest_shore(marks[0].site, land)]
+    :from_mouth => [land.stream(marks[0]).last() else marks[0].site]
+    :straight => [from, marks[0].site]
+    :to_midpoint => [from, cell_at((center(marks[0].site) + center(marks[1].site)) / 2.0)]
+    :high_ground => cheapest(from, marks[0].site, cell => valley_cost(cell, land))
+    :upstream => join(from, land.stream(marks[0]).reversed())
+    :with_shore => keep_level(from, marks[0].site, land.shore_distances, 1.0, land)
+    :level => keep_level(from, marks[0].site, land.ground.heights, 10.0, land)
+    :downstream => join(from, land.stream(marks[0]))
+    :to_between_capes => [from, land.shore.halfway(marks[0].site, marks[1].site)]
+    :to_cape => [from, nearest_shore(marks[0].site, land)]
+    :downhill => land.course(from)
+    :shortest_way => [from, nearest_shore(from, land)]
+    :due_south => [from, land.ground.last_land(from, Point { x: 0.0, y: 1.0 })]
+    :due_north => [from, land.ground.last_land(from, Point { x: 0.0, y: -1.0 })]
+  }
+}
+
+// For a cape that still stands, this is its tip.
+fn nearest_shore(cell: Cell, land: Island) -> Cell { land.shore.nearest(center(cell)) }
+
+// Goes straight to the nearest point of a way, and then follows the rest of it.
+fn join(from: Cell, way: [Cell]) -> List<Cell> {
+  var nearest = 0
+  for i, cell in way {
+    if distance(from, cell) < distance(from, way[nearest]) { nearest = i }
+  }
+
+  if way[nearest] == from { way[nearest..] } else { [from] + way[nearest..] }
+}
+
+// A ridge stands above the ground round it, and is cheap. A valley or the sea is dear.
+fn valley_cost(cell: Cell, land: Island) -> F64 {
+  if not land.ground.is_land(cell) { return 50.0 }
+  around = all_steps.sum(step => land.ground.heights[beside(cell, 3 * step)]) / 8.0
+  ((around - land.ground.heights[cell]) / 4.0).clamp(-2.0, 3.0).exp()
+}
+
+// Follows the contour of `values` that passes through `from`, as far as its nearest point to
+// `toward`. `slack` is about how much the values change from one cell to the next.
+fn keep_level(
+  from: Cell,
+  toward: Cell,
+  values: Layer<F64>,
+  slack: F64,
+  land: Island,
+) -> List<Cell> {
+  level = values[from]
+  var end = from
+  for cell in 0..cell_count {
+    is_on_contour = land.ground.is_land(cell)
+      and values[cell] <= level
+      and (values[cell] == level or grid.side_steps.any(step => values[beside(cell, step)] > level))
+    if is_on_contour and distance(cell, toward) < distance(end, toward) { end = cell }
+  }
+
+  cheapest(from, end, cell => {
+    stray = (values[cell] - level) / slack
+    if land.ground.is_land(cell) { 1.0 + stray * stray } else { 1000.0 }
+  })
+}
+
+data Visit { total: F64, cell: Cell }
+
+fn is_cheaper(a: Visit, b: Visit) -> Bool { a.total < b.total }
+
+// Dijkstra's search. `cost` is the price of crossing a cell, and has to be more than zero.
+fn cheapest(from: Cell, to: Cell, cost: fn(Cell) -> F64) -> List<Cell> {
+  // It searches from the far end, so that the way can be read off in order.
+  var totals = List.filled(cell_count, F64.infinity()), next = List.filled(cell_count, to)
+  var waiting = Heap<Visit>()
+  totals[to] = 0.0
+  waiting.push(Visit { total: 0.0, cell: to }, is_cheaper)
+  while waiting.pop(is_cheaper) is some(visit) {
+    if visit.cell == from { break }
+    if visit.total > totals[visit.cell] { continue }
+    price = cost(visit.cell)
+    for step in all_steps {
+      cell = beside(visit.cell, step)
+      total = visit.total + price * distance(visit.cell, cell)
+      if total < totals[cell] {
+        (totals[cell], next[cell]) = (total, visit.cell)
+        waiting.push(Visit { total, cell }, is_cheaper)
+      }
+    }
+  }
+
+  var way: List<Cell> = [from]
+  while way[way.size - 1] != to { way.push(next[way[way.size - 1]]) }
+  way
+}
+
+// Every cell that a route passes through. Each touches the one before, at least by a corner.
+pub fn cells_under(route: [Cell]) -> List<Cell> {
+  var cells = List<Cell>()
+  for i, corner in route {
+    if i == 0 {
+      cells.push(corner)
+      continue
+    }
+
+    start = center(route[i - 1])
+    offset = center(corner) - start
+    steps = max(offset.x.abs(), offset.y.abs()).to_int_clamped()
+    for step in 1..=steps {
+      cells.push(cell_at(start + offset * (F64(step) / F64(steps))))
+    }
+  }
+
+  cells
+}

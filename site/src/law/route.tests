@@ -1,0 +1,64 @@
+import ../land/samples { at, brook, chapel, east_cape, island_on, pyramid, pyramid_height }
+import ../land/samples { pyramid_with_pier, shaped, south_cape, summit, west_cape }
+
+fn route_on(land: Island, phrase: Phrase, names: [Int], from: Cell) -> List<Cell> {
+  follow(phrase, names.map(id => land.landmarks[id]), from, land)
+}
+
+test "each opening finds its place on the shore" {
+  land = island_on(pyramid())
+  expect route_on(land, :from_between_capes, [west_cape, east_cape], 0) == [at(90, 35)]
+  expect route_on(land, :from_cape, [south_cape], 0) == [at(110, 115)]
+  expect route_on(land, :from_mouth, [brook], 0) == [at(90, 115)]
+  expect route_on(land, :from_nearest_shore, [chapel], 0) == [at(100, 35)]
+}
+
+test "each straight phrase ends where it says" {
+  (land, from) = (island_on(pyramid()), at(60, 60))
+  expect route_on(land, :straight, [brook], from) == [from, at(90, 90)]
+  expect route_on(land, :to_midpoint, [summit, chapel], from) == [from, at(95, 65)]
+  expect route_on(land, :to_between_capes, [east_cape, south_cape], from) == [from, at(130, 85)]
+  expect route_on(land, :to_cape, [south_cape], from) == [from, at(110, 115)]
+  expect route_on(land, :shortest_way, [], from) == [from, at(50, 60)]
+  expect route_on(land, :due_south, [], from) == [from, at(60, 115)]
+  expect route_on(land, :due_north, [], from) == [from, at(60, 35)]
+  expect route_on(island_on(pyramid_with_pier()), :due_north, [], from) == [from, at(60, 25)]
+}
+
+test "a stream is joined at its nearest point, and followed down or up" {
+  land = island_on(pyramid())
+  expect route_on(land, :downstream, [brook], at(80, 113))
+    == [at(80, 113), at(90, 113), at(90, 114), at(90, 115)]
+  expect route_on(land, :upstream, [brook], at(90, 92)) == [at(90, 92), at(90, 91), at(90, 90)]
+  expect route_on(land, :downhill, [], at(52, 70)) == [at(52, 70), at(51, 70), at(50, 70)]
+}
+
+test "a line that keeps its height or its distance from the shore goes round the pyramid" {
+  land = island_on(pyramid())
+  way = route_on(land, each(Phrase.level, Phrase.with_shore), [chapel], at(60, 60))
+  expect way.first() == at(60, 60) and way.last() == at(100, 45)
+  expect way.all(cell => center(cell).x == 60.0 or center(cell).y == 45.0)
+}
+
+test "a line that follows the shore bends with new coast, and one that keeps its height doesn't" {
+  land = island_on(pyramid_with_pier())
+  northmost = route_on(land, :with_shore, [chapel], at(52, 60)).min() else panic("it's empty")
+  expect center(northmost).y < 35.0
+  expect route_on(land, :level, [chapel], at(52, 60)).all(cell => center(cell).y >= 37.0)
+}
+
+test "a line on the high ground leaves the straight way for a ridge" {
+  land = island_on(shaped(point => {
+    is_ridge = point.x == 104.0 and 40.0 <= point.y <= 55.0
+    pyramid_height(point) + if is_ridge { 30.0 } else { 0.0 }
+  }))
+
+  way = route_on(land, :high_ground, [chapel], at(100, 38))
+  expect way.has(at(104, 47)) and way.last() == at(100, 55)
+}
+
+test "the cells under a route leave no gap" (from: Cell, to: Cell) {
+  cells = cells_under([from, to])
+  expect cells.first() == from and cells.last() == to
+  for i in 1..cells.size { expect 0.0 < distance(cells[i - 1], cells[i]) < 1.5 }
+}
