@@ -43,11 +43,6 @@ pub table Blank.accepts(self, kind: Kind) -> Bool {
   _       | _       => false
 }
 
-// How a landmark is written in this kind of blank.
-pub fn Blank.name_of(self, mark: Landmark) -> Text {
-  if self == :place { mark.point_name() } else { mark.name }
-}
-
 // The words before each blank, and then those after the last.
 pub fn Phrase.pieces(self) -> List<Text> { @words.split('_').list().map(piece => "{piece}") }
 
@@ -55,13 +50,14 @@ pub fn Clause.sentence(self, landmarks: [Landmark]) -> Text {
   var sentence = ""
   for i, piece in @phrase.pieces() {
     sentence.add(piece)
-    if @names.get(i) is some(id) {
-      sentence.add(landmarks.get(id).map(mark => @phrase.blank.name_of(mark)) else unknown_name)
-    }
+    if @names.get(i) is some(id) { sentence.add(@name_of(id, landmarks)) }
   }
 
   sentence
 }
 
-// Only a save that was edited by hand can name a landmark that never was.
-pub const unknown_name = "an unknown place"
+pub fn Clause.name_of(self, id: LandmarkId, landmarks: [Landmark]) -> Text {
+  // Only a save that was edited by hand can name a landmark that never was.
+  mark = landmarks.get(id) else return "an unknown place"
+  if @phrase.blank == :place { mark.point_name() } else { mark.name }
+}

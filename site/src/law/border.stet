@@ -1,0 +1,94 @@
+// Reads a treaty against the land. A border is never kept: it's traced afresh from these two.
+import ../land/grid { Cell, cell_at, middle }
+import ../land/island { Island }
+import ../land/landmark { LandmarkId }
+import ./clause { Clause, Phrase }
+import ./route
+import ./treaty { Treaty }
+
+// What comes of one clause. It's flagged if it names a landmark that's gone, and adrift if it
+// starts wherever such a clause would have ended. Neither has a line. A guess goes by where the
+// lost landmark used to be, and serves only to say which land is in dispute.
+pub type Leg = drawn(route: List<Cell>) | flagged(guess: List<Cell>) | adrift(guess: List<Cell>)
+
+// The border has a leg for each clause.
+pub fn trace(wording: Treaty, land: Island) -> List<Leg> {
+  spec clauses = wording.clauses
+  claim result.size == clauses.size
+
+  // A clause is flagged exactly when something that it names is gone.
+  claim every i in 0..clauses.size { (result[i] is :flagged(_)) == names_a_loss(clauses[i], land) }
+
+  // No line starts from a guess.
+  claim every i in 1..clauses.size {
+    if result[i] is :drawn(_) { ends_surely(result[i - 1], clauses[i - 1].phrase) }
+  }
+
+  // Nothing is withheld without cause.
+  claim every i in 0..clauses.size {
+    if result[i] is :adrift(_) {
+      i > 0 and not ends_surely(result[i - 1], clauses[i - 1].phrase)
+    }
+  }
+
+  var legs = List<Leg>(), from = cell_at(middle), is_start_sure = true
+  for clause in wording.clauses {
+    way = follow(clause, from, land)
+    from = way.last() else from
+    leg: Leg = if not missing(clause, land).is_empty() {
+      :flagged(way)
+    } else if is_start_sure {
+      :drawn(way)
+    } else {
+      :adrift(way)
+    }
+
+    is_start_sure = leg is :drawn(_) or (leg is :adrift(_) and has_own_end(clause.phrase))
+    legs.push(leg)
+  }
+
+  legs
+}
+
+spec fn names_a_loss(clause: Clause, land: Island) -> Bool {
+  any id in clause.names {
+    not 0 <= id < land.landmarks.size
+      or land.landmarks[id].lost_in is not none
+      or not clause.phrase.blank.accepts(land.landmarks[id].kind)
+  }
+}
+
+spec fn ends_surely(leg: Leg, phrase: Phrase) -> Bool {
+  match leg {
+    :drawn(_) => true
+    :flagged(_) => false
+    :adrift(_) => has_own_end(phrase)
+  }
+}
+
+// Whether a phrase ends in the same place wherever it starts.
+table has_own_end(phrase: Phrase) -> Bool {
+  :straight or :to_midpoint or :high_ground or :upstream => true
+  _ => false
+}
+
+// The landmarks that a clause names and the island hasn't got.
+pub fn missing(clause: Clause, land: Island) -> List<LandmarkId> {
+  clause.names.filter(id => {
+    mark = land.landmarks.get(id) else return true
+    not mark.stands() or not clause.phrase.blank.accepts(mark.kind)
+  })
+}
+
+fn follow(clause: Clause, from: Cell, land: Island) -> List<Cell> {
+  marks = clause.names.filter_map(id => land.landmarks.get(id))
+  if marks.size < clause.names.size { return [from] }
+  route.follow(clause.phrase, marks, from, land)
+}
+
+// Where a leg runs, or is guessed to.
+pub fn Leg.way(self) -> [Cell] {
+  match self {
+    :drawn(way) | :flagged(way) | :adrift(way) => way
+  }
+}
