@@ -24,6 +24,13 @@ const stretch = 1.2
 const cape_bearings: [F64] = [-120.0, -60.0, -8.0, 58.0, 122.0, 188.0]
 const valley_bearings: [F64] = [-148.0, -92.0, -38.0, 36.0, 88.0, 146.0]
 
+// Every island lists its capes, then its streams and then its summit, so these ids are the same on
+// all of them.
+pub const north_west_cape = 0
+pub const north_east_cape = 1
+pub const south_stream = 10
+pub const summit = 12
+
 data Headland { bearing: F64, reach: F64 }
 
 // All that's left to chance in the island's shape.

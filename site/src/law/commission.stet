@@ -1,0 +1,86 @@
+// All that the commissioner has decided, which is all that the page saves.
+import json { Json }
+import ../land/raise
+import ./clause { Clause }
+import ./treaty { Treaty }
+
+pub const generations = 8
+
+pub type IslandNumber = Int where 1 <= it <= 9999, "Choose a number from 1 to 9999."
+
+// There's a wording for each generation so far. The first is the treaty as it's drafted and signed.
+pub type Commission {
+  pub readonly island: IslandNumber,
+  pub readonly wordings: List<Treaty>,
+  pub readonly is_closed: Bool = false,
+}
+  claim 1 <= @wordings.size <= generations
+  claim if @is_closed { @wordings.size == generations }
+
+  // No generation changes more than one clause.
+  claim every g in 1..@wordings.size {
+    differ_by_one_clause_at_most(@wordings[g - 1], @wordings[g])
+  }
+
+pub Commission is Json
+
+fn differ_by_one_clause_at_most(a: Treaty, b: Treaty) -> Bool {
+  a.clauses.size == b.clauses.size and changed_clauses(a, b).size <= 1
+}
+
+fn changed_clauses(a: Treaty, b: Treaty) -> List<Int> {
+  List.filled_by(a.clauses.size, i => i).filter(i => a.clauses.get(i) != b.clauses.get(i))
+}
+
+pub fn Commission.new(island: IslandNumber) -> Commission {
+  Commission { island, wordings: [first_draft()] }
+}
+
+fn first_draft() -> Treaty {
+  Treaty.of([
+    Clause { phrase: :from_between_capes, names: [raise.north_west_cape, raise.north_east_cape] },
+    Clause { phrase: :straight, names: [raise.summit] },
+    Clause { phrase: :downstream, names: [raise.south_stream] },
+  ]) else panic("the first draft is malformed")
+}
+
+// The present generation, counting from 0.
+pub fn Commission.generation(self) -> Int { @wordings.size - 1 }
+
+pub fn Commission.wording(self) -> read Treaty { @wordings[@generation()] }
+
+// The wording that a generation was handed, before any amendment of its own.
+pub fn Commission.inherited(self, generation: Int) -> read Treaty {
+  @wordings[max(generation - 1, 0)]
+}
+
+// The position of the clause that a generation amended.
+pub fn Commission.amended(self, generation: Int) -> Int? {
+  changed_clauses(@inherited(generation), @wordings[generation]).first()
+}
+
+// Changes the present generation's wording, and returns false if that isn't allowed.
+pub fn Commission.reword(edit self, wording: Treaty) -> Bool {
+  spec present = old @generation()
+  claim result
+    == (not @is_closed
+      and (present == 0 or differ_by_one_clause_at_most(old @wordings[present - 1], wording)))
+  claim if result { @wording() == wording } else { identical(self, old self) }
+
+  // The past can't be rewritten.
+  claim @generation() == present and every g in 0..present { @wordings[g] == old @wordings[g] }
+
+  now = @generation()
+  if @is_closed { return false }
+  if now > 0 and not differ_by_one_clause_at_most(@wordings[now - 1], wording) { return false }
+  @wordings[now] = wording
+  true
+}
+
+// Hands the treaty on to the next generation, or closes the commission after the last.
+pub fn Commission.advance(edit self) {
+  claim @wording() == old @wording()
+  claim every g in 0..old @wordings.size { @wordings[g] == old @wordings[g] }
+
+  if @wordings.size == generations { @is_closed = true } else { @wordings.push(copy @wording()) }
+}
