@@ -1,0 +1,53 @@
+// An island's whole natural history, which follows from its number alone.
+import random
+import ./land/eruption
+import ./land/island { Island }
+import ./land/lava { Flow }
+import ./land/raise
+import ./land/volcano
+import ./law/commission { generations }
+import ./people/family { Family }
+import ./people/settling
+
+const first_year = 1783
+pub const generation_years = 25
+
+// The island and its people in one generation. `flows` has every eruption so far, oldest first.
+pub data Era { year: Int, land: Island, families: List<Family>, flows: List<Flow> }
+
+pub fn year_of(generation: Int) -> Int { first_year + generation_years * generation }
+
+// An era for each generation.
+pub fn unfold(number: Int) -> List<Era> {
+  // The volcano has the streams of numbers from 0 up.
+  var rng = random.stream(number, 100)
+  land = raise.island(number)
+  families = settling.founders(land, number, edit rng)
+
+  var eras: List<Era> = [Era { year: year_of(0), land, families, flows: [] }]
+  for generation in 1..generations {
+    eras.push(eras[generation - 1].next(number, generation, edit rng))
+  }
+
+  eras
+}
+
+fn Era.next(self, number: Int, generation: Int, edit rng: random.Rng) -> Era {
+  year = year_of(generation)
+  flow = volcano.plan(@land, number, generation - 1, year)
+  var land = eruption.after(@land, flow)
+  eruption.name_new_places(edit land, flow, generation - 1)
+  families = settling.heirs(@families, @land, land, flow, number, generation, edit rng)
+  Era { year, land, families, flows: @flows + [flow] }
+}
+
+// The island partway from this era to the next. Nobody has moved yet, and nothing new is named.
+pub fn Era.erupting(self, flow: Flow, progress: F64) -> Era {
+  poured = flow.so_far(progress)
+  Era {
+    year: flow.year,
+    land: eruption.after(@land, poured),
+    families: @families,
+    flows: @flows + [poured],
+  }
+}
