@@ -11,6 +11,10 @@ pub table Republic | title: Str | people: Str | port: Str {
   matin            | "Matin"    | "Matinese"  | "Port Matin"
 }
 
+pub fn Republic.other(self) -> Republic {
+  if self == :vesper { :matin } else { :vesper }
+}
+
 pub table Dispute | reason: Str {
   on_the_line     | "the border runs through it"
   in_the_gap      | "it lies where a flagged clause leaves the border undrawn"

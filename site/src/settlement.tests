@@ -1,0 +1,53 @@
+import ./land/ground
+import ./land/samples as isle { at, east_cape, island_on, pyramid, summit, west_cape }
+import ./law/commission { Commission }
+import ./law/samples { down_the_middle, treaty_of, words }
+
+fn household(house: Int, work: Int) -> Family {
+  Family { surname: "Alder", head: "Marta", trade: :baker, house, work }
+}
+
+// At y = 45, the founders' loyalties divide at x = 80.4, and at y = 75, at x = 90.
+fn era_on(ground: ground.Ground) -> Era {
+  families = [
+    household(at(60, 75), at(64, 75)),
+    household(at(88, 75), at(93, 75)),
+    household(at(87, 45), at(88, 45)),
+    household(at(90, 100), at(95, 100)),
+    household(at(120, 75), at(124, 75)),
+  ]
+  Era { year: 1783, land: island_on(ground), families, flows: [] }
+}
+
+test "each house is in a country or disputed, and each family has its grievance" {
+  settled = settle(down_the_middle(), era_on(pyramid()), [])
+  expect settled.census == Census { vesper: [0, 1, 2], matin: [4], disputed: [3] }
+  expect settled.lots.map(lot => lot.grievance())
+    == [none, :parted, :uprooted, :disputed(:on_the_line), none]
+  expect at_peace(settled.lots) == 2 and settled.percents == Shares { vesper: 50, matin: 50 }
+}
+
+test "children take the country that they grew up in, until the ground moves it" {
+  eras = [era_on(pyramid()), era_on(pyramid()), era_on(isle.pyramid_with_pier())]
+  story = chronicle(List.filled(3, down_the_middle()), eras).map(lots => lots[2])
+  expect story.map(lot => lot.house) == [:held(:vesper), :held(:vesper), :held(:matin)]
+  expect story.map(lot => lot.grievance()) == [:uprooted, none, :uprooted]
+}
+
+test "the republics won't sign a line that's lopsided or divides nothing" {
+  era = era_on(pyramid())
+  expect settle(down_the_middle(), era, []).objection() is none
+
+  lopsided = treaty_of([words(:from_cape, [east_cape]), words(:to_cape, [isle.south_cape])])
+  expect settle(lopsided, era, []).objection()
+    == "Matin would get 12% of the land, and won’t sign for less than 30%."
+
+  corner = treaty_of([words(:from_cape, [west_cape]), words(:to_cape, [east_cape])])
+  expect settle(corner, era, []).objection()
+    == "This line doesn’t run between the two ports, so it divides nothing."
+}
+
+test "the first draft can be signed as it stands" {
+  number = each(1..=12)
+  expect settle(Commission(number).wording(), history.unfold(number)[0], []).objection() is none
+}
