@@ -1,5 +1,3 @@
-import ./law/commission { IslandNumber }
-
 fn check_families(before: Era, era: Era) {
   flow = era.flows.last() else panic("there was no eruption")
   expect era.families.size >= before.families.size
