@@ -1,5 +1,4 @@
 // An island's whole natural history, which follows from its number alone.
-import random
 import ./land/eruption
 import ./land/island { Island }
 import ./land/lava { Flow }
@@ -7,7 +6,7 @@ import ./land/raise
 import ./land/volcano
 import ./law/commission { generations }
 import ./people/family { Family }
-import ./people/settling
+import ./people/settling { Population }
 
 const first_year = 1783
 pub const generation_years = 25
@@ -19,26 +18,23 @@ pub fn year_of(generation: Int) -> Int { first_year + generation_years * generat
 
 // An era for each generation.
 pub fn unfold(number: Int) -> List<Era> {
-  // The volcano has the streams of numbers from 0 up.
-  var rng = random.stream(number, 100)
   land = raise.island(number)
-  families = settling.founders(land, number, edit rng)
-
-  var eras: List<Era> = [Era { year: year_of(0), land, families, flows: [] }]
+  var people = Population(land, number)
+  var eras: List<Era> = [Era { year: year_of(0), land, families: people.families, flows: [] }]
   for generation in 1..generations {
-    eras.push(eras[generation - 1].next(number, generation, edit rng))
+    eras.push(eras[generation - 1].next(number, generation, edit people))
   }
 
   eras
 }
 
-fn Era.next(self, number: Int, generation: Int, edit rng: random.Rng) -> Era {
+fn Era.next(self, number: Int, generation: Int, edit people: Population) -> Era {
   year = year_of(generation)
   flow = volcano.plan(@land, number, generation - 1, year)
   var land = eruption.after(@land, flow)
   eruption.name_new_places(edit land, flow, generation - 1)
-  families = settling.heirs(@families, @land, land, flow, number, generation, edit rng)
-  Era { year, land, families, flows: @flows + [flow] }
+  people.live_through(flow, @land, land)
+  Era { year, land, families: people.families, flows: @flows + [flow] }
 }
 
 // The island partway from this era to the next. Nobody has moved yet, and nothing new is named.

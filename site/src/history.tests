@@ -17,7 +17,7 @@ fn check_families(before: Era, era: Era) {
 test "families live on land, keep their names, and move only when lava takes the house" {
   eras = unfold(each(1, 2, 9999))
   expect eras.map(era => era.year) == [1783, 1808, 1833, 1858, 1883, 1908, 1933, 1958]
-  expect eras[0].families.size == 32 and eras[7].families.size > 38
+  expect eras[0].families.size == 40 and eras[7].families.size > 46
 
   for generation, era in eras {
     expect era.families.all(one => era.land.ground.is_land(one.house))

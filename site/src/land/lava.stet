@@ -3,7 +3,7 @@ import ./grid { Cell, Point, center }
 import ./ground { Ground }
 
 // Lava stands this many meters above what it covers, at the middle of a lobe.
-const thickness = 34.0
+const thickness = 42.0
 
 // A flow is made of round lobes that overlap.
 pub data Lobe { at: Point, radius: F64 }

@@ -11,10 +11,10 @@ import ./shore { Shore }
 import ./walk
 
 const peak_meters = 900.0
-const valley_meters = 20.0
+const valley_meters = 16.0
 
 // These are in cells.
-const coast_radius = 41.0
+const coast_radius = 43.0
 const spring_radius = 15.0
 
 // The island is this much wider than it's tall.
@@ -139,7 +139,12 @@ fn monuments(edit rng: random.Rng) -> List<Landmark> {
   ]
 }
 
+// A port stands a little back from its quay, with land all round it.
 fn port(land: Ground, bearing: F64) -> Cell {
   quay = land.last_land(cell_at(middle), heading(bearing))
-  cell_at(center(quay) - heading(bearing) * 2.0)
+  sites = grid.cells_near(center(quay), 20.0).filter(site => {
+    grid.cells_near(center(site), 2.0).all(cell => land.is_land(cell))
+  })
+
+  sites.min_by(site => grid.distance(site, quay)) else panic("there's no room for a port")
 }

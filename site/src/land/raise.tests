@@ -1,5 +1,5 @@
 test "a new island has its landmarks on land, its capes on the shore and streams that reach it" {
-  raised = island(each(1, 2, 77, 9999))
+  raised = island(each(1, 2, 9, 77, 9999))
   expect raised.landmarks.all(mark => raised.ground.is_land(mark.site) and mark.stands())
   expect raised.ground.is_land(raised.ports.west) and raised.ground.is_land(raised.ports.east)
   expect Set.of(raised.landmarks.map(mark => mark.name)).size == 17

@@ -1,11 +1,12 @@
 // Decides where each eruption breaks out, and which way its lava runs. It knows nothing of the
 // treaty, so an island's eruptions are the same whatever its commissioner writes.
+import math { tau }
 import random
 import ./grid { Cell, Point, cell_at, center, heading, middle }
 import ./island { Island }
 import ./lava { Flow, Lobe }
 
-const tongue_count = 7
+const tongue_count = 9
 const most_steps = 110
 
 // These are in cells. Each port has a wall that turns lava away.
@@ -26,19 +27,23 @@ pub fn plan(land: Island, number: Int, index: Size, year: Int) -> Flow {
   var rng = random.stream(number, index + 1)
   flank = flanks[index % flanks.size] + 24.0 * (rng.float() - 0.5)
   outward = heading((if number % 2 == 1 { flank } else { 180.0 - flank }).to_radians())
-  vent = cell_at(middle + outward * (12.0 + 12.0 * rng.float()))
+
+  // The first vent opens below the springs, so that it bends a stream and doesn't end it.
+  from_peak = if index == 0 { 21.0 } else { 9.0 + 13.0 * rng.float() }
+  vent = cell_at(middle + outward * from_peak)
 
   var tongues = List.filled_by(tongue_count, _ => Tongue {
     at: center(vent),
     direction: outward,
     lean: 0.5 * (rng.float() - 0.5),
-    steps_at_sea: 4 + rng.below(11),
+    steps_at_sea: 3 + rng.below(11),
   })
 
   var lobes = List<Lobe>()
-  for _ in 0..most_steps {
+  for step in 0..most_steps {
     for edit tongue in tongues {
-      if tongue.advance(land, edit rng) is some(lobe) { lobes.push(lobe) }
+      lobe = tongue.advance(land, step, edit rng) else continue
+      lobes.extend([lobe, toe_of(lobe, edit rng)].filter(one => has_room(land, one)))
     }
   }
 
@@ -46,11 +51,18 @@ pub fn plan(land: Island, number: Int, index: Size, year: Int) -> Flow {
 }
 
 // Takes one step, and returns the lobe that it leaves. A tongue that has stopped leaves none.
-fn Tongue.advance(edit self, land: Island, edit rng: random.Rng) -> Lobe? {
+fn Tongue.advance(edit self, land: Island, step: Int, edit rng: random.Rng) -> Lobe? {
   if @steps_at_sea == 0 { return none }
 
+  // A tongue swells as it goes down, and in the sea it starts wide and tapers.
   is_at_sea = not land.ground.is_land(cell_at(@at))
-  lobe = Lobe { at: @at, radius: (if is_at_sea { 2.8 } else { 1.4 }) + 1.3 * rng.float() }
+  girth = if is_at_sea {
+    1.6 + 0.3 * F64(min(@steps_at_sea, 7))
+  } else {
+    min(1.1 + 0.08 * F64(step), 2.0)
+  }
+
+  lobe = Lobe { at: @at, radius: girth * (0.75 + 0.5 * rng.float()) }
   if not has_room(land, lobe) {
     @steps_at_sea = 0
     return none
@@ -60,14 +72,18 @@ fn Tongue.advance(edit self, land: Island, edit rng: random.Rng) -> Lobe? {
   pull = if is_at_sea {
     @direction
   } else {
-    unit(unit(@at - middle) - unit(land.ground.slope(cell_at(@at))) * 0.6)
+    unit(unit(@at - middle) - unit(land.ground.slope(cell_at(@at))) * 0.7)
   }
 
-  wander = @lean * (if is_at_sea { 0.6 } else { 1.0 }) + 0.5 * rng.normal()
-  @direction = unit(@direction + heading(pull.bearing() + wander) * 0.6)
+  @direction = unit(@direction + heading(pull.bearing() + @lean + 0.6 * rng.normal()) * 0.6)
   @at += @direction * stride
   if is_at_sea { @steps_at_sea -= 1 }
   lobe
+}
+
+// A small lobe that breaks out of a larger one's rim, which makes a flow's edge ragged.
+fn toe_of(lobe: Lobe, edit rng: random.Rng) -> Lobe {
+  Lobe { at: lobe.at + heading(tau * rng.float()) * lobe.radius, radius: 0.8 + 0.6 * rng.float() }
 }
 
 fn unit(vector: Point) -> Point { heading(vector.bearing()) }

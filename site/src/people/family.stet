@@ -33,6 +33,7 @@ const surnames: [Str] = [
   "Ulloa", "Varga", "Wren", "Yarrow", "Zabala", "Amory", "Brandt", "Costa", "Delaney", "Ferrer",
   "Gannon", "Hollis", "Inchley", "Lacey", "Moreno", "Noakes", "Orrin", "Pike", "Rudd", "Serra",
   "Thorne", "Vidal", "Whitlock", "Ashby", "Bruna", "Crake", "Duarte", "Finch", "Garrido", "Hythe",
+  "Iriarte", "Larkin", "Mercer", "Prado",
 ]
 
 const first_names: [Str] = [

@@ -3,98 +3,80 @@ import random
 import ../land/grid { Cell, Point, center, distance, middle }
 import ../land/island { Island }
 import ../land/lava { Flow }
+import ../land/raise
 import ./family { Family, Trade }
 
-pub const founding_families = 32
+const founding_families = 40
 const newcomers_per_eruption = 2
 
 const highest_house_meters = 260.0
 
 // These are in cells.
-const elbow_room = 6.0
+const elbow_room = 5.0
 const shortest_walk = 4.0
 const longest_walk = 8.0
 
-pub fn founders(land: Island, number: Int, edit rng: random.Rng) -> List<Family> {
-  plots = grid.cells_near(middle, 70.0).filter(cell => is_habitable(cell, land))
-
-  // Most live in the middle of the island, where the border will matter to them.
-  borderland = plots.filter(cell => (center(cell).x - middle.x).abs() < 26.0)
-
-  var families = List<Family>()
-  for id in 0..founding_families {
-    add_family(
-      edit families,
-      if id % 4 == 3 { plots } else { borderland },
-      land,
-      number,
-      0,
-      edit rng,
-    )
-  }
-
-  families
+// An island's families, as they stand in the latest generation.
+pub type Population {
+  pub readonly families: List<Family>,
+  island: Int,
+  generation: Int,
+  rng: random.Rng,
 }
 
-// The same families a generation later. Whatever the lava took has been rebuilt close by, and a few
-// newcomers have settled on the new coast.
-pub fn heirs(
-  parents: [Family],
-  before: Island,
-  land: Island,
-  flow: Flow,
-  number: Int,
-  generation: Int,
-  edit rng: random.Rng,
-) -> List<Family> {
-  var families: List<Family> = parents
-  for id in 0..families.size {
-    families[id].head = family.head_for(id, generation)
-    if flow.covers(families[id].house) {
-      families[id].house = refuge(families[id].house, families, land, flow)
+pub fn Population.new(land: Island, number: Int) -> Population {
+  plots = grid.cells_near(middle, 70.0).filter(cell => is_habitable(cell, land))
+  stream = land.stream(land.landmarks[raise.south_stream])
+  banks = plots.filter(cell => stream.any(bed => 2.0 < distance(cell, bed) < longest_walk))
+  borderland = plots.filter(cell => (center(cell).x - middle.x).abs() < 22.0)
+
+  // The volcano uses the random streams from 0 up.
+  var people = Population {
+    families: [],
+    island: number,
+    generation: 0,
+    rng: random.stream(number, 100),
+  }
+
+  // Most live where the border will matter to them, and the first, who is a baker, most of all.
+  people.add_family(banks, land)
+  for id in 1..founding_families {
+    people.add_family(if id % 4 == 3 { plots } else { borderland }, land)
+  }
+
+  people
+}
+
+// A generation passes. Whatever the lava took is rebuilt close by, and a few newcomers settle on
+// the new coast.
+pub fn Population.live_through(edit self, flow: Flow, before: Island, land: Island) {
+  @generation += 1
+  for id in 0..@families.size {
+    var heirs = Family { ..@families[id], head: family.head_for(id, @generation) }
+    is_homeless = flow.covers(heirs.house)
+    if is_homeless { heirs.house = refuge(heirs.house, @families, land, flow) }
+    if is_homeless or flow.covers(heirs.work) or not suits(heirs.trade, heirs.work, land) {
+      heirs.work = workplace(heirs.trade, heirs.house, land, edit @rng)
     }
 
-    now = copy families[id]
-    if flow.covers(now.work)
-        or now.house != parents[id].house
-        or not suits(now.trade, now.work, land) {
-      families[id].work = workplace(now.trade, now.house, land, edit rng)
-    }
+    @families[id] = heirs
   }
 
   new_coast = grid.cells_near(middle, 120.0)
     .filter(cell => { is_habitable(cell, land) and not before.ground.is_land(cell) })
-  for _ in 0..newcomers_per_eruption {
-    add_family(edit families, new_coast, land, number, generation, edit rng)
-  }
-
-  families
+  for _ in 0..newcomers_per_eruption { @add_family(new_coast, land) }
 }
 
 // Adds nobody if none of the plots has room.
-fn add_family(
-  edit families: List<Family>,
-  plots: [Cell],
-  land: Island,
-  number: Int,
-  generation: Int,
-  edit rng: random.Rng,
-) {
-  id = families.size
+fn Population.add_family(edit self, plots: [Cell], land: Island) {
+  id = @families.size
   trade = Trade.all[id % Trade.all.size]
-  free = plots.filter(cell => {
-    has_room(cell, families)
-      and (not trade.is_on_shore or land.shore_distances[cell] < shortest_walk)
-  })
-
-  house = rng.choice(free) else return
-  families.push(Family {
-    surname: family.surname_for(number, id),
-    head: family.head_for(id, generation),
-    trade,
-    house,
-    work: workplace(trade, house, land, edit rng),
-  })
+  free = plots.filter(cell => has_room(cell, @families))
+  by_the_sea = free.filter(cell => land.shore_distances[cell] < shortest_walk)
+  house = @rng.choice(if trade.is_on_shore { by_the_sea } else { free }) else return
+  work = workplace(trade, house, land, edit @rng)
+  (surname, head) = (family.surname_for(@island, id), family.head_for(id, @generation))
+  @families.push(Family { surname, head, trade, house, work })
 }
 
 fn is_habitable(cell: Cell, land: Island) -> Bool {
