@@ -1,25 +1,41 @@
-// The map, as it appears on the page.
+// The map, as it appears on the page. It has two canvases, so that a change of wording needn't
+// repaint the land.
 import browser
+import ../land/names
 import ../session
+import ./countries
+import ./lettering
+import ./margin
+import ./places
 import ./sheet
 import ./terrain
 
+const dots_across = sheet.width * sheet.sharpness
+const dots_down = sheet.height * sheet.sharpness
+
 pub view Chart() {
-  task paint_terrain {
+  task paint_land {
     restart on session.era
 
     await next_draw()
-    pen = pen_for("canvas#terrain") else return
+    pen = pen_for("canvas#land") else return
     terrain.paint(pen, session.era, session.eras[0].land.ground)
+    margin.paint(pen, names.island(session.commission.island), session.era.year)
+  }
+
+  task paint_politics {
+    restart on session.era, session.settled
+
+    await next_draw()
+    pen = pen_for("canvas#politics") else return
+    countries.paint(pen, session.settled, session.era.land)
+    places.paint(pen, session.era, session.settled.lots, 1.0)
+    lettering.paint(pen, session.era, session.settled.legs, 1.0)
   }
 
   <div class="chart">
-    <canvas
-      id="terrain"
-      width={sheet.width * sheet.sharpness}
-      height={sheet.height * sheet.sharpness}
-      aria-hidden="true"
-    ></canvas>
+    <canvas id="land" width={dots_across} height={dots_down}></canvas>
+    <canvas id="politics" width={dots_across} height={dots_down}></canvas>
   </div>
 }
 

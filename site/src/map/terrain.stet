@@ -1,4 +1,4 @@
-// Paints the bottom layer of the map: the sea, the relief, the lava and the streams.
+// Paints the bottom layer of the map: the sea, the relief, the lava and the lakes.
 import browser
 import ../history { Era }
 import ../land/grid { Layer, Point, cell_count, columns, rows }
@@ -9,7 +9,7 @@ import ./outline
 import ./sheet { Pen, fill, stroke }
 
 pub const sea = "#bfd5d0"
-pub const water = "#2f74a3"
+pub const water = "#2f7fb8"
 
 const contour_meters = 50.0
 
@@ -27,7 +27,7 @@ pub fn paint(pen: Pen, era: Era, first_ground: Ground) {
   paint_shading(pen, era.land.ground)
   paint_contours(pen, era.land.ground)
   stroke(pen, coastline(first_ground), "#fffaf0c0", 1.3, dashes: [1.0, 3.5])
-  paint_water(pen, era.land)
+  paint_lakes(pen, era.land)
   pen.restore()
 
   stroke(pen, coast, sheet.ink, 1.3)
@@ -90,8 +90,8 @@ fn paint_contours(pen: Pen, land: Ground) {
   }
 }
 
-// A stream widens on its way down, and ponds where lava has dammed it.
-fn paint_water(pen: Pen, land: Island) {
+// Water ponds where lava has dammed it. The smallest puddles are left off the map.
+fn paint_lakes(pen: Pen, land: Island) {
   depths = List.filled_by(cell_count, cell => {
     if land.ground.is_land(cell) {
       land.drainage.levels[cell] - land.ground.heights[cell]
@@ -100,15 +100,18 @@ fn paint_water(pen: Pen, land: Island) {
     }
   })
 
-  lakes = outline.loops(depths, 2.0).filter(points => points.size > 8)
-  fill(pen, sheet.shape(lakes), "#8fbbd0")
-  stroke(pen, sheet.shape(lakes), water, 0.7)
+  lakes = sheet.shape(outline.loops(depths, 3.0).filter(points => points.size > 14))
+  fill(pen, lakes, "#8fbbd0")
+  stroke(pen, lakes, water, 0.7)
+}
 
+// A stream widens on its way down.
+pub fn paint_streams(pen: Pen, land: Island) {
   for mark in land.landmarks {
     if mark.kind != :stream or not mark.stands() { continue }
     points = outline.smoothed(land.stream(mark))
     for third in 0..3 {
-      stroke(pen, sheet.line(points[third * points.size / 3..]), water, 1.3 + 0.6 * F64(third))
+      stroke(pen, sheet.line(points[third * points.size / 3..]), water, 1.6 + 0.6 * F64(third))
     }
   }
 }

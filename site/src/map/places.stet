@@ -1,0 +1,63 @@
+// Paints the landmarks, the ports and the houses.
+import browser
+import ../history { Era }
+import ../land/grid { Point }
+import ../land/landmark { Landmark }
+import ../law/territory { Republic, Standing }
+import ../people/census { Lot }
+import ../people/family { Family }
+import ./countries { alarm, color_of }
+import ./sheet { Pen, fill, place_cell, stroke }
+import ./symbols { stamp }
+import ./terrain
+
+pub fn paint(pen: Pen, era: Era, lots: [Lot], size: F64) {
+  for mark in era.land.landmarks { paint_landmark(pen, mark, size) }
+  stamp(pen, symbols.port, place_cell(era.land.ports.west), color_of(:vesper), size: size)
+  stamp(pen, symbols.port, place_cell(era.land.ports.east), color_of(:matin), size: size)
+
+  for id, one in era.families {
+    if lots[id].grievance() == :parted { paint_walk_to_work(pen, one, lots[id]) }
+  }
+
+  for id, one in era.families { paint_house(pen, one, lots[id], size) }
+}
+
+fn paint_landmark(pen: Pen, mark: Landmark, size: F64) {
+  at = place_cell(mark.site)
+  if mark.stands() {
+    body = if mark.kind == :stream { terrain.water } else { sheet.paper }
+    stamp(pen, symbols.for_landmark(mark.kind), at, body, size: size)
+  } else {
+    stamp(pen, symbols.ruin, at, "transparent", edge: alarm, size: size)
+  }
+}
+
+fn color_for(standing: Standing) -> Str {
+  match standing {
+    :held(republic) => color_of(republic)
+    :disputed(_) => "#ffffff"
+  }
+}
+
+// A family that has a grievance is ringed.
+fn paint_house(pen: Pen, one: Family, lot: Lot, size: F64) {
+  at = place_cell(one.house)
+  if lot.grievance() is not none {
+    ring = sheet.circle(at, 9.5 * size)
+    fill(pen, ring, "#fffaf0b0")
+    stroke(pen, ring, alarm, 1.6)
+  }
+
+  stamp(pen, symbols.house, at, color_for(lot.house), size: size)
+}
+
+pub fn paint_walk_to_work(pen: Pen, one: Family, lot: Lot) {
+  walk = sheet.line([grid.center(one.house), grid.center(one.work)])
+  stroke(pen, walk, "#fffaf0c8", 3.5)
+  stroke(pen, walk, alarm, 1.5, dashes: [2.0, 3.0])
+
+  workplace = sheet.circle(place_cell(one.work), 3.2)
+  fill(pen, workplace, color_for(lot.work))
+  stroke(pen, workplace, sheet.ink, 1.1)
+}
