@@ -1,6 +1,68 @@
 @import "stet/look";
 
-/* The build works out the page's colors from this one. `stet doc PAGE-PARTS.look` has the other settings, and the classes. */
-@palette { color: #2a5bd7 }
-.chart canvas { width: 840px }
-.chart { display: grid } .chart canvas { grid-area: 1 / 1 }
+@palette { color: #9c2f1f; gray: warm }
+
+/* The page is papers on a dark desk, whatever the device's theme. The two countries' colors are
+   also in map/countries.stet. */
+:root {
+  --font-heading: "Iowan Old Style", "Palatino Linotype", Palatino, Georgia, "Liberation Serif", serif;
+  --radius: 5px;
+  --desk: #1e2b2e;
+  --paper: #faf4e4;
+  --letter-paper: #fffdf6;
+  --rule: #ddd0b2;
+  --ink: #33291f;
+  --faint-ink: #6c5f4e;
+  --alarm: #b3261e;
+  --hatching: repeating-linear-gradient(135deg, var(--alarm) 0 1.5px, #fff 1.5px 5px);
+}
+
+.vesper { --flag: #7d4bb0; --flag-ink: #5b3187 }
+.matin { --flag: #d98a0b; --flag-ink: #8a5400 }
+.disputed { --flag: var(--hatching); --flag-ink: var(--alarm) }
+
+body { background: var(--desk) }
+:where(h1, h2, h3, p) { margin: 0 }
+
+.page {
+  display: grid;
+  grid-template-rows: auto minmax(0, 1fr);
+  gap: 10px;
+  height: 100dvh;
+  min-height: 560px;
+  max-width: calc(120dvh + 480px);
+  margin-inline: auto;
+  padding: 10px 16px 14px;
+  background: var(--desk);
+  color: var(--ink);
+}
+
+.masthead { display: flex; flex-wrap: wrap; align-items: center; gap: 6px 16px; color: var(--paper) }
+.masthead h1 { font-size: 1.5rem; font-style: italic; font-weight: 400; color: inherit }
+
+main { display: grid; grid-template-columns: minmax(0, 1fr) 430px; gap: 14px }
+
+/* The map is as large as fits, both ways. */
+.map { container-type: size; display: grid; place-content: center }
+.map > * { width: min(100cqw, (100cqh - 30px) * 1.2) }
+.chart { display: grid }
+.chart canvas { grid-area: 1 / 1; width: 100% }
+
+.desk {
+  display: flex;
+  flex-direction: column;
+  min-height: 0;
+  border-radius: var(--radius);
+  background: var(--paper);
+}
+.papers { flex: 1; min-height: 0; overflow-y: auto; padding: 14px 18px }
+
+.preamble { margin-bottom: 12px; font: italic 1rem/1.35 var(--font-heading); color: var(--faint-ink) }
+
+@media (max-width: 860px) {
+  .page { height: auto; max-width: none; padding: 8px }
+  main { grid-template-columns: minmax(0, 1fr) }
+  .map { container-type: normal; display: block }
+  .map > * { width: 100% }
+  .papers { padding-inline: 12px }
+}

@@ -1,11 +1,92 @@
-import test_tabs { css, open_tab }
+import test_tabs { TestColor, css, open_tab, role }
+import ./steps { color, has_line_at, pass, sign, tally }
 
 with test_tabs
 
-test "the map shows land in the middle, and sea in the corner" {
+test "the first screen has the island, and a draft that's ready to sign" {
   tab = open_tab("/")
-  expect tab.color_at(css("#land"), 20.0, 20.0)
-    == test_tabs.TestColor { r: 191, g: 213, b: 208, a: 255 }
-  land = tab.color_at(css("#land"), 300.0, 300.0)
+  expect color(tab, "#land", 5.0, 100.0) == TestColor { r: 191, g: 213, b: 208, a: 255 }
+  land = color(tab, "#land", 60.0, 80.0)
   expect land.r > land.g > land.b
+
+  expect tab.texts(css(".article h3")).size == 3 and tab.is_enabled("Sign the treaty")
+  expect tally(tab) == ["23 houses · 52% land", "1 house · 0% land", "16 houses · 48% land"]
+}
+
+test "the line and the countries' colors follow the wording" {
+  tab = open_tab("/")
+  expect has_line_at(tab, 92.0, 84.0) and not has_line_at(tab, 90.0, 105.0)
+  was_vesper = color(tab, "#politics", 92.5, 112.0)
+  expect was_vesper.b > was_vesper.r
+
+  tab.type("Phrase of Article III", "Due south to the sea")
+  expect has_line_at(tab, 90.0, 105.0) and not has_line_at(tab, 92.0, 84.0)
+  now_matin = color(tab, "#politics", 92.5, 112.0)
+  expect now_matin.r > now_matin.b
+}
+
+test "a draft takes up to six articles, and those in the middle can be struck out" {
+  tab = open_tab("/")
+  for _ in 0..3 { tab.click("Add an article") }
+  expect tab.count(css(".article")) == 6 and not tab.is_visible("Add an article")
+
+  for _ in 0..4 { tab.click("Strike out Article II") }
+  expect tab.count(css(".article")) == 2 and tab.count(css(".article button")) == 0
+  expect tab.value("Phrase of Article II") == "downstream"
+}
+
+test "a draft that the republics won't sign says why" {
+  tab = open_tab("/")
+  tab.type("Phrase of Article III", "Due north to the sea")
+  expect tab.is_disabled("Sign the treaty")
+  expect tab.texts(role(:alert))
+    == ["This line doesn’t run between the two ports, so it divides nothing."]
+
+  tab.type("Phrase of Article III", "Due south to the sea")
+  expect tab.is_enabled("Sign the treaty") and tab.count(css(".objection")) == 0
+}
+
+test "amending one article locks the others, until it's withdrawn" {
+  tab = open_tab("/")
+  sign(tab)
+  before = tally(tab)
+  expect tab.count(css("select.phrase")) == 3 and tab.count(css(".article button")) == 0
+
+  tab.type("Landmark in Article III", "the Merrow")
+  expect tab.count(css("select.phrase")) == 1 and tally(tab) != before
+  expect tab.texts(css("del")) == ["Lastly it runs along the Sorrel to its mouth."]
+
+  tab.click("Withdraw the amendment")
+  expect tab.count(css("select.phrase")) == 3 and tally(tab) == before
+}
+
+test "a lost cape flags its article, which keeps the name until another is picked" {
+  tab = open_tab("/")
+  sign(tab)
+  pass(tab, 2)
+  expect tab.count(css(".flagged")) == 0 and has_line_at(tab, 90.0, 75.0)
+
+  pass(tab, 1)
+  expect tab.texts(css(".flagged .trouble")) == [
+    "Flagged. Cape Thrift was swallowed by new coast in 1883. No line is drawn here, and nothing takes its place.",
+  ]
+  expect tab.texts(css("select.lost option:checked")) == ["Cape Thrift (lost)"]
+  expect tally(tab)[1] == "6 houses · 10% land"
+  expect List.filled_by(12, i => 89.0 + F64(i) / 2.0).all(x => not has_line_at(tab, x, 69.0))
+
+  tab.type("Second landmark in Article I", "Black Head")
+  expect tab.count(css(".trouble")) == 0 and tab.count(css("select.lost")) == 0
+  expect List.filled_by(12, i => 89.0 + F64(i) / 2.0).any(x => has_line_at(tab, x, 69.0))
+}
+
+test "a reload keeps the year and the amendment, and a second tab follows them" {
+  tab = open_tab("/")
+  sign(tab)
+  tab.type("Phrase of Article III", "Due south to the sea")
+  other = open_tab("/")
+  tab.reload()
+  expect tab.is_visible("Withdraw the amendment") and tally(other) == tally(tab)
+
+  other.click("Withdraw the amendment")
+  expect tab.value("Phrase of Article III") == "downstream"
 }

@@ -1,0 +1,31 @@
+import ../land/eruption
+import ../land/samples as isle {
+  at, blob, brook, chapel, east_cape, island_on, pyramid, south_cape,
+}
+import ./samples { down_the_middle, words }
+
+test "a blank offers only standing landmarks of its kind" {
+  land = eruption.after(island_on(pyramid()), blob(50, 35, 2.0))
+  expect choices(:cape, land) == [east_cape, south_cape] and choices(:stream, land) == [brook]
+  expect choices(:place, land) == [1, 2, 3, 4, 5]
+}
+
+test "a new phrase keeps the names that fit, and takes the nearest for the rest" {
+  land = island_on(pyramid())
+  expect rephrased(words(:downstream, [brook]), :to_cape, at(90, 115), land)
+    == words(:to_cape, [south_cape])
+  expect rephrased(words(:straight, [chapel]), :to_midpoint, at(100, 55), land)
+    == words(:to_midpoint, [chapel, isle.summit])
+}
+
+test "a new phrase doesn't replace a lost landmark" {
+  land = eruption.after(island_on(pyramid()), blob(100, 55, 2.0))
+  expect rephrased(words(:straight, [chapel]), :level, at(100, 55), land) == words(:level, [chapel])
+}
+
+test "there's no phrase about a stream once the last has gone" {
+  land = eruption.after(island_on(pyramid()), blob(90, 90, 2.0))
+  expect rephrased(words(:due_south), :downstream, at(90, 115), land) is none
+}
+
+expect new_clause(down_the_middle(), at(90, 80), island_on(pyramid())) == words(:straight, [chapel])
