@@ -1,4 +1,4 @@
-import test_tabs { TestColor, css, open_tab, role }
+import test_tabs { TestColor, css, open_tab, role, wait }
 import ./steps { color, has_line_at, pass, sign, tally }
 
 with test_tabs
@@ -89,4 +89,24 @@ test "a reload keeps the year and the amendment, and a second tab follows them" 
 
   other.click("Withdraw the amendment")
   expect tab.value("Phrase of Article III") == "downstream"
+}
+
+test "the border moves while the lava flows, and the words can't be changed until it stops" {
+  tab = open_tab("/")
+  tab.set_frame_rate(4)
+  before = tally(tab)
+  tab.click("Sign the treaty")
+  wait(3s)
+  expect tab.is_visible("Skip") and tab.is_disabled("Let 25 years pass")
+  expect tab.count(css("select")) == 0 and tally(tab) != before
+
+  wait(3s)
+  expect not tab.is_visible("Skip") and tab.is_enabled("Let 25 years pass")
+}
+
+test "a double click passes one generation, and a reload in mid-eruption lands at its end" {
+  tab = open_tab("/")
+  tab.double_click("Sign the treaty")
+  tab.reload()
+  expect not tab.is_visible("Skip") and tab.has_text(css(".peace"), "of 42")
 }

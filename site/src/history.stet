@@ -16,13 +16,15 @@ pub data Era { year: Int, land: Island, families: List<Family>, flows: List<Flow
 
 pub fn year_of(generation: Int) -> Int { first_year + generation_years * generation }
 
-// An era for each generation.
-pub fn unfold(number: Int) -> List<Era> {
+// An era for each generation. They're large, so they're frozen to save the page copying them.
+pub fn unfold(number: Int) -> List<Frozen<Era>> {
   land = raise.island(number)
   var people = Population(land, number)
-  var eras: List<Era> = [Era { year: year_of(0), land, families: people.families, flows: [] }]
+  var eras: List<Frozen<Era>> = [
+    Frozen.of(Era { year: year_of(0), land, families: people.families, flows: [] }),
+  ]
   for generation in 1..generations {
-    eras.push(eras[generation - 1].next(number, generation, edit people))
+    eras.push(Frozen.of(eras[generation - 1].next(number, generation, edit people)))
   }
 
   eras

@@ -4,15 +4,6 @@ import ./land/landmark { Landmark }
 import ./law/border { Leg }
 import ./law/clause { Clause }
 
-pub fn preamble(generation: Int, is_open: Bool) -> Str {
-  if not is_open { return "The treaty as it stood in this year." }
-  if generation > 0 {
-    return "This generation may amend one article, or leave the words alone."
-  }
-
-  "Vesper and Matin share a volcano, and you’re to word their border. Change any phrase or landmark, and the line follows. The ground won’t stay as it is."
-}
-
 // Why a clause has no line, or none if it has one.
 pub fn about_leg(leg: Leg, clause: Clause, land: Island) -> Text? {
   match leg {

@@ -1,6 +1,7 @@
 // The page's state: the saved commission, and all that follows from it.
 import storage
 import ./history
+import ./law/border { Leg }
 import ./law/commission as commissions { Commission }
 import ./law/treaty { Treaty }
 import ./settlement
@@ -8,28 +9,51 @@ import ./settlement
 // On this island, the first eruption comes between the baker and her oven.
 const first_island = 63
 
-live saved = storage.slot("commission", Commission(first_island))
+const flowing_ms = 4200.0
+
+// The lava has stopped when an eruption's progress is 1, and has cooled when it's this.
+pub const cooled = 1.25
+
+live saved = storage.slot("commission", Commission(first_island), on.outside_change: end_eruption())
+
+// An eruption is only shown, and the commission has already moved on when it starts. So nothing is
+// lost if it's skipped, or the page is closed.
+pub var eruption_progress: F64? = none
 
 pub live commission = @saved.value
 live island_number = @commission.island
 pub live eras = history.unfold(@island_number)
 
-pub live generation = @commission.generation()
-pub live era = @eras[@generation]
-
 live past_wordings: List<Treaty> = @commission.wordings[..@commission.generation()]
 live past_lots = settlement.chronicle(@past_wordings, @eras)
 
+// These describe what's on show. The border is traced from the era and the wording whenever either
+// changes, even in the middle of an eruption.
+pub live generation = @commission.generation()
+pub live era = era_on_show()
 pub live wording = @commission.wordings[@generation]
-pub live settled = settlement.settle(@wording, @era, @past_lots[..@generation])
-
-pub live is_drafting = @commission.generation() == 0
-
-// The clause that's been amended in the generation on show.
+pub live settled = Frozen.of(settlement.settle(@wording, @era, @past_lots[..@generation]))
 pub live amended = @commission.amended(@generation)
 
-// Whether the wording on show is the one that's being worked on.
-pub live is_open = not @commission.is_closed
+// The border as the generation before left it.
+pub live former_legs = if @generation == 0 {
+  List<Leg>()
+} else {
+  border.trace(@commission.inherited(@generation), @eras[@generation - 1].land)
+}
+
+pub live is_erupting = @eruption_progress is not none
+live poured = @eruption_progress.map(progress => min(progress, 1.0))
+
+// Whether the wording on show can be worked on.
+pub live is_open = not @commission.is_closed and not @is_erupting
+pub live is_drafting = @commission.generation() == 0
+
+fn era_on_show() -> Frozen<history.Era> {
+  share = @poured else return @eras[@generation]
+  flow = @eras[@generation].flows.last() else return @eras[@generation]
+  Frozen.of(@eras[@generation - 1].erupting(flow, share))
+}
 
 pub fn can_change(position: Int) -> Bool { @is_open and (@amended is none or @amended == position) }
 
@@ -41,7 +65,30 @@ pub fn reword(proposed: Treaty?) {
 
 pub fn withdraw_amendment() { reword(copy @commission.inherited(@generation)) }
 
-pub fn advance() { change(it => it.advance()) }
+pub fn advance() {
+  change(it => it.advance())
+  if not @commission.is_closed and not Window.matches_media("(prefers-reduced-motion: reduce)") {
+    @eruption_progress = 0.0
+  }
+}
+
+task play_eruption {
+  run while @is_erupting
+
+  var last_frame = await Window.next_frame(), progress = 0.0
+  while progress < cooled {
+    now = await Window.next_frame()
+
+    // A hidden tab gets no frames, so a long gap counts as a short one.
+    progress += min(now - last_frame, 250.0) / flowing_ms
+    last_frame = now
+    @eruption_progress = min(progress, cooled)
+  }
+
+  end_eruption()
+}
+
+pub fn end_eruption() { @eruption_progress = none }
 
 // Does nothing if another tab has moved the commission on, and this one hasn't heard yet.
 fn change(make_change: pure fn(edit Commission)) {

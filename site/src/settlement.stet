@@ -32,7 +32,7 @@ pub fn settle(wording: Treaty, era: Era, earlier: [List<Lot>]) -> Settlement {
 }
 
 // The families' lots under each generation's wording, in turn.
-pub fn chronicle(wordings: [Treaty], eras: [Era]) -> List<List<Lot>> {
+pub fn chronicle(wordings: [Treaty], eras: [Frozen<Era>]) -> List<List<Lot>> {
   var earlier = List<List<Lot>>()
   for generation, wording in wordings {
     earlier.push(settle(wording, eras[generation], earlier).lots)

@@ -2,10 +2,16 @@
 import test_tabs { BrowserTab, TestColor, css }
 import ./land/grid { Point }
 
-pub fn sign(tab: BrowserTab) { tab.click("Sign the treaty") }
+pub fn sign(tab: BrowserTab) {
+  tab.click("Sign the treaty")
+  tab.click("Skip")
+}
 
 pub fn pass(tab: BrowserTab, generations: Int) {
-  for _ in 0..generations { tab.click("Let 25 years pass") }
+  for _ in 0..generations {
+    tab.click("Let 25 years pass")
+    tab.click("Skip")
+  }
 }
 
 // Vesper's houses and land, then those in dispute, and then Matin's.

@@ -1,9 +1,10 @@
-// The map, as it appears on the page. It has two canvases, so that a change of wording needn't
-// repaint the land.
+// The map, as it appears on the page. It's a stack of canvases, so that a change repaints only the
+// layer that it touches.
 import browser
 import ../land/names
 import ../session
 import ./countries
+import ./fire
 import ./lettering
 import ./margin
 import ./places
@@ -24,17 +25,31 @@ pub view Chart() {
   }
 
   task paint_politics {
-    restart on session.era, session.settled
+    restart on session.era, session.settled, session.former_legs
 
     await next_draw()
     pen = pen_for("canvas#politics") else return
-    countries.paint(pen, session.settled, session.era.land)
+    countries.paint(pen, session.settled, session.former_legs, session.era.land)
     places.paint(pen, session.era, session.settled.lots, 1.0)
     lettering.paint(pen, session.era, session.settled.legs, 1.0)
   }
 
+  task paint_fire {
+    restart on session.eruption_progress, session.era
+
+    await next_draw()
+    pen = pen_for("canvas#fire") else return
+    if session.eruption_progress is some(progress) {
+      heat = min((session.cooled - progress) / (session.cooled - 1.0), 1.0)
+      fire.paint_glow(pen, session.era.flows.last() else return, heat)
+    } else if session.eras.get(session.generation + 1) is some(next) {
+      fire.paint_warning(pen, next.flows[session.generation].vent)
+    }
+  }
+
   <div class="chart">
     <canvas id="land" width={dots_across} height={dots_down}></canvas>
+    <canvas id="fire" width={dots_across} height={dots_down}></canvas>
     <canvas id="politics" width={dots_across} height={dots_down}></canvas>
   </div>
 }

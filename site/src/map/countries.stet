@@ -24,7 +24,7 @@ pub table ink_of(republic: Republic) -> Str {
   :matin  => "#8a5400"
 }
 
-pub fn paint(pen: Pen, settled: Settlement, land: Island) {
+pub fn paint(pen: Pen, settled: Settlement, former: [Leg], land: Island) {
   pen.save()
   pen.clip(terrain.coastline(land.ground), :nonzero)
   for republic in Republic.all {
@@ -34,6 +34,9 @@ pub fn paint(pen: Pen, settled: Settlement, land: Island) {
 
   hatch(pen, region(settled.standings, land.ground, standing => standing is :disputed(_)))
   pen.restore()
+
+  stroke(pen, border_line(former), "#fffaf070", 3.4)
+  stroke(pen, border_line(former), "{sheet.ink}a8", 1.1)
 
   // The streams go between the border's halo and its dashes, so that one that it follows still
   // shows.

@@ -10,7 +10,7 @@ import ../notices
 import ../session
 
 pub view Articles() {
-  <p class="preamble">{notices.preamble(session.generation, session.is_open)}</p>
+  <p class="preamble">{preamble()}</p>
   <ol class="articles" tabindex="-1">
     for position, clause in session.wording.clauses key position {
       leg = session.settled.legs.get(position) else continue
@@ -22,6 +22,19 @@ pub view Articles() {
       <Icon name={icons.plus}/>"Add an article"
     </button>
   }
+}
+
+fn preamble() -> Str {
+  if session.is_erupting {
+    return "The mountain is erupting. The words stay the same, so watch the line."
+  }
+
+  if not session.is_open { return "The treaty as it stood in this year." }
+  if not session.is_drafting {
+    return "This generation may amend one article, or leave the words alone."
+  }
+
+  "Two republics share a volcano, and you are to word their border. Change any phrase or landmark, and the line follows. Keep the families at peace if you can, for the ground won’t keep still."
 }
 
 view Article(position: Int, clause: Clause, leg: Leg) {

@@ -8,8 +8,17 @@ pub view NextStep() {
   <footer class="next-step">
     if @objection is some(reason) { <p class="objection" role="alert">{reason}</p> }
     <Peace/>
-    <button class="primary" disabled={@objection is not none} on.click={session.advance()}>
-      if session.is_drafting { "Sign the treaty" } else { "Let 25 years pass" }
-    </button>
+    <div class="row">
+      if session.is_erupting {
+        <button class="ghost" on.click={session.end_eruption()}>"Skip"</button>
+      }
+      <button
+        class="primary"
+        disabled={@objection is not none or not session.is_open}
+        on.click={session.advance()}
+      >
+        if session.is_drafting { "Sign the treaty" } else { "Let 25 years pass" }
+      </button>
+    </div>
   </footer>
 }

@@ -94,10 +94,15 @@ fn has_room(cell: Cell, families: [Family]) -> Bool {
 
 // The nearest plot to a buried house that this flow spared.
 fn refuge(ruin: Cell, families: [Family], land: Island, flow: Flow) -> Cell {
-  var plots = grid.cells_near(center(ruin), 120.0).filter(cell => is_habitable(cell, land))
-  plots.sort_by(cell => distance(cell, ruin))
-  plots.first_where(cell => has_room(cell, families) and not flow.covers(cell))
-    else panic("the island is full")
+  for radius in [10.0, 25.0, 120.0] {
+    plots = grid.cells_near(center(ruin), radius).filter(cell => {
+      is_habitable(cell, land) and has_room(cell, families) and not flow.covers(cell)
+    })
+
+    if plots.min_by(cell => distance(cell, ruin)) is some(plot) { return plot }
+  }
+
+  panic("the island is full")
 }
 
 fn suits(trade: Trade, cell: Cell, land: Island) -> Bool {
