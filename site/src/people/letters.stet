@@ -1,0 +1,94 @@
+// The commissioner's post. Every fact in a letter comes from its writer's lot.
+import ../law/territory { Standing }
+import ./census { Grievance, Lot }
+import ./family { Family, FamilyId }
+import ./voices
+
+// Why a letter is written now. The post is sorted in this order.
+pub type Occasion = amendment | draft | eruption | rebuilding | arrival | old_trouble | relief
+
+pub data Letter { from: FamilyId, occasion: Occasion, grievance: Grievance? }
+
+// Everyone who has a grievance writes. So do newcomers, and those whose trouble the lava has ended.
+// `parents` and `parents_lots` are the generation before.
+pub fn after_eruption(
+  families: [Family],
+  lots: [Lot],
+  parents: [Family],
+  parents_lots: [Lot],
+) -> List<Letter> {
+  var post = List<Letter>()
+  for id, lot in lots {
+    grievance = lot.grievance()
+    occasion: Occasion = if id >= parents.size {
+      :arrival
+    } else if grievance is none {
+      if not was_lasting(parents_lots[id].grievance()) { continue }
+      :relief
+    } else if families[id].house != parents[id].house {
+      :rebuilding
+    } else if grievance == parents_lots[id].grievance() and was_lasting(grievance) {
+      :old_trouble
+    } else {
+      :eruption
+    }
+
+    post.push(Letter { from: id, occasion, grievance })
+  }
+
+  post.sorted_by(letter => (letter.grievance is none, Int(letter.occasion)))
+}
+
+// Being uprooted passes by itself, as the children grow up in the new country.
+fn was_lasting(grievance: Grievance?) -> Bool { grievance is not none and grievance != :uprooted }
+
+pub fn about_draft(lots: [Lot]) -> List<Letter> {
+  ids(lots)
+    .filter_map(id => Letter { from: id, occasion: :draft, grievance: try lots[id].grievance() })
+}
+
+// Those to whom an amendment gives a grievance that they didn't have write too.
+pub fn about_amendment(before: [Lot], after: [Lot]) -> List<Letter> {
+  ids(after).filter_map(id => {
+    grievance = try after[id].grievance()
+    if before[id].grievance() == grievance { return none }
+    Letter { from: id, occasion: :amendment, grievance }
+  })
+}
+
+fn ids(lots: [Lot]) -> List<FamilyId> { List.filled_by(lots.size, id => id) }
+
+pub fn Letter.text(self, writer: Family, lot: Lot, generation: Int) -> Text {
+  pick = @from + 3 * generation
+  news = match @grievance {
+    some(:parted) => "I sleep in {country(lot.house)}, and my {writer.trade.workplace} is abroad, in {country(lot.work)}. {voices.on_being_parted(writer.trade)}"
+    some(:uprooted) => "We are {lot.loyalty?.people else "islanders"}, and our house is in {country(lot.house)}. {voices.on_being_uprooted(pick)}"
+    some(:disputed(dispute)) =>
+      "Our house is disputed, because {dispute.reason}. {voices.on_being_disputed(dispute, pick)}"
+    none if @occasion == :relief =>
+      "We are at peace in {country(lot.house)}. {voices.on_being_relieved(pick)}"
+    none => "By your treaty, that puts us in {country(lot.house)}. {voices.on_being_new(pick)}"
+  }
+
+  "{@opening(generation)} {news}"
+}
+
+fn Letter.opening(self, generation: Int) -> Text {
+  match @occasion {
+    :amendment => "Consider what your amendment does to us."
+    :draft => "Consider what your draft does to us."
+    :eruption => "They say that not a word of the treaty has changed."
+    :rebuilding => "The lava took our house, and we have built again."
+    :arrival => "We have settled on land that was sea when the treaty was signed."
+    :old_trouble =>
+      "{family.head_for(@from, generation - 1)} bore this before me, and I bear it still."
+    :relief => "The mountain has ended the trouble that I was born to."
+  }
+}
+
+pub fn country(standing: Standing) -> Str {
+  match standing {
+    :held(republic) => republic.title
+    :disputed(_) => "disputed land"
+  }
+}

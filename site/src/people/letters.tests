@@ -1,0 +1,47 @@
+const west = Standing.held(:vesper)
+const east = Standing.held(:matin)
+
+const content = Lot { house: west, work: west, loyalty: :vesper }
+const parted = Lot { house: west, work: east, loyalty: :vesper }
+const uprooted = Lot { house: east, work: east, loyalty: :vesper }
+
+fn baker(house: Int = 0) -> Family {
+  Family { surname: "Alder", head: "Marta", trade: :baker, house, work: 9 }
+}
+
+fn senders(post: [Letter]) -> List<Text> {
+  post.map(letter => "{letter.from} {letter.occasion.name}")
+}
+
+test "the post has the aggrieved first, then newcomers and the relieved, and nobody else" {
+  before = [content, content, parted, parted, uprooted, content, uprooted]
+  now = [content, parted, parted, content, content, uprooted, uprooted, content]
+  families = List.filled_by(8, id => baker(house: if id == 5 { 77 } else { 0 }))
+  expect senders(after_eruption(families, now, List.filled(7, baker()), before))
+    == ["1 eruption", "6 eruption", "5 rebuilding", "2 old_trouble", "7 arrival", "3 relief"]
+}
+
+test "every family with a grievance writes once about it" (pairs: List<(Lot, Lot)>) {
+  (families, lots) = (List.filled(pairs.size, baker()), pairs.map(pair => pair.1))
+  post = after_eruption(families, lots, families, pairs.map(pair => pair.0))
+  for id, lot in lots {
+    complaints = post.filter(letter => letter.from == id).filter_map(letter => letter.grievance)
+    expect complaints.first() == lot.grievance() and complaints.size <= 1
+  }
+}
+
+test "only those whom an amendment gives a new grievance protest at it" {
+  expect senders(
+    about_amendment([content, parted, parted, parted], [parted, parted, content, uprooted])
+  ) == ["0 amendment", "3 amendment"]
+  expect senders(about_draft([content, parted])) == ["1 draft"]
+}
+
+test "a letter names the right countries" {
+  letter = Letter { from: 0, occasion: :old_trouble, grievance: :parted }
+  expect letter.text(baker(), parted, 1).starts_with(
+    "Marta bore this before me, and I bear it still. I sleep in Vesper, and my oven is abroad, in Matin."
+  )
+  expect Letter { ..letter, grievance: :uprooted }.text(baker(), uprooted, 1)
+    .contains("We are Vesperine, and our house is in Matin.")
+}
