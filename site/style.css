@@ -55,7 +55,9 @@ main { display: grid; grid-template-columns: minmax(0, 1fr) 430px; gap: 14px }
   border-radius: var(--radius);
   background: var(--paper);
 }
-.papers { flex: 1; min-height: 0; overflow-y: auto; padding: 14px 18px }
+.desk [role="tablist"] { flex: none; padding-inline: 18px }
+.desk [role="tab"] { gap: 6px }
+.papers { flex: 1; min-height: 0; margin: 0; overflow-y: auto; padding: 14px 18px }
 
 .preamble { margin-bottom: 12px; font: italic 1rem/1.35 var(--font-heading); color: var(--faint-ink) }
 

@@ -1,8 +1,6 @@
 // The Border Follows the Shore. The map is on the left, and the commissioner's desk on the right.
 import ./map/chart { Chart }
-import ./panels/articles { Articles }
-import ./panels/next_step { NextStep }
-import ./panels/tally { Tally }
+import ./panels/desk { Desk }
 
 view Page() {
   <div class="page light">
@@ -11,11 +9,7 @@ view Page() {
     </header>
     <main>
       <section class="map" aria-label="Map"><Chart/></section>
-      <section class="desk" aria-label="The commissioner’s desk">
-        <Tally/>
-        <div class="papers"><Articles/></div>
-        <NextStep/>
-      </section>
+      <Desk/>
     </main>
   </div>
 }

@@ -1,5 +1,5 @@
 import test_tabs { TestColor, css, open_tab, role, wait }
-import ./steps { color, has_line_at, pass, sign, tally }
+import ./steps { color, has_line_at, pass, sign, tally, turn_to }
 
 with test_tabs
 
@@ -10,18 +10,18 @@ test "the first screen has the island, and a draft that's ready to sign" {
   expect land.r > land.g > land.b
 
   expect tab.texts(css(".article h3")).size == 3 and tab.is_enabled("Sign the treaty")
-  expect tally(tab) == ["23 houses · 52% land", "1 house · 0% land", "16 houses · 48% land"]
+  expect tally(tab) == ["26 houses · 56% land", "0 houses · 0% land", "14 houses · 44% land"]
 }
 
 test "the line and the countries' colors follow the wording" {
   tab = open_tab("/")
-  expect has_line_at(tab, 92.0, 84.0) and not has_line_at(tab, 90.0, 105.0)
-  was_vesper = color(tab, "#politics", 92.5, 112.0)
+  expect has_line_at(tab, 96.0, 98.0) and not has_line_at(tab, 90.0, 103.0)
+  was_vesper = color(tab, "#politics", 108.0, 114.0)
   expect was_vesper.b > was_vesper.r
 
   tab.type("Phrase of Article III", "Due south to the sea")
-  expect has_line_at(tab, 90.0, 105.0) and not has_line_at(tab, 92.0, 84.0)
-  now_matin = color(tab, "#politics", 92.5, 112.0)
+  expect has_line_at(tab, 90.0, 103.0) and not has_line_at(tab, 96.0, 98.0)
+  now_matin = color(tab, "#politics", 108.0, 114.0)
   expect now_matin.r > now_matin.b
 }
 
@@ -49,12 +49,13 @@ test "a draft that the republics won't sign says why" {
 test "amending one article locks the others, until it's withdrawn" {
   tab = open_tab("/")
   sign(tab)
+  tab.click("Amend an article")
   before = tally(tab)
   expect tab.count(css("select.phrase")) == 3 and tab.count(css(".article button")) == 0
 
-  tab.type("Landmark in Article III", "the Merrow")
+  tab.type("Landmark in Article III", "the Sorrel")
   expect tab.count(css("select.phrase")) == 1 and tally(tab) != before
-  expect tab.texts(css("del")) == ["Lastly it runs along the Sorrel to its mouth."]
+  expect tab.texts(css("del")) == ["Lastly it runs along the Wend to its mouth."]
 
   tab.click("Withdraw the amendment")
   expect tab.count(css("select.phrase")) == 3 and tally(tab) == before
@@ -63,25 +64,27 @@ test "amending one article locks the others, until it's withdrawn" {
 test "a lost cape flags its article, which keeps the name until another is picked" {
   tab = open_tab("/")
   sign(tab)
-  pass(tab, 2)
-  expect tab.count(css(".flagged")) == 0 and has_line_at(tab, 90.0, 75.0)
+  expect tab.texts(css("[role=tab]"))[0] == "Treaty"
 
   pass(tab, 1)
+  turn_to(tab, "Treaty")
+  expect tab.has_text(css("[role=tablist]"), "flagged")
   expect tab.texts(css(".flagged .trouble")) == [
-    "Flagged. Cape Thrift was swallowed by new coast in 1883. No line is drawn here, and nothing takes its place.",
+    "Flagged. Cape Mercy was swallowed by new coast in 1833. No line is drawn here, and nothing takes its place.",
   ]
-  expect tab.texts(css("select.lost option:checked")) == ["Cape Thrift (lost)"]
-  expect tally(tab)[1] == "6 houses · 10% land"
-  expect List.filled_by(12, i => 89.0 + F64(i) / 2.0).all(x => not has_line_at(tab, x, 69.0))
+  expect tab.texts(css("select.lost option:checked")) == ["Cape Mercy (lost)"]
+  expect tally(tab)[1] == "7 houses · 12% land"
+  expect List.filled_by(12, i => 87.0 + F64(i) / 2.0).all(x => not has_line_at(tab, x, 69.0))
 
-  tab.type("Second landmark in Article I", "Black Head")
+  tab.type("Second landmark in Article I", "Clinker Point")
   expect tab.count(css(".trouble")) == 0 and tab.count(css("select.lost")) == 0
-  expect List.filled_by(12, i => 89.0 + F64(i) / 2.0).any(x => has_line_at(tab, x, 69.0))
+  expect List.filled_by(12, i => 87.0 + F64(i) / 2.0).any(x => has_line_at(tab, x, 69.0))
 }
 
 test "a reload keeps the year and the amendment, and a second tab follows them" {
   tab = open_tab("/")
   sign(tab)
+  turn_to(tab, "Treaty")
   tab.type("Phrase of Article III", "Due south to the sea")
   other = open_tab("/")
   tab.reload()

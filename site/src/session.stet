@@ -1,13 +1,13 @@
 // The page's state: the saved commission, and all that follows from it.
 import storage
+import ./attention
 import ./history
-import ./law/border { Leg }
 import ./law/commission as commissions { Commission }
 import ./law/treaty { Treaty }
-import ./settlement
+import ./settlement { Settlement }
 
 // On this island, the first eruption comes between the baker and her oven.
-const first_island = 63
+const first_island = 639
 
 const flowing_ms = 4200.0
 
@@ -32,14 +32,22 @@ live past_lots = settlement.chronicle(@past_wordings, @eras)
 pub live generation = @commission.generation()
 pub live era = era_on_show()
 pub live wording = @commission.wordings[@generation]
-pub live settled = Frozen.of(settlement.settle(@wording, @era, @past_lots[..@generation]))
+pub live settled = settle(@wording, @era, @generation)
 pub live amended = @commission.amended(@generation)
 
-// The border as the generation before left it.
-pub live former_legs = if @generation == 0 {
-  List<Leg>()
+// How things stood before this generation's amendment, and at the end of the generation before.
+live inherited_wording = @commission.wordings[max(@generation - 1, 0)]
+
+pub live inherited = if @amended is none {
+  @settled
 } else {
-  border.trace(@commission.inherited(@generation), @eras[@generation - 1].land)
+  settle(@inherited_wording, @era, @generation)
+}
+
+pub live former = if @generation == 0 {
+  none
+} else {
+  some(settle(@inherited_wording, @eras[@generation - 1], @generation - 1))
 }
 
 pub live is_erupting = @eruption_progress is not none
@@ -48,6 +56,10 @@ live poured = @eruption_progress.map(progress => min(progress, 1.0))
 // Whether the wording on show can be worked on.
 pub live is_open = not @commission.is_closed and not @is_erupting
 pub live is_drafting = @commission.generation() == 0
+
+fn settle(words: Treaty, when: history.Era, generations_before: Int) -> Frozen<Settlement> {
+  Frozen.of(settlement.settle(words, when, @past_lots[..generations_before]))
+}
 
 fn era_on_show() -> Frozen<history.Era> {
   share = @poured else return @eras[@generation]
@@ -63,10 +75,11 @@ pub fn reword(proposed: Treaty?) {
   change(it => _ = it.reword(new_wording))
 }
 
-pub fn withdraw_amendment() { reword(copy @commission.inherited(@generation)) }
+pub fn withdraw_amendment() { reword(@inherited_wording) }
 
 pub fn advance() {
   change(it => it.advance())
+  attention.turn_to(:letters)
   if not @commission.is_closed and not Window.matches_media("(prefers-reduced-motion: reduce)") {
     @eruption_progress = 0.0
   }

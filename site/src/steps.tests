@@ -1,4 +1,4 @@
-// What the page tests do again and again. They all play on the first island, number 63.
+// What the page tests do again and again. They all play on the first island, number 639.
 import test_tabs { BrowserTab, TestColor, css }
 import ./land/grid { Point }
 
@@ -6,6 +6,8 @@ pub fn sign(tab: BrowserTab) {
   tab.click("Sign the treaty")
   tab.click("Skip")
 }
+
+pub fn turn_to(tab: BrowserTab, paper: Str) { tab.click(css("[role=tab]", showing: paper)) }
 
 pub fn pass(tab: BrowserTab, generations: Int) {
   for _ in 0..generations {

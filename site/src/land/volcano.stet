@@ -29,13 +29,13 @@ pub fn plan(land: Island, number: Int, index: Size, year: Int) -> Flow {
   outward = heading((if number % 2 == 1 { flank } else { 180.0 - flank }).to_radians())
 
   // The first vent opens below the springs, so that it bends a stream and doesn't end it.
-  from_peak = if index == 0 { 21.0 } else { 9.0 + 13.0 * rng.float() }
-  vent = cell_at(middle + outward * from_peak)
+  from_peak = if index == 0 { 19.0 } else { 9.0 + 13.0 * rng.float() }
+  vent = weak_spot(land, middle + outward * from_peak)
 
   var tongues = List.filled_by(tongue_count, _ => Tongue {
     at: center(vent),
     direction: outward,
-    lean: 0.5 * (rng.float() - 0.5),
+    lean: 0.7 * (rng.float() - 0.5),
     steps_at_sea: 3 + rng.below(11),
   })
 
@@ -48,6 +48,18 @@ pub fn plan(land: Island, number: Int, index: Size, year: Int) -> Flow {
   }
 
   Flow { year, vent, lobes }
+}
+
+// The rock is thinnest where water has cut it, so a vent opens in a stream's bed if one is near.
+// That's what turns the stream aside.
+fn weak_spot(land: Island, near: Point) -> Cell {
+  streams = land.landmarks.filter(mark => mark.kind == :stream and mark.stands())
+  beds = streams.flat_map(mark => {
+    land.stream(mark).filter(cell => grid.distance(cell, mark.site) > 4.0)
+  })
+
+  nearest = beds.min_by(cell => center(cell).distance_to(near)) else return cell_at(near)
+  if center(nearest).distance_to(near) < 8.0 { nearest } else { cell_at(near) }
 }
 
 // Takes one step, and returns the lobe that it leaves. A tongue that has stopped leaves none.

@@ -17,7 +17,7 @@ pub fn Republic.other(self) -> Republic {
 
 pub table Dispute | reason: Str {
   on_the_line     | "the border runs through it"
-  in_the_gap      | "it lies where a flagged clause leaves the border undrawn"
+  in_the_gap      | "a flagged article leaves the border undrawn there"
   cut_off         | "the border cuts it off from both ports"
   claimed_by_both | "both ports are on its side of the border"
 }

@@ -25,13 +25,13 @@ pub view Chart() {
   }
 
   task paint_politics {
-    restart on session.era, session.settled, session.former_legs
+    restart on session.era, session.settled, session.former
 
     await next_draw()
     pen = pen_for("canvas#politics") else return
-    countries.paint(pen, session.settled, session.former_legs, session.era.land)
-    places.paint(pen, session.era, session.settled.lots, 1.0)
+    countries.paint(pen, session.settled, session.former?.legs else [], session.era.land)
     lettering.paint(pen, session.era, session.settled.legs, 1.0)
+    places.paint(pen, session.era, session.settled.lots, 1.0)
   }
 
   task paint_fire {

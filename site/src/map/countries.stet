@@ -30,13 +30,11 @@ pub fn paint(pen: Pen, settled: Settlement, former: [Leg], land: Island) {
   for republic in Republic.all {
     country = region(settled.standings, land.ground, standing => standing == :held(republic))
     tint(pen, country, color_of(republic))
+    paint_former_border(pen, former, country)
   }
 
   hatch(pen, region(settled.standings, land.ground, standing => standing is :disputed(_)))
   pen.restore()
-
-  stroke(pen, border_line(former), "#fffaf070", 3.4)
-  stroke(pen, border_line(former), "{sheet.ink}a8", 1.1)
 
   // The streams go between the border's halo and its dashes, so that one that it follows still
   // shows.
@@ -88,6 +86,15 @@ fn tint(pen: Pen, country: Path2D, color: Str) {
   pen.clip(country, :nonzero)
   fill(pen, country, "{color}2c")
   for thickness in [30.0, 20.0, 12.0] { stroke(pen, country, "{color}20", thickness) }
+  pen.restore()
+}
+
+// It's kept off disputed land, where it could be taken for a line that fills the gap.
+fn paint_former_border(pen: Pen, former: [Leg], country: Path2D) {
+  pen.save()
+  pen.clip(country, :nonzero)
+  stroke(pen, border_line(former), "#fffaf0a0", 3.6)
+  stroke(pen, border_line(former), "{sheet.ink}b0", 1.2)
   pen.restore()
 }
 

@@ -62,10 +62,14 @@ fn Scribe.write_country(edit self, republic: Republic, port: Cell) {
 fn Scribe.write_beside(edit self, text: Str, style: Style, site: Cell) {
   half_width = @measure(text, style) / 2.0
   outward = (grid.center(site) - middle).bearing()
-  spots = [0.0, 0.6, -0.6, 1.2, -1.2, 1.8, -1.8, 2.4, -2.4, 3.1].map(turn => {
+  spots = List.filled_by(16, i => {
+    turn = F64((i + 1) / 2) * if i % 2 == 0 { 0.4 } else { -0.4 }
     way = heading(outward + turn)
     sideways = (1.5 * way.x).clamp(-1.0, 1.0) * (half_width + 15.0 * @size)
-    Spot { at: place_cell(site) + Point { x: sideways, y: 17.0 * @size * way.y } }
+    Spot {
+      at: place_cell(site)
+        + Point { x: sideways, y: (15.0 * @size) * (1.4 * way.y).clamp(-1.0, 1.0) },
+    }
   })
 
   @write(text, style, spots)

@@ -38,3 +38,5 @@ option:enabled { color: var(--ink) }
 
 .former { display: grid; justify-items: start; gap: 4px; margin-top: 6px; font-size: 0.85rem }
 .former del { font: 0.95rem/1.3 var(--font-heading); color: var(--faint-ink) }
+
+.omen { margin-top: 8px; font: italic 0.95rem var(--font-heading); color: #9a3a10 }

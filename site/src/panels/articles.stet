@@ -1,5 +1,6 @@
 // The treaty, as sentences that can be reworded in place.
 import icons { Icon }
+import ../gazette
 import ../land/grid { Cell }
 import ../land/landmark { LandmarkId }
 import ../law/border { Leg }
@@ -22,6 +23,11 @@ pub view Articles() {
       <Icon name={icons.plus}/>"Add an article"
     </button>
   }
+  if session.is_open and session.eras.get(session.generation + 1) is some(next) {
+    <p class="omen">
+      "Smoke is rising from the {gazette.flank(next.flows[session.generation].vent)} flank."
+    </p>
+  }
 }
 
 fn preamble() -> Str {
@@ -30,6 +36,10 @@ fn preamble() -> Str {
   }
 
   if not session.is_open { return "The treaty as it stood in this year." }
+  if session.amended is not none {
+    return "This generation has had its one amendment. Withdraw it to amend another article instead."
+  }
+
   if not session.is_drafting {
     return "This generation may amend one article, or leave the words alone."
   }

@@ -9,6 +9,12 @@ pub data Lot { house: Standing, work: Standing, loyalty: Republic? }
 // A family is uprooted if its house is outside its own country, and parted if its work is abroad.
 pub type Grievance = disputed(Dispute) | uprooted | parted
 
+pub table Grievance.label(self) -> Str {
+  :disputed(_) => "Disputed house"
+  :uprooted    => "Wrong country"
+  :parted      => "Work abroad"
+}
+
 pub fn Lot.grievance(self) -> Grievance? {
   // A family is at peace just when it has its country, and no frontier on the way to work.
   claim (result is none) == any country: Republic {

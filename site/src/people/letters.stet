@@ -27,7 +27,7 @@ pub fn after_eruption(
       :relief
     } else if families[id].house != parents[id].house {
       :rebuilding
-    } else if grievance == parents_lots[id].grievance() and was_lasting(grievance) {
+    } else if is_inherited(lot, parents_lots[id]) {
       :old_trouble
     } else {
       :eruption
@@ -36,11 +36,18 @@ pub fn after_eruption(
     post.push(Letter { from: id, occasion, grievance })
   }
 
-  post.sorted_by(letter => (letter.grievance is none, Int(letter.occasion)))
+  post.sorted_by(letter => {
+    (letter.grievance is none, Int(letter.occasion), Int(families[letter.from].trade))
+  })
 }
 
 // Being uprooted passes by itself, as the children grow up in the new country.
 fn was_lasting(grievance: Grievance?) -> Bool { grievance is not none and grievance != :uprooted }
+
+// Work that's abroad may have been the lesser of the parents' troubles, but they had it too.
+fn is_inherited(lot: Lot, parents: Lot) -> Bool {
+  lot.house == parents.house and (lot.grievance() != :parted or lot.work == parents.work)
+}
 
 pub fn about_draft(lots: [Lot]) -> List<Letter> {
   ids(lots)
@@ -77,7 +84,7 @@ fn Letter.opening(self, generation: Int) -> Text {
   match @occasion {
     :amendment => "Consider what your amendment does to us."
     :draft => "Consider what your draft does to us."
-    :eruption => "They say that not a word of the treaty has changed."
+    :eruption => "The lava has not altered one word of the treaty, and yet see what it has done."
     :rebuilding => "The lava took our house, and we have built again."
     :arrival => "We have settled on land that was sea when the treaty was signed."
     :old_trouble =>

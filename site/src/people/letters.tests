@@ -14,7 +14,7 @@ fn senders(post: [Letter]) -> List<Text> {
 }
 
 test "the post has the aggrieved first, then newcomers and the relieved, and nobody else" {
-  before = [content, content, parted, parted, uprooted, content, uprooted]
+  before = [content, content, parted, parted, uprooted, content, Lot { ..content, loyalty: :matin }]
   now = [content, parted, parted, content, content, uprooted, uprooted, content]
   families = List.filled_by(8, id => baker(house: if id == 5 { 77 } else { 0 }))
   expect senders(after_eruption(families, now, List.filled(7, baker()), before))

@@ -3,24 +3,24 @@ import ../law/territory { Dispute }
 import ./family { Trade }
 
 pub table on_being_parted(trade: Trade) -> Str {
-  :baker => "I cross at four each morning with the dough, and come home with loaves that are imports. The customs officer has grown stout."
-  :fisher => "The herring are foreign when I land them, and contraband by the time I have carried them to my own table."
-  :goatherd => "Each goat needs a passport, and each goat has eaten it."
-  :teacher => "I must teach that our side lost the war. At home in the evening I remember that we won."
-  :beekeeper => "The bees cross forty times a day without papers. I am fined for every one that the sentry can count."
-  :vintner => "It is the same sour wine as ever, but now that it is imported my neighbors call it distinguished."
-  :smith => "I carried a new scythe home on Tuesday, and it was reported in both capitals as an invasion."
-  :salter => "There is a duty on salt going out and a duty on salt coming in. I am searched so often that I have stopped sweating."
-  :potter => "My jugs are taxed as earth on the way there, and as art on the way back."
+  :baker       => "I cross at four each morning with the dough, and come home with loaves that are imports. The customs officer has grown stout."
+  :fisher      => "The herring are foreign when I land them, and contraband by the time I have carried them to my own table."
+  :goatherd    => "Each goat needs a passport, and each goat has eaten it."
+  :teacher     => "I must teach that our side lost the war. At home in the evening I remember that we won."
+  :beekeeper   => "The bees cross forty times a day without papers. I am fined for every one that the sentry can count."
+  :vintner     => "It is the same sour wine as ever, but now that it is imported my neighbors call it distinguished."
+  :smith       => "I carried a new scythe home on Tuesday, and it was reported in both capitals as an invasion."
+  :salter      => "There is a duty on salt going out and a duty on salt coming in. I am searched so often that I have stopped sweating."
+  :potter      => "My jugs are taxed as earth on the way there, and as art on the way back."
   :gravedigger => "Nobody on our lane can be buried without an exit visa, and they must apply in person."
-  :innkeeper => "Whoever orders a second bottle must wait while I emigrate."
-  :weaver => "I wove both republics’ flags this spring, and have been arrested for smuggling each of them."
-  :doctor => "My license is good only on the side where I keep no medicines. Please ask people to fall ill accordingly."
-  :astronomer => "I am told that the moon, seen from there, is a state secret, and that I may not bring it home in my notes."
+  :innkeeper   => "Whoever orders a second bottle must wait while I emigrate."
+  :weaver      => "I wove both republics’ flags this spring, and have been arrested for smuggling each of them."
+  :doctor      => "My license is good only on the side where I keep no medicines. Please ask people to fall ill accordingly."
+  :astronomer  => "I am told that the moon, seen from there, is a state secret, and that I may not bring it home in my notes."
 }
 
 const uprooted_remarks: [Str] = [
-  "Nobody has moved so much as a chair, and yet the children must learn another anthem.",
+  "The children must learn another anthem, and this one has a high note in it.",
   "Our savings are in the wrong coins, and the portrait over the stove is now of the enemy.",
   "Grandmother swore that she would die before she left her country. She is very cross to have done it in her sleep.",
   "My brother has been called up by both armies, and asks which of himself he is to fight.",
@@ -81,5 +81,6 @@ pub fn on_being_disputed(dispute: Dispute, pick: Int) -> Str {
     :cut_off => cut_off_remarks
     :claimed_by_both => claimed_by_both_remarks
   }
+
   remarks[pick % remarks.size]
 }

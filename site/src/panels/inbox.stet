@@ -1,0 +1,56 @@
+// The news of the latest eruption, and the letters that it brought.
+import icons { Icon }
+import ../attention
+import ../law/treaty { article }
+import ../people/letters { Letter }
+import ../post
+import ../session
+
+pub view Inbox() {
+  if not post.news.is_empty() { <Gazette/> }
+  if post.all.is_empty() {
+    <p class="preamble">"There are no letters. Nobody has anything to complain of."</p>
+  }
+  for letter in post.all key (letter.from, letter.occasion) { <Envelope letter={letter}/> }
+}
+
+view Gazette() {
+  <section class="gazette">
+    <h2>"The eruption of {session.era.year}"</h2>
+    <ul>
+      for item in post.news { <li>{item}</li> }
+    </ul>
+    for position, leg in session.settled.legs key position {
+      if leg is :flagged(_) {
+        <p class="warning-line">
+          <Icon name={icons.flag}/>"{article(position)} is flagged, since it names what is gone."
+        </p>
+      }
+    }
+    if session.is_open {
+      <button class="small" on.click={attention.turn_to(:treaty)}>
+        <Icon name={icons.feather}/>"Amend an article"
+      </button>
+    }
+  </section>
+}
+
+view Envelope(letter: Letter) {
+  live is_on_new_words = letter.occasion is :amendment | :draft
+  live lots = if @is_on_new_words { session.settled.lots } else { session.inherited.lots }
+
+  writer = session.era.families.get(letter.from) else return
+  lot = @lots.get(letter.from) else return
+
+  <article class="letter" class.answered={post.is_answered(letter)}>
+    <p class="body">"Commissioner, "<br/>{letter.text(writer, lot, session.generation)}</p>
+    <footer>
+      <span class="signature">"{writer.full_name()}, {writer.trade.title}"</span>
+      if post.is_answered(letter) {
+        <span class="badge success">"Put right by your amendment"</span>
+      } else if letter.grievance is some(grievance) {
+        <span class="badge danger">{grievance.label()}</span>
+      }
+    </footer>
+  </article>
+}

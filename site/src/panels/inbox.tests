@@ -1,0 +1,40 @@
+import test_tabs { css, open_tab }
+import ../steps { sign, turn_to }
+
+with test_tabs
+
+test "a draft draws a letter from each family that isn't at peace with it" {
+  tab = open_tab("/")
+  turn_to(tab, "Letters")
+  expect tab.texts(css(".peace strong")) == ["34 of 40"] and tab.count(css(".letter")) == 6
+  expect tab.count(css(".gazette")) == 0
+}
+
+test "the first eruption brings news, and a letter from the baker whose oven is abroad" {
+  tab = open_tab("/")
+  sign(tab)
+  expect tab.texts(css(".gazette li")) == [
+    "Lava from the south flank built 92 hectares of new land.",
+    "It buried 4 houses, and everyone got out.",
+    "The Wend meets the sea 2,800 meters from its old mouth.",
+    "New on the map: Red Hill and Cape Ember.",
+    "The same words now give Matin 151 hectares of what was Vesper.",
+  ]
+  expect tab.texts(css(".letter"))[0]
+    .contains("I sleep in Vesper, and my oven is abroad, in Matin.")
+  expect tab.texts(css(".peace strong")) == ["35 of 42"] and tab.count(css(".letter .danger")) == 7
+}
+
+test "an amendment marks the letters that it answers, and draws protests of its own" {
+  tab = open_tab("/")
+  sign(tab)
+  turn_to(tab, "Treaty")
+  tab.type("Landmark in Article III", "the Linnet")
+  turn_to(tab, "Letters")
+
+  answered = tab.count(css(".answered"))
+  protests = tab.count(css(".letter"), showing: "your amendment does")
+  expect answered == 7 and protests > 0
+  expect tab.count(css(".letter")) == 9 + protests
+  expect tab.texts(css(".peace strong")) == ["{35 + answered - protests} of 42"]
+}

@@ -1,0 +1,39 @@
+// The letters and the news of the generation on show.
+import ./gazette
+import ./people/letters { Letter }
+import ./session
+
+// The letters that an eruption brings stay as they were written, whatever is amended afterward.
+live eruption_letters = after_eruption()
+
+pub live amendment_letters = if session.amended is none {
+  List<Letter>()
+} else {
+  letters.about_amendment(session.inherited.lots, session.settled.lots)
+}
+
+pub live all = if session.generation == 0 {
+  letters.about_draft(session.settled.lots)
+} else {
+  @amendment_letters + @eruption_letters
+}
+
+pub live news = latest_news()
+
+fn after_eruption() -> List<Letter> {
+  former = session.former else return []
+  if session.is_erupting { return [] }
+  parents = session.eras[session.generation - 1].families
+  letters.after_eruption(session.era.families, session.inherited.lots, parents, former.lots)
+}
+
+fn latest_news() -> List<Text> {
+  former = session.former else return []
+  if session.is_erupting { return [] }
+  gazette.news(session.eras[session.generation - 1], session.era, former, session.inherited)
+}
+
+// Whether the amendment has brought the writer of a complaint peace.
+pub fn is_answered(letter: Letter) -> Bool {
+  letter.grievance is not none and session.settled.lots[letter.from].grievance() is none
+}
