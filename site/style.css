@@ -21,6 +21,9 @@
 .matin { --flag: #d98a0b; --flag-ink: #8a5400 }
 .disputed { --flag: var(--hatching); --flag-ink: var(--alarm) }
 
+.flag { color: var(--flag-ink); white-space: nowrap }
+.flag::before { content: ""; display: inline-block; width: 0.7em; height: 0.7em; margin-right: 0.4em; background: var(--flag) }
+
 body { background: var(--desk) }
 :where(h1, h2, h3, p) { margin: 0 }
 
@@ -42,10 +45,8 @@ body { background: var(--desk) }
 
 main { display: grid; grid-template-columns: minmax(0, 1fr) 430px; gap: 14px }
 
-/* The map is as large as fits, both ways. */
-.map { container-type: size; display: grid; place-content: center }
-.map > * { width: min(100cqw, (100cqh - 30px) * 1.2) }
-.chart { display: grid }
+.chart { display: grid; width: 100% }
+.chart.over-house { cursor: pointer }
 .chart canvas { grid-area: 1 / 1; width: 100% }
 
 .desk {
@@ -59,12 +60,13 @@ main { display: grid; grid-template-columns: minmax(0, 1fr) 430px; gap: 14px }
 .desk [role="tab"] { gap: 6px }
 .papers { flex: 1; min-height: 0; margin: 0; overflow-y: auto; padding: 14px 18px }
 
+.papers table { --row-background: var(--paper); font-size: 0.86rem }
+.papers :is(td, th) { height: 32px; padding: 2px 4px; white-space: nowrap }
+
 .preamble { margin-bottom: 12px; font: italic 1rem/1.35 var(--font-heading); color: var(--faint-ink) }
 
 @media (max-width: 860px) {
   .page { height: auto; max-width: none; padding: 8px }
   main { grid-template-columns: minmax(0, 1fr) }
-  .map { container-type: normal; display: block }
-  .map > * { width: 100% }
   .papers { padding-inline: 12px }
 }

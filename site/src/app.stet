@@ -1,6 +1,6 @@
 // The Border Follows the Shore. The map is on the left, and the commissioner's desk on the right.
-import ./map/chart { Chart }
 import ./panels/desk { Desk }
+import ./panels/map_table { MapTable }
 
 view Page() {
   <div class="page light">
@@ -8,7 +8,7 @@ view Page() {
       <h1>"The Border Follows the Shore"</h1>
     </header>
     <main>
-      <section class="map" aria-label="Map"><Chart/></section>
+      <MapTable/>
       <Desk/>
     </main>
   </div>

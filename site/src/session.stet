@@ -50,6 +50,12 @@ pub live former = if @generation == 0 {
   some(settle(@inherited_wording, @eras[@generation - 1], @generation - 1))
 }
 
+// Every family's lot in each generation, up to the one on show.
+pub live lots_so_far = @past_lots[..@generation] + [@settled.lots]
+
+// Where the mountain is smoking, which is where it will next break out.
+pub live next_vent = @eras.get(@generation + 1).map(next => next.flows[@generation].vent)
+
 pub live is_erupting = @eruption_progress is not none
 live poured = @eruption_progress.map(progress => min(progress, 1.0))
 

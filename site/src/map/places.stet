@@ -55,7 +55,9 @@ fn paint_house(pen: Pen, one: Family, lot: Lot, size: F64) {
 pub fn paint_walk_to_work(pen: Pen, one: Family, lot: Lot) {
   walk = sheet.line([grid.center(one.house), grid.center(one.work)])
   stroke(pen, walk, "#fffaf0c8", 3.5)
-  stroke(pen, walk, alarm, 1.5, dashes: [2.0, 3.0])
+  stroke(pen, walk, if lot.grievance() == :parted { alarm } else { sheet.ink }, 1.5, dashes: [
+    2.0, 3.0,
+  ])
 
   workplace = sheet.circle(place_cell(one.work), 3.2)
   fill(pen, workplace, color_for(lot.work))

@@ -1,5 +1,6 @@
 // The treaty, as sentences that can be reworded in place.
 import icons { Icon }
+import ../attention
 import ../gazette
 import ../land/grid { Cell }
 import ../land/landmark { LandmarkId }
@@ -23,10 +24,8 @@ pub view Articles() {
       <Icon name={icons.plus}/>"Add an article"
     </button>
   }
-  if session.is_open and session.eras.get(session.generation + 1) is some(next) {
-    <p class="omen">
-      "Smoke is rising from the {gazette.flank(next.flows[session.generation].vent)} flank."
-    </p>
+  if session.is_open and session.next_vent is some(vent) {
+    <p class="omen">"Smoke is rising from the {gazette.flank(vent)} flank."</p>
   }
 }
 
@@ -51,7 +50,15 @@ view Article(position: Int, clause: Clause, leg: Leg) {
   live can_change = session.can_change(position)
   live is_amended = session.amended == position
 
-  <li class="article" class.flagged={leg is :flagged(_)} class.amended={@is_amended}>
+  <li
+    class="article"
+    class.flagged={leg is :flagged(_)}
+    class.amended={@is_amended}
+    on.pointerenter={attention.point_out(:article(position))}
+    on.pointerleave={attention.point_out(none)}
+    on.focusin={attention.point_out(:article(position))}
+    on.focusout={attention.point_out(none)}
+  >
     <header>
       <h3>{article(position)}</h3>
       if @can_change {

@@ -6,12 +6,13 @@ import ../session
 import ./articles { Articles }
 import ./inbox { Inbox }
 import ./next_step { NextStep }
+import ./register { Register }
 import ./tally { Tally }
 
 pub view Desk() {
   // Only the treaty is shown during an eruption, since the rest isn't known until it's over.
   live paper = if session.is_erupting { Paper.treaty } else { attention.paper }
-  live closed_tabs: List<Int> = if session.is_erupting { [1] } else { [] }
+  live closed_tabs: List<Int> = if session.is_erupting { [1, 2] } else { [] }
   live is_flagged = session.settled.legs.any(leg => leg is :flagged(_))
 
   <section class="desk" aria-label="The commissioner’s desk">
@@ -34,6 +35,7 @@ pub view Desk() {
             "Letters"
             if not post.all.is_empty() { <span class="badge">"{post.all.size}"</span> }
           }
+          :families => "Families"
         }
       }
     </tabs.Tabs>
@@ -41,6 +43,7 @@ pub view Desk() {
       match @paper {
         :treaty => <Articles/>
         :letters => <Inbox/>
+        :families => <Register/>
       }
     </tabs.Panel>
     <NextStep/>

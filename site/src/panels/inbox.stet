@@ -5,6 +5,7 @@ import ../law/treaty { article }
 import ../people/letters { Letter }
 import ../post
 import ../session
+import ./register { FamilyLink }
 
 pub view Inbox() {
   if not post.news.is_empty() { <Gazette/> }
@@ -42,10 +43,17 @@ view Envelope(letter: Letter) {
   writer = session.era.families.get(letter.from) else return
   lot = @lots.get(letter.from) else return
 
-  <article class="letter" class.answered={post.is_answered(letter)}>
+  <article
+    class="letter"
+    class.answered={post.is_answered(letter)}
+    on.pointermove={attention.point_out(:family(letter.from))}
+    on.pointerleave={attention.point_out(none)}
+  >
     <p class="body">"Commissioner, "<br/>{letter.text(writer, lot, session.generation)}</p>
     <footer>
-      <span class="signature">"{writer.full_name()}, {writer.trade.title}"</span>
+      <span class="signature">
+        <FamilyLink id={letter.from}>"{writer.full_name()}, {writer.trade.title}"</FamilyLink>
+      </span>
       if post.is_answered(letter) {
         <span class="badge success">"Put right by your amendment"</span>
       } else if letter.grievance is some(grievance) {

@@ -1,0 +1,23 @@
+/* The map is as large as fits, both ways, with room for the key. */
+.map { container-type: size; display: grid; justify-content: center; align-content: start }
+.sheet { position: relative; width: min(100cqw, (100cqh - 44px) * 1.2) }
+
+.key {
+  display: flex;
+  flex-wrap: wrap;
+  justify-content: center;
+  gap: 2px 16px;
+  margin: 8px 0 0;
+  padding: 0;
+  list-style: none;
+  font-size: 0.76rem;
+  color: #d9d2bf;
+}
+.key li { display: flex; align-items: center; gap: 5px }
+svg { width: 26px; border-radius: 2px; background: #d5ccae; fill: none; stroke: var(--ink) }
+.alarm { stroke: var(--alarm); stroke-width: 1.4 }
+
+@media (max-width: 860px) {
+  .map { container-type: normal; display: block }
+  .sheet { width: 100% }
+}

@@ -1,0 +1,96 @@
+import test_tabs { BrowserTab, TestColor, css, open_tab }
+import ../history
+import ../land/grid { Cell, center }
+import ../steps { color, pass, pixel, sign, tally, turn_to }
+
+with test_tabs
+
+fn country_by_color(tab: BrowserTab, house: Cell) -> Str {
+  match color(tab, "#politics", center(house).x, center(house).y + 0.2) {
+    TestColor { r: 125, g: 75, b: 176, .. } => "Vesper"
+    TestColor { r: 217, g: 138, b: 11, .. } => "Matin"
+    TestColor { r: 255, g: 255, b: 255, .. } => "Disputed"
+    else => "something else"
+  }
+}
+
+fn click_house(tab: BrowserTab, house: Cell) {
+  at = pixel(tab, center(house))
+  tab.point_at(css(".chart"), at.x, at.y)
+  tab.pointer_down()
+  tab.pointer_up()
+}
+
+test "every house on the map is in the register once, under the country of its color" {
+  set_time_limit(120s)
+  tab = open_tab("/")
+  sign(tab)
+  pass(tab, 1)
+  turn_to(tab, "Families")
+  tab.resize(1280, 2400)
+
+  rows = tab.texts(css("tbody tr"))
+  families = history.unfold(639)[2].families
+  countries = families.map(one => "{country_by_color(tab, one.house)}")
+  expect rows.size == 44 and families.size == 44
+  for id, one in families {
+    expect rows.count(row => row.starts_with("{one.surname}, {one.trade.title} {countries[id]}"))
+      == 1
+  }
+
+  for i, name in ["Vesper", "Disputed", "Matin"] {
+    expect tally(tab)[i].starts_with("{countries.count(it => it == name)} houses")
+  }
+
+  listed = tab.texts(css(".disputed-houses button"))
+  expect listed == List
+    .filled_by(44, id => id)
+    .filter(id => countries[id] == "Disputed")
+    .map(id => families[id].surname)
+  expect tab.texts(css(".disputed-houses li"))[..2] == [
+    "Pike: the border runs through it.",
+    "Bruna: a flagged article leaves the border undrawn there.",
+  ]
+}
+
+test "the register says so when no house is disputed" {
+  tab = open_tab("/")
+  turn_to(tab, "Families")
+  expect tab.is_visible("None. Every house has a country.")
+}
+
+test "a click on a house opens its story, which follows an amendment, and a click on the sea closes it" {
+  tab = open_tab("/")
+  sign(tab)
+  smith = history.unfold(639)[1].families.first_where(one => one.surname == "Larkin")
+    else panic("he's missing")
+  click_house(tab, smith.house)
+  expect tab.texts(css(".family-card h2")) == ["Anselm Larkin, smith"]
+  expect tab.texts(css(".family-card .flag")) == ["Vesper", "Matin"]
+  expect tab.is_visible("Lives in Matin, but is loyal to Vesper.")
+
+  turn_to(tab, "Treaty")
+  tab.type("Landmark in Article III", "the Linnet")
+  expect tab.texts(css(".family-card .flag")) == ["Vesper", "Vesper"]
+
+  click_house(tab, 140 * 180 + 40)
+  expect tab.count(css(".family-card")) == 0
+}
+
+test "a house can be clicked when the map is zoomed" {
+  tab = open_tab("/")
+  tab.click("Zoom in")
+  test_tabs.wait(1s)
+  nearest = history.unfold(639)[0].families
+      .min_by(one => center(one.house).distance_to(grid.middle))
+    else panic("there's nobody")
+  click_house(tab, nearest.house)
+  expect tab.has_text(css(".family-card h2"), nearest.surname)
+}
+
+test "pointing at an article picks out its stretch of the line" {
+  tab = open_tab("/")
+  expect color(tab, "#marks", 88.0, 55.0).a == 0
+  tab.hover(css(".article", showing: "straight to"))
+  expect color(tab, "#marks", 88.0, 55.0).a > 0 and color(tab, "#marks", 96.0, 98.0).a == 0
+}
