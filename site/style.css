@@ -40,9 +40,6 @@ body { background: var(--desk) }
   color: var(--ink);
 }
 
-.masthead { display: flex; flex-wrap: wrap; align-items: center; gap: 6px 16px; color: var(--paper) }
-.masthead h1 { font-size: 1.5rem; font-style: italic; font-weight: 400; color: inherit }
-
 main { display: grid; grid-template-columns: minmax(0, 1fr) 430px; gap: 14px }
 
 .chart { display: grid; width: 100% }

@@ -2,7 +2,7 @@
 import storage
 import ./attention
 import ./history
-import ./law/commission as commissions { Commission }
+import ./law/commission as commissions { Commission, generations }
 import ./law/treaty { Treaty }
 import ./settlement { Settlement }
 
@@ -20,6 +20,9 @@ live saved = storage.slot("commission", Commission(first_island), on.outside_cha
 // lost if it's skipped, or the page is closed.
 pub var eruption_progress: F64? = none
 
+// An earlier generation that's on show in place of the present one.
+var looked_back_at: Int? = none
+
 pub live commission = @saved.value
 live island_number = @commission.island
 pub live eras = history.unfold(@island_number)
@@ -29,7 +32,7 @@ live past_lots = settlement.chronicle(@past_wordings, @eras)
 
 // These describe what's on show. The border is traced from the era and the wording whenever either
 // changes, even in the middle of an eruption.
-pub live generation = @commission.generation()
+pub live generation = min(@looked_back_at else generations, @commission.generation())
 pub live era = era_on_show()
 pub live wording = @commission.wordings[@generation]
 pub live settled = settle(@wording, @era, @generation)
@@ -60,7 +63,9 @@ pub live is_erupting = @eruption_progress is not none
 live poured = @eruption_progress.map(progress => min(progress, 1.0))
 
 // Whether the wording on show can be worked on.
-pub live is_open = not @commission.is_closed and not @is_erupting
+pub live is_open =
+  @generation == @commission.generation() and not @commission.is_closed and not @is_erupting
+
 pub live is_drafting = @commission.generation() == 0
 
 fn settle(words: Treaty, when: history.Era, generations_before: Int) -> Frozen<Settlement> {
@@ -83,7 +88,12 @@ pub fn reword(proposed: Treaty?) {
 
 pub fn withdraw_amendment() { reword(@inherited_wording) }
 
+pub fn look_at(chosen: Int) {
+  @looked_back_at = if chosen < @commission.generation() { chosen } else { none }
+}
+
 pub fn advance() {
+  @looked_back_at = none
   change(it => it.advance())
   attention.turn_to(:letters)
   if not @commission.is_closed and not Window.matches_media("(prefers-reduced-motion: reduce)") {

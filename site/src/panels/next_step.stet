@@ -1,9 +1,12 @@
 // The foot of the desk, with the one button that moves time on.
+import ../history
+import ../law/commission { generations }
 import ../session
 import ./tally { Peace }
 
 pub view NextStep() {
   live objection = if session.is_drafting { session.settled.objection() } else { none }
+  live present = session.commission.generation()
 
   <footer class="next-step">
     if @objection is some(reason) { <p class="objection" role="alert">{reason}</p> }
@@ -12,13 +15,27 @@ pub view NextStep() {
       if session.is_erupting {
         <button class="ghost" on.click={session.end_eruption()}>"Skip"</button>
       }
+
+      // A second click on "Return" mustn't land on the button that moves time on, so it has its own
+      // place.
+      if session.generation < @present {
+        <button on.click={session.look_at(@present)}>
+          "Return to {history.year_of(@present)}"
+        </button>
+      }
       <button
         class="primary"
         disabled={@objection is not none or not session.is_open}
         on.click={session.advance()}
       >
-        if session.is_drafting { "Sign the treaty" } else { "Let 25 years pass" }
+        {label(@present)}
       </button>
     </div>
   </footer>
+}
+
+fn label(generation: Int) -> Text {
+  if generation == 0 { return "Sign the treaty" }
+  if generation == generations - 1 { return "Write your report" }
+  "Let {history.generation_years} years pass"
 }

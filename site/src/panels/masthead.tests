@@ -1,0 +1,37 @@
+import test_tabs { css, open_tab }
+import ../steps { has_line_at, pass, sign, tally, turn_to }
+
+with test_tabs
+
+test "an earlier year shows its own land and wording, and can't be changed" {
+  tab = open_tab("/")
+  expect tab.is_disabled("1808")
+  in_1783 = tally(tab)
+  sign(tab)
+  turn_to(tab, "Treaty")
+  tab.type("Phrase of Article III", "Due south to the sea")
+  in_1808 = tally(tab)
+  pass(tab, 1)
+  turn_to(tab, "Treaty")
+
+  tab.click("1783")
+  expect tally(tab) == in_1783 and has_line_at(tab, 96.0, 98.0)
+  expect tab.texts(css(".sentence"))[2] == "Lastly it runs along the Wend to its mouth."
+  expect tab.count(css("select")) == 0 and tab.is_disabled("Let 25 years pass")
+
+  tab.click("1808")
+  expect tally(tab) == in_1808 and not has_line_at(tab, 96.0, 98.0)
+  expect tab.count(css("del")) == 1 and tab.count(css(".article button")) == 0
+
+  tab.click("Return to 1833")
+  expect tab.count(css("select.phrase")) == 3 and tab.is_enabled("Let 25 years pass")
+}
+
+test "a newcomer's card is put away in the years before the family came" {
+  tab = open_tab("/")
+  sign(tab)
+  tab.click(css(".letter button", showing: "doctor"))
+  expect tab.count(css(".family-card li")) == 1
+  tab.click("1783")
+  expect tab.count(css(".family-card")) == 0
+}
