@@ -1,7 +1,7 @@
 // What the commissioner is looking at. None of it is saved.
 import ./people/family { FamilyId }
 
-pub type Paper = treaty | letters | families
+pub type Paper = treaty | letters | families | report
 
 // Something that's picked out on the map while the pointer or the focus is on it.
 pub type Highlight = family(FamilyId) | article(Int)

@@ -2,6 +2,7 @@
 import storage
 import ./attention
 import ./history
+import ./law/border
 import ./law/commission as commissions { Commission, generations }
 import ./law/treaty { Treaty }
 import ./settlement { Settlement }
@@ -53,6 +54,15 @@ pub live former = if @generation == 0 {
   some(settle(@inherited_wording, @eras[@generation - 1], @generation - 1))
 }
 
+// The map shows the border of the generation before, and beside the report, every earlier one.
+pub live former_legs = if @has_report and attention.paper == :report {
+  List
+    .filled_by(@generation, g => border.trace(@past_wordings[g], @eras[g].land))
+    .flat_map(legs => legs)
+} else {
+  @former?.legs else []
+}
+
 // Every family's lot in each generation, up to the one on show.
 pub live lots_so_far = @past_lots[..@generation] + [@settled.lots]
 
@@ -66,6 +76,7 @@ live poured = @eruption_progress.map(progress => min(progress, 1.0))
 pub live is_open =
   @generation == @commission.generation() and not @commission.is_closed and not @is_erupting
 
+pub live has_report = @commission.is_closed and @generation == @commission.generation()
 pub live is_drafting = @commission.generation() == 0
 
 fn settle(words: Treaty, when: history.Era, generations_before: Int) -> Frozen<Settlement> {
@@ -95,7 +106,7 @@ pub fn look_at(chosen: Int) {
 pub fn advance() {
   @looked_back_at = none
   change(it => it.advance())
-  attention.turn_to(:letters)
+  attention.turn_to(if @commission.is_closed { :report } else { :letters })
   if not @commission.is_closed and not Window.matches_media("(prefers-reduced-motion: reduce)") {
     @eruption_progress = 0.0
   }

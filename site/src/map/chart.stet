@@ -51,10 +51,10 @@ pub view Chart() {
   }
 
   task paint_politics {
-    restart on session.era, session.settled, session.former, @symbol_size
+    restart on session.era, session.settled, session.former_legs, @symbol_size
 
     pen = await pen_for("politics") else return
-    countries.paint(pen, session.settled, session.former?.legs else [], session.era.land)
+    countries.paint(pen, session.settled, session.former_legs, session.era.land)
     lettering.paint(pen, session.era, session.settled.legs, @symbol_size)
     places.paint(pen, session.era, session.settled.lots, @symbol_size)
   }

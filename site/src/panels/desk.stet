@@ -7,11 +7,18 @@ import ./articles { Articles }
 import ./inbox { Inbox }
 import ./next_step { NextStep }
 import ./register { Register }
+import ./report { Report }
 import ./tally { Tally }
 
 pub view Desk() {
   // Only the treaty is shown during an eruption, since the rest isn't known until it's over.
-  live paper = if session.is_erupting { Paper.treaty } else { attention.paper }
+  live papers = Paper.all.filter(one => one != :report or session.has_report)
+  live paper = if session.is_erupting or not @papers.has(attention.paper) {
+    Paper.treaty
+  } else {
+    attention.paper
+  }
+
   live closed_tabs: List<Int> = if session.is_erupting { [1, 2] } else { [] }
   live is_flagged = session.settled.legs.any(leg => leg is :flagged(_))
 
@@ -20,7 +27,7 @@ pub view Desk() {
     <tabs.Tabs
       id="papers"
       aria-label="Papers"
-      items={Paper.all}
+      items={@papers}
       selected={@paper}
       disabled={@closed_tabs}
       on.select={attention.turn_to(value)}
@@ -36,6 +43,7 @@ pub view Desk() {
             if not post.all.is_empty() { <span class="badge">"{post.all.size}"</span> }
           }
           :families => "Families"
+          :report => "Report"
         }
       }
     </tabs.Tabs>
@@ -44,6 +52,7 @@ pub view Desk() {
         :treaty => <Articles/>
         :letters => <Inbox/>
         :families => <Register/>
+        :report => <Report/>
       }
     </tabs.Panel>
     <NextStep/>

@@ -20,7 +20,7 @@ view Key() {
     <li>
       <Sample><path d="M-11 0h22" stroke-width="2.5" stroke-dasharray="7 3 2 3"/></Sample>"Border"
     </li>
-    <li><Sample><path d="M-11 0h22"/></Sample>"Border 25 years before"</li>
+    <li><Sample><path d="M-11 0h22"/></Sample>"Former border"</li>
     <li>
       <Sample>
         <path d="M-11 0h22" stroke="white" stroke-width="1.6" stroke-dasharray="1.5 3"/>
