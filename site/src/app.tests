@@ -113,3 +113,32 @@ test "a double click passes one generation, and a reload in mid-eruption lands a
   tab.reload()
   expect not tab.is_visible("Skip") and tab.has_text(css(".peace"), "of 42")
 }
+
+test "the republics won't pass an amendment that they wouldn't have signed" {
+  tab = open_tab("/")
+  sign(tab)
+  turn_to(tab, "Treaty")
+  tab.type("Phrase of Article III", "Due north to the sea")
+  expect tab.is_disabled("Let 25 years pass") and tab.count(css(".objection")) == 1
+  tab.click("Withdraw the amendment")
+  expect tab.is_enabled("Let 25 years pass")
+}
+
+test "a save that can't be read gives a fresh draft" {
+  tab = open_tab("/")
+  sign(tab)
+  tab.store(:local, "commission", `{"island":639,"wordings":[]}`)
+  tab.reload()
+  expect tab.is_enabled("Sign the treaty")
+}
+
+test "the page fits a phone" {
+  tab = open_tab("/")
+  tab.resize(360, 740)
+  expect not tab.overflows_horizontally(css("html"))
+  sign(tab)
+  for paper in ["Treaty", "Letters", "Families"] {
+    turn_to(tab, paper)
+    expect not tab.overflows_horizontally(css("html"))
+  }
+}

@@ -3,7 +3,7 @@ import storage
 import ./attention
 import ./history
 import ./law/border
-import ./law/commission as commissions { Commission, generations }
+import ./law/commission as commissions { Commission, IslandNumber, generations }
 import ./law/treaty { Treaty }
 import ./settlement { Settlement }
 
@@ -15,7 +15,8 @@ const flowing_ms = 4200.0
 // The lava has stopped when an eruption's progress is 1, and has cooled when it's this.
 pub const cooled = 1.25
 
-live saved = storage.slot("commission", Commission(first_island), on.outside_change: end_eruption())
+live saved =
+  storage.slot("commission", Commission(first_island), on.outside_change: show_the_present())
 
 // An eruption is only shown, and the commission has already moved on when it starts. So nothing is
 // lost if it's skipped, or the page is closed.
@@ -79,6 +80,14 @@ pub live is_open =
 pub live has_report = @commission.is_closed and @generation == @commission.generation()
 pub live is_drafting = @commission.generation() == 0
 
+// Why the republics won't sign. They hold an amendment to the same terms as the draft, unless the
+// lava has already broken those.
+pub live objection = if @is_open and (@is_drafting or @inherited.objection() is none) {
+  @settled.objection()
+} else {
+  none
+}
+
 fn settle(words: Treaty, when: history.Era, generations_before: Int) -> Frozen<Settlement> {
   Frozen.of(settlement.settle(words, when, @past_lots[..generations_before]))
 }
@@ -110,6 +119,18 @@ pub fn advance() {
   if not @commission.is_closed and not Window.matches_media("(prefers-reduced-motion: reduce)") {
     @eruption_progress = 0.0
   }
+}
+
+pub fn begin_again(island: IslandNumber) {
+  @saved.set(Commission(island))
+  show_the_present()
+  attention.turn_to(:treaty)
+  attention.follow(none)
+}
+
+fn show_the_present() {
+  @looked_back_at = none
+  end_eruption()
 }
 
 task play_eruption {

@@ -55,7 +55,7 @@ fn founding_loyalty(one: Family) -> Republic? {
 
 pub fn at_peace(lots: [Lot]) -> Int { lots.count(lot => lot.grievance() is none) }
 
-// Why the republics won't sign a draft, or none if they will.
+// Why the republics won't sign this wording, or none if they will.
 pub fn Settlement.objection(self) -> Text? {
   if @standings.has(:disputed(:claimed_by_both)) {
     return "This line doesn’t run between the two ports, so it divides nothing."

@@ -35,3 +35,40 @@ test "a newcomer's card is put away in the years before the family came" {
   tab.click("1783")
   expect tab.count(css(".family-card")) == 0
 }
+
+test "another island starts a new draft, even in the middle of an eruption" {
+  tab = open_tab("/")
+  at_first = tally(tab)
+  tab.click("Sign the treaty")
+  tab.click("Another island")
+  tab.type("Island number", "7")
+  tab.click("Set sail")
+  expect tab.is_enabled("Sign the treaty") and not tab.is_visible("Skip") and tally(tab) != at_first
+
+  tab.click("Another island")
+  expect tab.has_text(css("dialog"), "You are now on Tephra, number 7.")
+  tab.type("Island number", "639")
+  tab.press_in("Island number", "enter")
+  expect tally(tab) == at_first
+}
+
+test "a number that's no island's, or a change of mind, loses nothing" {
+  tab = open_tab("/")
+  sign(tab)
+  tab.click("Another island")
+  for mistake in ["", "0", "10000", "seven"] {
+    tab.type("Island number", mistake)
+    expect tab.is_disabled("Set sail")
+  }
+
+  tab.click("Stay here")
+  expect tab.count(css("dialog")) == 0 and tab.is_visible("The eruption of 1808")
+}
+
+test "the help opens and closes" {
+  tab = open_tab("/")
+  tab.click("How it works")
+  expect tab.has_text(css("dialog"), "One amendment to a generation.")
+  tab.click("Back to the map")
+  expect tab.count(css("dialog")) == 0
+}

@@ -2,14 +2,14 @@
 import ../history
 import ../law/commission { generations }
 import ../session
+import ./new_island
 import ./tally { Peace }
 
 pub view NextStep() {
-  live objection = if session.is_drafting { session.settled.objection() } else { none }
   live present = session.commission.generation()
 
   <footer class="next-step">
-    if @objection is some(reason) { <p class="objection" role="alert">{reason}</p> }
+    if session.objection is some(reason) { <p class="objection" role="alert">{reason}</p> }
     <Peace/>
     <div class="row">
       if session.is_erupting {
@@ -23,13 +23,17 @@ pub view NextStep() {
           "Return to {history.year_of(@present)}"
         </button>
       }
-      <button
-        class="primary"
-        disabled={@objection is not none or not session.is_open}
-        on.click={session.advance()}
-      >
-        {label(@present)}
-      </button>
+      if session.commission.is_closed {
+        <button class="primary" on.click={new_island.ask()}>"Take another post"</button>
+      } else {
+        <button
+          class="primary"
+          disabled={session.objection is not none or not session.is_open}
+          on.click={session.advance()}
+        >
+          {label(@present)}
+        </button>
+      }
     </div>
   </footer>
 }

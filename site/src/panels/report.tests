@@ -32,7 +32,7 @@ test "the report adds up what each generation showed, and closes the commission"
   expect tab.texts(css(".score strong")) == ["{100 * at_peace / lived}%", "76%"]
 
   turn_to(tab, "Treaty")
-  expect tab.count(css("select")) == 0 and tab.is_disabled("Write your report")
+  expect tab.count(css("select")) == 0 and tab.is_visible("Take another post")
   turn_to(tab, "Report")
   tab.click("1783")
   expect tab.count(css(".report")) == 0 and tab.count(css(".article")) == 3
