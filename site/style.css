@@ -32,18 +32,18 @@ body { background: var(--desk) }
 
 .page {
   display: grid;
-  grid-template-rows: auto minmax(0, 1fr);
+  grid-template: auto minmax(0, 1fr) / minmax(0, 1fr);
   gap: 10px;
   height: 100dvh;
   min-height: 560px;
-  max-width: calc(120dvh + 480px);
+  max-width: calc(120dvh + 348px);
   margin-inline: auto;
   padding: 10px 16px 14px;
   background: var(--desk);
   color: var(--ink);
 }
 
-main { display: grid; grid-template-columns: minmax(0, 1fr) 430px; gap: 14px }
+main { display: grid; grid-template-columns: minmax(0, 1fr) clamp(380px, 34vw, 430px); gap: 14px }
 
 .chart { display: grid; width: 100% }
 .chart.over-house { cursor: pointer }
@@ -67,6 +67,7 @@ main { display: grid; grid-template-columns: minmax(0, 1fr) 430px; gap: 14px }
 
 @media (max-width: 860px) {
   .page { height: auto; max-width: none; padding: 8px }
-  main { grid-template-columns: minmax(0, 1fr) }
+  main { display: block }
+  .desk { margin-top: 10px }
   .papers { padding-inline: 12px }
 }

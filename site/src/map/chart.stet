@@ -55,7 +55,7 @@ pub view Chart() {
 
     pen = await pen_for("politics") else return
     countries.paint(pen, session.settled, session.former_legs, session.era.land)
-    lettering.paint(pen, session.era, session.settled.legs, @symbol_size)
+    lettering.paint(pen, session.era, session.settled, @symbol_size)
     places.paint(pen, session.era, session.settled.lots, @symbol_size)
   }
 

@@ -4,9 +4,9 @@ import ../history { Era }
 import ../land/grid { Cell, Point, heading, middle }
 import ../land/island { Island }
 import ../land/landmark { Landmark }
-import ../law/border { Leg }
 import ../law/route
 import ../law/territory { Republic }
+import ../settlement { Settlement }
 import ./countries
 import ./sheet { Pen, place_cell }
 
@@ -18,12 +18,12 @@ data Spot { at: Point, tilt: F64 = 0.0 }
 // `taken` has points that a name shouldn't cover.
 type Scribe { pen: Pen, size: F64, taken: List<Point> }
 
-pub fn paint(pen: Pen, era: Era, legs: [Leg], size: F64) {
+pub fn paint(pen: Pen, era: Era, settled: Settlement, size: F64) {
   land = era.land
   cells = era.families.map(one => one.house)
     + land.landmarks.map(mark => mark.site)
     + [land.ports.west, land.ports.east]
-    + legs.flat_map(leg => route.cells_under(leg.way()))
+    + settled.legs.flat_map(leg => route.cells_under(leg.way()))
   var scribe = Scribe { pen, size, taken: cells.map(cell => place_cell(cell)) }
   pen.text_align = :center
   pen.text_baseline = :middle
@@ -32,8 +32,8 @@ pub fn paint(pen: Pen, era: Era, legs: [Leg], size: F64) {
   scribe.write_beside(Republic.vesper.port, bold, land.ports.west)
   scribe.write_beside(Republic.matin.port, bold, land.ports.east)
   for mark in land.landmarks { scribe.write_name(mark, land, era.year) }
-  scribe.write_country(:vesper, land.ports.west)
-  scribe.write_country(:matin, land.ports.east)
+  scribe.write_country(:vesper, land.ports.west, settled)
+  scribe.write_country(:matin, land.ports.east, settled)
 }
 
 // A lost landmark keeps its name on the map for one generation.
@@ -49,13 +49,26 @@ fn Scribe.write_name(edit self, mark: Landmark, land: Island, year: Int) {
   }
 }
 
-// A country's name goes between its port and the peak.
-fn Scribe.write_country(edit self, republic: Republic, port: Cell) {
+// A country's name goes between its port and the peak. It's left out if it won't fit in the
+// country.
+fn Scribe.write_country(edit self, republic: Republic, port: Cell, settled: Settlement) {
   letters = republic.title.upper_ascii().chars.list().map(letter => "{letter}").join(" ")
-  inland = place_cell(port) * 0.62 + sheet.place(middle) * 0.38
-  spots =
-    [-30.0, 30.0, -50.0, 50.0, 0.0].map(down => Spot { at: inland + Point { x: 0.0, y: down } })
-  @write(letters, Style { face: "bold", points: 19.0, color: countries.ink_of(republic) }, spots)
+  style = Style { face: "bold", points: 19.0, color: countries.ink_of(republic) }
+  width = @measure(letters, style)
+
+  var spots = List<Spot>()
+  for share in [0.38, 0.28, 0.18] {
+    inland = place_cell(port) * (1.0 - share) + sheet.place(middle) * share
+    for down in [-30.0, 30.0, -55.0, 55.0] {
+      spots.push(Spot { at: inland + Point { x: 0.0, y: down } })
+    }
+  }
+
+  spots.retain(spot => spot.footprint(width).all(point => {
+    settled.standings[grid.cell_at(point / sheet.cell_size)] == :held(republic)
+  }))
+
+  @write(letters, style, spots)
 }
 
 // The side that faces the sea is tried first.

@@ -19,5 +19,5 @@ ol { margin: 2px 0 0; padding: 6px 0 0; border-top: 1px solid var(--rule); list-
 li { display: grid; grid-template-columns: 2.8em 1fr 6em }
 
 @media (max-width: 860px) {
-  .family-card { position: static; width: auto; margin-top: 8px }
+  .family-card, .family-card.on-left { position: fixed; inset: auto 8px 68px; z-index: 4; width: auto }
 }

@@ -21,3 +21,9 @@ svg { width: 26px; border-radius: 2px; background: #d5ccae; fill: none; stroke: 
   .map { container-type: normal; display: block }
   .sheet { width: 100% }
 }
+
+/* On a phone the map stays in view, so that a change of wording can be watched. */
+@media (max-width: 600px) and (min-height: 600px) {
+  .map, .sheet { display: contents }
+  .frame { position: sticky; top: 0; z-index: 3 }
+}

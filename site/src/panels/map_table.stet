@@ -8,7 +8,7 @@ import ./family_card { FamilyCard }
 pub view MapTable() {
   <section class="map" aria-label="Map">
     <div class="sheet">
-      <Zoomable label="The map" most={4.0}><Chart/></Zoomable>
+      <div class="frame"><Zoomable label="The map" most={4.0}><Chart/></Zoomable></div>
       if attention.followed is some(id) { <FamilyCard id={id}/> }
       <Key/>
     </div>

@@ -11,9 +11,9 @@ data Entry { id: FamilyId, family: Text, country: Text, state: Text }
 Entry is fields.Fields
 
 const columns = [
-  data_table.column("family", "Family", width: 170),
-  data_table.column("country", "Country"),
-  data_table.column("state", "State"),
+  data_table.column("family", "Family", width: 135),
+  data_table.column("country", "Country", width: 80),
+  data_table.column("state", "State", width: 104),
 ]
 
 live entries = List.filled_by(session.era.families.size, id => {

@@ -4,6 +4,7 @@ dl > :nth-child(2) { text-align: center }
 dl > :last-child { text-align: end }
 dt { font: bold 1.05rem/1.3 var(--font-heading); color: var(--flag-ink) }
 dd { margin: 0; font-size: 0.76rem; color: var(--faint-ink) }
+dd span { white-space: nowrap }
 
 .land-bar { display: flex; height: 8px; overflow: hidden; border-radius: 4px }
 .land-bar span { background: var(--flag); transition: width 0.25s }

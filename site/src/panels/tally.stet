@@ -28,7 +28,7 @@ pub view Tally() {
 view Share(side: Literal, name: Str, percent: Int, houses: Int) {
   <div class={side}>
     <dt>{name}</dt>
-    <dd>"{houses.with_noun("house", "houses")} · {percent}% land"</dd>
+    <dd>"{houses.with_noun("house", "houses")} · " <span>"{percent}% land"</span></dd>
   </div>
 }
 
