@@ -142,3 +142,10 @@ test "the page fits a phone" {
     expect not tab.overflows_horizontally(css("html"))
   }
 }
+
+test "nothing that's done at random breaks the page" {
+  set_time_limit(3m)
+  tab = open_tab("/")
+  tab.set_frame_rate(2)
+  tab.run_random_steps(60)
+}

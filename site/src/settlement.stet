@@ -19,6 +19,21 @@ pub type Settlement {
 
 // `earlier` has the families' lots at the end of each generation before this one.
 pub fn settle(wording: Treaty, era: Era, earlier: [List<Lot>]) -> Settlement {
+  // The border, and the countries that it makes, come from this wording and this land alone.
+  claim result.legs == border.trace(wording, era.land)
+  claim result.standings == territory.divide(result.legs, era.land)
+
+  // Every house is listed once, under the standing of the ground that it's on.
+  spec lists = result.census
+  claim lists.vesper.size + lists.matin.size + lists.disputed.size == era.families.size
+  claim every id in 0..era.families.size {
+    match result.standings[era.families[id].house] {
+      :held(:vesper) => lists.vesper.has(id)
+      :held(:matin) => lists.matin.has(id)
+      :disputed(_) => lists.disputed.has(id)
+    }
+  }
+
   legs = border.trace(wording, era.land)
   standings = territory.divide(legs, era.land)
   lots = census.lots(era.families, standings, loyalties(era, earlier))

@@ -19,6 +19,13 @@ pub fn trace(wording: Treaty, land: Island) -> List<Leg> {
   // A clause is flagged exactly when something that it names is gone.
   claim every i in 0..clauses.size { (result[i] is :flagged(_)) == names_a_loss(clauses[i], land) }
 
+  // Each leg goes where its own words lead, from the end of the leg before.
+  claim every i in 1..clauses.size {
+    if result[i - 1].way().last() is some(start) {
+      result[i].way() == follow(clauses[i], start, land)
+    }
+  }
+
   // No line starts from a guess.
   claim every i in 1..clauses.size {
     if result[i] is :drawn(_) { ends_surely(result[i - 1], clauses[i - 1].phrase) }
@@ -32,22 +39,28 @@ pub fn trace(wording: Treaty, land: Island) -> List<Leg> {
   }
 
   var legs = List<Leg>(), from = cell_at(middle), is_start_sure = true
-  for clause in wording.clauses {
-    way = follow(clause, from, land)
-    from = way.last() else from
-    leg: Leg = if not missing(clause, land).is_empty() {
-      :flagged(way)
-    } else if is_start_sure {
-      :drawn(way)
-    } else {
-      :adrift(way)
-    }
+  for i, clause in wording.clauses {
+    invariant legs.size == i
+    invariant is_start_sure == (i == 0 or ends_surely(legs[i - 1], clauses[i - 1].phrase))
+    invariant if i > 0 and legs[i - 1].way().last() is some(end) { from == end }
 
+    leg = leg_for(clause, from, is_start_sure, land)
+    from = leg.way().last() else from
     is_start_sure = leg is :drawn(_) or (leg is :adrift(_) and has_own_end(clause.phrase))
     legs.push(leg)
   }
 
   legs
+}
+
+fn leg_for(clause: Clause, from: Cell, is_start_sure: Bool, land: Island) -> Leg {
+  claim result.way() == follow(clause, from, land)
+  claim (result is :flagged(_)) == names_a_loss(clause, land)
+  claim (result is :drawn(_)) == (is_start_sure and not names_a_loss(clause, land))
+
+  way = follow(clause, from, land)
+  if not missing(clause, land).is_empty() { return :flagged(way) }
+  if is_start_sure { :drawn(way) } else { :adrift(way) }
 }
 
 spec fn names_a_loss(clause: Clause, land: Island) -> Bool {

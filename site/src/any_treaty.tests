@@ -1,0 +1,71 @@
+// Tries made-up treaties on real islands, in every generation.
+import random
+import ./history { Era }
+import ./land/grid { Cell, center }
+import ./land/island { Island }
+import ./law/border { Leg }
+import ./law/clause { Clause, Part, Phrase }
+import ./law/route
+import ./law/samples { treaty_of, words }
+import ./law/territory
+import ./law/treaty { Treaty }
+import ./settlement
+
+// It may name landmarks that are lost.
+fn any_clause(part: Part, land: Island, edit rng: random.Rng) -> Clause {
+  phrase = rng.choice(Phrase.all.filter(one => one.part == part)) else panic("there's no phrase")
+  ids = List.filled_by(land.landmarks.size, id => id)
+  fitting = ids.filter(id => phrase.blank.accepts(land.landmarks[id].kind))
+  words(phrase, List.filled_by(phrase.blanks, _ => fitting[rng.below(fitting.size)]))
+}
+
+fn any_treaty(land: Island, edit rng: random.Rng) -> Treaty {
+  count = rng.between(2, 6)
+  treaty_of(List.filled_by(count, i => any_clause(treaty.part_at(i, count), land, edit rng)))
+}
+
+fn check(wording: Treaty, era: Era) {
+  settled = settlement.settle(wording, era, [])
+  ways = settled.legs.map(leg => route.cells_under(leg.way()))
+
+  // The line is unbroken, and both of its ends touch the sea.
+  for i in 1..ways.size { expect ways[i].first() == ways[i - 1].last() }
+  for end in [ways[0][0], ways[ways.size - 1].last() else 0] {
+    expect era.land.ground.is_shore(end) or not era.land.ground.is_land(end)
+  }
+
+  // Neither republic holds the ground under the line, or under a gap in it.
+  expect ways.all(way => way.all(cell => settled.standings[cell] is :disputed(_)))
+}
+
+test "any treaty runs from shore to shore, and nobody holds the ground along it" {
+  set_time_limit(2m)
+  number = each(1, 2, 639, 9999)
+  var rng = random.new(number)
+  for era in history.unfold(number) {
+    for _ in 0..12 { check(any_treaty(era.land, edit rng), era) }
+  }
+}
+
+// Which side of the line from a to b a cell is on, by the sign of a cross product.
+fn side(a: Cell, b: Cell, cell: Cell) -> F64 {
+  (along, out) = (center(b) - center(a), center(cell) - center(a))
+  (along.x * out.y - along.y * out.x).sign()
+}
+
+test "under a straight border, a house is in the country whose port is on its side" {
+  era = history.unfold(each(1, 2, 639))[0]
+  (north, south) = (each(0, 1), each(3, 4))
+  settled =
+    settlement.settle(treaty_of([words(:from_cape, [north]), words(:to_cape, [south])]), era, [])
+  (a, b) = (era.land.landmarks[north].site, era.land.landmarks[south].site)
+
+  expect settled.census.disputed.size <= 4
+  for id in settled.census.vesper {
+    expect side(a, b, era.families[id].house) == side(a, b, era.land.ports.west)
+  }
+
+  for id in settled.census.matin {
+    expect side(a, b, era.families[id].house) == side(a, b, era.land.ports.east)
+  }
+}
