@@ -149,3 +149,21 @@ test "nothing that's done at random breaks the page" {
   tab.set_frame_rate(2)
   tab.run_random_steps(60)
 }
+
+test "with reduced motion the lava has flowed at once, and a double click still passes one generation" {
+  tab = open_tab("/")
+  tab.set_frame_rate(4)
+  tab.set_reduced_motion(true)
+  tab.double_click("Sign the treaty")
+  expect tally(tab)[0].ends_with("46% land")
+  wait(2s)
+  expect tab.is_visible("The eruption of 1808")
+}
+
+test "the game goes on when the browser won't save it" {
+  tab = open_tab("/")
+  tab.set_storage_full(true)
+  sign(tab)
+  pass(tab, 1)
+  expect tab.is_visible("The eruption of 1833")
+}

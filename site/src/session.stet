@@ -116,8 +116,14 @@ pub fn advance() {
   @looked_back_at = none
   change(it => it.advance())
   attention.turn_to(if @commission.is_closed { :report } else { :letters })
-  if not @commission.is_closed and not Window.matches_media("(prefers-reduced-motion: reduce)") {
-    @eruption_progress = 0.0
+  if @commission.is_closed { return }
+
+  // Someone who wants less motion sees only the cooling. That pause still keeps a double click from
+  // passing two generations.
+  @eruption_progress = if Window.matches_media("(prefers-reduced-motion: reduce)") {
+    1.0
+  } else {
+    0.0
   }
 }
 
@@ -136,7 +142,7 @@ fn show_the_present() {
 task play_eruption {
   run while @is_erupting
 
-  var last_frame = await Window.next_frame(), progress = 0.0
+  var last_frame = await Window.next_frame(), progress = @eruption_progress else 0.0
   while progress < cooled {
     now = await Window.next_frame()
 
