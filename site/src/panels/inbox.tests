@@ -28,6 +28,7 @@ test "the first eruption brings news, and a letter from the baker whose oven is 
 test "an amendment marks the letters that it answers, and draws protests of its own" {
   tab = open_tab("/")
   sign(tab)
+  (news, letters) = (tab.texts(css(".gazette li")), tab.texts(css(".letter .body")))
   turn_to(tab, "Treaty")
   tab.type("Landmark in Article III", "the Linnet")
   turn_to(tab, "Letters")
@@ -35,6 +36,7 @@ test "an amendment marks the letters that it answers, and draws protests of its 
   answered = tab.count(css(".answered"))
   protests = tab.count(css(".letter"), showing: "your amendment does")
   expect answered == 7 and protests > 0
-  expect tab.count(css(".letter")) == 9 + protests
+  expect letters.size == 9 and tab.texts(css(".letter .body"))[protests..] == letters
+  expect tab.texts(css(".gazette li")) == news
   expect tab.texts(css(".peace strong")) == ["{35 + answered - protests} of 42"]
 }

@@ -66,7 +66,7 @@ test "a click on a house opens its story, which follows an amendment, and a clic
     else panic("he's missing")
   click_house(tab, smith.house)
   expect tab.texts(css(".family-card h2")) == ["Anselm Larkin, smith"]
-  expect tab.texts(css(".family-card .flag")) == ["Vesper", "Matin"]
+  expect tab.texts(css(".family-card li")) == ["1783 Mateo Vesper", "1808 Anselm Matin"]
   expect tab.is_visible("Lives in Matin, but is loyal to Vesper.")
 
   turn_to(tab, "Treaty")

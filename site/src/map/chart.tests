@@ -1,0 +1,49 @@
+import test_tabs { BrowserTab, css, open_tab }
+import ../history
+import ../land/grid { Cell, center }
+import ../steps { color, has_line_at, sign, turn_to }
+
+with test_tabs
+
+test "lava turns sea into land, and the old border stays as a faint line" {
+  tab = open_tab("/")
+  sea = color(tab, "#land", 127.0, 119.0)
+  expect sea.b > sea.r
+
+  sign(tab)
+  lava = color(tab, "#land", 127.0, 119.0)
+  expect lava.r > lava.b and lava.g < 150
+
+  // The faint line's halo has an opacity of 160, and a country's wash has far less.
+  expect color(tab, "#politics", 96.0, 98.0).a >= 160 and not has_line_at(tab, 96.0, 98.0)
+}
+
+fn is_smoking(tab: BrowserTab, vent: Cell) -> Bool {
+  color(tab, "#fire", center(vent).x, center(vent).y).a == 255
+}
+
+test "the mountain smokes where it will next erupt" {
+  vents = history.unfold(639)[2].flows.map(flow => flow.vent)
+  tab = open_tab("/")
+  expect vents.map(vent => is_smoking(tab, vent)) == [true, false]
+  expect tab.texts(css(".omen")) == ["Smoke is rising from the south flank."]
+
+  sign(tab)
+  turn_to(tab, "Treaty")
+  expect vents.map(vent => is_smoking(tab, vent)) == [false, true]
+  expect tab.texts(css(".omen")) == ["Smoke is rising from the north flank."]
+}
+
+fn is_ringed(tab: BrowserTab, house: Cell) -> Bool {
+  rim = color(tab, "#politics", center(house).x, center(house).y - 1.9)
+  rim.a > 200 and rim.r > 170 and rim.g < 130 and rim.b < 130 and rim.g - rim.b < 30
+}
+
+test "the houses that are ringed are those of the families who write to complain" {
+  set_time_limit(2m)
+  tab = open_tab("/")
+  turn_to(tab, "Letters")
+  ringed = history.unfold(639)[0].families.filter(one => is_ringed(tab, one.house))
+  expect ringed.size == 6
+  expect ringed.map(one => "{one.full_name()}, {one.trade.title}") == tab.texts(css(".signature"))
+}
