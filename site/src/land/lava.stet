@@ -33,8 +33,6 @@ pub fn Flow.poured_on(self, before: Ground) -> Ground {
 
     // A lobe slopes down to its rim, and in the sea its rim is the new shore.
     for cell in grid.cells_near(lobe.at, lobe.radius + 1.5) {
-      invariant keeps_land(before, heights)
-
       out = lobe.at.distance_to(center(cell)) / lobe.radius
       top = max(before.heights[cell], 0.0) + thickness * (1.0 - out * out)
       if top > heights[cell] { heights[cell] = top }

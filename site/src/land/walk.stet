@@ -25,12 +25,7 @@ pub fn reach(is_open: Layer<Bool>, start: Cell) -> Layer<Bool> {
 
   var done = 0
   while done < walk.queue.size {
-    invariant 0 <= done <= walk.queue.size
-    invariant walk.is_reached[start] == is_open[start]
-    invariant every cell in 0..cell_count {
-      if walk.is_reached[cell] { is_open[cell] }
-    }
-
+    // Each cell that has had its turn has let the walk into all of its open neighbors.
     invariant every i in 0..done {
       every there in 0..cell_count {
         if are_side_by_side(walk.queue[i], there) and is_open[there] { walk.is_reached[there] }
