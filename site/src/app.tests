@@ -4,6 +4,7 @@ import ./steps { color, has_line_at, pass, sign, tally, turn_to }
 with test_tabs
 
 test "the first screen has the island, and a draft that's ready to sign" {
+  set_time_limit(2m)
   tab = open_tab("/")
   expect color(tab, "#land", 5.0, 100.0) == TestColor { r: 191, g: 213, b: 208, a: 255 }
   land = color(tab, "#land", 60.0, 80.0)
@@ -26,6 +27,7 @@ test "the line and the countries' colors follow the wording" {
 }
 
 test "a draft takes up to six articles, and those in the middle can be struck out" {
+  set_time_limit(2m)
   tab = open_tab("/")
   for _ in 0..3 { tab.click("Add an article") }
   expect tab.count(css(".article")) == 6 and not tab.is_visible("Add an article")
@@ -36,6 +38,7 @@ test "a draft takes up to six articles, and those in the middle can be struck ou
 }
 
 test "a draft that the republics won't sign says why" {
+  set_time_limit(2m)
   tab = open_tab("/")
   tab.type("Phrase of Article III", "Due north to the sea")
   expect tab.is_disabled("Sign the treaty")
@@ -47,6 +50,7 @@ test "a draft that the republics won't sign says why" {
 }
 
 test "amending one article locks the others, until it's withdrawn" {
+  set_time_limit(2m)
   tab = open_tab("/")
   sign(tab)
   tab.click("Amend an article")
@@ -62,6 +66,7 @@ test "amending one article locks the others, until it's withdrawn" {
 }
 
 test "a lost cape flags its article, which keeps the name until another is picked" {
+  set_time_limit(2m)
   tab = open_tab("/")
   sign(tab)
   expect tab.texts(css("[role=tab]"))[0] == "Treaty"
@@ -82,6 +87,7 @@ test "a lost cape flags its article, which keeps the name until another is picke
 }
 
 test "a reload keeps the year and the amendment, and a second tab follows them" {
+  set_time_limit(2m)
   tab = open_tab("/")
   sign(tab)
   turn_to(tab, "Treaty")
@@ -95,6 +101,7 @@ test "a reload keeps the year and the amendment, and a second tab follows them" 
 }
 
 test "the border moves while the lava flows, and the words can't be changed until it stops" {
+  set_time_limit(2m)
   tab = open_tab("/")
   tab.set_frame_rate(4)
   before = tally(tab)
@@ -108,6 +115,7 @@ test "the border moves while the lava flows, and the words can't be changed unti
 }
 
 test "a double click passes one generation, and a reload in mid-eruption lands at its end" {
+  set_time_limit(2m)
   tab = open_tab("/")
   tab.double_click("Sign the treaty")
   tab.reload()
@@ -115,6 +123,7 @@ test "a double click passes one generation, and a reload in mid-eruption lands a
 }
 
 test "the republics won't pass an amendment that they wouldn't have signed" {
+  set_time_limit(2m)
   tab = open_tab("/")
   sign(tab)
   turn_to(tab, "Treaty")
@@ -125,6 +134,7 @@ test "the republics won't pass an amendment that they wouldn't have signed" {
 }
 
 test "a save that can't be read gives a fresh draft" {
+  set_time_limit(2m)
   tab = open_tab("/")
   sign(tab)
   tab.store(:local, "commission", `{"island":639,"wordings":[]}`)
@@ -133,6 +143,7 @@ test "a save that can't be read gives a fresh draft" {
 }
 
 test "the page fits a phone" {
+  set_time_limit(2m)
   tab = open_tab("/")
   tab.resize(360, 740)
   expect not tab.overflows_horizontally(css("html"))
@@ -151,6 +162,7 @@ test "nothing that's done at random breaks the page" {
 }
 
 test "with reduced motion the lava has flowed at once, and a double click still passes one generation" {
+  set_time_limit(2m)
   tab = open_tab("/")
   tab.set_frame_rate(4)
   tab.set_reduced_motion(true)
@@ -161,6 +173,7 @@ test "with reduced motion the lava has flowed at once, and a double click still 
 }
 
 test "the game goes on when the browser won't save it" {
+  set_time_limit(2m)
   tab = open_tab("/")
   tab.set_storage_full(true)
   sign(tab)

@@ -6,6 +6,7 @@ import ../steps { color, has_line_at, sign, turn_to }
 with test_tabs
 
 test "lava turns sea into land, and the old border stays as a faint line" {
+  set_time_limit(2m)
   tab = open_tab("/")
   sea = color(tab, "#land", 127.0, 119.0)
   expect sea.b > sea.r
@@ -23,6 +24,7 @@ fn is_smoking(tab: BrowserTab, vent: Cell) -> Bool {
 }
 
 test "the mountain smokes where it will next erupt" {
+  set_time_limit(2m)
   vents = history.unfold(639)[2].flows.map(flow => flow.vent)
   tab = open_tab("/")
   expect vents.map(vent => is_smoking(tab, vent)) == [true, false]

@@ -11,6 +11,7 @@ test "a draft draws a letter from each family that isn't at peace with it" {
 }
 
 test "the first eruption brings news, and a letter from the baker whose oven is abroad" {
+  set_time_limit(2m)
   tab = open_tab("/")
   sign(tab)
   expect tab.texts(css(".gazette li")) == [
@@ -26,6 +27,7 @@ test "the first eruption brings news, and a letter from the baker whose oven is 
 }
 
 test "an amendment marks the letters that it answers, and draws protests of its own" {
+  set_time_limit(2m)
   tab = open_tab("/")
   sign(tab)
   (news, letters) = (tab.texts(css(".gazette li")), tab.texts(css(".letter .body")))

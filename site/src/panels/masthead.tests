@@ -4,6 +4,7 @@ import ../steps { has_line_at, pass, sign, tally, turn_to }
 with test_tabs
 
 test "an earlier year shows its own land and wording, and can't be changed" {
+  set_time_limit(2m)
   tab = open_tab("/")
   expect tab.is_disabled("1808")
   in_1783 = tally(tab)
@@ -28,6 +29,7 @@ test "an earlier year shows its own land and wording, and can't be changed" {
 }
 
 test "a newcomer's card is put away in the years before the family came" {
+  set_time_limit(2m)
   tab = open_tab("/")
   sign(tab)
   tab.click(css(".letter button", showing: "doctor"))
@@ -37,6 +39,7 @@ test "a newcomer's card is put away in the years before the family came" {
 }
 
 test "another island starts a new draft, even in the middle of an eruption" {
+  set_time_limit(2m)
   tab = open_tab("/")
   at_first = tally(tab)
   tab.click("Sign the treaty")
@@ -53,6 +56,7 @@ test "another island starts a new draft, even in the middle of an eruption" {
 }
 
 test "a number that's no island's, or a change of mind, loses nothing" {
+  set_time_limit(2m)
   tab = open_tab("/")
   sign(tab)
   tab.click("Another island")

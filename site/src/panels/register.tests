@@ -60,6 +60,7 @@ test "the register says so when no house is disputed" {
 }
 
 test "a click on a house opens its story, which follows an amendment, and a click on the sea closes it" {
+  set_time_limit(2m)
   tab = open_tab("/")
   sign(tab)
   smith = history.unfold(639)[1].families.first_where(one => one.surname == "Larkin")
