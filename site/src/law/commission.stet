@@ -25,11 +25,22 @@ pub type Commission {
 pub Commission is Json
 
 fn differ_by_one_clause_at_most(a: Treaty, b: Treaty) -> Bool {
-  a.clauses.size == b.clauses.size and changed_clauses(a, b).size <= 1
+  claim result
+    == (a.clauses.size == b.clauses.size and any amended in 0..a.clauses.size {
+      every i in 0..a.clauses.size { i == amended or a.clauses[i] == b.clauses[i] }
+    })
+
+  if a.clauses.size != b.clauses.size { return false }
+  first = first_change(a, b) else 0
+  a.clauses[first + 1..] == b.clauses[first + 1..]
 }
 
-fn changed_clauses(a: Treaty, b: Treaty) -> List<Int> {
-  List.filled_by(a.clauses.size, i => i).filter(i => a.clauses.get(i) != b.clauses.get(i))
+fn first_change(a: Treaty, b: Treaty) -> Int? {
+  for i, clause in a.clauses {
+    if b.clauses.get(i) != clause { return i }
+  }
+
+  none
 }
 
 pub fn Commission.new(island: IslandNumber) -> Commission {
@@ -56,7 +67,7 @@ pub fn Commission.inherited(self, generation: Int) -> read Treaty {
 
 // The position of the clause that a generation amended.
 pub fn Commission.amended(self, generation: Int) -> Int? {
-  changed_clauses(@inherited(generation), @wordings[generation]).first()
+  first_change(@inherited(generation), @wordings[generation])
 }
 
 // Changes the present generation's wording, and returns false if that isn't allowed.
