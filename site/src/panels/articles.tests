@@ -1,0 +1,64 @@
+import test_tabs { BrowserTab, css, open_tab }
+import ../steps { pass, sign, tally, turn_to }
+
+with test_tabs
+
+// Signs the draft as it stands, and turns to the treaty in that year.
+fn go_on_to(tab: BrowserTab, year: Int) {
+  sign(tab)
+  pass(tab, (year - 1808) / 25)
+  turn_to(tab, "Treaty")
+}
+
+// The texts of one kind of element, in the article at a position.
+fn within(tab: BrowserTab, position: Int, selector: Str) -> List<Text> {
+  tab.texts(css(".article:nth-child({position + 1}) {selector}"))
+}
+
+fn blanks(tab: BrowserTab, position: Int) -> List<Text> {
+  within(tab, position, "select.blank option:checked")
+}
+
+fn flagged(tab: BrowserTab) -> List<Text> { tab.texts(css(".flagged h3")) }
+
+fn houses(tab: BrowserTab) -> List<Int> {
+  tally(tab).map(share => share.cut(' ').0.to_int() else panic("it isn't a count"))
+}
+
+fn is_amended(tab: BrowserTab) -> Bool { tab.is_visible("Withdraw the amendment") }
+
+test "going back to the inherited phrase gives back a stream that has run dry" {
+  set_time_limit(3m)
+  tab = open_tab("/")
+  tab.type("Landmark in Article III", "the Linnet")
+  go_on_to(tab, 1858)
+  tab.type("Phrase of Article III", "Due south to the sea")
+  expect is_amended(tab) and flagged(tab) == ["Article I"]
+
+  tab.type("Phrase of Article III", "Along a stream to its mouth")
+  expect blanks(tab, 2) == ["the Linnet (lost)"]
+  expect flagged(tab) == ["Article I", "Article III"] and tab.count(css("select.phrase")) == 3
+}
+
+test "going back to the inherited phrase gives back a lost cape that was left out on the way" {
+  set_time_limit(3m)
+  tab = open_tab("/")
+  go_on_to(tab, 1833)
+  tab.type("Phrase of Article I", "At a cape")
+  expect blanks(tab, 0) == ["Gull Point"] and houses(tab) == [19, 2, 23] and is_amended(tab)
+
+  tab.type("Phrase of Article I", "Halfway between two capes")
+  expect blanks(tab, 0) == ["Gull Point", "Cape Mercy (lost)"]
+  expect flagged(tab) == ["Article I"] and houses(tab) == [20, 7, 17] and not is_amended(tab)
+}
+
+test "an article with no flag has its blank filled, and gets its own names back in their order" {
+  set_time_limit(3m)
+  tab = open_tab("/")
+  go_on_to(tab, 1808)
+  tab.type("Phrase of Article I", "At a stream’s mouth")
+  expect blanks(tab, 0) == ["the Rush"] and is_amended(tab)
+
+  tab.type("Phrase of Article I", "Halfway between two capes")
+  expect blanks(tab, 0) == ["Gull Point", "Cape Mercy"] and not is_amended(tab)
+}
