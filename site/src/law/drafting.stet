@@ -13,7 +13,16 @@ pub fn choices(blank: Blank, land: Island) -> List<LandmarkId> {
 // A clause put into another phrase. It keeps the names that fit, even of landmarks that are lost,
 // since replacing one of those has to be the commissioner's own act. The blanks that are left get
 // the landmarks nearest to `near`. It's none if there aren't enough of those.
-pub fn rephrased(before: Clause, phrase: Phrase, near: Cell, land: Island) -> Clause? {
+pub fn rephrased(
+  before: Clause,
+  inherited: Clause,
+  phrase: Phrase,
+  near: Cell,
+  land: Island,
+) -> Clause? {
+  // The inherited phrase gives back the inherited words, whatever was tried in between.
+  claim if phrase == inherited.phrase { result == inherited }
+
   kept = before.names.filter(id => {
     mark = land.landmarks.get(id) else return false
     phrase.blank.accepts(mark.kind)

@@ -4,6 +4,11 @@ import ../land/samples as isle {
 }
 import ./samples { down_the_middle, words }
 
+// The first phrase that a generation tries, while the inherited words are still in force.
+fn first_try(inherited: Clause, phrase: Phrase, near: Cell, land: Island) -> Clause? {
+  rephrased(inherited, inherited, phrase, near, land)
+}
+
 test "a blank offers only standing landmarks of its kind" {
   land = eruption.after(island_on(pyramid()), blob(50, 35, 2.0))
   expect choices(:cape, land) == [east_cape, south_cape] and choices(:stream, land) == [brook]
@@ -12,20 +17,20 @@ test "a blank offers only standing landmarks of its kind" {
 
 test "a new phrase keeps the names that fit, and takes the nearest for the rest" {
   land = island_on(pyramid())
-  expect rephrased(words(:downstream, [brook]), :to_cape, at(90, 115), land)
+  expect first_try(words(:downstream, [brook]), :to_cape, at(90, 115), land)
     == words(:to_cape, [south_cape])
-  expect rephrased(words(:straight, [chapel]), :to_midpoint, at(100, 55), land)
+  expect first_try(words(:straight, [chapel]), :to_midpoint, at(100, 55), land)
     == words(:to_midpoint, [chapel, isle.summit])
 }
 
 test "a new phrase doesn't replace a lost landmark" {
   land = eruption.after(island_on(pyramid()), blob(100, 55, 2.0))
-  expect rephrased(words(:straight, [chapel]), :level, at(100, 55), land) == words(:level, [chapel])
+  expect first_try(words(:straight, [chapel]), :level, at(100, 55), land) == words(:level, [chapel])
 }
 
 test "there's no phrase about a stream once the last has gone" {
   land = eruption.after(island_on(pyramid()), blob(90, 90, 2.0))
-  expect rephrased(words(:due_south), :downstream, at(90, 115), land) is none
+  expect first_try(words(:due_south), :downstream, at(90, 115), land) is none
 }
 
 expect new_clause(down_the_middle(), at(90, 80), island_on(pyramid())) == words(:straight, [chapel])

@@ -87,9 +87,12 @@ view Article(position: Int, clause: Clause, leg: Leg) {
 }
 
 view PhrasePicker(position: Int, clause: Clause, near: Cell) {
-  fn rephrase(phrase: Phrase) {
-    replace_clause(position, drafting.rephrased(clause, phrase, near, session.era.land) else return)
+  fn rephrased(phrase: Phrase) -> Clause? {
+    inherited = try session.commission.inherited(session.generation).clauses.get(position)
+    drafting.rephrased(clause, inherited, phrase, near, session.era.land)
   }
+
+  fn rephrase(phrase: Phrase) { replace_clause(position, rephrased(phrase) else return) }
 
   <select
     class="phrase"
@@ -99,12 +102,7 @@ view PhrasePicker(position: Int, clause: Clause, near: Cell) {
   >
     for phrase in Phrase.all {
       if phrase.part != clause.phrase.part { continue }
-      <option
-        value={phrase.name}
-        disabled={drafting.rephrased(clause, phrase, near, session.era.land) is none}
-      >
-        {phrase.label}
-      </option>
+      <option value={phrase.name} disabled={rephrased(phrase) is none}>{phrase.label}</option>
     }
   </select>
 }

@@ -1,4 +1,5 @@
 import test_tabs { BrowserTab, css, open_tab }
+import ../law/treaty { article }
 import ../steps { pass, sign, tally, turn_to }
 
 with test_tabs
@@ -27,11 +28,17 @@ fn houses(tab: BrowserTab) -> List<Int> {
 
 fn is_amended(tab: BrowserTab) -> Bool { tab.is_visible("Withdraw the amendment") }
 
-test "going back to the inherited phrase gives back a stream that has run dry" {
-  set_time_limit(3m)
+// Article I has lost a cape and Article III its stream, while Article II has lost nothing.
+fn open_with_two_flags() -> BrowserTab {
   tab = open_tab("/")
   tab.type("Landmark in Article III", "the Linnet")
   go_on_to(tab, 1858)
+  tab
+}
+
+test "going back to the inherited phrase gives back a stream that has run dry" {
+  set_time_limit(3m)
+  tab = open_with_two_flags()
   tab.type("Phrase of Article III", "Due south to the sea")
   expect is_amended(tab) and flagged(tab) == ["Article I"]
 
@@ -61,4 +68,22 @@ test "an article with no flag has its blank filled, and gets its own names back 
 
   tab.type("Phrase of Article I", "Halfway between two capes")
   expect blanks(tab, 0) == ["Gull Point", "Cape Mercy"] and not is_amended(tab)
+}
+
+test "trying any phrase in any article, and going back, leaves the page and the save as they were" {
+  set_time_limit(4m)
+  tab = open_with_two_flags()
+  (screen, save) = (tab.texts(css(".desk")), tab.stored(:local, "commission"))
+  for position in 0..3 {
+    picker = "Phrase of {article(position)}"
+    (inherited, names) = (tab.value(picker), blanks(tab, position))
+    for phrase in within(tab, position, "select.phrase option:not(:checked)") {
+      tab.type(picker, phrase)
+      expect tab.value(picker) != inherited
+
+      tab.type(picker, inherited)
+      expect blanks(tab, position) == names and tab.texts(css(".desk")) == screen
+      expect tab.stored(:local, "commission") == save
+    }
+  }
 }
