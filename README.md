@@ -47,6 +47,11 @@ are saved, and the line is traced afresh, even in each frame of an eruption.
 - Proved: each generation's wording differs from the last in one article at most, any such change
   is recorded, and rewording or moving on never alters an earlier generation's.
 
+**Going back to the phrase that a generation inherited gives back that article's inherited words,**
+in their order, lost names and flag included. The amendment is then unspent.
+- Proved: that phrase yields exactly those words, whatever the article says meanwhile.
+- Only tested: that the page puts them in force, and frees the other articles.
+
 It's also proved that lava never turns land into sea. The streams, the letters, the news and the
 report are only tested. The proofs are about calls that return, and don't rule out a panic.
 

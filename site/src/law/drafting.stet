@@ -23,6 +23,7 @@ pub fn rephrased(
   // The inherited phrase gives back the inherited words, whatever was tried in between.
   claim if phrase == inherited.phrase { result == inherited }
 
+  if phrase == inherited.phrase { return inherited }
   kept = before.names.filter(id => {
     mark = land.landmarks.get(id) else return false
     phrase.blank.accepts(mark.kind)

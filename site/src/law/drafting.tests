@@ -33,4 +33,10 @@ test "there's no phrase about a stream once the last has gone" {
   expect first_try(words(:due_south), :downstream, at(90, 115), land) is none
 }
 
+test "the inherited phrase can be gone back to even then" {
+  land = eruption.after(island_on(pyramid()), blob(90, 90, 2.0))
+  inherited = words(:downstream, [brook])
+  expect rephrased(words(:due_south), inherited, :downstream, at(90, 115), land) == inherited
+}
+
 expect new_clause(down_the_middle(), at(90, 80), island_on(pyramid())) == words(:straight, [chapel])
