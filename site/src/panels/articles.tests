@@ -87,3 +87,70 @@ test "trying any phrase in any article, and going back, leaves the page and the 
     }
   }
 }
+
+const between_capes = "The border begins on the shore, halfway between Gull Point and Cape Mercy."
+
+// In 1833, Article I has lost Cape Mercy, and names no stream.
+fn open_with_empty_blank() -> BrowserTab {
+  tab = open_tab("/")
+  go_on_to(tab, 1833)
+  tab.type("Phrase of Article I", "At a stream’s mouth")
+  expect blanks(tab, 0) == ["choose a stream"]
+  tab
+}
+
+// The words that are shown as in force beneath a half-made choice.
+fn still_in_force(tab: BrowserTab) -> List<Text> { tab.texts(css(".in-force .sentence")) }
+
+fn expect_inherited_words(tab: BrowserTab) {
+  expect tab.value("Phrase of Article I") == "from_between_capes"
+  expect blanks(tab, 0) == ["Gull Point", "Cape Mercy (lost)"]
+  expect flagged(tab).has("Article I") and still_in_force(tab).is_empty()
+}
+
+test "a flagged article's new blank is empty, and the old words are in force until it's filled" {
+  set_time_limit(3m)
+  tab = open_with_empty_blank()
+  expect tab.has_text(css(".in-force"), "The new phrase isn’t yet in force.")
+  expect still_in_force(tab) == [between_capes] and flagged(tab) == ["Article I"]
+  expect tab.has_text(css(".flagged .trouble"), "Cape Mercy was swallowed")
+  expect houses(tab) == [20, 7, 17] and not is_amended(tab)
+
+  tab.type("Landmark in Article I", "the Rush")
+  expect blanks(tab, 0) == ["the Rush"] and still_in_force(tab).is_empty() and is_amended(tab)
+  expect flagged(tab).is_empty() and houses(tab) == [29, 1, 14]
+  expect tab.texts(css(".peace strong")) == ["34 of 44"]
+}
+
+test "a half-made choice is dropped when time passes, and is no amendment" {
+  set_time_limit(3m)
+  tab = open_with_empty_blank()
+  pass(tab, 1)
+  turn_to(tab, "Treaty")
+  expect_inherited_words(tab)
+
+  tab.click("1833")
+  expect within(tab, 0, ".sentence") == [between_capes] and tab.count(css("del")) == 0
+}
+
+test "a half-made choice is dropped by a reload" {
+  set_time_limit(3m)
+  tab = open_with_empty_blank()
+  tab.reload()
+  expect_inherited_words(tab)
+  expect houses(tab) == [20, 7, 17]
+}
+
+test "an amendment stays in force under a half-made choice, and withdrawing it drops both" {
+  set_time_limit(3m)
+  tab = open_tab("/")
+  go_on_to(tab, 1833)
+  tab.type("Phrase of Article I", "At a cape")
+  tab.type("Phrase of Article I", "At a stream’s mouth")
+  expect blanks(tab, 0) == ["choose a stream"] and houses(tab) == [19, 2, 23]
+  expect still_in_force(tab) == ["The border begins at the tip of Gull Point."]
+  expect flagged(tab).is_empty()
+
+  tab.click("Withdraw the amendment")
+  expect_inherited_words(tab)
+}
