@@ -63,7 +63,7 @@ fn leg_for(clause: Clause, from: Cell, is_start_sure: Bool, land: Island) -> Leg
   if is_start_sure { :drawn(way) } else { :adrift(way) }
 }
 
-spec fn names_a_loss(clause: Clause, land: Island) -> Bool {
+pub spec fn names_a_loss(clause: Clause, land: Island) -> Bool {
   any id in clause.names {
     not 0 <= id < land.landmarks.size
       or land.landmarks[id].lost_in is not none

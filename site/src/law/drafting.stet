@@ -2,6 +2,7 @@
 import ../land/grid { Cell, distance }
 import ../land/island { Island }
 import ../land/landmark { LandmarkId }
+import ./border
 import ./clause { Blank, Clause, Phrase }
 import ./treaty { Treaty }
 
@@ -22,6 +23,11 @@ pub fn rephrased(
 ) -> Clause? {
   // The inherited phrase gives back the inherited words, whatever was tried in between.
   claim if phrase == inherited.phrase { result == inherited }
+
+  // A flagged article is never given a landmark that it didn't name.
+  claim if result is some(after) and border.names_a_loss(inherited, land) {
+    every id in after.names { before.names.has(id) or inherited.names.has(id) }
+  }
 
   if phrase == inherited.phrase { return inherited }
   kept = before.names.filter(id => {

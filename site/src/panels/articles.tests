@@ -1,5 +1,10 @@
+import json
+import random
 import test_tabs { BrowserTab, css, open_tab }
-import ../law/treaty { article }
+import ../history { Era }
+import ../law/commission { Commission }
+import ../law/treaty { Treaty, article }
+import ../settlement
 import ../steps { pass, sign, tally, turn_to }
 
 with test_tabs
@@ -153,4 +158,68 @@ test "an amendment stays in force under a half-made choice, and withdrawing it d
 
   tab.click("Withdraw the amendment")
   expect_inherited_words(tab)
+}
+
+fn saved(tab: BrowserTab) -> Commission {
+  json.decode<Commission>(tab.stored(:local, "commission") else panic("nothing is saved"))
+}
+
+// The labels of an article's blanks, of which a locked article has none.
+fn blank_labels(tab: BrowserTab, position: Int) -> List<Text> {
+  labels = ["Landmark in {article(position)}", "Second landmark in {article(position)}"]
+  labels[..blanks(tab, position).size]
+}
+
+fn ids_in_blanks(tab: BrowserTab, position: Int) -> List<Int> {
+  blank_labels(tab, position).filter_map(label => tab.value(label).to_int())
+}
+
+// The landmarks that an article names, whether in its blanks or in force.
+fn named(tab: BrowserTab, position: Int) -> List<Int> {
+  ids_in_blanks(tab, position) + saved(tab).wording().clauses[position].names
+}
+
+fn expect_in_force(tab: BrowserTab, wording: Treaty, era: Era) {
+  for position, clause in wording.clauses {
+    sentence = clause.sentence(era.land.landmarks)
+    if within(tab, position, "select").is_empty() {
+      expect within(tab, position, ".sentence") == [sentence]
+    } else if ids_in_blanks(tab, position).size < blanks(tab, position).size {
+      expect within(tab, position, ".in-force .sentence") == [sentence]
+    } else {
+      expect tab.value("Phrase of {article(position)}") == clause.phrase.name
+      expect ids_in_blanks(tab, position) == clause.names
+      expect within(tab, position, ".in-force").is_empty()
+    }
+  }
+
+  settled = settlement.settle(wording, era, [])
+  (vesper, disputed, matin) = (settled.census.vesper, settled.census.disputed, settled.census.matin)
+  expect houses(tab) == [vesper.size, disputed.size, matin.size]
+  for position, leg in settled.legs {
+    expect flagged(tab).has(article(position)) == (leg is :flagged(_))
+  }
+}
+
+test "whatever is tried, a flagged article gains only what's picked, and the tally follows the words in force" {
+  set_time_limit(5m)
+  var rng = random.new(each(1, 2))
+  tab = open_with_two_flags()
+  (era, inherited) = (history.unfold(639)[3], saved(tab).wording())
+  for _ in 0..25 {
+    if is_amended(tab) and rng.chance(0.25) { tab.click("Withdraw the amendment") }
+    position = saved(tab).amended(3) else rng.below(3)
+    var allowed = named(tab, position) + inherited.clauses[position].names
+    if rng.chance(0.3) and rng.choice(blank_labels(tab, position)) is some(label) {
+      options = tab.texts(css("[aria-label='{label}'] option:enabled"))
+      tab.type(label, options[rng.below(options.size)])
+      allowed.push(tab.value(label).to_int() else panic("the blank is still empty"))
+    } else {
+      options = within(tab, position, "select.phrase option:not(:checked)")
+      tab.type("Phrase of {article(position)}", options[rng.below(options.size)])
+    }
+
+    if position != 1 { expect named(tab, position).all(id => allowed.has(id)) }
+    expect_in_force(tab, saved(tab).wording(), era)
+  }
 }
