@@ -43,6 +43,17 @@ are saved, and the line is traced afresh, even in each frame of an eruption.
 - Only tested: that landmarks aren't lost without cause, that the gap is disputed and shows no
   line, and that a lost name stays in its blank until you pick another.
 
+**In an article whose inherited words are flagged, the page never fills a blank itself.** Names that
+fit a new phrase carry over, and any other blank stays empty until you choose. Meanwhile the last
+complete wording stays in force, and the article shows it. A half-made choice is dropped if you
+amend another article, withdraw the amendment, look at another year, let time pass, change island
+or reload.
+- Proved: in such an article, a new phrase has only landmarks that were in its blanks, in force or
+  inherited. In any other article it has no empty blank. A choice yields a clause exactly when
+  every blank is filled, and that clause has just the words that were chosen.
+- Only tested: which phrases are offered, which names carry over, when a half-made choice is
+  dropped, and that the map, the tally and the letters follow the wording shown as in force.
+
 **A generation may amend a single clause.**
 - Proved: each generation's wording differs from the last in one article at most, any such change
   is recorded, and rewording or moving on never alters an earlier generation's.
@@ -67,6 +78,10 @@ report are only tested. The proofs are about calls that return, and don't rule o
   stream is lost when its spring is buried, and one that joins another shares its mouth.
 - "Halfway between two capes" is measured along the shore, by the shorter way round.
 - A treaty has two to six articles. An amendment replaces one, and can't add or remove any.
+- There's one half-made choice at a time, so starting one in another article drops it, and so does
+  a change to the game in another tab. It lasts while you read the letters or the register.
+- A new phrase takes the names in the blanks first, and then those in force. It isn't offered if
+  the island has too few landmarks to fill it, unless it's the inherited one.
 - The republics won't sign unless the line parts their ports and leaves each 30% of the land. They
   hold an amendment to that too, unless the lava has already broken it.
 - A family is at peace unless its house is disputed, its work is abroad, or it lives outside the

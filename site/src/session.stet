@@ -4,6 +4,7 @@ import ./attention
 import ./history
 import ./law/border
 import ./law/commission as commissions { Commission, IslandNumber, generations }
+import ./law/proposal { Proposal }
 import ./law/treaty { Treaty }
 import ./settlement { Settlement }
 
@@ -24,6 +25,11 @@ pub var eruption_progress: F64? = none
 
 // An earlier generation that's on show in place of the present one.
 var looked_back_at: Int? = none
+
+data HalfMade { position: Int, proposal: Proposal }
+
+// A new phrase that still has an empty blank. It isn't saved, and nothing is traced from it.
+var half_made: HalfMade? = none
 
 pub live commission = @saved.value
 live island_number = @commission.island
@@ -106,9 +112,24 @@ pub fn reword(proposed: Treaty?) {
   change(it => _ = it.reword(new_wording))
 }
 
+// Puts an article's new words in force, unless they have an empty blank.
+pub fn propose(position: Int, proposal: Proposal) {
+  if proposal.completed() is some(clause) {
+    reword(@wording.with_replaced(position, clause))
+  } else {
+    @half_made = HalfMade { position, proposal }
+  }
+}
+
+pub fn half_made_in(position: Int) -> Proposal? {
+  choice = try @half_made
+  if choice.position == position { choice.proposal } else { none }
+}
+
 pub fn withdraw_amendment() { reword(@inherited_wording) }
 
 pub fn look_at(chosen: Int) {
+  if chosen != @generation { @half_made = none }
   @looked_back_at = if chosen < @commission.generation() { chosen } else { none }
 }
 
@@ -135,6 +156,7 @@ pub fn begin_again(island: IslandNumber) {
 }
 
 fn show_the_present() {
+  @half_made = none
   @looked_back_at = none
   end_eruption()
 }
@@ -157,8 +179,10 @@ task play_eruption {
 
 pub fn end_eruption() { @eruption_progress = none }
 
-// Does nothing if another tab has moved the commission on, and this one hasn't heard yet.
+// Changes nothing that's saved if another tab has moved the commission on, and this one hasn't
+// heard yet.
 fn change(make_change: pure fn(edit Commission)) {
+  @half_made = none
   seen = @commission
   @saved.change(it => if it == seen { make_change(edit it) })
 }

@@ -50,14 +50,14 @@ pub fn Clause.sentence(self, landmarks: [Landmark]) -> Text {
   var sentence = ""
   for i, piece in @phrase.pieces() {
     sentence.add(piece)
-    if @names.get(i) is some(id) { sentence.add(@name_of(id, landmarks)) }
+    if @names.get(i) is some(id) { sentence.add(@phrase.name_of(id, landmarks)) }
   }
 
   sentence
 }
 
-pub fn Clause.name_of(self, id: LandmarkId, landmarks: [Landmark]) -> Text {
+pub fn Phrase.name_of(self, id: LandmarkId, landmarks: [Landmark]) -> Text {
   // Only a save that was edited by hand can name a landmark that never was.
   mark = landmarks.get(id) else return "an unknown place"
-  if @phrase.blank == :place { mark.point_name() } else { mark.name }
+  if @blank == :place { mark.point_name() } else { mark.name }
 }

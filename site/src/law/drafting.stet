@@ -4,6 +4,7 @@ import ../land/island { Island }
 import ../land/landmark { LandmarkId }
 import ./border
 import ./clause { Blank, Clause, Phrase }
+import ./proposal { Proposal }
 import ./treaty { Treaty }
 
 // The landmarks that may be written in a blank today.
@@ -11,33 +12,47 @@ pub fn choices(blank: Blank, land: Island) -> List<LandmarkId> {
   land.standing().filter(id => blank.accepts(land.landmarks[id].kind))
 }
 
-// A clause put into another phrase. It keeps the names that fit, even of landmarks that are lost,
-// since replacing one of those has to be the commissioner's own act. The blanks that are left get
-// the landmarks nearest to `near`. It's none if there aren't enough of those.
+// An article put into another phrase. It keeps the names that fit, first from the blanks on show
+// and then from the words in force. It keeps even those that are lost, since replacing one has to
+// be the commissioner's own act. The blanks that are left get the landmarks nearest to `near`,
+// unless the inherited words are flagged. It's none if the island hasn't enough landmarks to fill
+// them.
 pub fn rephrased(
-  before: Clause,
+  shown: Proposal,
+  in_force: Clause,
   inherited: Clause,
   phrase: Phrase,
   near: Cell,
   land: Island,
-) -> Clause? {
+) -> Proposal? {
   // The inherited phrase gives back the inherited words, whatever was tried in between.
-  claim if phrase == inherited.phrase { result == inherited }
+  claim if phrase == inherited.phrase { result is some(after) and after.completed() == inherited }
 
   // A flagged article is never given a landmark that it didn't name.
   claim if result is some(after) and border.names_a_loss(inherited, land) {
-    every id in after.names { before.names.has(id) or inherited.names.has(id) }
+    every name in after.names {
+      if name is some(id) {
+        shown.names.has(name) or in_force.names.has(id) or inherited.names.has(id)
+      }
+    }
   }
 
-  if phrase == inherited.phrase { return inherited }
-  kept = before.names.filter(id => {
+  // Any other article is left with no blank empty.
+  claim if result is some(after) and not border.names_a_loss(inherited, land) {
+    not after.names.has(none)
+  }
+
+  if phrase == inherited.phrase { return Proposal.of(inherited) }
+  in_blanks = shown.names.filter_map(name => name)
+  kept = (in_blanks + in_force.names.filter(id => not in_blanks.has(id))).filter(id => {
     mark = land.landmarks.get(id) else return false
     phrase.blank.accepts(mark.kind)
   })
 
-  names = kept + nearest_first(phrase.blank, near, land).filter(id => not kept.has(id))
-  if names.size < phrase.blanks { return none }
-  Clause { phrase, names: names[..phrase.blanks] }
+  filled = kept + nearest_first(phrase.blank, near, land).filter(id => not kept.has(id))
+  if filled.size < phrase.blanks { return none }
+  names = if border.missing(inherited, land).is_empty() { filled } else { kept }
+  Proposal { phrase, names: List.filled_by(phrase.blanks, blank => names.get(blank)) }
 }
 
 // A clause to add, which goes to the nearest landmark that the treaty doesn't yet name.
@@ -49,10 +64,4 @@ pub fn new_clause(wording: Treaty, near: Cell, land: Island) -> Clause? {
 
 fn nearest_first(blank: Blank, near: Cell, land: Island) -> List<LandmarkId> {
   choices(blank, land).sorted_by(id => distance(land.landmarks[id].site, near))
-}
-
-pub fn with_name(before: Clause, blank: Int, id: LandmarkId) -> Clause {
-  var names = before.names
-  names[blank] = id
-  Clause { phrase: before.phrase, names }
 }

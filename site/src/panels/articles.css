@@ -30,7 +30,12 @@ select.blank {
   line-height: 1.35;
 }
 select.blank.lost { border-color: var(--alarm); background-color: #fbe0db; color: var(--alarm) }
+select.blank.empty { border-bottom-style: dashed; font-style: italic }
+option { font-style: normal }
 option:enabled { color: var(--ink) }
+
+.in-force { margin-top: 8px; padding-top: 6px; border-top: 1px solid var(--rule) }
+.in-force [role=status] { font-size: 0.85rem; color: var(--faint-ink) }
 
 .trouble { display: flex; gap: 6px; margin-top: 6px; font-size: 0.85rem; color: var(--faint-ink) }
 .trouble :global(svg) { flex: none; margin-top: 2px }

@@ -7,6 +7,7 @@ import ../land/landmark { LandmarkId }
 import ../law/border { Leg }
 import ../law/clause { Clause, Phrase }
 import ../law/drafting
+import ../law/proposal { Proposal }
 import ../law/treaty { article }
 import ../notices
 import ../session
@@ -49,6 +50,8 @@ fn preamble() -> Str {
 view Article(position: Int, clause: Clause, leg: Leg) {
   live can_change = session.can_change(position)
   live is_amended = session.amended == position
+  live half_made = session.half_made_in(position)
+  live shown = @half_made else Proposal.of(clause)
 
   <li
     class="article"
@@ -62,7 +65,7 @@ view Article(position: Int, clause: Clause, leg: Leg) {
     <header>
       <h3>{article(position)}</h3>
       if @can_change {
-        <PhrasePicker position={position} clause={clause} near={end_of(leg)}/>
+        <PhrasePicker position={position} shown={@shown} in_force={clause} near={end_of(leg)}/>
       }
       if session.is_drafting and clause.phrase.part == :middle {
         <button
@@ -75,9 +78,17 @@ view Article(position: Int, clause: Clause, leg: Leg) {
       }
     </header>
     if @can_change {
-      <Blanks position={position} clause={clause}/>
+      <Blanks position={position} shown={@shown}/>
     } else {
       <p class="sentence">{clause.sentence(session.era.land.landmarks)}</p>
+    }
+    if @half_made is not none {
+      <div class="in-force">
+        <p role="status">
+          "The new phrase isn’t yet in force. Until every blank is filled, the treaty reads:"
+        </p>
+        <p class="sentence">{clause.sentence(session.era.land.landmarks)}</p>
+      </div>
     }
     if notices.about_leg(leg, clause, session.era.land) is some(notice) {
       <p class="trouble"><Icon name={icons.flag}/><span>{notice}</span></p>
@@ -86,54 +97,59 @@ view Article(position: Int, clause: Clause, leg: Leg) {
   </li>
 }
 
-view PhrasePicker(position: Int, clause: Clause, near: Cell) {
-  fn rephrased(phrase: Phrase) -> Clause? {
+view PhrasePicker(position: Int, shown: Proposal, in_force: Clause, near: Cell) {
+  fn rephrased(phrase: Phrase) -> Proposal? {
     inherited = try session.commission.inherited(session.generation).clauses.get(position)
-    drafting.rephrased(clause, inherited, phrase, near, session.era.land)
+    drafting.rephrased(shown, in_force, inherited, phrase, near, session.era.land)
   }
 
-  fn rephrase(phrase: Phrase) { replace_clause(position, rephrased(phrase) else return) }
+  fn rephrase(phrase: Phrase) { session.propose(position, rephrased(phrase) else return) }
 
   <select
     class="phrase"
     aria-label="Phrase of {article(position)}"
-    value={clause.phrase}
+    value={shown.phrase}
     on.change={rephrase(value)}
   >
     for phrase in Phrase.all {
-      if phrase.part != clause.phrase.part { continue }
+      if phrase.part != shown.phrase.part { continue }
       <option value={phrase.name} disabled={rephrased(phrase) is none}>{phrase.label}</option>
     }
   </select>
 }
 
-view Blanks(position: Int, clause: Clause) {
+view Blanks(position: Int, shown: Proposal) {
   <p class="sentence">
-    for blank, piece in clause.phrase.pieces() key blank {
+    for blank, piece in shown.phrase.pieces() key blank {
       {piece}
-      id = clause.names.get(blank) else continue
-      <Blank position={position} clause={clause} blank={blank} id={id}/>
+      name = shown.names.get(blank) else continue
+      <Blank position={position} shown={shown} blank={blank} name={name}/>
     }
   </p>
 }
 
-// A lost landmark stays in its blank until the commissioner picks another.
-view Blank(position: Int, clause: Clause, blank: Int, id: LandmarkId) {
+// A lost landmark stays in its blank, and an empty blank stays empty, until the commissioner picks.
+view Blank(position: Int, shown: Proposal, blank: Int, name: LandmarkId?) {
   live landmarks = session.era.land.landmarks
-  live choices = drafting.choices(clause.phrase.blank, session.era.land)
+  live choices = drafting.choices(shown.phrase.blank, session.era.land)
+  live lost = if name is some(id) and not @choices.has(id) { name } else { none }
 
   <select
     class="blank"
-    class.lost={not @choices.has(id)}
+    class.empty={name is none}
+    class.lost={@lost is not none}
     aria-label="{if blank == 0 { "Landmark" } else { "Second landmark" }} in {article(position)}"
-    value={id}
-    on.change={replace_clause(position, drafting.with_name(clause, blank, value))}
+    value={name}
+    on.change={if value is some(id) { session.propose(position, shown.with_name(blank, id)) }}
   >
-    if not @choices.has(id) {
-      <option value={id} disabled>"{clause.name_of(id, @landmarks)} (lost)"</option>
+    if name is none {
+      <option value="" disabled>"choose a {shown.phrase.blank.name}"</option>
+    }
+    if @lost is some(id) {
+      <option value={id} disabled>"{shown.phrase.name_of(id, @landmarks)} (lost)"</option>
     }
     for choice in @choices {
-      <option value={choice}>{clause.name_of(choice, @landmarks)}</option>
+      <option value={choice}>{shown.phrase.name_of(choice, @landmarks)}</option>
     }
   </select>
 }
@@ -147,10 +163,6 @@ view FormerWords(position: Int) {
       <button class="link" on.click={session.withdraw_amendment()}>"Withdraw the amendment"</button>
     }
   </p>
-}
-
-fn replace_clause(position: Int, clause: Clause) {
-  session.reword(session.wording.with_replaced(position, clause))
 }
 
 fn add_article() {
