@@ -5,7 +5,7 @@ import ../history { Era }
 import ../law/commission { Commission }
 import ../law/treaty { Treaty, article }
 import ../settlement
-import ../steps { pass, sign, tally, turn_to }
+import ../steps { has_line_at, pass, sign, tally, turn_to }
 
 with test_tabs
 
@@ -158,6 +158,98 @@ test "an amendment stays in force under a half-made choice, and withdrawing it d
 
   tab.click("Withdraw the amendment")
   expect_inherited_words(tab)
+}
+
+test "a half-made choice is dropped by another article's amendment, another year or another island" {
+  set_time_limit(3m)
+  tab = open_with_empty_blank()
+  tab.type("Landmark in Article III", "the Sorrel")
+  expect within(tab, 0, ".sentence") == [between_capes]
+  tab.click("Withdraw the amendment")
+  expect_inherited_words(tab)
+
+  tab.type("Phrase of Article I", "At a stream’s mouth")
+  tab.click("1808")
+  expect within(tab, 0, ".sentence") == [between_capes]
+  tab.click("Return to 1833")
+  expect_inherited_words(tab)
+
+  tab.type("Phrase of Article I", "At a stream’s mouth")
+  tab.click("Another island")
+  tab.type("Island number", "639")
+  tab.click("Set sail")
+  expect blanks(tab, 0) == ["Gull Point", "Cape Mercy"] and still_in_force(tab).is_empty()
+}
+
+test "a half-made choice is seen only in its own tab, and is dropped when another tab amends" {
+  set_time_limit(3m)
+  tab = open_with_empty_blank()
+  other = open_tab("/")
+  expect_inherited_words(other)
+  expect still_in_force(tab) == [between_capes]
+
+  other.type("Second landmark in Article I", "Clinker Point")
+  expect blanks(tab, 0) == ["Gull Point", "Clinker Point"] and still_in_force(tab).is_empty()
+}
+
+test "the letters follow the words in force, and reading them keeps a half-made choice" {
+  set_time_limit(3m)
+  tab = open_tab("/")
+  go_on_to(tab, 1833)
+  tab.type("Phrase of Article I", "At a cape")
+  turn_to(tab, "Letters")
+  letters = tab.texts(css(".letter"))
+  turn_to(tab, "Treaty")
+
+  tab.type("Phrase of Article I", "At a stream’s mouth")
+  turn_to(tab, "Letters")
+  expect tab.texts(css(".letter")) == letters and not letters.is_empty()
+  tab.click("1833")
+  turn_to(tab, "Treaty")
+  expect blanks(tab, 0) == ["choose a stream"]
+}
+
+fn has_line_toward_gull_point(tab: BrowserTab) -> Bool {
+  List.filled_by(12, i => 84.0 + F64(i) / 2.0).any(x => has_line_at(tab, x, 66.0))
+}
+
+test "under a half-made choice, the map has the line of the words in force, or their gap" {
+  set_time_limit(3m)
+  tab = open_with_empty_blank()
+  expect not has_line_toward_gull_point(tab)
+
+  tab.type("Phrase of Article I", "At a cape")
+  expect blanks(tab, 0) == ["Gull Point"] and has_line_toward_gull_point(tab)
+  tab.type("Phrase of Article I", "At a stream’s mouth")
+  expect has_line_toward_gull_point(tab)
+}
+
+test "two empty blanks can be filled in either order, and the phrase waits for both" {
+  set_time_limit(3m)
+  tab = open_with_two_flags()
+  before = tally(tab)
+  tab.type("Phrase of Article I", "At a stream’s mouth")
+  tab.type("Phrase of Article III", "To halfway between two capes")
+  expect blanks(tab, 0) == ["Gull Point", "Cape Mercy (lost)"]
+  expect blanks(tab, 2) == ["choose a cape", "choose a cape"]
+
+  tab.type("Second landmark in Article III", "Wreck Head")
+  expect blanks(tab, 2) == ["choose a cape", "Wreck Head"] and tally(tab) == before
+  expect still_in_force(tab) == ["Lastly it runs along the Linnet to its mouth."]
+
+  tab.type("Landmark in Article III", "Cape Patience")
+  expect blanks(tab, 2) == ["Cape Patience", "Wreck Head"] and flagged(tab) == ["Article I"]
+  expect is_amended(tab) and tab.is_focused("Landmark in Article III")
+}
+
+test "a game that was saved before blanks could be empty still opens" {
+  set_time_limit(3m)
+  wording = `{"clauses":[{"phrase":"from_between_capes","names":[0,1]},{"phrase":"straight","names":[12]},{"phrase":"downstream","names":[9]}]}`
+  wordings = List.filled(4, wording).join(",")
+  tab = open_tab("/")
+  tab.store(:local, "commission", `{"island":639,"wordings":[` + wordings + `],"is_closed":false}`)
+  tab.reload()
+  expect blanks(tab, 2) == ["the Linnet (lost)"] and houses(tab) == [28, 11, 7]
 }
 
 fn saved(tab: BrowserTab) -> Commission {
