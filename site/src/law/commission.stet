@@ -22,7 +22,17 @@ pub type Commission {
     differ_by_one_clause_at_most(@wordings[g - 1], @wordings[g])
   }
 
+  // Nothing rewrites the past, or a commission that has closed.
+  claim every method { keeps_the_past(old self, self) }
+
 pub Commission is Json
+
+spec fn keeps_the_past(was: Commission, now: Commission) -> Bool {
+  now.island == was.island
+    and now.wordings.size >= was.wordings.size
+    and (every g in 0..was.wordings.size - 1 { now.wordings[g] == was.wordings[g] })
+    and (not was.is_closed or now == was)
+}
 
 fn differ_by_one_clause_at_most(a: Treaty, b: Treaty) -> Bool {
   claim result
@@ -44,6 +54,8 @@ fn first_change(a: Treaty, b: Treaty) -> Int? {
 }
 
 pub fn Commission.new(island: IslandNumber) -> Commission {
+  claim result.island == island and result.wordings.size == 1
+
   Commission { island, wordings: [first_draft()] }
 }
 
@@ -58,15 +70,34 @@ fn first_draft() -> Treaty {
 // The present generation, counting from 0.
 pub fn Commission.generation(self) -> Int { @wordings.size - 1 }
 
-pub fn Commission.wording(self) -> read Treaty { @wordings[@generation()] }
+pub fn Commission.wording(self) -> read Treaty {
+  claim result == @wordings[@wordings.size - 1]
+
+  @wordings[@generation()]
+}
 
 // The wording that a generation was handed, before any amendment of its own.
 pub fn Commission.inherited(self, generation: Int) -> read Treaty {
+  require 0 <= generation < @wordings.size
+  claim result == @wordings[if generation == 0 { 0 } else { generation - 1 }]
+
   @wordings[max(generation - 1, 0)]
 }
 
 // The position of the clause that a generation amended.
 pub fn Commission.amended(self, generation: Int) -> Int? {
+  require 0 <= generation < @wordings.size
+  spec was = @inherited(generation).clauses
+  spec now = @wordings[generation].clauses
+
+  // The amendment is unspent just when the words are those that were inherited.
+  claim (result is none) == (now == was)
+
+  // Otherwise it names the clause that changed, and no other has.
+  claim if result is some(position) {
+    0 <= position < now.size and every i in 0..now.size { (now[i] != was[i]) == (i == position) }
+  }
+
   first_change(@inherited(generation), @wordings[generation])
 }
 
@@ -77,6 +108,7 @@ pub fn Commission.reword(edit self, wording: Treaty) -> Bool {
     == (not @is_closed
       and (present == 0 or differ_by_one_clause_at_most(old @wordings[present - 1], wording)))
   claim if result { @wording() == wording } else { identical(self, old self) }
+  claim @island == old @island and @is_closed == old @is_closed
 
   // The past can't be rewritten.
   claim @generation() == present and every g in 0..present { @wordings[g] == old @wordings[g] }
@@ -90,8 +122,14 @@ pub fn Commission.reword(edit self, wording: Treaty) -> Bool {
 
 // Hands the treaty on to the next generation, or closes the commission after the last.
 pub fn Commission.advance(edit self) {
+  spec was_last = old @wordings.size == generations
+  claim @wordings.size == old @wordings.size + if was_last { 0 } else { 1 }
+  claim @is_closed == was_last and @island == old @island
   claim @wording() == old @wording()
   claim every g in 0..old @wordings.size { @wordings[g] == old @wordings[g] }
+
+  // A new generation has its amendment still to spend.
+  claim was_last or @amended(@generation()) is none
 
   if @wordings.size == generations { @is_closed = true } else { @wordings.push(copy @wording()) }
 }
