@@ -3,6 +3,7 @@ import random
 import ./history { Era }
 import ./land/grid { Cell, center }
 import ./land/island { Island }
+import ./land/landmark { Landmark }
 import ./law/border { Leg }
 import ./law/clause { Clause, Part, Phrase }
 import ./law/route
@@ -44,6 +45,40 @@ test "any treaty runs from shore to shore, and nobody holds the ground along it"
   var rng = random.new(number)
   for era in history.unfold(number) {
     for _ in 0..12 { check(any_treaty(era.land, edit rng), era) }
+  }
+}
+
+// The same island, on which everything that the treaty doesn't name is somewhere else, and lost.
+fn with_the_rest_moved(land: Island, wording: Treaty, edit rng: random.Rng) -> Island {
+  named = wording.clauses.flat_map(clause => clause.names)
+  marks = List.filled_by(land.landmarks.size, id => {
+    mark = land.landmarks[id]
+    if named.has(id) { return mark }
+    Landmark { ..mark, site: rng.below(grid.cell_count), lost_in: 1800, dry_bed: [] }
+  })
+
+  Island(land.ground, marks, land.ports)
+}
+
+test "a landmark that a treaty doesn't name has no say in where it runs" {
+  set_time_limit(2m)
+  var rng = random.new(1)
+  land = history.unfold(639)[each(0, 7)].land
+  for _ in 0..20 {
+    wording = any_treaty(land, edit rng)
+    moved = with_the_rest_moved(land, wording, edit rng)
+    expect border.trace(wording, moved) == border.trace(wording, land)
+  }
+}
+
+test "a line from cape to cape runs between their very tips, however the coast has grown" {
+  for era in history.unfold(each(1, 2, 639)) {
+    for id, mark in era.land.landmarks {
+      if mark.kind != :cape or not mark.stands() { continue }
+      wording = treaty_of([words(:from_cape, [id]), words(:to_cape, [id])])
+      expect border.trace(wording, era.land)
+        == [:drawn([mark.site]), :drawn([mark.site, mark.site])]
+    }
   }
 }
 

@@ -39,6 +39,8 @@ pub fn Drainage.new(ground: Ground) -> Drainage {
 
 // The cells that water passes on its way from a cell to the shore, including both.
 pub fn Drainage.course(self, ground: Ground, from: Cell) -> List<Cell> {
+  claim result.first() == from
+
   var course: List<Cell> = [from], here = from
   while not ground.is_shore(here) {
     here = @downhill(ground, here) else break

@@ -34,6 +34,11 @@ pub fn Island.course(self, from: Cell) -> List<Cell> { @drainage.course(@ground,
 // A stream's course from its spring to the shore. For one that's lost, it's the dry bed, carried on
 // over any coast that has been built since.
 pub fn Island.stream(self, mark: Landmark) -> List<Cell> {
+  claim result.first() == mark.site
+
+  // A stream that still runs goes by today's ground.
+  claim if mark.stands() { result == @course(mark.site) }
+
   old_mouth = mark.dry_bed.last() else return @course(mark.site)
   mark.dry_bed + @course(old_mouth)[1..]
 }

@@ -23,7 +23,7 @@ pub data Landmark {
   site: Cell,
   lost_in: Int? = none,
   dry_bed: List<Cell> = [],
-}
+} where dry_bed.is_empty() or (lost_in is not none and dry_bed[0] == site)
 
 pub fn Landmark.stands(self) -> Bool { @lost_in is none }
 

@@ -42,16 +42,37 @@ fn next_facing(ground: Ground, here: Cell, facing: Int) -> Int? {
 fn Shore.position_nearest(self, point: Point) -> Int {
   var best = 0
   for position, cell in @cells {
+    invariant 0 <= best < @cells.size and every i in 0..position {
+      not (center(@cells[i]).distance_to(point) < center(@cells[best]).distance_to(point))
+    }
+
     if center(cell).distance_to(point) < center(@cells[best]).distance_to(point) { best = position }
   }
 
   best
 }
 
-pub fn Shore.nearest(self, point: Point) -> Cell { @cells[@position_nearest(point)] }
+pub fn Shore.nearest(self, point: Point) -> Cell {
+  claim @has_nearest(point, result)
+
+  @cells[@position_nearest(point)]
+}
+
+// Whether a cell is on the shore, and none of the shore is nearer to the point.
+pub spec fn Shore.has_nearest(self, point: Point, cell: Cell) -> Bool {
+  @cells.has(cell) and every other in @cells {
+    not (center(other).distance_to(point) < center(cell).distance_to(point))
+  }
+}
 
 // The walk along the shore between two places on it, by the shorter way round.
 pub fn Shore.between(self, a: Cell, b: Cell) -> List<Cell> {
+  spec near_a = @nearest(center(a))
+  spec near_b = @nearest(center(b))
+  claim every cell in result { @cells.has(cell) }
+  claim (result.first() == near_a and result.last() == near_b)
+    or (result.first() == near_b and result.last() == near_a)
+
   // Starting from the same one each time makes the answer independent of the order they're named
   // in.
   (from, to) = (@position_nearest(center(min(a, b))), @position_nearest(center(max(a, b))))
@@ -61,6 +82,8 @@ pub fn Shore.between(self, a: Cell, b: Cell) -> List<Cell> {
 
 // The place that's an equal walk along the shore from each of two others.
 pub fn Shore.halfway(self, a: Cell, b: Cell) -> Cell {
+  claim @cells.has(result) and @between(a, b).has(result)
+
   way = @between(a, b)
   var remaining = length(way) / 2.0
   for i in 1..way.size {

@@ -19,6 +19,18 @@ pub fn trace(wording: Treaty, land: Island) -> List<Leg> {
   // A clause is flagged exactly when something that it names is gone.
   claim every i in 0..clauses.size { (result[i] is :flagged(_)) == names_a_loss(clauses[i], land) }
 
+  // Each leg goes by the landmarks that its own words name, and the opening is no exception.
+  claim goes_as_worded(result[0].way(), clauses[0], cell_at(middle), land)
+  claim every i in 1..clauses.size {
+    if result[i - 1].way().last() is some(start) {
+      goes_as_worded(result[i].way(), clauses[i], start, land)
+    }
+  }
+
+  // The line is unbroken.
+  claim every leg in result { not leg.way().is_empty() }
+  claim every i in 1..clauses.size { result[i].way().first() == result[i - 1].way().last() }
+
   // Each leg goes where its own words lead, from the end of the leg before.
   claim every i in 1..clauses.size {
     if result[i - 1].way().last() is some(start) {
@@ -41,6 +53,18 @@ pub fn trace(wording: Treaty, land: Island) -> List<Leg> {
   var legs = List<Leg>(), from = cell_at(middle), is_start_sure = true
   for i, clause in wording.clauses {
     invariant legs.size == i
+    invariant if i == 0 {
+      from == cell_at(middle)
+    } else {
+      goes_as_worded(legs[0].way(), clauses[0], cell_at(middle), land)
+    }
+
+    invariant every j in 1..i {
+      if legs[j - 1].way().last() is some(start) {
+        goes_as_worded(legs[j].way(), clauses[j], start, land)
+      }
+    }
+
     invariant is_start_sure == (i == 0 or ends_surely(legs[i - 1], clauses[i - 1].phrase))
     invariant if i > 0 and legs[i - 1].way().last() is some(end) { from == end }
 
@@ -55,6 +79,7 @@ pub fn trace(wording: Treaty, land: Island) -> List<Leg> {
 
 fn leg_for(clause: Clause, from: Cell, is_start_sure: Bool, land: Island) -> Leg {
   claim result.way() == follow(clause, from, land)
+  claim goes_as_worded(result.way(), clause, from, land)
   claim (result is :flagged(_)) == names_a_loss(clause, land)
   claim (result is :drawn(_)) == (is_start_sure and not names_a_loss(clause, land))
 
@@ -71,6 +96,14 @@ pub spec fn names_a_loss(clause: Clause, land: Island) -> Bool {
   }
 }
 
+// Only a save that was edited by hand can name a landmark that never was, and that leads nowhere.
+pub spec fn goes_as_worded(way: [Cell], clause: Clause, from: Cell, land: Island) -> Bool {
+  opaque
+
+  if any id in clause.names { not 0 <= id < land.landmarks.size } { return way.size == 1 }
+  route.obeys(way, clause.phrase, clause.names.map(id => land.landmarks[id]), from, land)
+}
+
 spec fn ends_surely(leg: Leg, phrase: Phrase) -> Bool {
   match leg {
     :drawn(_) => true
@@ -85,6 +118,12 @@ table has_own_end(phrase: Phrase) -> Bool {
   _ => false
 }
 
+// So a line that resumes after a gap owes nothing to the guess.
+pub proof fn own_end_ignores_the_start(clause: Clause, one: Cell, another: Cell, land: Island) {
+  require has_own_end(clause.phrase), not names_a_loss(clause, land)
+  claim follow(clause, one, land).last() == follow(clause, another, land).last()
+}
+
 // The landmarks that a clause names and the island hasn't got.
 pub fn missing(clause: Clause, land: Island) -> List<LandmarkId> {
   clause.names.filter(id => {
@@ -94,6 +133,9 @@ pub fn missing(clause: Clause, land: Island) -> List<LandmarkId> {
 }
 
 fn follow(clause: Clause, from: Cell, land: Island) -> List<Cell> {
+  claim goes_as_worded(result, clause, from, land)
+  claim not result.is_empty() and (clause.phrase.part == :opening or result.first() == from)
+
   marks = clause.names.filter_map(id => land.landmarks.get(id))
   if marks.size < clause.names.size { return [from] }
   route.follow(clause.phrase, marks, from, land)

@@ -7,6 +7,9 @@ import ./clause { Phrase }
 
 // `marks` fills the phrase's blanks. An opening ignores `from`, and its route is a single cell.
 pub fn follow(phrase: Phrase, marks: [Landmark], from: Cell, land: Island) -> List<Cell> {
+  require marks.size == phrase.blanks
+  claim obeys(result, phrase, marks, from, land)
+
   match phrase {
     :from_between_capes => [land.shore.halfway(marks[0].site, marks[1].site)]
     :from_cape | :from_nearest_shore => [nearest_shore(marks[0].site, land)]
@@ -27,11 +30,64 @@ pub fn follow(phrase: Phrase, marks: [Landmark], from: Cell, land: Island) -> Li
   }
 }
 
+// Whether a route does as its words say, with these landmarks in their blanks.
+pub spec fn obeys(
+  way: [Cell],
+  phrase: Phrase,
+  marks: [Landmark],
+  from: Cell,
+  land: Island,
+) -> Bool {
+  end = way.last() else return false
+  if marks.size != phrase.blanks { return false }
+  if phrase.part == :opening and way.size != 1 { return false }
+  if phrase.part != :opening and way[0] != from { return false }
+  is_straight = way.size <= 2
+
+  match phrase {
+    :from_between_capes | :to_between_capes =>
+      is_straight and end == land.shore.halfway(marks[0].site, marks[1].site)
+    :from_cape | :from_nearest_shore | :to_cape =>
+      is_straight and land.shore.has_nearest(center(marks[0].site), end)
+    :shortest_way => is_straight and land.shore.has_nearest(center(from), end)
+    :straight => is_straight and end == marks[0].site
+    :to_midpoint =>
+      is_straight and end == cell_at((center(marks[0].site) + center(marks[1].site)) / 2.0)
+    :high_ground => end == marks[0].site
+    :from_mouth => land.stream(marks[0]).last() == end
+    :upstream => end == marks[0].site and runs_along(way, land.stream(marks[0]).reversed())
+    :downstream => runs_along(way, land.stream(marks[0]))
+    :with_shore => is_abreast(end, marks[0].site, from, land.shore_distances, land)
+    :level => is_abreast(end, marks[0].site, from, land.ground.heights, land)
+    :downhill => way == land.course(from)
+    :due_south => is_straight and end == land.ground.last_land(from, Point { x: 0.0, y: 1.0 })
+    :due_north => is_straight and end == land.ground.last_land(from, Point { x: 0.0, y: -1.0 })
+  }
+}
+
+// Once it has left its start, the way is the last part of the course, and leaves none of it out.
+spec fn runs_along(way: [Cell], course: [Cell]) -> Bool {
+  1 <= way.size <= course.size + 1
+    and way.last() == course.last()
+    and way[1..] == course[course.size - (way.size - 1)..]
+}
+
+// Of the contour through `from`, no part is nearer to `toward` than `end` is.
+spec fn is_abreast(end: Cell, toward: Cell, from: Cell, values: Layer<F64>, land: Island) -> Bool {
+  (end == from or is_on_contour(end, values[from], values, land)) and every cell in 0..cell_count {
+    if is_on_contour(cell, values[from], values, land) {
+      not (distance(cell, toward) < distance(end, toward))
+    }
+  }
+}
+
 // For a cape that still stands, this is its tip.
 fn nearest_shore(cell: Cell, land: Island) -> Cell { land.shore.nearest(center(cell)) }
 
 // Goes straight to the nearest point of a way, and then follows the rest of it.
 fn join(from: Cell, way: [Cell]) -> List<Cell> {
+  claim result.first() == from and runs_along(result, way)
+
   var nearest = 0
   for i, cell in way {
     if distance(from, cell) < distance(from, way[nearest]) { nearest = i }
@@ -56,13 +112,22 @@ fn keep_level(
   slack: F64,
   land: Island,
 ) -> List<Cell> {
+  claim result.first() == from
+  claim result.last() is some(last) and is_abreast(last, toward, from, values, land)
+
   level = values[from]
   var end = from
   for cell in 0..cell_count {
-    is_on_contour = land.ground.is_land(cell)
-      and values[cell] <= level
-      and (values[cell] == level or grid.side_steps.any(step => values[beside(cell, step)] > level))
-    if is_on_contour and distance(cell, toward) < distance(end, toward) { end = cell }
+    invariant end == from or is_on_contour(end, level, values, land)
+    invariant every tried in 0..cell {
+      if is_on_contour(tried, level, values, land) {
+        not (distance(tried, toward) < distance(end, toward))
+      }
+    }
+
+    if is_on_contour(cell, level, values, land) and distance(cell, toward) < distance(end, toward) {
+      end = cell
+    }
   }
 
   cheapest(from, end, cell => {
@@ -71,12 +136,20 @@ fn keep_level(
   })
 }
 
+fn is_on_contour(cell: Cell, level: F64, values: Layer<F64>, land: Island) -> Bool {
+  land.ground.is_land(cell)
+    and values[cell] <= level
+    and (values[cell] == level or grid.side_steps.any(step => values[beside(cell, step)] > level))
+}
+
 data Visit { total: F64, cell: Cell }
 
 fn is_cheaper(a: Visit, b: Visit) -> Bool { a.total < b.total }
 
 // Dijkstra's search. `cost` is the price of crossing a cell, and has to be more than zero.
 fn cheapest(from: Cell, to: Cell, cost: fn(Cell) -> F64) -> List<Cell> {
+  claim result.first() == from and result.last() == to
+
   // It searches from the far end, so that the way can be read off in order.
   var totals = List.filled(cell_count, F64.infinity()), next = List.filled(cell_count, to)
   var waiting = Heap<Visit>()
