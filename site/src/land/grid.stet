@@ -56,6 +56,8 @@ pub const all_steps: [Int] = [
 
 // The cells whose centers are within `radius` of a point.
 pub fn cells_near(point: Point, radius: F64) -> List<Cell> {
+  claim every cell in result { center(cell).distance_to(point) <= radius }
+
   corner = Point { x: radius, y: radius }
   (first, last) = (cell_at(point - corner), cell_at(point + corner))
   var cells = List<Cell>()

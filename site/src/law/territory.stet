@@ -2,7 +2,7 @@
 // port, and not from the other's, without crossing the border.
 import ../land/grid { Cell, Layer, Point, cell_count, center }
 import ../land/island { Island }
-import ../land/walk { are_side_by_side }
+import ../land/walk { are_side_by_side, is_joined }
 import ./border { Leg }
 import ./route
 
@@ -31,6 +31,25 @@ const widest_belt = 11.0
 
 // A cell of the sea counts as cut off.
 pub fn divide(legs: [Leg], land: Island) -> Layer<Standing> {
+  // The line takes the cells under it, and no others. A gap takes only land that's near it.
+  claim every cell in 0..cell_count {
+    (result[cell] == :disputed(:on_the_line)) == is_under_line(cell, legs)
+      and (result[cell] != :disputed(:in_the_gap) or is_near_gap(cell, legs))
+  }
+
+  // All the rest goes by which ports it can be walked to from, so none is disputed without cause.
+  claim every cell in 0..cell_count {
+    spec is_from_west = is_joined(land.ports.west, cell, open_land(result, land))
+    spec is_from_east = is_joined(land.ports.east, cell, open_land(result, land))
+    match result[cell] {
+      :held(:vesper) => is_from_west and not is_from_east
+      :held(:matin) => is_from_east and not is_from_west
+      :disputed(:claimed_by_both) => is_from_west and is_from_east
+      :disputed(:cut_off) => not is_from_west and not is_from_east
+      :disputed(:on_the_line | :in_the_gap) => true
+    }
+  }
+
   // Nobody can step from one country straight into the other.
   claim every here in 0..cell_count {
     every there in 0..cell_count {
@@ -45,9 +64,31 @@ pub fn divide(legs: [Leg], land: Island) -> Layer<Standing> {
 
   walls = walls_of(legs)
   is_open = List.filled_by(cell_count, cell => walls[cell] is none and land.ground.is_land(cell))
+  spec walked_on = is_open
   west = walk.reach(is_open, land.ports.west)
   east = walk.reach(is_open, land.ports.east)
-  List.filled_by(cell_count, cell => standing(walls[cell], west[cell], east[cell]))
+  standings = List.filled_by(cell_count, cell => standing(walls[cell], west[cell], east[cell]))
+  prove open_land(standings, land) == walked_on
+  standings
+}
+
+pub spec fn is_under_line(cell: Cell, legs: [Leg]) -> Bool {
+  any leg in legs { leg is :drawn(way) and route.cells_under(way).has(cell) }
+}
+
+// Within 550 meters of where a leg that has no line is guessed to run.
+pub spec fn is_near_gap(cell: Cell, legs: [Leg]) -> Bool {
+  any leg in legs {
+    leg is not :drawn(_)
+      and any spot in route.cells_under(leg.way()) { grid.distance(cell, spot) <= 11.0 }
+  }
+}
+
+// The land that can be walked on without crossing the line or a gap in it.
+pub spec fn open_land(standings: Layer<Standing>, land: Island) -> [Bool] {
+  List.filled_by(cell_count, cell => {
+    land.ground.is_land(cell) and standings[cell] is not :disputed(:on_the_line | :in_the_gap)
+  })
 }
 
 fn standing(wall: Dispute?, is_reached_from_west: Bool, is_reached_from_east: Bool) -> Standing {
@@ -62,27 +103,61 @@ fn standing(wall: Dispute?, is_reached_from_west: Bool, is_reached_from_east: Bo
 
 // The cells that neither republic may cross: those under the line, and a belt round each gap in it.
 fn walls_of(legs: [Leg]) -> Layer<Dispute?> {
+  claim every cell in 0..cell_count {
+    (result[cell] == :on_the_line) == is_under_line(cell, legs)
+      and (result[cell] != :in_the_gap or is_near_gap(cell, legs))
+      and result[cell] is none | some(:on_the_line | :in_the_gap)
+  }
+
   var walls = List<Dispute?>.filled(cell_count, none)
   ends = sure_ends(legs)
   for leg in legs {
+    invariant has_only_belts(walls, legs)
+
     if leg is :drawn(_) { continue }
     for spot in route.cells_under(leg.way()) {
+      invariant has_only_belts(walls, legs)
+
       from_sure_end = ends.map(end => end.distance_to(center(spot))).min() else F64.infinity()
       for cell in grid.cells_near(
         center(spot),
         min(1.0 + belt_flare * from_sure_end, widest_belt),
       ) {
+        invariant has_only_belts(walls, legs)
+
+        prove grid.distance(cell, spot) <= 11.0
+        prove is_near_gap(cell, legs)
         walls[cell] = :in_the_gap
       }
     }
   }
 
-  for leg in legs {
+  spec belts = walls
+  for done, leg in legs {
+    invariant walls.size == cell_count and every cell in 0..cell_count {
+      walls[cell]
+        == if is_under_line(cell, legs[..done]) { some(:on_the_line) } else { belts[cell] }
+    }
+
     :drawn(way) = leg else continue
-    for cell in route.cells_under(way) { walls[cell] = :on_the_line }
+    spec before = walls
+    under = route.cells_under(way)
+    for at, cell in under {
+      invariant walls.size == cell_count and every other in 0..cell_count {
+        walls[other] == if under[..at].has(other) { some(:on_the_line) } else { before[other] }
+      }
+
+      walls[cell] = :on_the_line
+    }
   }
 
   walls
+}
+
+spec fn has_only_belts(walls: [Dispute?], legs: [Leg]) -> Bool {
+  walls.size == cell_count and every cell in 0..cell_count {
+    walls[cell] is none or (walls[cell] == :in_the_gap and is_near_gap(cell, legs))
+  }
 }
 
 fn sure_ends(legs: [Leg]) -> List<Point> {
@@ -99,6 +174,11 @@ fn sure_ends(legs: [Leg]) -> List<Point> {
 pub data Shares { vesper: Int = 0, matin: Int = 0, disputed: Int = 0 }
 
 pub fn shares(standings: Layer<Standing>, land: Island) -> Shares {
+  claim result.vesper == acreage(standings, land, one => one == :held(:vesper))
+  claim result.matin == acreage(standings, land, one => one == :held(:matin))
+  claim result.disputed
+    == acreage(standings, land, one => one is :disputed(why) and why != :on_the_line)
+
   var counted = Shares {}
   for cell, found in standings {
     if not land.ground.is_land(cell) { continue }
@@ -111,6 +191,10 @@ pub fn shares(standings: Layer<Standing>, land: Island) -> Shares {
   }
 
   counted
+}
+
+spec fn acreage(standings: Layer<Standing>, land: Island, is_counted: fn(Standing) -> Bool) -> Int {
+  range_list(0, cell_count).count(cell => land.ground.is_land(cell) and is_counted(standings[cell]))
 }
 
 // Each part is rounded so that the three add up to 100.
