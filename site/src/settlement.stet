@@ -22,6 +22,23 @@ pub fn settle(wording: Treaty, era: Era, earlier: [List<Lot>]) -> Settlement {
   // The border, and the countries that it makes, come from this wording and this land alone.
   claim result.legs == border.trace(wording, era.land)
   claim result.standings == territory.divide(result.legs, era.land)
+  claim result.percents == territory.shares(result.standings, era.land).percents()
+
+  // The register and the letters read the lots, so those go by the same ground.
+  claim result.lots.size == era.families.size
+  claim every id, one in era.families {
+    result.lots[id].house == result.standings[one.house]
+      and result.lots[id].work == result.standings[one.work]
+  }
+
+  // A founder is loyal to the nearer port, an heir by the parents' lot, and a newcomer to neither.
+  claim every id, one in era.families {
+    result.lots[id].loyalty == match earlier.last() {
+      none => founding_loyalty(one)
+      some(parents) if id < parents.size => parents[id].loyalty_of_heirs()
+      some(_) => none
+    }
+  }
 
   // Every house is listed once, under the standing of the ground that it's on.
   spec lists = result.census
@@ -48,6 +65,10 @@ pub fn settle(wording: Treaty, era: Era, earlier: [List<Lot>]) -> Settlement {
 
 // The families' lots under each generation's wording, in turn.
 pub fn chronicle(wordings: [Treaty], eras: [Frozen<Era>]) -> List<List<Lot>> {
+  require wordings.size <= eras.size
+  claim result.size == wordings.size
+  claim every g in 0..wordings.size { result[g] == settle(wordings[g], eras[g], result[..g]).lots }
+
   var earlier = List<List<Lot>>()
   for generation, wording in wordings {
     earlier.push(settle(wording, eras[generation], earlier).lots)

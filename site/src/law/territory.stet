@@ -12,6 +12,8 @@ pub table Republic | title: Str | people: Str | port: Str {
 }
 
 pub fn Republic.other(self) -> Republic {
+  claim result != self
+
   if self == :vesper { :matin } else { :vesper }
 }
 

@@ -21,6 +21,17 @@ pub fn Lot.grievance(self) -> Grievance? {
     @house == :held(country) and @loyalty != country.other() and @work != :held(country.other())
   }
 
+  // What it complains of is true, and is the worst of its troubles.
+  claim match result {
+    some(:disputed(dispute)) => @house == :disputed(dispute)
+    some(:uprooted) => @house is :held(country) and @loyalty is some(own) and own != country
+    some(:parted) => @house is :held(country)
+      and @work is :held(abroad)
+      and abroad != country
+      and @loyalty != abroad
+    none => true
+  }
+
   match @house {
     :disputed(dispute) => :disputed(dispute)
     :held(country) if @loyalty == country.other() => :uprooted
@@ -32,6 +43,11 @@ pub fn Lot.grievance(self) -> Grievance? {
 // Children belong to the country that they grew up in. In a disputed house, they keep their
 // parents' loyalty.
 pub fn Lot.loyalty_of_heirs(self) -> Republic? {
+  claim every country: Republic {
+    (result == country)
+      == (@house == :held(country) or (@house is :disputed(_) and @loyalty == country))
+  }
+
   match @house {
     :held(country) => country
     :disputed(_) => @loyalty
@@ -42,6 +58,8 @@ pub fn Lot.loyalty_of_heirs(self) -> Republic? {
 pub fn lots(families: [Family], standings: Layer<Standing>, loyalties: [Republic?]) -> List<Lot> {
   claim result.size == families.size
   claim every id in 0..families.size { result[id].house == standings[families[id].house] }
+  claim every id in 0..families.size { result[id].work == standings[families[id].work] }
+  claim every id in 0..families.size { result[id].loyalty == (loyalties.get(id) else none) }
 
   List.filled_by(families.size, id => Lot {
     house: standings[families[id].house],

@@ -17,6 +17,11 @@ pub fn after_eruption(
   parents: [Family],
   parents_lots: [Lot],
 ) -> List<Letter> {
+  claim every letter in result { is_truthful(letter, lots) }
+  claim every id in 0..lots.size {
+    lots[id].grievance() is none or any letter in result { letter.from == id }
+  }
+
   var post = List<Letter>()
   for id, lot in lots {
     grievance = lot.grievance()
@@ -41,6 +46,11 @@ pub fn after_eruption(
   })
 }
 
+// A letter has its writer's grievance, if there is one, and no other.
+spec fn is_truthful(letter: Letter, lots: [Lot]) -> Bool {
+  0 <= letter.from < lots.size and letter.grievance == lots[letter.from].grievance()
+}
+
 // Being uprooted passes by itself, as the children grow up in the new country.
 fn was_lasting(grievance: Grievance?) -> Bool { grievance is not none and grievance != :uprooted }
 
@@ -50,12 +60,25 @@ fn is_inherited(lot: Lot, parents: Lot) -> Bool {
 }
 
 pub fn about_draft(lots: [Lot]) -> List<Letter> {
+  claim every letter in result { is_truthful(letter, lots) }
+  claim every id in 0..lots.size {
+    (any letter in result { letter.from == id }) == (lots[id].grievance() is not none)
+  }
+
   ids(lots)
     .filter_map(id => Letter { from: id, occasion: :draft, grievance: try lots[id].grievance() })
 }
 
 // Those to whom an amendment gives a grievance that they didn't have write too.
 pub fn about_amendment(before: [Lot], after: [Lot]) -> List<Letter> {
+  require before.size == after.size
+  claim every letter in result { is_truthful(letter, after) }
+  claim every id in 0..after.size {
+    spec grievance = after[id].grievance()
+    (any letter in result { letter.from == id })
+      == (grievance is not none and grievance != before[id].grievance())
+  }
+
   ids(after).filter_map(id => {
     grievance = try after[id].grievance()
     if before[id].grievance() == grievance { return none }
