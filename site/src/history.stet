@@ -18,6 +18,17 @@ pub fn year_of(generation: Int) -> Int { first_year + generation_years * generat
 
 // An era for each generation. They're large, so they're frozen to save the page copying them.
 pub fn unfold(number: Int) -> List<Frozen<Era>> {
+  claim result.size == generations and result[0].land.is_surveyed()
+  claim every g in 0..generations { result[g].year == year_of(g) and result[g].flows.size == g }
+  claim every g in 1..generations { comes_after(result[g].value, result[g - 1].value) }
+
+  // However many years lie between them.
+  claim every later in 0..generations {
+    every earlier in 0..later {
+      eruption.is_same_island(result[earlier].land, result[later].land)
+    }
+  }
+
   land = raise.island(number)
   var people = Population(land, number)
   var eras: List<Frozen<Era>> = [
@@ -30,7 +41,17 @@ pub fn unfold(number: Int) -> List<Frozen<Era>> {
   eras
 }
 
+// Whether an era's land is what one more eruption, in its own year, leaves of another's.
+spec fn comes_after(era: Era, before: Era) -> Bool {
+  flow = era.flows.last() else return false
+  identical(era.flows, before.flows + [flow])
+    and flow.year == era.year
+    and eruption.is_left_by(flow, before.land, era.land)
+}
+
 fn Era.next(self, number: Int, generation: Int, edit people: Population) -> Era {
+  claim comes_after(result, self) and result.year == year_of(generation)
+
   year = year_of(generation)
   flow = volcano.plan(@land, number, generation - 1, year)
   var land = eruption.after(@land, flow)
@@ -41,6 +62,9 @@ fn Era.next(self, number: Int, generation: Int, edit people: Population) -> Era 
 
 // The island partway from this era to the next. Nobody has moved yet, and nothing new is named.
 pub fn Era.erupting(self, flow: Flow, progress: F64) -> Era {
+  claim comes_after(result, self) and identical(result.flows.last(), some(flow.so_far(progress)))
+  claim result.families == @families and result.land.landmarks.size == @land.landmarks.size
+
   poured = flow.so_far(progress)
   Era {
     year: flow.year,

@@ -20,10 +20,18 @@ pub type Island {
 
 pub fn Island.new(take ground: Ground, take landmarks: List<Landmark>, ports: Ports) -> Island {
   claim identical(result.ground, ground) and result.landmarks == landmarks
+  claim result.ports == ports and result.is_surveyed()
 
   coast = Shore(ground)
   (shore_distances, flow) = (coast.distances(), Drainage(ground))
   Island { ground, landmarks, ports, shore: coast, shore_distances, drainage: flow }
+}
+
+// Whether the shore and the streams are those of this very ground.
+pub spec fn Island.is_surveyed(self) -> Bool {
+  identical(@shore, Shore(@ground))
+    and identical(@shore_distances, @shore.distances())
+    and identical(@drainage, Drainage(@ground))
 }
 
 pub fn Island.add(edit self, take mark: Landmark) { @landmarks.push(mark) }

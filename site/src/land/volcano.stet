@@ -24,6 +24,8 @@ data Tongue { at: Point, direction: Point, lean: F64, steps_at_sea: Int }
 
 // `index` counts an island's eruptions from 0.
 pub fn plan(land: Island, number: Int, index: Size, year: Int) -> Flow {
+  claim result.year == year
+
   var rng = random.stream(number, index + 1)
   flank = flanks[index % flanks.size] + 24.0 * (rng.float() - 0.5)
   outward = heading((if number % 2 == 1 { flank } else { 180.0 - flank }).to_radians())
