@@ -35,7 +35,24 @@ pub fn unfold(number: Int) -> List<Frozen<Era>> {
     Frozen.of(Era { year: year_of(0), land, families: people.families, flows: [] }),
   ]
   for generation in 1..generations {
-    eras.push(Frozen.of(eras[generation - 1].next(number, generation, edit people)))
+    invariant eras.size == generation and eras[0].land.is_surveyed()
+    invariant eras[generation - 1].land.has_names_left(generation - 1)
+    invariant every g in 0..generation { eras[g].year == year_of(g) and eras[g].flows.size == g }
+    invariant every g in 1..generation { comes_after(eras[g].value, eras[g - 1].value) }
+    invariant every later in 0..generation {
+      every earlier in 0..later {
+        eruption.is_same_island(eras[earlier].land, eras[later].land)
+      }
+    }
+
+    era = eras[generation - 1].next(number, generation, edit people)
+    prove every earlier in 0..generation - 1 {
+      eruption.is_same_island(eras[earlier].land, era.land)
+    } by {
+      eruption.sameness_carries(eras[earlier].land, eras[generation - 1].land, era.land)
+    }
+
+    eras.push(Frozen.of(era))
   }
 
   eras
@@ -50,6 +67,8 @@ spec fn comes_after(era: Era, before: Era) -> Bool {
 }
 
 fn Era.next(self, number: Int, generation: Int, edit people: Population) -> Era {
+  proved require @land.has_names_left(generation - 1)
+  claim result.land.has_names_left(generation)
   claim comes_after(result, self) and result.year == year_of(generation)
 
   year = year_of(generation)

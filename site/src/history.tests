@@ -33,3 +33,24 @@ test "an eruption that's played through starts from one era's ground and ends at
   expect eras[0].erupting(flow, 0.0).land.ground == eras[0].land.ground
   expect eras[0].erupting(flow, 1.0).land.ground == eras[1].land.ground
 }
+
+// A sum that almost any change to the land, the landmarks or the houses would alter.
+fn fingerprint(era: Era) -> Int {
+  era.land.ground.land_cells()
+    + era.land.landmarks.sum(mark => if mark.stands() { Int(mark.site) } else { 0 })
+    + era.families.sum(one => Int(one.house) + one.work)
+}
+
+// A save has only an island's number, and its landmarks' ids. If this fails, the change has moved
+// the land under saved games. The figures are from the build that those were played on.
+test "an island is as it was when games were saved on it" {
+  (number, first, last, chapel) = each(
+    (1, 1_281_593, 1_814_089, "St Blaise’s Chapel"),
+    (2, 1_238_070, 1_794_760, "St Brigid’s Chapel"),
+    (639, 1_310_871, 1_862_526, "St Florian’s Chapel"),
+    (9999, 1_348_026, 1_845_157, "St Agatha’s Chapel"),
+  )
+  eras = unfold(number)
+  expect fingerprint(eras[0]) == first and fingerprint(eras[7]) == last
+  expect eras[7].land.landmarks[13].name == chapel
+}

@@ -53,6 +53,11 @@ pub spec fn is_same_island(before: Island, now: Island) -> Bool {
     }
 }
 
+pub proof fn sameness_carries(first: Island, second: Island, third: Island) {
+  require is_same_island(first, second), is_same_island(second, third)
+  claim is_same_island(first, third)
+}
+
 // A landmark is lost just when the lava covers it, or it's a cape and no longer on the shore.
 spec fn meets_its_fate(was: Landmark, now: Landmark, flow: Flow, ground: Ground) -> Bool {
   is_spared = not flow.covers(was.site) and (was.kind != :cape or ground.is_shore(was.site))
@@ -73,6 +78,8 @@ fn is_destroyed(mark: Landmark, flow: Flow, land: Ground) -> Bool {
 // Once the lava has cooled, people name the cone at its vent and the tip of the coast that it
 // built.
 pub fn name_new_places(edit land: Island, flow: Flow, index: Size) {
+  proved require land.has_names_left(index)
+  claim land.has_names_left(index + 1)
   claim identical(land.ground, old land.ground) and land.ports == old land.ports
   claim if old land.is_surveyed() { land.is_surveyed() }
   claim land.landmarks.size >= old land.landmarks.size

@@ -3,6 +3,7 @@ import ./drainage { Drainage }
 import ./grid { Cell, Layer }
 import ./ground { Ground }
 import ./landmark { Landmark, LandmarkId }
+import ./names
 import ./shore { Shore }
 
 pub data Ports { west: Cell, east: Cell }
@@ -17,8 +18,11 @@ pub type Island {
   pub readonly shore_distances: Layer<F64>,
   pub readonly drainage: Drainage,
 }
+  // No two landmarks share a name, so a new one can't pass for one that's lost.
+  claim @landmarks.all_distinct(mark => mark.name)
 
 pub fn Island.new(take ground: Ground, take landmarks: List<Landmark>, ports: Ports) -> Island {
+  proved require landmarks.all_distinct(mark => mark.name)
   claim identical(result.ground, ground) and result.landmarks == landmarks
   claim result.ports == ports and result.is_surveyed()
 
@@ -29,12 +33,23 @@ pub fn Island.new(take ground: Ground, take landmarks: List<Landmark>, ports: Po
 
 // Whether the shore and the streams are those of this very ground.
 pub spec fn Island.is_surveyed(self) -> Bool {
+  opaque
+
   identical(@shore, Shore(@ground))
     and identical(@shore_distances, @shore.distances())
     and identical(@drainage, Drainage(@ground))
 }
 
-pub fn Island.add(edit self, take mark: Landmark) { @landmarks.push(mark) }
+pub fn Island.add(edit self, take mark: Landmark) {
+  proved require every other in @landmarks { other.name != mark.name }
+
+  @landmarks.push(mark)
+}
+
+// Whether the names that are kept for this eruption and the later ones are all still unused.
+pub spec fn Island.has_names_left(self, eruption: Int) -> Bool {
+  every mark in @landmarks { not names.is_kept(mark.name, eruption) }
+}
 
 // The way that water runs today from a cell to the shore.
 pub fn Island.course(self, from: Cell) -> List<Cell> { @drainage.course(@ground, from) }

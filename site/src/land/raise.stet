@@ -37,6 +37,8 @@ data Headland { bearing: F64, reach: F64 }
 data Shape { headlands: List<Headland>, valleys: List<F64>, warp: Noise, roughness: Noise }
 
 pub fn island(number: Int) -> Island {
+  claim result.has_names_left(0) and result.is_surveyed()
+
   var rng = random.stream(number, 0)
   shape = Shape {
     headlands: cape_bearings.map(degrees => Headland {
@@ -101,6 +103,9 @@ fn Shape.ground(self) -> Ground {
 
 // Each headland's cape is the part of its shore that's farthest out.
 fn Shape.capes(self, land: Ground, edit rng: random.Rng) -> List<Landmark> {
+  claim result.all_distinct(mark => mark.name)
+  claim every mark in result { names.is_for_cape(mark.name) }
+
   coast = Shore(land)
   cape_names = names.for_capes(edit rng, @headlands.size)
   List.filled_by(@headlands.size, i => {
@@ -112,18 +117,25 @@ fn Shape.capes(self, land: Ground, edit rng: random.Rng) -> List<Landmark> {
 }
 
 fn Shape.springs(self, edit rng: random.Rng) -> List<Landmark> {
+  claim result.all_distinct(mark => mark.name)
+  claim every mark in result { names.is_for_stream(mark.name) }
+
   stream_names = names.for_streams(edit rng, @valleys.size)
   upper_slopes = grid.cells_near(middle, 2.0 * spring_radius)
-  List.filled_by(@valleys.size, i => {
-    valley_head = heading(@valleys[i]) * (spring_radius - 3.0 + 6.0 * rng.float())
-    site = upper_slopes.min_by(cell => @unbent(center(cell)).distance_to(valley_head))
+  sites = @valleys.map(valley => {
+    valley_head = heading(valley) * (spring_radius - 3.0 + 6.0 * rng.float())
+    upper_slopes.min_by(cell => @unbent(center(cell)).distance_to(valley_head))
       else panic("the mountain has no slopes")
-    Landmark { name: stream_names[i], kind: :stream, site }
   })
+
+  List.filled_by(sites.size, i => Landmark { name: stream_names[i], kind: :stream, site: sites[i] })
 }
 
 // The summit, and one monument on each of the four ridges that the border is likeliest to take.
 fn monuments(edit rng: random.Rng) -> List<Landmark> {
+  claim result.all_distinct(mark => mark.name)
+  claim every mark in result { names.is_for_monument(mark.name) }
+
   var ridges = [-118.0, -64.0, 62.0, 118.0]
   rng.shuffle(edit ridges)
   sites = ridges.map(degrees => {
