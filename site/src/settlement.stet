@@ -12,6 +12,7 @@ const least_percent = 30
 pub type Settlement {
   pub readonly legs: List<Leg>,
   pub readonly standings: Layer<Standing>,
+  pub readonly shares: Shares,
   pub readonly percents: Shares,
   pub readonly lots: List<Lot>,
   pub readonly census: Census,
@@ -22,7 +23,8 @@ pub fn settle(wording: Treaty, era: Era, earlier: [List<Lot>]) -> Settlement {
   // The border, and the countries that it makes, come from this wording and this land alone.
   claim result.legs == border.trace(wording, era.land)
   claim result.standings == territory.divide(result.legs, era.land)
-  claim result.percents == territory.shares(result.standings, era.land).percents()
+  claim result.shares == territory.shares(result.standings, era.land)
+  claim result.percents == result.shares.percents()
 
   // The register and the letters read the lots, so those go by the same ground.
   claim result.lots.size == era.families.size
@@ -54,9 +56,11 @@ pub fn settle(wording: Treaty, era: Era, earlier: [List<Lot>]) -> Settlement {
   legs = border.trace(wording, era.land)
   standings = territory.divide(legs, era.land)
   lots = census.lots(era.families, standings, loyalties(era, earlier))
+  shares = territory.shares(standings, era.land)
   Settlement {
     legs,
-    percents: territory.shares(standings, era.land).percents(),
+    shares,
+    percents: shares.percents(),
     standings,
     census: census.count(lots),
     lots,
@@ -91,18 +95,30 @@ fn founding_loyalty(one: Family) -> Republic? {
 
 pub fn at_peace(lots: [Lot]) -> Int { lots.count(lot => lot.grievance() is none) }
 
+// The line parts the two ports, and leaves each republic 30% of the land, with no rounding.
+pub spec fn Settlement.meets_the_terms(self) -> Bool {
+  whole = @shares.vesper + @shares.matin + @shares.disputed
+  not @standings.has(:disputed(:claimed_by_both))
+    and whole > 0
+    and 10 * @shares.vesper >= 3 * whole
+    and 10 * @shares.matin >= 3 * whole
+}
+
 // Why the republics won't sign this wording, or none if they will.
 pub fn Settlement.objection(self) -> Text? {
+  claim (result is none) == @meets_the_terms()
+
   if @standings.has(:disputed(:claimed_by_both)) {
     return "This line doesn’t run between the two ports, so it divides nothing."
   }
 
-  for (republic, percent) in [
-    (Republic.vesper, @percents.vesper),
-    (Republic.matin, @percents.matin),
+  for (republic, cells, percent) in [
+    (Republic.vesper, @shares.vesper, @percents.vesper),
+    (Republic.matin, @shares.matin, @percents.matin),
   ] {
-    if percent < least_percent {
-      return "{republic.title} would get {percent}% of the land, and won’t sign for less than {least_percent}%."
+    if 100 * cells < least_percent * max(@shares.total(), 1) {
+      share = if percent < least_percent { "{percent}%" } else { "just under {least_percent}%" }
+      return "{republic.title} would get {share} of the land, and won’t sign for less than {least_percent}%."
     }
   }
 

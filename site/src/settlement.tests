@@ -1,4 +1,5 @@
 import ./land/ground
+import ./land/landmark { Landmark }
 import ./land/samples as isle { at, east_cape, island_on, pyramid, summit, west_cape }
 import ./law/commission { Commission }
 import ./law/samples { down_the_middle, treaty_of, words }
@@ -51,4 +52,31 @@ test "the republics won't sign a line that's lopsided or divides nothing" {
 test "the first draft can be signed as it stands" {
   number = each(1..=12)
   expect settle(Commission(number).wording(), history.unfold(number)[0], []).objection() is none
+}
+
+// On the pyramid, a line that runs due south from this far along the north shore.
+fn due_south_from(x: Int) -> Settlement {
+  var era = era_on(pyramid())
+  era.land.add(Landmark { name: "the post", kind: :cairn, site: at(x, 36) })
+  settle(treaty_of([words(:from_nearest_shore, [6]), words(:due_south)]), era, [])
+}
+
+test "30% of the land is enough" {
+  // Without the line, the pyramid is 80 columns wide, and 24 of them are 30%.
+  expect due_south_from(each(74, 106)).objection() is none
+  expect due_south_from(each(73, 107)).objection() is not none
+}
+
+test "a share that only rounds up to 30% isn't enough" {
+  // By way of Cape Mercy and the spring of the Linnet, Matin has 2,384 cells of 8,049.
+  wording = treaty_of([
+    words(:from_between_capes, [0, 1]),
+    words(:straight, [1]),
+    words(:straight, [9]),
+    words(:downstream, [10]),
+  ])
+  settled = settle(wording, history.unfold(639)[0], [])
+  expect settled.percents.matin == 30
+  expect settled.objection()
+    == "Matin would get just under 30% of the land, and won’t sign for less than 30%."
 }

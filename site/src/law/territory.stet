@@ -173,7 +173,9 @@ fn sure_ends(legs: [Leg]) -> List<Point> {
 }
 
 // How many cells of land are under each flag. The line itself has no width, and isn't counted.
-pub data Shares { vesper: Int = 0, matin: Int = 0, disputed: Int = 0 }
+pub data Shares { vesper: Size = 0, matin: Size = 0, disputed: Size = 0 }
+
+pub fn Shares.total(self) -> Int { @vesper + @matin + @disputed }
 
 pub fn shares(standings: Layer<Standing>, land: Island) -> Shares {
   claim result.vesper == acreage(standings, land, one => one == :held(:vesper))
@@ -201,7 +203,9 @@ spec fn acreage(standings: Layer<Standing>, land: Island, is_counted: fn(Standin
 
 // Each part is rounded so that the three add up to 100.
 pub fn Shares.percents(self) -> Shares {
-  total = max(@vesper + @matin + @disputed, 1)
+  claim result.total() == 100
+
+  total = max(@total(), 1)
   vesper = (200 * @vesper + total) / (2 * total)
   held = (200 * (@vesper + @matin) + total) / (2 * total)
   Shares { vesper, matin: held - vesper, disputed: 100 - held }
