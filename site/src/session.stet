@@ -7,6 +7,7 @@ import ./law/commission as commissions { Commission, IslandNumber, generations }
 import ./law/proposal { Proposal }
 import ./law/treaty { Treaty }
 import ./settlement { Settlement }
+import ./terms
 
 // On this island, the first eruption comes between the baker and her oven.
 const first_island = 639
@@ -86,10 +87,9 @@ pub live is_open =
 pub live has_report = @commission.is_closed and @generation == @commission.generation()
 pub live is_drafting = @commission.generation() == 0
 
-// Why the republics won't sign. They hold an amendment to the same terms as the draft, unless the
-// lava has already broken those.
-pub live objection = if @is_open and (@is_drafting or @inherited.objection() is none) {
-  @settled.objection()
+// Why the republics won't pass the wording on show.
+pub live objection = if @is_open {
+  terms.objection(@settled, if @is_drafting { none } else { some(@inherited.value) })
 } else {
   none
 }
@@ -133,9 +133,12 @@ pub fn look_at(chosen: Int) {
   @looked_back_at = if chosen < @commission.generation() { chosen } else { none }
 }
 
+// Does nothing if the republics object, or the present isn't open to work on.
 pub fn advance() {
+  var next = copy @commission
+  if not @is_open or not terms.hand_on(edit next, @eras) { return }
   @looked_back_at = none
-  change(it => it.advance())
+  change(it => it = copy next)
   attention.turn_to(if @commission.is_closed { :report } else { :letters })
   if @commission.is_closed { return }
 

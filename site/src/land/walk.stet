@@ -25,7 +25,7 @@ pub spec fn is_joined(from: Int, to: Int, is_open: [Bool]) -> Bool {
 // Which cells can be reached from `start` by steps north, south, east and west over open cells.
 pub fn reach(is_open: Layer<Bool>, start: Cell) -> Layer<Bool> {
   claim every cell in 0..cell_count { result[cell] == is_joined(start, cell, is_open) }
-  claim result[start] == is_open[start]
+  claim result[start] == is_open[start] and (is_open[start] or not result.has(true))
   claim every cell in 0..cell_count {
     if result[cell] { is_open[cell] }
   }

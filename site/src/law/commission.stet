@@ -122,14 +122,18 @@ pub fn Commission.reword(edit self, wording: Treaty) -> Bool {
 
 // Hands the treaty on to the next generation, or closes the commission after the last.
 pub fn Commission.advance(edit self) {
-  spec was_last = old @wordings.size == generations
-  claim @wordings.size == old @wordings.size + if was_last { 0 } else { 1 }
-  claim @is_closed == was_last and @island == old @island
-  claim @wording() == old @wording()
-  claim every g in 0..old @wordings.size { @wordings[g] == old @wordings[g] }
-
-  // A new generation has its amendment still to spend.
-  claim was_last or @amended(@generation()) is none
+  claim @comes_next_after(old self)
 
   if @wordings.size == generations { @is_closed = true } else { @wordings.push(copy @wording()) }
+}
+
+// There's one more generation, which has its amendment still to spend, unless that was the last.
+pub spec fn Commission.comes_next_after(self, was: Commission) -> Bool {
+  was_last = was.wordings.size == generations
+  @wordings.size == was.wordings.size + (if was_last { 0 } else { 1 })
+    and @is_closed == was_last
+    and @island == was.island
+    and @wording() == was.wording()
+    and (every g in 0..was.wordings.size { @wordings[g] == was.wordings[g] })
+    and (was_last or @amended(@generation()) is none)
 }

@@ -64,6 +64,12 @@ pub fn divide(legs: [Leg], land: Island) -> Layer<Standing> {
   // No republic is ever given the other's port.
   claim result[land.ports.west] != :held(:matin) and result[land.ports.east] != :held(:vesper)
 
+  // One that holds any land holds its own port, unless the other can walk there too.
+  claim if not result.has(:disputed(:claimed_by_both)) {
+    (not result.has(:held(:vesper)) or result[land.ports.west] == :held(:vesper))
+      and (not result.has(:held(:matin)) or result[land.ports.east] == :held(:matin))
+  }
+
   walls = walls_of(legs)
   is_open = List.filled_by(cell_count, cell => walls[cell] is none and land.ground.is_land(cell))
   spec walked_on = is_open
@@ -182,6 +188,8 @@ pub fn shares(standings: Layer<Standing>, land: Island) -> Shares {
   claim result.matin == acreage(standings, land, one => one == :held(:matin))
   claim result.disputed
     == acreage(standings, land, one => one is :disputed(why) and why != :on_the_line)
+  claim result.vesper == 0 or standings.has(:held(:vesper))
+  claim result.matin == 0 or standings.has(:held(:matin))
 
   var counted = Shares {}
   for cell, found in standings {
