@@ -3,10 +3,14 @@ import ./panels/desk { Desk }
 import ./panels/map_table { MapTable }
 import ./panels/masthead { Masthead }
 import ./law/commission { Commission }
+import ./law/sitting { Sitting }
 import ./terms
 
 // No handler can move time on without asking the republics.
 claim never uses Commission.advance except [terms.hand_on]
+
+// Nor can one put words in force, but by saying what the commissioner did.
+claim never uses Commission.reword except [Sitting.make]
 
 view Page() {
   <div class="page light">

@@ -4,7 +4,7 @@ import ./attention
 import ./history
 import ./law/border
 import ./law/commission as commissions { Commission, IslandNumber, generations }
-import ./law/proposal { Proposal }
+import ./law/sitting as sittings { HalfMade, Move, Sitting }
 import ./law/treaty { Treaty }
 import ./settlement { Settlement }
 import ./terms
@@ -27,12 +27,11 @@ pub var eruption_progress: F64? = none
 // An earlier generation that's on show in place of the present one.
 var looked_back_at: Int? = none
 
-data HalfMade { position: Int, proposal: Proposal }
-
 // A new phrase that still has an empty blank. It isn't saved, and nothing is traced from it.
 var half_made: HalfMade? = none
 
 pub live commission = @saved.value
+pub live sitting = Sitting { commission: @commission, half_made: @half_made }
 live island_number = @commission.island
 pub live eras = history.unfold(@island_number)
 
@@ -104,29 +103,15 @@ fn era_on_show() -> Frozen<history.Era> {
   Frozen.of(@eras[@generation - 1].erupting(flow, share))
 }
 
-pub fn can_change(position: Int) -> Bool { @is_open and (@amended is none or @amended == position) }
+pub fn can_change(position: Int) -> Bool { @is_open and @commission.can_change(position) }
 
-// A wording of none is ignored.
-pub fn reword(proposed: Treaty?) {
-  new_wording = proposed else return
-  change(it => _ = it.reword(new_wording))
+pub fn make(move: Move) {
+  if not @is_open { return }
+  var next = copy @sitting
+  next.make(move, @era.land)
+  if next.commission != @commission { save(next.commission) }
+  @half_made = next.half_made
 }
-
-// Puts an article's new words in force, unless they have an empty blank.
-pub fn propose(position: Int, proposal: Proposal) {
-  if proposal.completed() is some(clause) {
-    reword(@wording.with_replaced(position, clause))
-  } else {
-    @half_made = HalfMade { position, proposal }
-  }
-}
-
-pub fn half_made_in(position: Int) -> Proposal? {
-  choice = try @half_made
-  if choice.position == position { choice.proposal } else { none }
-}
-
-pub fn withdraw_amendment() { reword(@inherited_wording) }
 
 pub fn look_at(chosen: Int) {
   if chosen != @generation { @half_made = none }
@@ -138,7 +123,7 @@ pub fn advance() {
   var next = copy @commission
   if not @is_open or not terms.hand_on(edit next, @eras) { return }
   @looked_back_at = none
-  change(it => it = copy next)
+  save(next)
   attention.turn_to(if @commission.is_closed { :report } else { :letters })
   if @commission.is_closed { return }
 
@@ -184,8 +169,8 @@ pub fn end_eruption() { @eruption_progress = none }
 
 // Changes nothing that's saved if another tab has moved the commission on, and this one hasn't
 // heard yet.
-fn change(make_change: pure fn(edit Commission)) {
+fn save(next: Commission) {
   @half_made = none
   seen = @commission
-  @saved.change(it => if it == seen { make_change(edit it) })
+  @saved.change(it => if it == seen { it = copy next })
 }

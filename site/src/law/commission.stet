@@ -101,6 +101,21 @@ pub fn Commission.amended(self, generation: Int) -> Int? {
   first_change(@inherited(generation), @wordings[generation])
 }
 
+// Whether the present generation may change the clause at a position.
+pub fn Commission.can_change(self, position: Int) -> Bool {
+  spec now = @wording().clauses
+  spec was = @inherited(@generation()).clauses
+
+  // Only an amendment to another clause locks it.
+  claim result
+    == (not @is_closed
+      and 0 <= position < now.size
+      and every i in 0..now.size { i == position or now[i] == was[i] })
+
+  if @is_closed or not 0 <= position < @wording().clauses.size { return false }
+  (@amended(@generation()) else position) == position
+}
+
 // Changes the present generation's wording, and returns false if that isn't allowed.
 pub fn Commission.reword(edit self, wording: Treaty) -> Bool {
   spec present = old @generation()

@@ -25,6 +25,8 @@ pub fn rephrased(
   near: Cell,
   land: Island,
 ) -> Proposal? {
+  claim if result is some(after) { after.phrase == phrase }
+
   // The inherited phrase gives back the inherited words, whatever was tried in between.
   claim if phrase == inherited.phrase { result is some(after) and after.completed() == inherited }
 

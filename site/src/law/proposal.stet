@@ -11,6 +11,10 @@ pub fn Proposal.of(clause: Clause) -> Proposal {
 }
 
 pub fn Proposal.with_name(self, blank: Int, id: LandmarkId) -> Proposal {
+  claim result.phrase == @phrase and every i in 0..@names.size {
+    result.names[i] == if i == blank { some(id) } else { @names[i] }
+  }
+
   var names = @names
   names[blank] = id
   Proposal { phrase: @phrase, names }

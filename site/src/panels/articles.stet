@@ -50,7 +50,7 @@ fn preamble() -> Str {
 view Article(position: Int, clause: Clause, leg: Leg) {
   live can_change = session.can_change(position)
   live is_amended = session.amended == position
-  live half_made = session.half_made_in(position)
+  live half_made = session.sitting.half_made_in(position)
   live shown = @half_made else Proposal.of(clause)
 
   <li
@@ -65,13 +65,13 @@ view Article(position: Int, clause: Clause, leg: Leg) {
     <header>
       <h3>{article(position)}</h3>
       if @can_change {
-        <PhrasePicker position={position} shown={@shown} in_force={clause} near={end_of(leg)}/>
+        <PhrasePicker position={position} shown={@shown} near={end_of(leg)}/>
       }
       if session.is_drafting and clause.phrase.part == :middle {
         <button
           class="ghost icon small"
           aria-label="Strike out {article(position)}"
-          on.click={session.reword(session.wording.without(position))}
+          on.click={session.make(:strike_out(position))}
         >
           <Icon name={icons.x}/>
         </button>
@@ -97,23 +97,20 @@ view Article(position: Int, clause: Clause, leg: Leg) {
   </li>
 }
 
-view PhrasePicker(position: Int, shown: Proposal, in_force: Clause, near: Cell) {
-  fn rephrased(phrase: Phrase) -> Proposal? {
-    inherited = try session.commission.inherited(session.generation).clauses.get(position)
-    drafting.rephrased(shown, in_force, inherited, phrase, near, session.era.land)
+view PhrasePicker(position: Int, shown: Proposal, near: Cell) {
+  fn is_offered(phrase: Phrase) -> Bool {
+    session.sitting.rephrased(position, phrase, near, session.era.land) is not none
   }
-
-  fn rephrase(phrase: Phrase) { session.propose(position, rephrased(phrase) else return) }
 
   <select
     class="phrase"
     aria-label="Phrase of {article(position)}"
     value={shown.phrase}
-    on.change={rephrase(value)}
+    on.change={session.make(:rephrase(position, value, near))}
   >
     for phrase in Phrase.all {
       if phrase.part != shown.phrase.part { continue }
-      <option value={phrase.name} disabled={rephrased(phrase) is none}>{phrase.label}</option>
+      <option value={phrase.name} disabled={not is_offered(phrase)}>{phrase.label}</option>
     }
   </select>
 }
@@ -140,7 +137,7 @@ view Blank(position: Int, shown: Proposal, blank: Int, name: LandmarkId?) {
     class.lost={@lost is not none}
     aria-label="{if blank == 0 { "Landmark" } else { "Second landmark" }} in {article(position)}"
     value={name}
-    on.change={if value is some(id) { session.propose(position, shown.with_name(blank, id)) }}
+    on.change={if value is some(id) { session.make(:pick(position, blank, id)) }}
   >
     if name is none {
       <option value="" disabled>"choose a {shown.phrase.blank.name}"</option>
@@ -160,16 +157,14 @@ view FormerWords(position: Int) {
   <p class="former">
     <del>{former.sentence(session.era.land.landmarks)}</del>
     if session.is_open {
-      <button class="link" on.click={session.withdraw_amendment()}>"Withdraw the amendment"</button>
+      <button class="link" on.click={session.make(:withdraw)}>"Withdraw the amendment"</button>
     }
   </p>
 }
 
 fn add_article() {
   legs = session.settled.legs
-  clause =
-    drafting.new_clause(session.wording, end_of(legs[legs.size - 2]), session.era.land) else return
-  session.reword(session.wording.with_added(clause))
+  session.make(:add_article(end_of(legs[legs.size - 2])))
 }
 
 fn end_of(leg: Leg) -> Cell { leg.way()[leg.way().size - 1] }

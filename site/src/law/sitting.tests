@@ -1,0 +1,52 @@
+import ../land/eruption
+import ../land/samples as isle { blob, brook, east_cape, island_on, pyramid, south_cape, west_cape }
+import ./samples { down_the_middle, words }
+
+fn signed() -> Commission {
+  var commission = Commission(1)
+  expect commission.reword(down_the_middle())
+  commission.advance()
+  commission
+}
+
+// The lava has taken West Cape, which flags the opening.
+fn after(moves: [Move]) -> Sitting {
+  after_moves(signed(), moves, eruption.after(island_on(pyramid()), blob(50, 35, 2.0)))
+}
+
+const to_mouth = Move.rephrase(0, :from_mouth, 0)
+
+test "a flagged article's new phrase comes into force once its blank is picked" {
+  waiting = after([to_mouth])
+  expect waiting.commission == signed()
+  expect waiting.half_made_in(0) == Proposal { phrase: :from_mouth, names: [none] }
+  expect waiting.half_made_in(1) is none
+
+  done = after([to_mouth, :pick(0, 0, brook)])
+  expect done.commission.wording().clauses[0] == words(:from_mouth, [brook])
+  expect done.half_made is none
+}
+
+test "a lost name stays in its blank when the other is picked" {
+  expect after([:pick(0, 1, south_cape)]).commission.wording().clauses[0]
+    == words(:from_between_capes, [west_cape, south_cape])
+}
+
+test "a move that the page wouldn't offer changes nothing" {
+  move: Move = each(
+    :add_article(0),
+    :strike_out(1),
+    :rephrase(0, :due_south, 0),
+    :rephrase(3, :due_south, 0),
+    :pick(-1, 0, east_cape),
+    :pick(0, 2, east_cape),
+  )
+  expect after([move]) == after([]) and after([to_mouth, move]) == after([to_mouth])
+}
+
+test "an amendment locks the other articles, even against a half-made choice" {
+  amendment = Move.rephrase(2, :due_south, 0)
+  move: Move = each(to_mouth, :pick(0, 0, south_cape))
+  expect after([amendment, move]) == after([amendment])
+  expect after([amendment, :withdraw, move]) == after([move]) and after([move]) != after([])
+}
