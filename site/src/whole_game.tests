@@ -1,0 +1,157 @@
+// Reads back every year of a game, and every frame of an eruption. The census here is worked out
+// from the rules in README.md, and shares only the line and the division of the land with the page.
+import json
+import test_tabs { BrowserTab, css, open_tab, wait }
+import ./history { Era }
+import ./land/grid { Cell, Layer, center }
+import ./law/border { Leg }
+import ./law/clause { Clause }
+import ./law/commission { Commission }
+import ./law/route
+import ./law/samples { words }
+import ./law/territory { Standing }
+import ./law/treaty { article }
+import ./settlement
+import ./steps { has_line_at, tally, turn_to }
+
+with test_tabs
+
+// `amendments` has a position and a clause for each generation that amends.
+fn game(island: Int, generations: Int, amendments: Map<Int, (Int, Clause)>) -> Commission {
+  var commission = Commission(island)
+  for generation in 1..generations {
+    commission.advance()
+    (position, clause) = amendments.get(generation) else continue
+    wording = commission.wording().with_replaced(position, clause) else panic("it doesn't fit")
+    expect commission.reword(wording)
+  }
+
+  commission
+}
+
+fn open_game(commission: Commission) -> BrowserTab {
+  tab = open_tab("/")
+  tab.store(:local, "commission", json.encode(commission))
+  tab.reload()
+  tab
+}
+
+table country(standing: Standing) -> Str {
+  :held(:vesper) => "Vesper"
+  :held(:matin)  => "Matin"
+  :disputed(_)   => "Disputed"
+}
+
+// A family that has no loyalty has an empty one.
+fn state(house: Str, work: Str, loyalty: Str) -> Str {
+  if house == "Disputed" { return "Disputed house" }
+  if loyalty != "" and loyalty != house { return "Wrong country" }
+  if work != "Disputed" and work != house { "Work abroad" } else { "At peace" }
+}
+
+fn expect_tally(tab: BrowserTab, standings: Layer<Standing>, era: Era) {
+  percents = territory.shares(standings, era.land).percents()
+  shares = [("Vesper", percents.vesper), ("Disputed", percents.disputed), ("Matin", percents.matin)]
+  expect tally(tab) == shares.map(((name, percent)) => {
+    houses = era.families.count(one => country(standings[one.house]) == name)
+    "{houses.with_noun("house", "houses")} · {percent}% land"
+  })
+}
+
+// Houses and names are painted over the line, but they're opaque too.
+fn expect_line(tab: BrowserTab, legs: [Leg]) {
+  for leg in legs {
+    :drawn(way) = leg else continue
+    cells = route.cells_under(way)
+    for i in 0..cells.size by 8 {
+      expect has_line_at(tab, center(cells[i]).x, center(cells[i]).y)
+    }
+  }
+}
+
+test "in every year, the map, the tally, the register and the letters follow that year's words" {
+  set_time_limit(5m)
+  amendments: List<(Int, (Int, Clause))> = [
+    (1, (2, words(:due_south))),
+    (3, (0, words(:from_nearest_shore, [12]))),
+    (4, (1, words(:high_ground, [13]))),
+    (7, (2, words(:downhill))),
+  ]
+  commission = game(each(639, 2), 8, Map.of(amendments, pair => pair))
+  eras = history.unfold(commission.island)
+  tab = open_game(commission)
+  tab.resize(1280, 2800)
+
+  founders = settlement.settle(commission.wordings[0], eras[0], []).lots
+  var loyalties = founders.map(lot => "{lot.loyalty?.title else ""}")
+  for generation, era in eras {
+    tab.click("{era.year}")
+    legs = border.trace(commission.wordings[generation], era.land)
+    standings = territory.divide(legs, era.land)
+    expect_line(tab, legs)
+    expect_tally(tab, standings, era)
+
+    turn_to(tab, "Treaty")
+    for position, leg in legs {
+      expect tab.texts(css(".flagged h3")).has(article(position)) == (leg is :flagged(_))
+    }
+
+    var rows = List<Text>(), aggrieved = List<Text>()
+    for id, one in era.families {
+      if id == loyalties.size { loyalties.push("") }
+      house = country(standings[one.house])
+      trouble = state(house, country(standings[one.work]), loyalties[id])
+      rows.push("{one.surname}, {one.trade.title} {house} {trouble}")
+      if trouble != "At peace" {
+        aggrieved.push("{one.full_name()}, {one.trade.title} {trouble}")
+      }
+
+      if house != "Disputed" { loyalties[id] = house }
+    }
+
+    turn_to(tab, "Families")
+    expect tab.texts(css("tbody tr")).sorted() == rows.sorted()
+    expect tab.texts(css(".peace strong")) == ["{rows.size - aggrieved.size} of {rows.size}"]
+
+    // Everyone who's aggrieved has written about that. An amendment may have changed a family's
+    // grievance, and then its earlier letter is there too.
+    turn_to(tab, "Letters")
+    complaints = tab.texts(css(".letter:has(.danger) footer"))
+    expect aggrieved.all(complaint => complaints.has(complaint))
+    if commission.amended(generation) is none { expect complaints.size == aggrieved.size }
+  }
+}
+
+test "in each frame of an eruption, the line and the tally are those of the lava so far" {
+  set_time_limit(3m)
+  (eras, wording) = (history.unfold(639), Commission(639).wording())
+  tab = open_tab("/")
+  tab.set_frame_rate(4)
+  tab.click("Sign the treaty")
+
+  // The lava flows for 4.2 seconds, which is 17 frames.
+  var ends = Set<Cell?>()
+  for frame in 1..=17 {
+    wait(250ms)
+    era = eras[0].erupting(eras[1].flows[0], min(F64(frame) * 0.25 / 4.2, 1.0))
+    legs = border.trace(wording, era.land)
+    expect_line(tab, legs)
+    expect_tally(tab, territory.divide(legs, era.land), era)
+    ends.add(legs[2].way().last())
+  }
+
+  expect ends.size == 5
+}
+
+test "once the lava has broken the terms, the republics stop holding an amendment to them" {
+  set_time_limit(3m)
+
+  // On island 35, the first draft leaves Matin 25% of the land after the last eruption.
+  tab = open_game(game(35, 8, Map()))
+  expect tally(tab)[2].ends_with("25% land") and tab.is_enabled("Write your report")
+
+  tab.type("Phrase of Article III", "Due north to the sea")
+  expect tab.is_visible("Withdraw the amendment") and tab.count(css(".objection")) == 0
+  tab.click("Write your report")
+  expect tab.count(css(".report")) == 1
+}
