@@ -9,6 +9,13 @@ import ./treaty { Treaty }
 
 // The landmarks that may be written in a blank today.
 pub fn choices(blank: Blank, land: Island) -> List<LandmarkId> {
+  claim every id: LandmarkId {
+    result.has(id)
+      == (land.landmarks.get(id) is some(mark)
+        and mark.lost_in is none
+        and blank.accepts(mark.kind))
+  }
+
   land.standing().filter(id => blank.accepts(land.landmarks[id].kind))
 }
 
@@ -35,6 +42,18 @@ pub fn rephrased(
     every name in after.names {
       if name is some(id) {
         shown.names.has(name) or in_force.names.has(id) or inherited.names.has(id)
+      }
+    }
+  }
+
+  // Whatever is filled in unasked is still standing.
+  claim if result is some(after) {
+    every name in after.names {
+      if name is some(id) {
+        shown.names.has(name)
+          or in_force.names.has(id)
+          or inherited.names.has(id)
+          or choices(phrase.blank, land).has(id)
       }
     }
   }

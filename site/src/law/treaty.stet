@@ -46,12 +46,23 @@ pub fn Treaty.with_replaced(self, position: Int, clause: Clause) -> Treaty? {
 
 // The new clause goes just before the closing.
 pub fn Treaty.with_added(self, clause: Clause) -> Treaty? {
+  spec closing = @clauses.size - 1
+  claim (result is not none) == (@clauses.size < most_clauses and clause.phrase.part == :middle)
+  claim if result is some(treaty) {
+    treaty.clauses == @clauses[..closing] + [clause] + @clauses[closing..]
+  }
+
   var clauses = @clauses
   clauses.insert(clauses.size - 1, clause)
   Treaty.of(clauses)
 }
 
 pub fn Treaty.without(self, position: Int) -> Treaty? {
+  claim (result is not none) == (0 < position < @clauses.size - 1)
+  claim if result is some(treaty) {
+    treaty.clauses == @clauses[..position] + @clauses[position + 1..]
+  }
+
   if not 0 <= position < @clauses.size { return none }
   var clauses = @clauses
   _ = clauses.remove(position)
