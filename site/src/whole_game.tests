@@ -12,17 +12,24 @@ import ./law/samples { words }
 import ./law/territory { Standing }
 import ./law/treaty { article }
 import ./settlement
-import ./steps { has_line_at, tally, turn_to }
+import ./steps { color, has_line_at, tally, turn_to }
 
 with test_tabs
 
-// `amendments` has a position and a clause for each generation that amends.
-fn game(island: Int, generations: Int, amendments: Map<Int, (Int, Clause)>) -> Commission {
+data Amendment { generation: Int, position: Int, clause: Clause }
+
+fn amend(generation: Int, position: Int, clause: Clause) -> Amendment {
+  Amendment { generation, position, clause }
+}
+
+// A game in which the first draft was signed as it stood.
+fn game(island: Int, generations: Int, amendments: List<Amendment> = []) -> Commission {
   var commission = Commission(island)
   for generation in 1..generations {
     commission.advance()
-    (position, clause) = amendments.get(generation) else continue
-    wording = commission.wording().with_replaced(position, clause) else panic("it doesn't fit")
+    made = amendments.first_where(one => one.generation == generation) else continue
+    wording =
+      commission.wording().with_replaced(made.position, made.clause) else panic("it doesn't fit")
     expect commission.reword(wording)
   }
 
@@ -71,13 +78,13 @@ fn expect_line(tab: BrowserTab, legs: [Leg]) {
 
 test "in every year, the map, the tally, the register and the letters follow that year's words" {
   set_time_limit(5m)
-  amendments: List<(Int, (Int, Clause))> = [
-    (1, (2, words(:due_south))),
-    (3, (0, words(:from_nearest_shore, [12]))),
-    (4, (1, words(:high_ground, [13]))),
-    (7, (2, words(:downhill))),
+  amendments = [
+    amend(1, 2, words(:due_south)),
+    amend(3, 0, words(:from_nearest_shore, [12])),
+    amend(4, 1, words(:high_ground, [13])),
+    amend(7, 2, words(:downhill)),
   ]
-  commission = game(each(639, 2), 8, Map.of(amendments, pair => pair))
+  commission = game(each(639, 2), 8, amendments)
   eras = history.unfold(commission.island)
   tab = open_game(commission)
   tab.resize(1280, 2800)
@@ -147,11 +154,76 @@ test "once the lava has broken the terms, the republics stop holding an amendmen
   set_time_limit(3m)
 
   // On island 35, the first draft leaves Matin 25% of the land after the last eruption.
-  tab = open_game(game(35, 8, Map()))
+  tab = open_game(game(35, 8))
   expect tally(tab)[2].ends_with("25% land") and tab.is_enabled("Write your report")
 
   tab.type("Phrase of Article III", "Due north to the sea")
   expect tab.is_visible("Withdraw the amendment") and tab.count(css(".objection")) == 0
   tab.click("Write your report")
   expect tab.count(css(".report")) == 1
+}
+
+// In 1858, the opening has lost a cape and the closing its stream, so no article has a line.
+fn with_two_flags() -> Commission { game(639, 4, [amend(1, 2, words(:downstream, [9]))]) }
+
+fn is_red(tab: BrowserTab, x: F64, y: F64) -> Bool {
+  paint = color(tab, "#politics", x, y)
+  paint.r > 170 and paint.g < 130 and paint.b < 130
+}
+
+test "a gap is hatched, and has no line where the lost landmarks would have led" {
+  set_time_limit(3m)
+  tab = open_game(with_two_flags())
+  legs = border.trace(with_two_flags().wording(), history.unfold(639)[3].land)
+  expect legs[1] is :adrift(_) and legs[2] is :flagged(_)
+
+  // A line would make every one of these cells opaque, and the names and symbols make a few so.
+  for leg in legs[1..] {
+    guess = route.cells_under(leg.way()).map(center)
+    expect guess.count(spot => has_line_at(tab, spot.x, spot.y)) < guess.size / 2
+  }
+
+  // The hatching's strokes are less than two cells apart. The second stretch is in Vesper.
+  stretch = List.filled_by(20, i => F64(i) / 10.0)
+  expect stretch.any(x => is_red(tab, 85.0 + x, 66.0))
+  expect not stretch.any(x => is_red(tab, 60.0 + x, 80.0))
+}
+
+test "the map crosses out the landmarks that are lost, and no others" {
+  set_time_limit(3m)
+  tab = open_game(with_two_flags())
+  marks = history.unfold(639)[3].land.landmarks
+  crossed = marks.filter(mark => is_red(tab, center(mark.site).x, center(mark.site).y))
+  expect crossed.map(mark => mark.name)
+    == marks.filter(mark => not mark.stands()).map(mark => mark.name)
+  expect crossed.any(mark => mark.kind == :cape) and crossed.any(mark => mark.kind == :stream)
+}
+
+test "beside the report, the map has the line of an amendment that was later replaced" {
+  set_time_limit(3m)
+  commission = game(639, 8, [amend(1, 2, words(:to_cape, [4])), amend(2, 2, words(:due_south))])
+  tab = open_game(commission)
+  legs = border.trace(commission.wordings[1], history.unfold(639)[1].land)
+  way = route.cells_under(legs[2].way())
+  spot = center(way[way.size * 3 / 4])
+
+  // The faint line's halo has an opacity of 160, and a country's wash has far less.
+  expect color(tab, "#politics", spot.x, spot.y).a < 160
+  tab.click("Write your report")
+  expect color(tab, "#politics", spot.x, spot.y).a >= 160
+}
+
+test "a tab that hasn't heard of another's move doesn't overwrite it" {
+  set_time_limit(3m)
+  tab = open_game(game(639, 2))
+  tab.store(:local, "commission", json.encode(with_two_flags()), is_heard: false)
+  expect tab.has_text(css(".peace"), "of 42")
+
+  if each(true, false) {
+    tab.type("Phrase of Article III", "Due south to the sea")
+  } else {
+    tab.click("Let 25 years pass")
+  }
+
+  expect json.try_decode<Commission>(tab.stored(:local, "commission") else "") == with_two_flags()
 }
