@@ -36,9 +36,13 @@ pub fn unfold(number: Int) -> List<Frozen<Era>> {
   ]
   for generation in 1..generations {
     invariant eras.size == generation and eras[0].land.is_surveyed()
-    invariant eras[generation - 1].land.has_names_left(generation - 1)
     invariant every g in 0..generation { eras[g].year == year_of(g) and eras[g].flows.size == g }
     invariant every g in 1..generation { comes_after(eras[g].value, eras[g - 1].value) }
+
+    // This is why the next eruption's names are unused.
+    invariant eras[generation - 1].land.has_names_left(generation - 1)
+
+    // The step below carries this to each new era, by way of the one before it.
     invariant every later in 0..generation {
       every earlier in 0..later {
         eruption.is_same_island(eras[earlier].land, eras[later].land)

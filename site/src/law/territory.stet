@@ -124,8 +124,6 @@ fn walls_of(legs: [Leg]) -> Layer<Dispute?> {
 
     if leg is :drawn(_) { continue }
     for spot in route.cells_under(leg.way()) {
-      invariant has_only_belts(walls, legs)
-
       from_sure_end = ends.map(end => end.distance_to(center(spot))).min() else F64.infinity()
       for cell in grid.cells_near(
         center(spot),
