@@ -24,47 +24,86 @@ It's written in Stet, whose pages are experimental. This one has been tried only
 **The drawn border always follows the current wording, applied to the current land.** Only words
 are saved, and the line is traced afresh, even in each frame of an eruption.
 - Proved: the border and the countries are worked out from the wording and the land that they're
-  given, and each article after the first is followed from where the one before it ends.
-- Only tested: where each phrase leads, that the line is unbroken from shore to shore, and that the
-  page paints the line for the year and the wording on show.
+  given. Each article, the opening too, goes by the landmarks that it names. It ends at its place,
+  at the nearest shore, abreast of its place or at its stream's end, as its phrase says, and one
+  that follows a stream leaves none of the rest of it out. Each after the first starts where the
+  one before it ends. In every year and frame, the shore and the streams are worked out from that
+  moment's ground.
+- Only tested: the measuring that those proofs take as given, which is finding the shore, the
+  halfway point along it, a contour, the way that water runs and the last land due north or south.
+  So are the way that a line takes over high ground or along a contour, that both its ends touch
+  the sea, and that the page paints the line for the year, the frame and the wording on show.
 
 **Every house belongs to one country, or is listed as disputed.**
 - Proved: each house is on exactly one of the three lists, the one for the ground that it stands on.
-  No step north, south, east or west leads straight from one country into the other, and neither
-  republic is given the other's port.
-- Only tested: that the land on each side goes to its republic and isn't needlessly disputed, and
-  that the map, the tally and the register show those lists.
+  A republic holds just the land that a walk joins to its own port and not to the other's. Other
+  land is disputed because both or neither can reach it, because it's under the line, or because
+  it's within 550 meters of a gap. No step north, south, east or west leads straight from one
+  country into the other, and neither republic is given the other's port.
+- Only tested: which cells are under a line, that the map's sides are sea (a walk would wrap round
+  them), and that the map, the tally and the register show those lists.
+
+**A family's peace follows from the ground under its house and its work, and from its loyalty.**
+- Proved: the lots that the register and the letters read go by the same ground as the lists. An
+  heir is loyal to the country of the parents' house, or as they were if it was disputed, and a
+  newcomer to neither. A family is at peace just as the rule below says. A draft or an eruption
+  brings a letter from everyone with a grievance, and an amendment from those to whom it gives a
+  new one. No letter has a grievance that isn't its writer's.
+- Only tested: the founders' loyalties, where families settle and when they move, a letter's words,
+  and that the page gives these rules the right years' lots.
 
 **When a landmark disappears, its article is flagged, and nothing is put in its place.**
 - Proved: an article is flagged exactly when it names something that's gone. It then has no line,
-  and no line starts from where it would have ended. An eruption never moves or renames a landmark,
-  or brings one back. Those that it leaves standing are clear of its lava, and if they're capes,
-  still on the shore.
-- Only tested: that landmarks aren't lost without cause, that the gap is disputed and shows no
-  line, and that a lost name stays in its blank until you pick another.
+  no line starts from where it would have ended, and one that resumes later starts from a place
+  that doesn't depend on that. An eruption takes just the landmarks that its lava covers, and the
+  capes that it leaves inland. From any year to a later one, and into each frame of an eruption, no
+  landmark moves, is renamed or comes back, the ports stay put, and no land turns into sea. No two
+  landmarks on an island share a name, lost ones included.
+- Only tested: which cells the lava covers, that a gap is disputed and how wide its belt is, and
+  that the map hatches it, draws no line in it and crosses out what's lost.
 
 **In an article whose inherited words are flagged, the page never fills a blank itself.** Names that
 fit a new phrase carry over, and any other blank stays empty until you choose. Meanwhile the last
 complete wording stays in force, and the article shows it. A half-made choice is dropped if you
 amend another article, withdraw the amendment, look at another year, let time pass, change island
 or reload.
-- Proved: in such an article, a new phrase has only landmarks that were in its blanks, in force or
-  inherited. In any other article it has no empty blank. A choice yields a clause exactly when
-  every blank is filled, and that clause has just the words that were chosen.
-- Only tested: which phrases are offered, which names carry over, when a half-made choice is
-  dropped, and that the map, the tally and the letters follow the wording shown as in force.
+- Proved: after any run of moves, such an article names only landmarks that it inherited or that
+  were picked for it, whether in its blanks or in force. The page has no way to reword but by those
+  moves. A pick fills its own blank, and leaves the other alone, even if that name is lost. A blank
+  offers just the standing landmarks of its kind. In any other article, a new phrase has no empty
+  blank. A choice yields a clause exactly when every blank is filled, with just the words that were
+  chosen, and until then the words in force don't change.
+- Only tested: that each control sends its own move, on the present year's land, which phrases are
+  offered, which names carry over, when a half-made choice is dropped, and that the map, the tally
+  and the letters follow the wording shown as in force.
 
 **A generation may amend a single clause.**
-- Proved: each generation's wording differs from the last in one article at most, any such change
-  is recorded, and rewording or moving on never alters an earlier generation's.
+- Proved: each generation's wording differs from the last in one article at most, and any such
+  change is recorded. Until the commission closes, an article is locked exactly when another has
+  been amended. Time moves one generation at a step, which hands on the same words with the
+  amendment unspent, and a step from the eighth closes the commission. No change to a commission
+  alters an earlier generation's wording, or one that has closed.
+- Checked as a save is read: that no generation in it changed two articles.
+- Only tested: that a tab doesn't overwrite a move that it hasn't heard of.
 
 **Going back to the phrase that a generation inherited gives back that article's inherited words,**
 in their order, lost names and flag included. The amendment is then unspent.
-- Proved: that phrase yields exactly those words, whatever the article says meanwhile.
-- Only tested: that the page puts them in force, and frees the other articles.
+- Proved: that move, like withdrawing, puts exactly the inherited words in force, drops any
+  half-made choice and leaves the amendment unspent, whatever the article said meanwhile.
+- Only tested: that the page shows them, and the other articles' controls.
 
-It's also proved that lava never turns land into sea. The streams, the letters, the news and the
-report are only tested. The proofs are about calls that return, and don't rule out a panic.
+**The republics won't sign unless the line parts their ports and leaves each 30% of the land.** They
+hold an amendment to that too, unless the lava has already broken it. The share isn't rounded, and
+the land under the line doesn't count.
+- Proved: time moves on exactly when those terms allow it, and the page has no way round them. A
+  draft that's signed leaves each republic its own port, and a signed treaty that's left alone never
+  holds up the game.
+- Only tested: that the page judges by the right island, and shows the objection. A save that was
+  edited by hand isn't held to the terms for its earlier years.
+
+The news and the report are only tested. So is it that an island can be made at all, that it grows
+with each eruption, and that its first draft can be signed, which are tried on generated numbers.
+The proofs are about calls that return, and don't rule out a panic.
 
 ## What the brief left open
 
@@ -82,21 +121,20 @@ report are only tested. The proofs are about calls that return, and don't rule o
   a change to the game in another tab. It lasts while you read the letters or the register.
 - A new phrase takes the names in the blanks first, and then those in force. It isn't offered if
   the island has too few landmarks to fill it, unless it's the inherited one.
-- The republics won't sign unless the line parts their ports and leaves each 30% of the land. They
-  hold an amendment to that too, unless the lava has already broken it.
 - A family is at peace unless its house is disputed, its work is abroad, or it lives outside the
   country that it's loyal to. Children are loyal to the country that they grew up in.
 - Eruptions and house moves don't depend on the treaty. They follow from the island's number, so a
-  change to the code that makes them changes the land under saved games.
+  change to the code that makes them changes the land under saved games. A test holds four islands
+  to what they are today.
 
 ## The code
 
 | In site/src | |
 |-|-|
 | land/ | The ground, its shore and streams, and the volcano |
-| law/ | Phrases, the treaty, tracing the border, and dividing the land |
+| law/ | Phrases, the treaty, the commissioner's moves, tracing the border, and dividing the land |
 | people/ | Families, the census, and their letters |
-| history, settlement, gazette, notices, verdict | Those put together, still with no state |
+| history, settlement, terms, gazette, notices, verdict | Those put together, still with no state |
 | session, attention, post | The page's state |
 | map/ | Painting the canvases |
 | panels/ | The views |
