@@ -80,3 +80,20 @@ test "a share that only rounds up to 30% isn't enough" {
   expect settled.objection()
     == "Matin would get just under 30% of the land, and won’t sign for less than 30%."
 }
+
+test "a gap beside a port leaves the rest of the republic as it was" {
+  // The line starts close to Port Matin, and in 1833 Cape Mercy is lost.
+  wording = treaty_of([
+    words(:from_between_capes, [3, 1]),
+    words(:straight, [12]),
+    words(:downstream, [11]),
+  ])
+  eras = history.unfold(639)
+  expect settle(wording, eras[0], []).objection() is none
+  (before, after) = (settle(wording, eras[1], []), settle(wording, eras[2], []))
+  expect after.legs[0] is :flagged(_) and before.census.matin.size == 21
+
+  // Those in the south are far from the gap, and the lava didn't touch them.
+  southerners = before.census.matin.filter(id => center(eras[1].families[id].house).y > 100.0)
+  expect southerners.size > 10 and southerners.all(id => after.census.matin.has(id))
+}
