@@ -6,6 +6,7 @@ import ./land/island { Island }
 import ./land/landmark { Landmark }
 import ./law/border { Leg }
 import ./law/clause { Clause, Part, Phrase }
+import ./law/commission { IslandNumber }
 import ./law/route
 import ./law/samples { treaty_of, words }
 import ./law/territory
@@ -68,6 +69,32 @@ test "a landmark that a treaty doesn't name has no say in where it runs" {
     wording = any_treaty(land, edit rng)
     moved = with_the_rest_moved(land, wording, edit rng)
     expect border.trace(wording, moved) == border.trace(wording, land)
+  }
+}
+
+// The same island, on which one landmark is lost and nothing else has changed.
+fn with_loss(land: Island, id: Int) -> Island {
+  var marks = land.landmarks
+  marks[id] = Landmark { ..marks[id], lost_in: 1800 }
+  Island(land.ground, marks, land.ports)
+}
+
+test "losing a landmark puts a belt in dispute, and changes nothing else" (
+  number: IslandNumber,
+  seed: u32,
+) {
+  set_time_limit(3m)
+  var rng = random.new(seed)
+  for era in history.unfold(number) {
+    wording = any_treaty(era.land, edit rng)
+    id = rng.choice(wording.clauses.flat_map(clause => clause.names)) else panic("it names nothing")
+    bereft = with_loss(era.land, id)
+    before = territory.divide(border.trace(wording, era.land), era.land)
+    after = territory.divide(border.trace(wording, bereft), bereft)
+    expect after.has(:disputed(:in_the_gap))
+    for cell, standing in after {
+      expect standing == before[cell] or standing == :disputed(:in_the_gap)
+    }
   }
 }
 

@@ -40,9 +40,10 @@ pub fn divide(legs: [Leg], land: Island) -> Layer<Standing> {
   }
 
   // All the rest goes by which ports it can be walked to from, so none is disputed without cause.
+  // A walk may cross a gap's belt, so the belt's width makes no difference to the land beyond it.
   claim every cell in 0..cell_count {
-    spec is_from_west = is_joined(land.ports.west, cell, open_land(result, land))
-    spec is_from_east = is_joined(land.ports.east, cell, open_land(result, land))
+    spec is_from_west = is_joined(land.ports.west, cell, open_land(legs, land))
+    spec is_from_east = is_joined(land.ports.east, cell, open_land(legs, land))
     match result[cell] {
       :held(:vesper) => is_from_west and not is_from_east
       :held(:matin) => is_from_east and not is_from_west
@@ -76,7 +77,7 @@ pub fn divide(legs: [Leg], land: Island) -> Layer<Standing> {
   west = walk.reach(is_open, land.ports.west)
   east = walk.reach(is_open, land.ports.east)
   standings = List.filled_by(cell_count, cell => standing(walls[cell], west[cell], east[cell]))
-  prove open_land(standings, land) == walked_on
+  prove open_land(legs, land) == walked_on
   standings
 }
 
@@ -92,11 +93,14 @@ pub spec fn is_near_gap(cell: Cell, legs: [Leg]) -> Bool {
   }
 }
 
-// The land that can be walked on without crossing the line or a gap in it.
-pub spec fn open_land(standings: Layer<Standing>, land: Island) -> [Bool] {
-  List.filled_by(cell_count, cell => {
-    land.ground.is_land(cell) and standings[cell] is not :disputed(:on_the_line | :in_the_gap)
-  })
+// Under the line, or where a leg that has none is guessed to run.
+pub spec fn is_on_the_way(cell: Cell, legs: [Leg]) -> Bool {
+  any leg in legs { route.cells_under(leg.way()).has(cell) }
+}
+
+// The land that can be walked on without crossing the line, or the middle of a gap in it.
+pub spec fn open_land(legs: [Leg], land: Island) -> [Bool] {
+  List.filled_by(cell_count, cell => land.ground.is_land(cell) and not is_on_the_way(cell, legs))
 }
 
 fn standing(wall: Dispute?, is_reached_from_west: Bool, is_reached_from_east: Bool) -> Standing {
