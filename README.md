@@ -36,10 +36,11 @@ are saved, and the line is traced afresh, even in each frame of an eruption.
 
 **Every house belongs to one country, or is listed as disputed.**
 - Proved: each house is on exactly one of the three lists, the one for the ground that it stands on.
-  A republic holds just the land that a walk joins to its own port and not to the other's. Other
-  land is disputed because both or neither can reach it, because it's under the line, or because
-  it's within 550 meters of a gap. No step north, south, east or west leads straight from one
-  country into the other, and neither republic is given the other's port.
+  A republic holds just the land that a walk joins to its own port and not to the other's, without
+  crossing the line or the middle of a gap. Other land is disputed because both or neither can
+  reach it, because it's under the line, or because it's within 550 meters of a gap. No step north,
+  south, east or west leads straight from one country into the other, and neither republic is given
+  the other's port.
 - Only tested: which cells are under a line, that the map's sides are sea (a walk would wrap round
   them), and that the map, the tally and the register show those lists.
 
@@ -58,9 +59,9 @@ are saved, and the line is traced afresh, even in each frame of an eruption.
   that doesn't depend on that. An eruption takes just the landmarks that its lava covers, and the
   capes that it leaves inland. From any year to a later one, and into each frame of an eruption, no
   landmark moves, is renamed or comes back, the ports stay put, and no land turns into sea. No two
-  landmarks on an island share a name, lost ones included.
-- Only tested: which cells the lava covers, that a gap is disputed and how wide its belt is, and
-  that the map hatches it, draws no line in it and crosses out what's lost.
+  landmarks on an island share a name, lost ones included. Nobody holds the middle of a gap.
+- Only tested: which cells the lava covers, how wide a gap's belt is, and that the map hatches it,
+  draws no line in it and crosses out what's lost.
 
 **In an article whose inherited words are flagged, the page never fills a blank itself.** Names that
 fit a new phrase carry over, and any other blank stays empty until you choose. Meanwhile the last
@@ -111,7 +112,8 @@ The proofs are about calls that return, and don't rule out a panic.
   house is disputed if the line runs through it, if it's in a gap, or if both ports or neither can
   reach it.
 - The disputed belt round a gap goes by where the lost landmark used to be. It's up to 550 meters
-  each side, and the land beyond it keeps its country.
+  each side, and goes round a port. The land beyond it belongs to the port on its side of the
+  belt's middle, even if the belt lies between the two.
 - An article that starts where a flagged one would have ended has no line either.
 - A cape is lost once lava covers its tip or closes round it. The new headland gets a new name. A
   stream is lost when its spring is buried, and one that joins another shares its mouth.

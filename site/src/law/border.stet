@@ -8,7 +8,7 @@ import ./treaty { Treaty }
 
 // What comes of one clause. It's flagged if it names a landmark that's gone, and adrift if it
 // starts wherever such a clause would have ended. Neither has a line. A guess goes by where the
-// lost landmark used to be, and serves only to say which land is in dispute.
+// lost landmark used to be. The land near it is disputed, and it parts the land beyond that.
 pub type Leg = drawn(route: List<Cell>) | flagged(guess: List<Cell>) | adrift(guess: List<Cell>)
 
 // The border has a leg for each clause.

@@ -53,6 +53,11 @@ pub fn divide(legs: [Leg], land: Island) -> Layer<Standing> {
     }
   }
 
+  // Nobody holds the middle of a gap.
+  claim every cell in 0..cell_count {
+    if is_on_the_way(cell, legs) { result[cell] is :disputed(_) }
+  }
+
   // Nobody can step from one country straight into the other.
   claim every here in 0..cell_count {
     every there in 0..cell_count {
@@ -71,14 +76,17 @@ pub fn divide(legs: [Leg], land: Island) -> Layer<Standing> {
       and (not result.has(:held(:matin)) or result[land.ports.east] == :held(:matin))
   }
 
-  walls = walls_of(legs)
-  is_open = List.filled_by(cell_count, cell => walls[cell] is none and land.ground.is_land(cell))
-  spec walked_on = is_open
+  is_wall = walls_of(legs)
+  is_open = List.filled_by(cell_count, cell => land.ground.is_land(cell) and not is_wall[cell])
+  prove open_land(legs, land) == is_open
   west = walk.reach(is_open, land.ports.west)
   east = walk.reach(is_open, land.ports.east)
-  standings = List.filled_by(cell_count, cell => standing(walls[cell], west[cell], east[cell]))
-  prove open_land(legs, land) == walked_on
-  standings
+
+  // A belt that reaches a port goes round it.
+  var strip = disputed_strip(legs)
+  if not is_wall[land.ports.west] { strip[land.ports.west] = none }
+  if not is_wall[land.ports.east] { strip[land.ports.east] = none }
+  List.filled_by(cell_count, cell => standing(strip[cell], west[cell], east[cell]))
 }
 
 pub spec fn is_under_line(cell: Cell, legs: [Leg]) -> Bool {
@@ -103,8 +111,8 @@ pub spec fn open_land(legs: [Leg], land: Island) -> [Bool] {
   List.filled_by(cell_count, cell => land.ground.is_land(cell) and not is_on_the_way(cell, legs))
 }
 
-fn standing(wall: Dispute?, is_reached_from_west: Bool, is_reached_from_east: Bool) -> Standing {
-  if wall is some(dispute) { return :disputed(dispute) }
+fn standing(strip: Dispute?, is_reached_from_west: Bool, is_reached_from_east: Bool) -> Standing {
+  if strip is some(dispute) { return :disputed(dispute) }
   match (is_reached_from_west, is_reached_from_east) {
     (true, false) => :held(:vesper)
     (false, true) => :held(:matin)
@@ -113,18 +121,27 @@ fn standing(wall: Dispute?, is_reached_from_west: Bool, is_reached_from_east: Bo
   }
 }
 
-// The cells that neither republic may cross: those under the line, and a belt round each gap in it.
-fn walls_of(legs: [Leg]) -> Layer<Dispute?> {
+// The cells that no walk may cross.
+fn walls_of(legs: [Leg]) -> Layer<Bool> {
+  claim every cell in 0..cell_count { result[cell] == is_on_the_way(cell, legs) }
+
+  var is_wall = List.filled(cell_count, false)
+  for cell in legs.flat_map(leg => route.cells_under(leg.way())) { is_wall[cell] = true }
+  is_wall
+}
+
+// The cells that neither republic may have: those under the line, and a belt round each gap in it.
+fn disputed_strip(legs: [Leg]) -> Layer<Dispute?> {
   claim every cell in 0..cell_count {
     (result[cell] == :on_the_line) == is_under_line(cell, legs)
       and (result[cell] != :in_the_gap or is_near_gap(cell, legs))
       and result[cell] is none | some(:on_the_line | :in_the_gap)
   }
 
-  var walls = List<Dispute?>.filled(cell_count, none)
+  var strip = List<Dispute?>.filled(cell_count, none)
   ends = sure_ends(legs)
   for leg in legs {
-    invariant has_only_belts(walls, legs)
+    invariant has_only_belts(strip, legs)
 
     if leg is :drawn(_) { continue }
     for spot in route.cells_under(leg.way()) {
@@ -133,40 +150,40 @@ fn walls_of(legs: [Leg]) -> Layer<Dispute?> {
         center(spot),
         min(1.0 + belt_flare * from_sure_end, widest_belt),
       ) {
-        invariant has_only_belts(walls, legs)
+        invariant has_only_belts(strip, legs)
 
         prove grid.distance(cell, spot) <= 11.0
         prove is_near_gap(cell, legs)
-        walls[cell] = :in_the_gap
+        strip[cell] = :in_the_gap
       }
     }
   }
 
-  spec belts = walls
+  spec belts = strip
   for done, leg in legs {
-    invariant walls.size == cell_count and every cell in 0..cell_count {
-      walls[cell]
+    invariant strip.size == cell_count and every cell in 0..cell_count {
+      strip[cell]
         == if is_under_line(cell, legs[..done]) { some(:on_the_line) } else { belts[cell] }
     }
 
     :drawn(way) = leg else continue
-    spec before = walls
+    spec before = strip
     under = route.cells_under(way)
     for at, cell in under {
-      invariant walls.size == cell_count and every other in 0..cell_count {
-        walls[other] == if under[..at].has(other) { some(:on_the_line) } else { before[other] }
+      invariant strip.size == cell_count and every other in 0..cell_count {
+        strip[other] == if under[..at].has(other) { some(:on_the_line) } else { before[other] }
       }
 
-      walls[cell] = :on_the_line
+      strip[cell] = :on_the_line
     }
   }
 
-  walls
+  strip
 }
 
-spec fn has_only_belts(walls: [Dispute?], legs: [Leg]) -> Bool {
-  walls.size == cell_count and every cell in 0..cell_count {
-    walls[cell] is none or (walls[cell] == :in_the_gap and is_near_gap(cell, legs))
+spec fn has_only_belts(strip: [Dispute?], legs: [Leg]) -> Bool {
+  strip.size == cell_count and every cell in 0..cell_count {
+    strip[cell] is none or (strip[cell] == :in_the_gap and is_near_gap(cell, legs))
   }
 }
 
