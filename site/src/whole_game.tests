@@ -227,3 +227,21 @@ test "a tab that hasn't heard of another's move doesn't overwrite it" {
 
   expect json.try_decode<Commission>(tab.stored(:local, "commission") else "") == with_two_flags()
 }
+
+test "a tab whose move is dropped plays no eruption" {
+  set_time_limit(3m)
+  tab = open_game(game(639, 2))
+  tab.store(:local, "commission", json.encode(Commission(7)), is_heard: false)
+  tab.click("Let 25 years pass")
+  expect not tab.is_visible("Skip") and tab.is_enabled("Sign the treaty")
+}
+
+test "setting sail doesn't end a game that the tab hasn't heard of" {
+  set_time_limit(3m)
+  tab = open_tab("/")
+  tab.click("Another island")
+  tab.store(:local, "commission", json.encode(game(7, 5)), is_heard: false)
+  tab.click("Set sail")
+  expect json.try_decode<Commission>(tab.stored(:local, "commission") else "") == game(7, 5)
+  expect tab.has_text(css("dialog"), "You are now on Tephra, number 7.")
+}
