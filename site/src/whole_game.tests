@@ -213,19 +213,48 @@ test "beside the report, the map has the line of an amendment that was later rep
   expect color(tab, "#politics", spot.x, spot.y).a >= 160
 }
 
-test "a tab that hasn't heard of another's move doesn't overwrite it" {
-  set_time_limit(3m)
-  tab = open_game(game(639, 2))
-  tab.store(:local, "commission", json.encode(with_two_flags()), is_heard: false)
-  expect tab.has_text(css(".peace"), "of 42")
+// Every control that changes the save.
+type Control = phrase | blank | add_article | strike_out | sign | withdraw | pass | report | sail
 
-  if each(true, false) {
-    tab.type("Phrase of Article III", "Due south to the sea")
-  } else {
-    tab.click("Let 25 years pass")
+fn game_with(control: Control) -> Commission {
+  match control {
+    :add_article | :strike_out | :sign => Commission(639)
+    :phrase | :blank | :pass | :sail => game(639, 2)
+    :withdraw => game(639, 2, [amend(1, 2, words(:due_south))])
+    :report => game(639, 8)
   }
+}
 
+fn use(tab: BrowserTab, control: Control) {
+  match control {
+    :phrase => tab.type("Phrase of Article III", "Due south to the sea")
+    :blank => tab.type("Landmark in Article III", "the Sorrel")
+    :add_article => tab.click("Add an article")
+    :strike_out => tab.click("Strike out Article II")
+    :sign => tab.click("Sign the treaty")
+    :withdraw => tab.click("Withdraw the amendment")
+    :pass => tab.click("Let 25 years pass")
+    :report => tab.click("Write your report")
+    :sail => {
+      tab.click("Another island")
+      tab.click("Set sail")
+    }
+  }
+}
+
+test "a tab that hasn't heard of another's move doesn't overwrite it, and shows it as it is" {
+  set_time_limit(5m)
+  control = each(Control.all)
+  tab = open_game(game_with(control))
+  stale = tab.texts(css(".desk"))
+  tab.store(:local, "commission", json.encode(with_two_flags()), is_heard: false)
+  expect tab.texts(css(".desk")) == stale
+
+  use(tab, control)
   expect json.try_decode<Commission>(tab.stored(:local, "commission") else "") == with_two_flags()
+  shown = tab.texts(css(".desk"))
+  tab.reload()
+  expect tab.texts(css(".desk")) == shown and shown != stale
 }
 
 test "a tab whose move is dropped plays no eruption" {
