@@ -85,7 +85,8 @@ or reload.
   amendment unspent, and a step from the eighth closes the commission. No change to a commission
   alters an earlier generation's wording, or one that has closed.
 - Checked as a save is read: that no generation in it changed two articles.
-- Only tested: that a tab doesn't overwrite a move that it hasn't heard of.
+- Only tested: that a tab doesn't overwrite a move that it hasn't heard of, even by setting sail.
+  Its own move is dropped, and it shows the other's game.
 
 **Going back to the phrase that a generation inherited gives back that article's inherited words,**
 in their order, lost names and flag included. The amendment is then unspent.

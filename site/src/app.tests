@@ -180,3 +180,21 @@ test "the game goes on when the browser won't save it" {
   pass(tab, 1)
   expect tab.is_visible("The eruption of 1833")
 }
+
+test "a player can set sail when the save is unreadable, or the browser won't save" {
+  set_time_limit(2m)
+  tab = open_tab("/")
+  if each(true, false) {
+    tab.store(:local, "commission", "nonsense")
+  } else {
+    tab.set_storage_full(true)
+    sign(tab)
+  }
+
+  tab.click("Another island")
+  tab.type("Island number", "7")
+  tab.click("Set sail")
+  expect tab.count(css("dialog")) == 0 and tab.is_enabled("Sign the treaty")
+  tab.click("Another island")
+  expect tab.has_text(css("dialog"), "You are now on Tephra, number 7.")
+}

@@ -109,8 +109,11 @@ pub fn make(move: Move) {
   if not @is_open { return }
   var next = copy @sitting
   next.make(move, @era.land)
-  if next.commission != @commission { save(next.commission) }
-  @half_made = next.half_made
+  if next.commission == @commission {
+    @half_made = next.half_made
+  } else {
+    _ = save(next.commission)
+  }
 }
 
 pub fn look_at(chosen: Int) {
@@ -122,8 +125,7 @@ pub fn look_at(chosen: Int) {
 pub fn advance() {
   var next = copy @commission
   if not @is_open or not terms.hand_on(edit next, @eras) { return }
-  @looked_back_at = none
-  save(next)
+  if not save(next) { return }
   attention.turn_to(if @commission.is_closed { :report } else { :letters })
   if @commission.is_closed { return }
 
@@ -136,11 +138,12 @@ pub fn advance() {
   }
 }
 
-pub fn begin_again(island: IslandNumber) {
-  @saved.set(Commission(island))
-  show_the_present()
+// Returns false if another tab has changed the game that this would have ended.
+pub fn begin_again(island: IslandNumber) -> Bool {
+  if not save(Commission(island)) { return false }
   attention.turn_to(:treaty)
   attention.follow(none)
+  true
 }
 
 fn show_the_present() {
@@ -167,10 +170,14 @@ task play_eruption {
 
 pub fn end_eruption() { @eruption_progress = none }
 
-// Changes nothing that's saved if another tab has moved the commission on, and this one hasn't
-// heard yet.
-fn save(next: Commission) {
-  @half_made = none
+// Returns false if another tab has changed the commission, and this one hadn't heard. That tab's
+// game is then kept, and shown here.
+fn save(next: Commission) -> Bool {
+  show_the_present()
   seen = @commission
-  @saved.change(it => if it == seen { it = copy next })
+  @saved.change(it => {
+    if it != seen { return false }
+    it = copy next
+    true
+  })
 }

@@ -20,8 +20,7 @@ view Choice() {
   var number: IslandNumber? = IslandNumber.of(1 + Random.below(9999))
 
   fn begin() {
-    session.begin_again(@number else return)
-    @is_asking = false
+    if session.begin_again(@number else return) { @is_asking = false }
   }
 
   <form on.submit={begin()}>
