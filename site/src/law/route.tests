@@ -1,3 +1,4 @@
+import ../history
 import ../land/samples { at, brook, chapel, east_cape, island_on, pyramid, pyramid_height }
 import ../land/samples { pyramid_with_pier, shaped, south_cape, summit, west_cape }
 
@@ -61,4 +62,12 @@ test "the cells under a route leave no gap" (from: Cell, to: Cell) {
   cells = cells_under([from, to])
   expect cells.first() == from and cells.last() == to
   for i in 1..cells.size { expect 0.0 < distance(cells[i - 1], cells[i]) < 1.5 }
+}
+
+test "a line that follows the shore keeps its distance, even far inland" {
+  // From the summit of the first island, until abreast of Cape Sorrow.
+  land = history.unfold(639)[0].land
+  way = route_on(land, :with_shore, [5], at(90, 75))
+  inland = way.map(cell => distance(cell, land.shore.nearest(center(cell))))
+  expect way.size > 1 and inland.all(cells => cells.is_near(inland[0], 1.0))
 }
