@@ -1,6 +1,6 @@
 // What the rules take for granted about an island, tried on any that a player could ask for.
 import ./history { Era }
-import ./land/grid { Cell, columns, distance, rows }
+import ./land/grid { Cell, cell_count, center, columns, distance, rows }
 import ./land/island { Island }
 import ./land/walk
 import ./law/commission { Commission, IslandNumber }
@@ -18,6 +18,9 @@ fn expect_sound(era: Era) {
   land = era.land
   expect_sea_all_round(land)
   expect land.shore.cells.all(cell => land.ground.is_shore(cell))
+  for cell in 0..cell_count by 101 {
+    expect land.shore_distances[cell] == distance(cell, land.shore.nearest(center(cell)))
+  }
 
   // A line can part the ports, and no house is cut off until one does.
   mainland = walk.reach(land.ground.heights.map(height => height > 0.0), land.ports.west)

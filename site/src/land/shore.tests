@@ -25,6 +25,6 @@ test "each cell's distance is to the nearest shore" {
   shore = Shore(pyramid_with_pier())
   for cell, found in shore.distances() {
     if cell % 37 != 0 { continue }
-    expect found.is_near(distance(cell, shore.nearest(center(cell))), 0.3)
+    expect found == distance(cell, shore.nearest(center(cell)))
   }
 }
