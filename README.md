@@ -28,11 +28,11 @@ are saved, and the line is traced afresh, even in each frame of an eruption.
   at the nearest shore, abreast of its place or at its stream's end, as its phrase says, and one
   that follows a stream leaves none of the rest of it out. Each after the first starts where the
   one before it ends. In every year and frame, the shore and the streams are worked out from that
-  moment's ground.
-- Only tested: the measuring that those proofs take as given, which is finding the shore, the
-  halfway point along it, a contour, the way that water runs and the last land due north or south.
-  So are the way that a line takes over high ground or along a contour, that both its ends touch
-  the sea, and that the page paints the line for the year, the frame and the wording on show.
+  moment's ground. A cell's distance from the shore is the exact one, up to taking its square root.
+- Only tested: the rest of the measuring that those proofs take as given, which is finding the
+  shore, the halfway point along it, a contour, the way that water runs and the last land due north
+  or south. So are the way that a line takes over high ground or along a contour, that both its ends
+  touch the sea, and that the page paints the line for the year, the frame and the wording on show.
 
 **Every house belongs to one country, or is listed as disputed.**
 - Proved: each house is on exactly one of the three lists, the one for the ground that it stands on.

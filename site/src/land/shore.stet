@@ -1,9 +1,12 @@
 // Measurements along the shore, and inland from it.
-import ./grid { Cell, Layer, Point, all_steps, beside, cell_count, center, columns, distance }
+import ./grid { Cell, Layer, Point, all_steps, beside, cell_count, center, columns, distance, rows }
 import ./ground { Ground }
 
 // Its position in `all_steps`.
 const north = 6
+
+// It's more than the square of any distance on the map.
+const out_of_reach = columns * columns + rows * rows
 
 // The island's shore cells, in clockwise order.
 pub type Shore { pub readonly cells: List<Cell> } where cells.size > 0
@@ -105,25 +108,82 @@ fn length(way: [Cell]) -> F64 {
   total
 }
 
-// How far each cell is from the shore, on land or at sea. In two sweeps of the map, each cell takes
-// the nearest shore cell that its neighbors know of, which is right to a small part of a cell.
-pub fn Shore.distances(self) -> Layer<F64> {
-  var nearest = List.filled(cell_count, @cells[0])
-  for cell in @cells { nearest[cell] = cell }
+// How far each cell is from the shore, on land or at sea.
+pub fn Shore.distances(self) -> Layer<F64> { @square_distances().map(area => F64(area).sqrt()) }
 
-  var distances = List.filled_by(cell_count, cell => distance(cell, nearest[cell]))
-  for backward in [false, true] {
-    for i in 0..cell_count {
-      cell = if backward { cell_count - 1 - i } else { i }
-      for step in all_steps[if backward { 0 } else { 4 }..][..4] {
-        offered = nearest[beside(cell, step)]
-        if offered != nearest[cell] and distance(cell, offered) < distances[cell] {
-          nearest[cell] = offered
-          distances[cell] = distance(cell, offered)
-        }
-      }
+fn square(n: Int) -> Int { n * n }
+
+spec fn square_between(a: Cell, b: Cell) -> Int {
+  claim result < out_of_reach
+
+  square(b % columns - a % columns) + square(b / columns - a / columns)
+}
+
+// In any one column, the nearest shore is the one that's fewest rows away. So that's found first,
+// and then each cell tries the columns.
+fn Shore.square_distances(self) -> Layer<Int> {
+  claim every cell in 0..cell_count {
+    (every shore in @cells { result[cell] <= square_between(cell, shore) })
+      and any shore in @cells { result[cell] == square_between(cell, shore) }
+  }
+
+  by_row = List.filled_by(rows, row => @squares_down(row))
+  List.filled_by(cell_count, cell => {
+    least = least_square(by_row[cell / columns], cell % columns)
+
+    // There's always some shore, so the answer isn't from a column that has none.
+    prove least <= square_between(cell, @cells[0])
+    prove any shore in @cells { least == square_between(cell, shore) }
+    least
+  })
+}
+
+// For each column, the square of the number of rows between this row and that column's nearest
+// shore.
+fn Shore.squares_down(self, row: Int) -> List<Int> {
+  require 0 <= row < rows
+  claim result.size == columns and every down in result { 0 <= down <= out_of_reach }
+  claim every shore in @cells { result[shore % columns] <= square(shore / columns - row) }
+  claim every column, down in result {
+    down == out_of_reach or any shore in @cells {
+      shore % columns == column and down == square(shore / columns - row)
     }
   }
 
-  distances
+  var squares = List.filled(columns, out_of_reach)
+  for shore in @cells {
+    squares[shore % columns] = min(squares[shore % columns], square(shore / columns - row))
+  }
+
+  squares
+}
+
+// Works outward from a column, and stops where the way across is already too long.
+fn least_square(squares_down: [Int], column: Int) -> Int {
+  require 0 <= column < squares_down.size
+  proved require every down in squares_down { 0 <= down <= out_of_reach }
+  claim every other, down in squares_down { result <= square(other - column) + down }
+  claim any other, down in squares_down { result == square(other - column) + down }
+
+  var least = squares_down[column], across = 1
+  while square(across) < least {
+    invariant across >= 1 and every other, down in squares_down {
+      if (other - column).abs() < across { least <= square(other - column) + down }
+    }
+
+    invariant any other, down in squares_down { least == square(other - column) + down }
+
+    (west, east) = (column - across, column + across)
+    if west >= 0 {
+      least = min(least, square(west - column) + squares_down[west])
+    }
+
+    if east < squares_down.size {
+      least = min(least, square(east - column) + squares_down[east])
+    }
+
+    across += 1
+  }
+
+  least
 }
