@@ -37,6 +37,14 @@ test "a draft takes up to six articles, and those in the middle can be struck ou
   expect tab.value("Phrase of Article II") == "downstream"
 }
 
+test "a double click strikes out one article, and not the next as well" {
+  set_time_limit(2m)
+  tab = open_tab("/")
+  tab.click("Add an article")
+  tab.double_click("Strike out Article II")
+  expect tab.count(css(".article")) == 3
+}
+
 test "a draft that the republics won't sign says why" {
   set_time_limit(2m)
   tab = open_tab("/")

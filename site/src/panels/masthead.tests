@@ -76,3 +76,12 @@ test "the help opens and closes" {
   tab.click("Back to the map")
   expect tab.count(css("dialog")) == 0
 }
+
+test "pressing Enter twice on Another island doesn't end the game" {
+  set_time_limit(2m)
+  tab = open_tab("/")
+  sign(tab)
+  tab.press_in("Another island", "enter")
+  tab.press("enter")
+  expect tab.is_visible("The eruption of 1808")
+}
