@@ -274,3 +274,45 @@ test "setting sail doesn't end a game that the tab hasn't heard of" {
   expect json.try_decode<Commission>(tab.stored(:local, "commission") else "") == game(7, 5)
   expect tab.has_text(css("dialog"), "You are now on Tephra, number 7.")
 }
+
+// The names of the buttons that Tab stops at.
+fn buttons(tab: BrowserTab) -> List<Text> {
+  var names = Set<Text>()
+  for _ in 0..40 {
+    tab.press("tab")
+    if tab.count(css("button:focus")) == 1 { names.add(tab.name_of(css("button:focus"))) }
+  }
+
+  names.keys()
+}
+
+fn long_draft() -> Commission {
+  var commission = Commission(639)
+  longer = commission.wording().with_added(words(:straight, [14])) else panic("it doesn't fit")
+  expect commission.reword(longer)
+  commission
+}
+
+test "no button, pressed twice in haste, ends the game, skips a generation or strikes out two articles" {
+  set_time_limit(5m)
+  before = each(long_draft(), game(639, 2, [amend(1, 2, words(:due_south))]), game(639, 8))
+  is_by_key = each(true, false)
+  tab = open_game(before)
+  names = buttons(tab)
+  expect names.has("Another island")
+
+  for name in names {
+    tab.store(:local, "commission", json.encode(before))
+    tab.reload()
+    if is_by_key {
+      tab.press_in(name, "enter")
+      tab.press("enter")
+    } else {
+      tab.double_click(name)
+    }
+
+    after = json.decode<Commission>(tab.stored(:local, "commission") else "")
+    expect after.island == before.island and 0 <= after.generation() - before.generation() <= 1
+    expect after.wording().clauses.size >= before.wording().clauses.size - 1
+  }
+}
