@@ -14,7 +14,7 @@ import ../session
 
 pub view Articles() {
   <p class="preamble">{preamble()}</p>
-  <ol class="articles" tabindex="-1">
+  <ol id="articles" class="articles" tabindex="-1">
     for position, clause in session.wording.clauses key position {
       leg = session.settled.legs.get(position) else continue
       <Article position={position} clause={clause} leg={leg}/>
@@ -71,7 +71,7 @@ view Article(position: Int, clause: Clause, leg: Leg) {
         <button
           class="ghost icon small"
           aria-label="Strike out {article(position)}"
-          on.click={session.make(:strike_out(position))}
+          on.click={strike_out(position, event)}
         >
           <Icon name={icons.x}/>
         </button>
@@ -165,6 +165,13 @@ view FormerWords(position: Int) {
 fn add_article() {
   legs = session.settled.legs
   session.make(:add_article(end_of(legs[legs.size - 2])))
+}
+
+// The next article moves up under the pointer and the focus, and a second press mustn't take it too.
+fn strike_out(position: Int, event: PointerEvent) {
+  if event.click_count > 1 { return }
+  session.make(:strike_out(position))
+  Window.focus("articles")
 }
 
 fn end_of(leg: Leg) -> Cell { leg.way()[leg.way().size - 1] }

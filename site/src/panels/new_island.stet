@@ -32,7 +32,8 @@ view Choice() {
     <label>"Island number" <input inputmode="numeric" value={edit @number}/></label>
     <p class="muted">"Sailing puts an end to the treaty that you have now."</p>
     <footer>
-      <button type="button" on.click={@is_asking = false}>"Stay here"</button>
+      // The focus starts here, so that a second press of Enter doesn't end the game.
+      <button type="button" autofocus on.click={@is_asking = false}>"Stay here"</button>
       <button class="primary" disabled={@number is none}>"Set sail"</button>
     </footer>
   </form>
