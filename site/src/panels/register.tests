@@ -95,3 +95,14 @@ test "pointing at an article picks out its stretch of the line" {
   tab.hover(css(".article", showing: "straight to"))
   expect color(tab, "#marks", 88.0, 55.0).a > 0 and color(tab, "#marks", 96.0, 98.0).a == 0
 }
+
+test "the keyboard can pick out an article's stretch of the line in an earlier year" {
+  set_time_limit(2m)
+  tab = open_tab("/")
+  sign(tab)
+  turn_to(tab, "Treaty")
+  tab.click("1783")
+  tab.focus(css("[role=tabpanel]"))
+  for _ in 0..2 { tab.press("tab") }
+  expect color(tab, "#marks", 88.0, 55.0).a > 0 and color(tab, "#marks", 96.0, 98.0).a == 0
+}
