@@ -316,3 +316,33 @@ test "no button, pressed twice in haste, ends the game, skips a generation or st
     expect after.wording().clauses.size >= before.wording().clauses.size - 1
   }
 }
+
+// Whether the marks are painted at the end of each leg.
+fn marked_ends(tab: BrowserTab, legs: [Leg]) -> List<Bool> {
+  legs.map(leg => {
+    end = center(leg.way()[leg.way().size - 1])
+    color(tab, "#marks", end.x + 1.6, end.y).a > 0
+  })
+}
+
+test "Tab picks out on the map each article that the pointer does, whether it's open or not" {
+  set_time_limit(5m)
+  var commission = game(639, each(1, 2, 8), [amend(1, 0, words(:from_cape, [0]))])
+  if commission.wordings.size == 8 { commission.advance() }
+  legs = border.trace(commission.wording(), history.unfold(639)[commission.generation()].land)
+  tab = open_game(commission)
+  articles = List.filled_by(legs.size, position => ".article:nth-child({position + 1})")
+
+  var by_key = List.filled(legs.size, List<Bool>())
+  for _ in 0..30 {
+    tab.press("tab")
+    position = articles.find_where(one => tab.count(css("{one}:focus-within")) == 1) else continue
+    by_key[position] = marked_ends(tab, legs)
+  }
+
+  for position, one in articles {
+    tab.hover(css(one))
+    expect marked_ends(tab, legs) == by_key[position]
+    expect by_key[position][position] == (legs[position] is :drawn(_))
+  }
+}
