@@ -53,8 +53,10 @@ view Article(position: Int, clause: Clause, leg: Leg) {
   live half_made = session.sitting.half_made_in(position)
   live shown = @half_made else Proposal.of(clause)
 
+  // The focus picks an article out on the map, so one that has no lists takes the focus itself.
   <li
     class="article"
+    tabindex={if @can_change { none } else { some(0) }}
     class.flagged={leg is :flagged(_)}
     class.amended={@is_amended}
     on.pointerenter={attention.point_out(:article(position))}
