@@ -112,10 +112,10 @@ proof fn none_escapes(region: [Bool], from: Int, to: Int, is_open: [Bool]) {
 
   claim region[to]
 
-  // By induction along the path.
   prove every path: Path {
     if leads(path, from, to, is_open) { region[to] }
   } by {
+    // By induction along the path.
     prove every i in 0..path.cells.size { region[path.cells[i]] }
   }
 }
