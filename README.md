@@ -19,6 +19,24 @@ The game is saved in the browser. Each number from 1 to 9999 is another island.
 
 It's written in Stet, whose pages are experimental. This one has been tried only in Chromium.
 
+## Open questions for the owner
+
+1. **May a lost landmark still move houses from one country to the other?** Today it can. A gap's
+   belt goes by where the landmark used to be, on today's ground, so it moves with the coast, and the
+   land that it passes over changes hands. On island 17, sign "the shore nearest to the Old Windmill"
+   and "due north". The mill is buried in 1858, and in 1958 Matin goes from 21 houses to none while
+   the page says that nothing takes the mill's place. That could be read as a silent substitute. The
+   alternative is to dispute such land, or hold the belt where the line last ran. Either makes the
+   countries depend on earlier years, and not only on today's words and land.
+2. **Should the republics accept any amendment once their terms are broken?** Today they do, and in
+   each later generation until the terms are met again. On island 35, the first draft leaves Matin
+   25% in 1958, and starting the line at Seal Head then cuts that to 12%. The alternative is to
+   refuse an amendment that leaves a republic worse off than both 30% and the inherited words.
+3. **What does a republic hold when the line runs through its port?** Today it holds nothing, and
+   all its houses are disputed. On island 20, sign "the shore nearest to the spring of the Tansy",
+   "keeping its height until abreast of the spring of the Merrow" and "due south", and Vesper has no
+   houses in 1808. The alternative is to give it the side that the other port can't reach.
+
 ## The rules, and what's proved
 
 **The drawn border always follows the current wording, applied to the current land.** Only words
@@ -28,11 +46,12 @@ are saved, and the line is traced afresh, even in each frame of an eruption.
   at the nearest shore, abreast of its place or at its stream's end, as its phrase says, and one
   that follows a stream leaves none of the rest of it out. Each after the first starts where the
   one before it ends. In every year and frame, the shore and the streams are worked out from that
-  moment's ground. A cell's distance from the shore is the exact one, up to taking its square root.
+  moment's ground. The square of each cell's distance from the shore is exact.
 - Only tested: the rest of the measuring that those proofs take as given, which is finding the
-  shore, the halfway point along it, a contour, the way that water runs and the last land due north
-  or south. So are the way that a line takes over high ground or along a contour, that both its ends
-  touch the sea, and that the page paints the line for the year, the frame and the wording on show.
+  shore, the halfway point along it, that square's root, a contour, the way that water runs and the
+  last land due north or south. So are the way that a line takes over high ground or along a contour,
+  that both its ends touch the sea, and that the page paints the line for the year, the frame and
+  the wording on show.
 
 **Every house belongs to one country, or is listed as disputed.**
 - Proved: each house is on exactly one of the three lists, the one for the ground that it stands on.
@@ -49,7 +68,8 @@ are saved, and the line is traced afresh, even in each frame of an eruption.
   heir is loyal to the country of the parents' house, or as they were if it was disputed, and a
   newcomer to neither. A family is at peace just as the rule below says. A draft or an eruption
   brings a letter from everyone with a grievance, and an amendment from those to whom it gives a
-  new one. No letter has a grievance that isn't its writer's.
+  new one. No letter has a grievance that wasn't its writer's when it was written. An eruption's
+  letters stay as they are after an amendment.
 - Only tested: the founders' loyalties, where families settle and when they move, a letter's words,
   and that the page gives these rules the right years' lots.
 
@@ -61,7 +81,8 @@ are saved, and the line is traced afresh, even in each frame of an eruption.
   landmark moves, is renamed or comes back, the ports stay put, and no land turns into sea. No two
   landmarks on an island share a name, lost ones included. Nobody holds the middle of a gap.
 - Only tested: which cells the lava covers, how wide a gap's belt is, and that the map hatches it,
-  draws no line in it and crosses out what's lost.
+  draws no line in it and crosses out what's lost. So is it that losing a landmark, on the same
+  ground, changes nothing beyond the belt. Nothing keeps the belt from moving later (question 1).
 
 **In an article whose inherited words are flagged, the page never fills a blank itself.** Names that
 fit a new phrase carry over, and any other blank stays empty until you choose. Meanwhile the last
@@ -74,9 +95,9 @@ or reload.
   offers just the standing landmarks of its kind. In any other article, a new phrase has no empty
   blank. A choice yields a clause exactly when every blank is filled, with just the words that were
   chosen, and until then the words in force don't change.
-- Only tested: that each control sends its own move, on the present year's land, which phrases are
-  offered, which names carry over, when a half-made choice is dropped, and that the map, the tally
-  and the letters follow the wording shown as in force.
+- Only tested: that each control sends its own move, on the present year's land, that a pick is one
+  of the landmarks on offer, which phrases are offered, which names carry over, when a half-made
+  choice is dropped, and that the map, the tally and the letters follow the wording shown as in force.
 
 **A generation may amend a single clause.**
 - Proved: each generation's wording differs from the last in one article at most, and any such
@@ -95,8 +116,8 @@ in their order, lost names and flag included. The amendment is then unspent.
 - Only tested: that the page shows them, and the other articles' controls.
 
 **The republics won't sign unless the line parts their ports and leaves each 30% of the land.** They
-hold an amendment to that too, unless the lava has already broken it. The share isn't rounded, and
-the land under the line doesn't count.
+hold an amendment to that too, unless the inherited words already break it (question 2). The share
+isn't rounded, and the land under the line doesn't count.
 - Proved: time moves on exactly when those terms allow it, and the page has no way round them. A
   draft that's signed leaves each republic its own port, and a signed treaty that's left alone never
   holds up the game.
@@ -119,6 +140,7 @@ The proofs are about calls that return, and don't rule out a panic.
 - A cape is lost once lava covers its tip or closes round it. The new headland gets a new name. A
   stream is lost when its spring is buried, and one that joins another shares its mouth.
 - "Halfway between two capes" is measured along the shore, by the shorter way round.
+- A line that keeps its height may cut across a ridge of lava, and so stray by 75 meters or so.
 - A treaty has two to six articles. An amendment replaces one, and can't add or remove any.
 - There's one half-made choice at a time, so starting one in another article drops it, and so does
   a change to the game in another tab. It lasts while you read the letters or the register.
@@ -126,6 +148,8 @@ The proofs are about calls that return, and don't rule out a panic.
   the island has too few landmarks to fill it, unless it's the inherited one.
 - A family is at peace unless its house is disputed, its work is abroad, or it lives outside the
   country that it's loyal to. Children are loyal to the country that they grew up in.
+- A button that's pressed twice in haste doesn't end the game, pass two generations or strike out
+  two articles. Tab picks an article out on the map, as the pointer does.
 - Eruptions and house moves don't depend on the treaty. They follow from the island's number, so a
   change to the code that makes them changes the land under saved games. A test holds four islands
   to what they are today.

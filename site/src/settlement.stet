@@ -33,7 +33,7 @@ pub fn settle(wording: Treaty, era: Era, earlier: [List<Lot>]) -> Settlement {
       and result.lots[id].work == result.standings[one.work]
   }
 
-  // A founder is loyal to the nearer port, an heir by the parents' lot, and a newcomer to neither.
+  // A founder's loyalty goes by the house, an heir's by the parents' lot, and a newcomer has none.
   claim every id, one in era.families {
     result.lots[id].loyalty == match earlier.last() {
       none => founding_loyalty(one)

@@ -4,8 +4,8 @@ import ./law/commission { Commission }
 import ./settlement { Settlement, settle }
 
 // Why the republics won't pass a wording. They hold an amendment to the same terms as the draft,
-// unless the lava has already broken those. `inherited` is what the inherited words make of the
-// same land, and a draft has none.
+// unless the inherited words already break those. `inherited` is what those words make of the same
+// land, and a draft has none.
 pub fn objection(proposed: Settlement, inherited: read Settlement?) -> Text? {
   claim (result is none) == is_acceptable(proposed, inherited)
 

@@ -169,7 +169,8 @@ fn add_article() {
   session.make(:add_article(end_of(legs[legs.size - 2])))
 }
 
-// The next article moves up under the pointer and the focus, and a second press mustn't take it too.
+// The next article moves up under the pointer and the focus, and a second press mustn't take it
+// too.
 fn strike_out(position: Int, event: PointerEvent) {
   if event.click_count > 1 { return }
   session.make(:strike_out(position))
