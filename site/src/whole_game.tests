@@ -302,8 +302,11 @@ test "no button, pressed twice in haste, ends the game, skips a generation or st
   expect names.has("Another island")
 
   for name in names {
+    // A reload is slow, so it's only for when the last button has put this one out of reach.
+    tab.press("escape")
     tab.store(:local, "commission", json.encode(before))
-    tab.reload()
+    if not tab.is_visible(name) or tab.is_disabled(name) { tab.reload() }
+
     if is_by_key {
       tab.press_in(name, "enter")
       tab.press("enter")
