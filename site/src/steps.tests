@@ -1,6 +1,15 @@
-// What the page tests do again and again. They all play on the first island, number 639.
-import test_tabs { BrowserTab, TestColor, css }
+// What the page tests do again and again.
+import json
+import test_tabs { BrowserTab, TestColor, css, open_tab }
 import ./land/grid { Point }
+import ./law/commission { Commission }
+
+pub fn open_game(commission: Commission) -> BrowserTab {
+  tab = open_tab("/")
+  tab.store(:local, "commission", json.encode(commission))
+  tab.reload()
+  tab
+}
 
 pub fn sign(tab: BrowserTab) {
   tab.click("Sign the treaty")
@@ -18,6 +27,10 @@ pub fn pass(tab: BrowserTab, generations: Int) {
 
 // Vesper's houses and land, then those in dispute, and then Matin's.
 pub fn tally(tab: BrowserTab) -> List<Text> { tab.texts(css(".tally dd")) }
+
+pub fn houses(tab: BrowserTab) -> List<Int> {
+  tally(tab).map(share => share.cut(' ').0.to_int() else panic("it isn't a count"))
+}
 
 // Where a point of the grid is, in pixels from the map's corner.
 pub fn pixel(tab: BrowserTab, point: Point) -> Point {

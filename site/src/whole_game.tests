@@ -12,7 +12,7 @@ import ./law/samples { words }
 import ./law/territory { Standing }
 import ./law/treaty { article }
 import ./settlement
-import ./steps { color, has_line_at, tally, turn_to }
+import ./steps { color, has_line_at, open_game, tally, turn_to }
 
 with test_tabs
 
@@ -34,13 +34,6 @@ fn game(island: Int, generations: Int, amendments: List<Amendment> = []) -> Comm
   }
 
   commission
-}
-
-fn open_game(commission: Commission) -> BrowserTab {
-  tab = open_tab("/")
-  tab.store(:local, "commission", json.encode(commission))
-  tab.reload()
-  tab
 }
 
 table country(standing: Standing) -> Str {

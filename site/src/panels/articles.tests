@@ -5,7 +5,7 @@ import ../history { Era }
 import ../law/commission { Commission }
 import ../law/treaty { Treaty, article }
 import ../settlement
-import ../steps { has_line_at, pass, sign, tally, turn_to }
+import ../steps { houses, has_line_at, pass, sign, tally, turn_to }
 
 with test_tabs
 
@@ -26,10 +26,6 @@ fn blanks(tab: BrowserTab, position: Int) -> List<Text> {
 }
 
 fn flagged(tab: BrowserTab) -> List<Text> { tab.texts(css(".flagged h3")) }
-
-fn houses(tab: BrowserTab) -> List<Int> {
-  tally(tab).map(share => share.cut(' ').0.to_int() else panic("it isn't a count"))
-}
 
 fn is_amended(tab: BrowserTab) -> Bool { tab.is_visible("Withdraw the amendment") }
 
