@@ -2,7 +2,6 @@
 import storage
 import ./attention
 import ./history
-import ./law/border
 import ./law/commission as commissions { Commission, IslandNumber, generations }
 import ./law/sitting as sittings { HalfMade, Move, Sitting }
 import ./law/treaty { Treaty }
@@ -36,42 +35,32 @@ live island_number = @commission.island
 pub live eras = history.unfold(@island_number)
 
 live past_wordings: List<Treaty> = @commission.wordings[..@commission.generation()]
-live past_lots = settlement.chronicle(@past_wordings, @eras)
+live past = settlement.chronicle(@past_wordings, @eras)
 
 // These describe what's on show. The border is traced from the era and the wording whenever either
 // changes, even in the middle of an eruption.
 pub live generation = min(@looked_back_at else generations, @commission.generation())
 pub live era = era_on_show()
 pub live wording = @commission.wordings[@generation]
-pub live settled = settle(@wording, @era, @generation)
+pub live settled = settle(@wording)
 pub live amended = @commission.amended(@generation)
 
 // How things stood before this generation's amendment, and at the end of the generation before.
 live inherited_wording = @commission.wordings[max(@generation - 1, 0)]
 
-pub live inherited = if @amended is none {
-  @settled
-} else {
-  settle(@inherited_wording, @era, @generation)
-}
+pub live inherited = if @amended is none { @settled } else { settle(@inherited_wording) }
 
-pub live former = if @generation == 0 {
-  none
-} else {
-  some(settle(@inherited_wording, @eras[@generation - 1], @generation - 1))
-}
+pub live former = if @generation == 0 { none } else { some(@past[@generation - 1]) }
 
 // The map shows the border of the generation before, and beside the report, every earlier one.
 pub live former_legs = if @has_report and attention.paper == :report {
-  List
-    .filled_by(@generation, g => border.trace(@past_wordings[g], @eras[g].land))
-    .flat_map(legs => legs)
+  @past.flat_map(one => one.legs)
 } else {
   @former?.legs else []
 }
 
 // Every family's lot in each generation, up to the one on show.
-pub live lots_so_far = @past_lots[..@generation] + [@settled.lots]
+pub live lots_so_far = @past[..@generation].map(one => one.lots) + [@settled.lots]
 
 // Where the mountain is smoking, which is where it will next break out.
 pub live next_vent = @eras.get(@generation + 1).map(next => next.flows[@generation].vent)
@@ -93,8 +82,8 @@ pub live objection = if @is_open {
   none
 }
 
-fn settle(words: Treaty, when: history.Era, generations_before: Int) -> Frozen<Settlement> {
-  Frozen.of(settlement.settle(words, when, @past_lots[..generations_before]))
+fn settle(words: Treaty) -> Frozen<Settlement> {
+  Frozen.of(settlement.settle(words, @era, @past[..@generation]))
 }
 
 fn era_on_show() -> Frozen<history.Era> {

@@ -18,8 +18,8 @@ pub type Settlement {
   pub readonly census: Census,
 }
 
-// `earlier` has the families' lots at the end of each generation before this one.
-pub fn settle(wording: Treaty, era: Era, earlier: [List<Lot>]) -> Settlement {
+// `earlier` has how things stood at the end of each generation before this one.
+pub fn settle(wording: Treaty, era: Era, earlier: [Frozen<Settlement>]) -> Settlement {
   // The border, and the countries that it makes, come from this wording and this land alone.
   claim result.legs == border.trace(wording, era.land)
   claim result.standings == territory.divide(result.legs, era.land)
@@ -37,7 +37,7 @@ pub fn settle(wording: Treaty, era: Era, earlier: [List<Lot>]) -> Settlement {
   claim every id, one in era.families {
     result.lots[id].loyalty == match earlier.last() {
       none => founding_loyalty(one)
-      some(parents) if id < parents.size => parents[id].loyalty_of_heirs()
+      some(parents) if id < parents.lots.size => parents.lots[id].loyalty_of_heirs()
       some(_) => none
     }
   }
@@ -67,23 +67,23 @@ pub fn settle(wording: Treaty, era: Era, earlier: [List<Lot>]) -> Settlement {
   }
 }
 
-// The families' lots under each generation's wording, in turn.
-pub fn chronicle(wordings: [Treaty], eras: [Frozen<Era>]) -> List<List<Lot>> {
+// What comes of each generation's wording, in turn.
+pub fn chronicle(wordings: [Treaty], eras: [Frozen<Era>]) -> List<Frozen<Settlement>> {
   require wordings.size <= eras.size
   claim result.size == wordings.size
-  claim every g in 0..wordings.size { result[g] == settle(wordings[g], eras[g], result[..g]).lots }
+  claim every g in 0..wordings.size { result[g].value == settle(wordings[g], eras[g], result[..g]) }
 
-  var earlier = List<List<Lot>>()
+  var earlier = List<Frozen<Settlement>>()
   for generation, wording in wordings {
-    earlier.push(settle(wording, eras[generation], earlier).lots)
+    earlier.push(Frozen.of(settle(wording, eras[generation], earlier)))
   }
 
   earlier
 }
 
-fn loyalties(era: Era, earlier: [List<Lot>]) -> List<Republic?> {
+fn loyalties(era: Era, earlier: [Frozen<Settlement>]) -> List<Republic?> {
   parents = earlier.last() else return era.families.map(founding_loyalty)
-  parents.map(lot => lot.loyalty_of_heirs())
+  parents.lots.map(lot => lot.loyalty_of_heirs())
 }
 
 // Before there's a border, people look to the nearer port, more or less. The line between them

@@ -31,7 +31,7 @@ test "each house is in a country or disputed, and each family has its grievance"
 test "children take the country that they grew up in, until the ground moves it" {
   eras = [era_on(pyramid()), era_on(pyramid()), era_on(isle.pyramid_with_pier())]
   story = chronicle(List.filled(3, down_the_middle()), eras.map(era => Frozen.of(era)))
-    .map(lots => lots[2])
+    .map(settled => settled.lots[2])
   expect story.map(lot => lot.house) == [:held(:vesper), :held(:vesper), :held(:matin)]
   expect story.map(lot => lot.grievance()) == [:uprooted, none, :uprooted]
 }

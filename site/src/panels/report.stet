@@ -11,7 +11,7 @@ pub view Report() {
   live unamended = settlement.chronicle(
     session.commission.wordings.map(_ => session.commission.wordings[0]),
     session.eras,
-  )
+  ).map(settled => settled.lots)
 
   <section class="report">
     <h2>{verdict.honor(@percent)}</h2>
