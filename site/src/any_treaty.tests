@@ -9,7 +9,7 @@ import ./law/clause { Clause, Part, Phrase }
 import ./law/commission { IslandNumber }
 import ./law/route
 import ./law/samples { treaty_of, words }
-import ./law/territory
+import ./law/territory { Republic }
 import ./law/treaty { Treaty }
 import ./settlement
 
@@ -94,6 +94,47 @@ test "losing a landmark puts a belt in dispute, and changes nothing else" (
     expect after.has(:disputed(:in_the_gap))
     for cell, standing in after {
       expect standing == before[cell] or standing == :disputed(:in_the_gap)
+    }
+  }
+}
+
+// A wording for each generation. Most are left alone, and an amendment may name what's lost.
+fn any_game(eras: [Frozen<Era>], edit rng: random.Rng) -> List<Treaty> {
+  var wordings: List<Treaty> = [any_treaty(eras[0].land, edit rng)]
+  for era in eras[1..] {
+    var clauses = copy wordings[wordings.size - 1].clauses
+    if rng.chance(0.4) {
+      position = rng.below(clauses.size)
+      clauses[position] = any_clause(clauses[position].phrase.part, era.land, edit rng)
+    }
+
+    wordings.push(treaty_of(clauses))
+  }
+
+  wordings
+}
+
+test "in any game, a gap hands no ground over, and otherwise the words alone decide" (
+  number: IslandNumber,
+  seed: u32,
+) {
+  set_time_limit(3m)
+  var rng = random.new(seed)
+  eras = history.unfold(number)
+  for _ in 0..3 {
+    var holders = List<Republic?>.filled(grid.cell_count, none)
+    for generation, settled in settlement.chronicle(any_game(eras, edit rng), eras) {
+      is_whole = settled.legs.all(leg => leg is :drawn(_))
+      for cell, by_words in territory.divide(settled.legs, eras[generation].land) {
+        standing = settled.standings[cell]
+        if not is_whole and by_words is :held(taker) and holders[cell] == taker.other() {
+          expect standing is :disputed(_)
+        } else {
+          expect standing == by_words
+        }
+
+        if standing is :held(holder) { holders[cell] = holder }
+      }
     }
   }
 }

@@ -1,6 +1,6 @@
 // A wording applied to an era: the line, the land on each side, and how the families fare.
 import ./history { Era }
-import ./land/grid { Layer, center, middle }
+import ./land/grid { Layer, cell_count, center, middle }
 import ./law/border { Leg }
 import ./law/territory { Republic, Shares, Standing }
 import ./law/treaty { Treaty }
@@ -73,12 +73,28 @@ pub fn chronicle(wordings: [Treaty], eras: [Frozen<Era>]) -> List<Frozen<Settlem
   claim result.size == wordings.size
   claim every g in 0..wordings.size { result[g].value == settle(wordings[g], eras[g], result[..g]) }
 
+  // No ground passes from one republic to the other while the treaty has a gap, however long it
+  // lies in dispute on the way.
+  claim every later in 0..result.size {
+    every before in 0..later {
+      if every g in before + 1..=later { border.has_gap(result[g].legs) } {
+        hands_nothing_over(result[before].standings, result[later].standings)
+      }
+    }
+  }
+
   var earlier = List<Frozen<Settlement>>()
   for generation, wording in wordings {
     earlier.push(Frozen.of(settle(wording, eras[generation], earlier)))
   }
 
   earlier
+}
+
+spec fn hands_nothing_over(was: Layer<Standing>, now: Layer<Standing>) -> Bool {
+  every cell in 0..cell_count {
+    if was[cell] is :held(holder) and now[cell] is :held(taker) { taker == holder }
+  }
 }
 
 fn loyalties(era: Era, earlier: [Frozen<Settlement>]) -> List<Republic?> {

@@ -141,6 +141,13 @@ fn follow(clause: Clause, from: Cell, land: Island) -> List<Cell> {
   route.follow(clause.phrase, marks, from, land)
 }
 
+// Whether any article has no line.
+pub fn has_gap(legs: [Leg]) -> Bool {
+  claim result == any leg in legs { leg is :flagged(_) | :adrift(_) }
+
+  legs.any(leg => leg is not :drawn(_))
+}
+
 // Where a leg runs, or is guessed to.
 pub fn Leg.way(self) -> [Cell] {
   match self {
