@@ -21,13 +21,6 @@ It's written in Stet, whose pages are experimental. This one has been tried only
 
 ## Open questions for the owner
 
-1. **May a lost landmark still move houses from one country to the other?** Today it can. A gap's
-   belt goes by where the landmark used to be, on today's ground, so it moves with the coast, and the
-   land that it passes over changes hands. On island 17, sign "the shore nearest to the Old Windmill"
-   and "due north". The mill is buried in 1858, and in 1958 Matin goes from 21 houses to none while
-   the page says that nothing takes the mill's place. That could be read as a silent substitute. The
-   alternative is to dispute such land, or hold the belt where the line last ran. Either makes the
-   countries depend on earlier years, and not only on today's words and land.
 2. **Should the republics accept any amendment once their terms are broken?** Today they do, and in
    each later generation until the terms are met again. On island 35, the first draft leaves Matin
    25% in 1958, and starting the line at Seal Head then cuts that to 12%. The alternative is to
@@ -41,12 +34,12 @@ It's written in Stet, whose pages are experimental. This one has been tried only
 
 **The drawn border always follows the current wording, applied to the current land.** Only words
 are saved, and the line is traced afresh, even in each frame of an eruption.
-- Proved: the border and the countries are worked out from the wording and the land that they're
-  given. Each article, the opening too, goes by the landmarks that it names. It ends at its place,
-  at the nearest shore, abreast of its place or at its stream's end, as its phrase says, and one
-  that follows a stream leaves none of the rest of it out. Each after the first starts where the
-  one before it ends. In every year and frame, the shore and the streams are worked out from that
-  moment's ground. The square of each cell's distance from the shore is exact.
+- Proved: the border is worked out from the wording and the land that it's given, and so are the
+  countries if it has no gap. Each article, the opening too, goes by the landmarks that it names. It
+  ends at its place, at the nearest shore, abreast of its place or at its stream's end, as its phrase
+  says, and one that follows a stream leaves none of the rest of it out. Each after the first starts
+  where the one before it ends. In every year and frame, the shore and the streams are worked out
+  from that moment's ground. The square of each cell's distance from the shore is exact.
 - Only tested: the rest of the measuring that those proofs take as given, which is finding the
   shore, the halfway point along it, that square's root, a contour, the way that water runs and the
   last land due north or south. So are the way that a line takes over high ground or along a contour,
@@ -57,9 +50,9 @@ are saved, and the line is traced afresh, even in each frame of an eruption.
 - Proved: each house is on exactly one of the three lists, the one for the ground that it stands on.
   A republic holds just the land that a walk joins to its own port and not to the other's, without
   crossing the line or the middle of a gap. Other land is disputed because both or neither can
-  reach it, because it's under the line, or because it's within 550 meters of a gap. No step north,
-  south, east or west leads straight from one country into the other, and neither republic is given
-  the other's port.
+  reach it, because it's under the line, because it's within 550 meters of a gap, or because it
+  isn't given up while there's a gap (below). No step north, south, east or west leads straight from
+  one country into the other, and neither republic is given the other's port.
 - Only tested: which cells are under a line, that the map's sides are sea (a walk would wrap round
   them), and that the map, the tally and the register show those lists.
 
@@ -82,7 +75,20 @@ are saved, and the line is traced afresh, even in each frame of an eruption.
   landmarks on an island share a name, lost ones included. Nobody holds the middle of a gap.
 - Only tested: which cells the lava covers, how wide a gap's belt is, and that the map hatches it,
   draws no line in it and crosses out what's lost. So is it that losing a landmark, on the same
-  ground, changes nothing beyond the belt. Nothing keeps the belt from moving later (question 1).
+  ground, doesn't change what the words give beyond the belt.
+
+**A treaty with a gap in it gives no land away.** While any article has no line, ground that would
+go to one republic is disputed if the other held it last, anywhere on the island. That goes by the
+latest earlier generation in which either held it, under the words that the generation ended with.
+Once every article has a line again, the words alone decide. **Ground that neither has ever held
+isn't covered:** new coast, say, goes to the port on its side of the gap's middle.
+- Proved: exactly that ground is disputed for this reason, and all the rest goes as the words say.
+  Ground that one republic holds in some generation is never the other's in a later one, unless the
+  border was whole in that one or in one between. The shares, the lists, the families' lots and the
+  terms for passing time all go by the result.
+- Only tested: that the page gives this rule the right earlier years, when looking back and in each
+  frame of an eruption too, and that the map hatches such ground and the register and the letters
+  give its reason.
 
 **In an article whose inherited words are flagged, the page never fills a blank itself.** Names that
 fit a new phrase carry over, and any other blank stays empty until you choose. Meanwhile the last
@@ -131,11 +137,11 @@ The proofs are about calls that return, and don't rule out a panic.
 ## What the brief left open
 
 - A republic holds the land that can be reached from its port alone without crossing the line. A
-  house is disputed if the line runs through it, if it's in a gap, or if both ports or neither can
-  reach it.
+  house is disputed if the line runs through it, if it's in a gap, if both ports or neither can
+  reach it, or if it would change hands while the treaty has a gap.
 - The disputed belt round a gap goes by where the lost landmark used to be. It's up to 550 meters
-  each side, and goes round a port. The land beyond it belongs to the port on its side of the
-  belt's middle, even if the belt lies between the two.
+  each side, moves with the coast, and goes round a port. The land beyond it belongs to the port on
+  its side of the belt's middle, even if the belt lies between the two, unless the other held it last.
 - An article that starts where a flagged one would have ended has no line either.
 - A cape is lost once lava covers its tip or closes round it. The new headland gets a new name. A
   stream is lost when its spring is buried, and one that joins another shares its mouth.

@@ -1,9 +1,13 @@
 // Plays games in which the treaty has a gap, and reads back who holds what.
-import test_tabs { css }
+import test_tabs { BrowserTab, css, open_tab }
 import ./law/commission { Commission }
-import ./steps { houses, open_game, pass, sign }
+import ./steps { houses, open_game, pass, sign, turn_to }
 
 with test_tabs
+
+const reason = "neither republic gives up ground while the treaty has a gap"
+
+fn peace(tab: BrowserTab) -> Text { tab.texts(css(".peace strong")).join("") }
 
 test "a gap that moves with the coast gives none of Matin's houses to Vesper" {
   set_time_limit(3m)
@@ -20,4 +24,43 @@ test "a gap that moves with the coast gives none of Matin's houses to Vesper" {
   expect houses(tab) == [26, 28, 0]
   expect tab.is_visible("The eruption of 1958")
   expect not tab.has_text(css(".gazette"), "The same words now give")
+  expect tab.count(css(".letter"), showing: "Our house is disputed, because {reason}.") == 24
+
+  turn_to(tab, "Families")
+  expect tab.texts(css(".disputed-houses li")).count(row => row.ends_with(": {reason}.")) == 24
+}
+
+test "a generation in dispute hands nothing over" {
+  set_time_limit(3m)
+  tab = open_game(Commission(35))
+  sign(tab)
+  for counts in [[18, 6, 20], [17, 9, 20], [20, 11, 17]] {
+    pass(tab, 1)
+    expect houses(tab) == counts
+  }
+
+  pass(tab, 3)
+  expect houses(tab) == [26, 16, 12] and peace(tab) == "37 of 54"
+  tab.click("Write your report")
+  expect tab.texts(css(".report li .muted")).last() == "37 of 54"
+}
+
+test "closing the gap lets the words decide at once, and an amendment that's withdrawn leaves no trace" {
+  set_time_limit(3m)
+  tab = open_tab("/")
+  sign(tab)
+  pass(tab, 6)
+  turn_to(tab, "Treaty")
+  expect houses(tab) == [20, 19, 15] and peace(tab) == "35 of 54"
+
+  tab.type("Phrase of Article I", "At a cape")
+  tab.type("Landmark in Article I", "Upstart Point")
+  expect houses(tab) == [36, 1, 17] and tab.count(css(".trouble")) == 0
+
+  tab.click("Withdraw the amendment")
+  expect houses(tab) == [20, 19, 15]
+  tab.reload()
+  expect houses(tab) == [20, 19, 15]
+  tab.click("1933")
+  expect houses(tab) == [17, 11, 24]
 }

@@ -1,6 +1,6 @@
 // A wording applied to an era: the line, the land on each side, and how the families fare.
 import ./history { Era }
-import ./land/grid { Layer, cell_count, center, middle }
+import ./land/grid { Cell, Layer, cell_count, center, middle }
 import ./law/border { Leg }
 import ./law/territory { Republic, Shares, Standing }
 import ./law/treaty { Treaty }
@@ -20,9 +20,25 @@ pub type Settlement {
 
 // `earlier` has how things stood at the end of each generation before this one.
 pub fn settle(wording: Treaty, era: Era, earlier: [Frozen<Settlement>]) -> Settlement {
-  // The border, and the countries that it makes, come from this wording and this land alone.
+  // The border comes from this wording and this land alone. So do the countries, unless it has a
+  // gap.
+  spec by_words = territory.divide(result.legs, era.land)
   claim result.legs == border.trace(wording, era.land)
-  claim result.standings == territory.divide(result.legs, era.land)
+  claim border.has_gap(result.legs) or result.standings == by_words
+
+  // Then ground that would go to one republic is disputed if the other held it last.
+  claim every cell in 0..cell_count {
+    spec would_change_hands =
+      by_words[cell] is :held(taker) and held_last(taker.other(), cell, earlier)
+    result.standings[cell]
+      == if border.has_gap(result.legs) and would_change_hands {
+        :disputed(:not_given_up)
+      } else {
+        by_words[cell]
+      }
+  }
+
+  claim if border.has_gap(result.legs) { respects_holders(result.standings, earlier) }
   claim result.shares == territory.shares(result.standings, era.land)
   claim result.percents == result.shares.percents()
 
@@ -54,7 +70,8 @@ pub fn settle(wording: Treaty, era: Era, earlier: [Frozen<Settlement>]) -> Settl
   }
 
   legs = border.trace(wording, era.land)
-  standings = territory.divide(legs, era.land)
+  var standings = territory.divide(legs, era.land)
+  if border.has_gap(legs) { standings = without_handovers(standings, earlier) }
   lots = census.lots(era.families, standings, loyalties(era, earlier))
   shares = territory.shares(standings, era.land)
   Settlement {
@@ -64,6 +81,32 @@ pub fn settle(wording: Treaty, era: Era, earlier: [Frozen<Settlement>]) -> Settl
     standings,
     census: census.count(lots),
     lots,
+  }
+}
+
+// Nobody can say where a missing line runs, so no ground is handed over on the strength of it.
+fn without_handovers(by_words: Layer<Standing>, earlier: [Frozen<Settlement>]) -> Layer<Standing> {
+  List.filled_by(cell_count, cell => match by_words[cell] {
+    :held(taker) if last_holder(cell, earlier) == taker.other() => :disputed(:not_given_up)
+    else => by_words[cell]
+  })
+}
+
+fn last_holder(cell: Cell, earlier: [Frozen<Settlement>]) -> Republic? {
+  claim every republic: Republic { (result == republic) == held_last(republic, cell, earlier) }
+
+  for settled in reverse earlier {
+    if settled.standings[cell] is :held(holder) { return holder }
+  }
+
+  none
+}
+
+// The republic held the cell at the end of some generation, and neither has held it since.
+spec fn held_last(republic: Republic, cell: Cell, earlier: [Frozen<Settlement>]) -> Bool {
+  any g in 0..earlier.size {
+    earlier[g].standings[cell] == :held(republic)
+      and every since in g + 1..earlier.size { earlier[since].standings[cell] is :disputed(_) }
   }
 }
 
@@ -85,10 +128,49 @@ pub fn chronicle(wordings: [Treaty], eras: [Frozen<Era>]) -> List<Frozen<Settlem
 
   var earlier = List<Frozen<Settlement>>()
   for generation, wording in wordings {
+    invariant earlier.size == generation and every g in 0..generation {
+      earlier[g].value == settle(wordings[g], eras[g], earlier[..g])
+    }
+
+    invariant every g in 0..generation {
+      if border.has_gap(earlier[g].legs) { respects_holders(earlier[g].standings, earlier[..g]) }
+    }
+
     earlier.push(Frozen.of(settle(wording, eras[generation], earlier)))
   }
 
+  prove every later in 0..earlier.size {
+    every before in 0..later {
+      if every g in before + 1..=later { border.has_gap(earlier[g].legs) } {
+        hands_nothing_over(earlier[before].standings, earlier[later].standings)
+      }
+    }
+  } by {
+    holders_stay_the_last(earlier, before, later)
+  }
+
   earlier
+}
+
+// Neither republic has ground that the other held last.
+spec fn respects_holders(standings: Layer<Standing>, earlier: [Frozen<Settlement>]) -> Bool {
+  opaque
+
+  every cell in 0..cell_count {
+    if standings[cell] is :held(taker) { not held_last(taker.other(), cell, earlier) }
+  }
+}
+
+// By induction, whoever held a cell is still its last holder after each generation that follows.
+proof fn holders_stay_the_last(all: [Frozen<Settlement>], before: Int, later: Int) {
+  require 0 <= before <= later < all.size
+  require every g in before + 1..=later { respects_holders(all[g].standings, all[..g]) }
+  claim hands_nothing_over(all[before].standings, all[later].standings)
+  claim every cell in 0..cell_count {
+    if all[before].standings[cell] is :held(holder) { held_last(holder, cell, all[..later + 1]) }
+  }
+
+  if later > before { holders_stay_the_last(all, before, later - 1) }
 }
 
 spec fn hands_nothing_over(was: Layer<Standing>, now: Layer<Standing>) -> Bool {

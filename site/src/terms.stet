@@ -1,7 +1,7 @@
 // When the republics let time move on.
 import ./history { Era }
 import ./law/commission { Commission }
-import ./settlement { Settlement, settle }
+import ./settlement { Settlement, chronicle, settle }
 
 // Why the republics won't pass a wording. They hold an amendment to the same terms as the draft,
 // unless the inherited words already break those. `inherited` is what those words make of the same
@@ -23,8 +23,9 @@ pub fn hand_on(edit commission: Commission, eras: [Frozen<Era>]) -> Bool {
   require commission.wordings.size <= eras.size
   spec was = old commission
   spec now = was.generation()
-  spec proposed = settle(was.wording(), eras[now], [])
-  spec inherited = settle(was.inherited(now), eras[now], [])
+  spec past = chronicle(was.wordings[..now], eras)
+  spec proposed = settle(was.wording(), eras[now], past)
+  spec inherited = settle(was.inherited(now), eras[now], past)
   claim result == (proposed.meets_the_terms() or (now > 0 and not inherited.meets_the_terms()))
   claim if result { commission.comes_next_after(was) } else { identical(commission, was) }
 
@@ -39,13 +40,14 @@ pub fn hand_on(edit commission: Commission, eras: [Frozen<Era>]) -> Bool {
 
   generation = commission.generation()
   era = eras[generation]
+  earlier = chronicle(commission.wordings[..generation], eras)
   before = if generation == 0 {
     none
   } else {
-    some(settle(commission.inherited(generation), era, []))
+    some(settle(commission.inherited(generation), era, earlier))
   }
 
-  if objection(settle(commission.wording(), era, []), before) is not none { return false }
+  if objection(settle(commission.wording(), era, earlier), before) is not none { return false }
   commission.advance()
   true
 }

@@ -1,5 +1,6 @@
 // Reads back every year of a game, and every frame of an eruption. The census here is worked out
-// from the rules in README.md, and shares only the line and the division of the land with the page.
+// from the rules in README.md, and shares only the line, and what the words alone make of the land,
+// with the page.
 import json
 import test_tabs { BrowserTab, css, open_tab, wait }
 import ./history { Era }
@@ -9,7 +10,7 @@ import ./law/clause { Clause }
 import ./law/commission { Commission }
 import ./law/route
 import ./law/samples { words }
-import ./law/territory { Standing }
+import ./law/territory { Republic, Standing }
 import ./law/treaty { article }
 import ./settlement
 import ./steps { color, has_line_at, open_game, tally, turn_to }
@@ -40,6 +41,25 @@ table country(standing: Standing) -> Str {
   :held(:vesper) => "Vesper"
   :held(:matin)  => "Matin"
   :disputed(_)   => "Disputed"
+}
+
+// `holders` has the republic that last held each cell.
+fn standings_under(legs: [Leg], era: Era, holders: [Republic?]) -> Layer<Standing> {
+  var standings = territory.divide(legs, era.land)
+  if legs.all(leg => leg is :drawn(_)) { return standings }
+  for cell, holder in holders {
+    if holder is some(last) and standings[cell] == :held(last.other()) {
+      standings[cell] = :disputed(:not_given_up)
+    }
+  }
+
+  standings
+}
+
+fn note_holders(edit holders: List<Republic?>, standings: Layer<Standing>) {
+  for cell, standing in standings {
+    if standing is :held(holder) { holders[cell] = holder }
+  }
 }
 
 // A family that has no loyalty has an empty one.
@@ -84,10 +104,12 @@ test "in every year, the map, the tally, the register and the letters follow tha
 
   founders = settlement.settle(commission.wordings[0], eras[0], []).lots
   var loyalties = founders.map(lot => "{lot.loyalty?.title else ""}")
+  var holders = List<Republic?>.filled(grid.cell_count, none)
   for generation, era in eras {
     tab.click("{era.year}")
     legs = border.trace(commission.wordings[generation], era.land)
-    standings = territory.divide(legs, era.land)
+    standings = standings_under(legs, era, holders)
+    note_holders(edit holders, standings)
     expect_line(tab, legs)
     expect_tally(tab, standings, era)
 
@@ -143,6 +165,27 @@ test "in each frame of an eruption, the line and the tally are those of the lava
   expect ends.size == 5
 }
 
+test "in each frame of an eruption, a gap hands no ground over" {
+  set_time_limit(3m)
+  (eras, wording) = (history.unfold(639), Commission(639).wording())
+  var holders = List<Republic?>.filled(grid.cell_count, none)
+  for era in eras[..7] {
+    note_holders(edit holders, standings_under(border.trace(wording, era.land), era, holders))
+  }
+
+  tab = open_game(game(639, 7))
+  tab.set_frame_rate(4)
+  tab.click("Let 25 years pass")
+
+  for frame in 1..=17 {
+    wait(250ms)
+    era = eras[6].erupting(eras[7].flows[6], min(F64(frame) * 0.25 / 4.2, 1.0))
+    standings = standings_under(border.trace(wording, era.land), era, holders)
+    expect_tally(tab, standings, era)
+    expect era.families.any(one => standings[one.house] == :disputed(:not_given_up))
+  }
+}
+
 test "once the lava has broken the terms, the republics stop holding an amendment to them" {
   set_time_limit(3m)
 
@@ -180,6 +223,19 @@ test "a gap is hatched, and has no line where the lost landmarks would have led"
   stretch = List.filled_by(20, i => F64(i) / 10.0)
   expect stretch.any(x => is_red(tab, 85.0 + x, 66.0))
   expect not stretch.any(x => is_red(tab, 60.0 + x, 80.0))
+}
+
+test "ground that isn't given up is hatched, until the gap is closed" {
+  set_time_limit(3m)
+  tab = open_game(game(639, 8))
+
+  // This was Matin's until the Wend was turned, and it's far from the gap, which is in the north.
+  stretch = List.filled_by(20, i => 98.0 + F64(i) / 10.0)
+  expect stretch.any(x => is_red(tab, x, 109.0))
+
+  tab.type("Phrase of Article I", "At a cape")
+  tab.type("Landmark in Article I", "Upstart Point")
+  expect not stretch.any(x => is_red(tab, x, 109.0))
 }
 
 test "the map crosses out the landmarks that are lost, and no others" {

@@ -22,6 +22,7 @@ pub table Dispute | reason: Str {
   in_the_gap      | "a flagged article leaves the border undrawn there"
   cut_off         | "the border cuts it off from both ports"
   claimed_by_both | "both ports are on its side of the border"
+  not_given_up    | "neither republic gives up ground while the treaty has a gap"
 }
 
 // There's no third case, so nothing can be left unaccounted for.
@@ -31,7 +32,7 @@ pub type Standing = held(Republic) | disputed(Dispute)
 const belt_flare = 0.45
 const widest_belt = 11.0
 
-// A cell of the sea counts as cut off.
+// What the words alone make of the land. A cell of the sea counts as cut off.
 pub fn divide(legs: [Leg], land: Island) -> Layer<Standing> {
   // The line takes the cells under it, and no others. A gap takes only land that's near it.
   claim every cell in 0..cell_count {
@@ -50,6 +51,7 @@ pub fn divide(legs: [Leg], land: Island) -> Layer<Standing> {
       :disputed(:claimed_by_both) => is_from_west and is_from_east
       :disputed(:cut_off) => not is_from_west and not is_from_east
       :disputed(:on_the_line | :in_the_gap) => true
+      :disputed(:not_given_up) => false
     }
   }
 

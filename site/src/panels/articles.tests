@@ -4,7 +4,7 @@ import test_tabs { BrowserTab, css, open_tab }
 import ../history { Era }
 import ../law/commission { Commission }
 import ../law/treaty { Treaty, article }
-import ../settlement
+import ../settlement { Settlement }
 import ../steps { houses, has_line_at, pass, sign, tally, turn_to }
 
 with test_tabs
@@ -267,7 +267,7 @@ fn named(tab: BrowserTab, position: Int) -> List<Int> {
   ids_in_blanks(tab, position) + saved(tab).wording().clauses[position].names
 }
 
-fn expect_in_force(tab: BrowserTab, wording: Treaty, era: Era) {
+fn expect_in_force(tab: BrowserTab, wording: Treaty, era: Era, earlier: [Frozen<Settlement>]) {
   for position, clause in wording.clauses {
     sentence = clause.sentence(era.land.landmarks)
     if within(tab, position, "select").is_empty() {
@@ -281,7 +281,7 @@ fn expect_in_force(tab: BrowserTab, wording: Treaty, era: Era) {
     }
   }
 
-  settled = settlement.settle(wording, era, [])
+  settled = settlement.settle(wording, era, earlier)
   (vesper, disputed, matin) = (settled.census.vesper, settled.census.disputed, settled.census.matin)
   expect houses(tab) == [vesper.size, disputed.size, matin.size]
   for position, leg in settled.legs {
@@ -293,7 +293,8 @@ test "whatever is tried, a flagged article gains only what's picked, and the tal
   set_time_limit(5m)
   var rng = random.new(each(1, 2))
   tab = open_with_two_flags()
-  (era, inherited) = (history.unfold(639)[3], saved(tab).wording())
+  (eras, inherited) = (history.unfold(639), saved(tab).wording())
+  earlier = settlement.chronicle(saved(tab).wordings[..3], eras)
   for _ in 0..25 {
     if is_amended(tab) and rng.chance(0.25) { tab.click("Withdraw the amendment") }
     position = saved(tab).amended(3) else rng.below(3)
@@ -308,6 +309,6 @@ test "whatever is tried, a flagged article gains only what's picked, and the tal
     }
 
     if position != 1 { expect named(tab, position).all(id => allowed.has(id)) }
-    expect_in_force(tab, saved(tab).wording(), era)
+    expect_in_force(tab, saved(tab).wording(), eras[3], earlier)
   }
 }

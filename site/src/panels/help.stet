@@ -14,7 +14,7 @@ pub view Help(on.close) {
       </p>
       <p>
         <strong>"Lost landmarks. "</strong>
-        "An article that names something that’s gone is flagged, and has no line. The land round the gap is disputed until you amend it."
+        "An article that names something that’s gone is flagged, and has no line. Until you amend it, the land round the gap is disputed, and so is any ground that would pass from one republic to the other."
       </p>
       <p>
         <strong>"Peace. "</strong>

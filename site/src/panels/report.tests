@@ -26,7 +26,7 @@ test "the report adds up what each generation showed, and closes the commission"
     "Article I: The border begins on the shore, halfway between Gull Point and Clinker Point.",
   ]
 
-  // Left alone, the treaty gives 90 grievances among the 376 families of all eight generations.
+  // Left alone, the treaty gives 89 grievances among the 376 families of all eight generations.
   at_peace = shown.sum(text => text[..2].to_int() else panic("it's not a number"))
   lived = shown.sum(text => text[6..].to_int() else panic("it's not a number"))
   expect tab.texts(css(".score strong")) == ["{100 * at_peace / lived}%", "76%"]

@@ -57,6 +57,13 @@ const claimed_by_both_remarks: [Str] = [
   "I have voted twice and been conscripted twice, and would like to be one person again.",
 ]
 
+const not_given_up_remarks: [Str] = [
+  "One republic has come to take down the flag, and the other is holding the ladder away.",
+  "The new customs officer has arrived and the old one won’t leave. They share our spare bed.",
+  "We are told to pack for another country, and also that nobody is going anywhere.",
+  "Our old country never had much use for us, until it heard that the other one might.",
+]
+
 const newcomer_remarks: [Str] = [
   "The floor is still warm, which saves on firewood.",
   "My father used to fish where the bedroom is.",
@@ -80,6 +87,7 @@ pub fn on_being_disputed(dispute: Dispute, pick: Int) -> Str {
     :in_the_gap => in_the_gap_remarks
     :cut_off => cut_off_remarks
     :claimed_by_both => claimed_by_both_remarks
+    :not_given_up => not_given_up_remarks
   }
 
   remarks[pick % remarks.size]
