@@ -19,17 +19,6 @@ The game is saved in the browser. Each number from 1 to 9999 is another island.
 
 It's written in Stet, whose pages are experimental. This one has been tried only in Chromium.
 
-## Open questions for the owner
-
-2. **Should the republics accept any amendment once their terms are broken?** Today they do, and in
-   each later generation until the terms are met again. On island 35, the first draft leaves Matin
-   25% in 1958, and starting the line at Seal Head then cuts that to 12%. The alternative is to
-   refuse an amendment that leaves a republic worse off than both 30% and the inherited words.
-3. **What does a republic hold when the line runs through its port?** Today it holds nothing, and
-   all its houses are disputed. On island 20, sign "the shore nearest to the spring of the Tansy",
-   "keeping its height until abreast of the spring of the Merrow" and "due south", and Vesper has no
-   houses in 1808. The alternative is to give it the side that the other port can't reach.
-
 ## The rules, and what's proved
 
 **The drawn border always follows the current wording, applied to the current land.** Only words
@@ -122,13 +111,18 @@ in their order, lost names and flag included. The amendment is then unspent.
 - Only tested: that the page shows them, and the other articles' controls.
 
 **The republics won't sign unless the line parts their ports and leaves each 30% of the land.** They
-hold an amendment to that too, unless the inherited words already break it (question 2). The share
-isn't rounded, and the land under the line doesn't count.
+refuse an amendment that leaves either of them both under 30% and with less than the inherited words
+give it on the same land. Shares aren't rounded, an equal one passes, and the land under the line
+doesn't count. A line that doesn't part the ports gives each republic nothing. The objection names
+the republic, the share that it would get and the least that it will take.
 - Proved: time moves on exactly when those terms allow it, and the page has no way round them. A
   draft that's signed leaves each republic its own port, and a signed treaty that's left alone never
   holds up the game.
 - Only tested: that the page judges by the right island, and shows the objection. A save that was
   edited by hand isn't held to the terms for its earlier years.
+
+**A republic holds nothing while the line, or the middle of a gap, runs through its port.** A sentence
+above the articles then says so.
 
 The news and the report are only tested. So is it that an island can be made at all, that it grows
 with each eruption, and that its first draft can be signed, which are tried on generated numbers.
