@@ -116,10 +116,12 @@ give it on the same land. Shares aren't rounded, an equal one passes, and the la
 doesn't count. A line that doesn't part the ports gives each republic nothing. The objection names
 the republic, the share that it would get and the least that it will take.
 - Proved: time moves on exactly when those terms allow it, and the page has no way round them. A
-  draft that's signed leaves each republic its own port, and a signed treaty that's left alone never
-  holds up the game.
-- Only tested: that the page judges by the right island, and shows the objection. A save that was
-  edited by hand isn't held to the terms for its earlier years.
+  draft that's signed leaves each republic its own port, no amendment takes all the land of a
+  republic that had any, and a signed treaty that's left alone never holds up the game. If any land
+  can be reached from both ports, neither republic has a share.
+- Only tested: that the page judges by the right island, and the objection's words and figures.
+  Those are rounded as the tally's are. A saved game's pending amendment is held to these terms, and
+  its earlier years aren't.
 
 **A republic holds nothing while the line, or the middle of a gap, runs through its port.** A sentence
 above the articles then says so.

@@ -1,7 +1,7 @@
 // Plays games in which the treaty has a gap, and reads back who holds what.
 import test_tabs { BrowserTab, css, open_tab }
 import ./law/commission { Commission }
-import ./steps { houses, open_game, pass, sign, turn_to }
+import ./steps { houses, open_game, pass, sign, tally, turn_to }
 
 with test_tabs
 
@@ -63,4 +63,25 @@ test "closing the gap lets the words decide at once, and an amendment that's wit
   expect houses(tab) == [20, 19, 15]
   tab.click("1933")
   expect houses(tab) == [17, 11, 24]
+}
+
+test "an amendment that leaves a gap hands nothing over, and is judged by what's left" {
+  set_time_limit(3m)
+  tab = open_tab("/")
+  tab.type("Landmark in Article III", "the Linnet")
+  sign(tab)
+  pass(tab, 2)
+  turn_to(tab, "Treaty")
+  expect tab.texts(css(".flagged h3")) == ["Article I", "Article III"]
+  expect houses(tab) == [28, 11, 7] and tally(tab)[2].ends_with("22% land")
+
+  tab.type("Landmark in Article III", "the Sorrel")
+  expect tally(tab)[2].ends_with("31% land") and tab.is_disabled("Let 25 years pass")
+  expect tab.texts(css(".objection"))
+    == ["Vesper would get just under 30% of the land, and won’t sign for less than 30%."]
+
+  tab.type("Landmark in Article III", "the Wend")
+  expect houses(tab) == [20, 15, 11] and tab.texts(css(".flagged h3")) == ["Article I"]
+  pass(tab, 1)
+  expect tab.is_visible("The eruption of 1883")
 }

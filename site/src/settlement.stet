@@ -8,6 +8,7 @@ import ./people/census { Census, Lot }
 import ./people/family { Family }
 
 const least_percent = 30
+const divides_nothing = "This line doesn’t run between the two ports, so it divides nothing."
 
 pub type Settlement {
   pub readonly legs: List<Leg>,
@@ -41,6 +42,11 @@ pub fn settle(wording: Treaty, era: Era, earlier: [Frozen<Settlement>]) -> Settl
   claim if border.has_gap(result.legs) { respects_holders(result.standings, earlier) }
   claim result.shares == territory.shares(result.standings, era.land)
   claim result.percents == result.shares.percents()
+
+  // A line that doesn't part the ports gives each republic nothing.
+  claim if result.standings.has(:disputed(:claimed_by_both)) {
+    result.shares.vesper == 0 and result.shares.matin == 0
+  }
 
   // The register and the letters read the lots, so those go by the same ground.
   claim result.lots.size == era.families.size
@@ -206,19 +212,49 @@ pub spec fn Settlement.meets_the_terms(self) -> Bool {
 pub fn Settlement.objection(self) -> Text? {
   claim (result is none) == @meets_the_terms()
 
-  if @standings.has(:disputed(:claimed_by_both)) {
-    return "This line doesn’t run between the two ports, so it divides nothing."
+  if not @parts_the_ports() { return divides_nothing }
+  republic = try Republic.all.first_where(one => @is_short(one))
+  @complaint(republic, least_percent)
+}
+
+// Why they won't pass this wording as an amendment, or none if they will. `inherited` is what the
+// words that it replaces make of the same land.
+pub fn Settlement.objection_in_place_of(self, inherited: Settlement) -> Text? {
+  claim (result is none) == @may_replace(inherited)
+
+  republic = try Republic.all.first_where(one => @is_short(one) and @gives_less(one, inherited))
+  complaint = @complaint(republic, min(inherited.percents.of(republic), least_percent))
+  if @parts_the_ports() { complaint } else { "{divides_nothing} {complaint}" }
+}
+
+// Each republic has 30% of the land, or else as large a share as it inherited, with no rounding.
+pub spec fn Settlement.may_replace(self, inherited: Settlement) -> Bool {
+  (now, was) = (@shares, inherited.shares)
+  whole = max(now.vesper + now.matin + now.disputed, 1)
+  whole_before = max(was.vesper + was.matin + was.disputed, 1)
+  (10 * now.vesper >= 3 * whole or now.vesper * whole_before >= was.vesper * whole)
+    and (10 * now.matin >= 3 * whole or now.matin * whole_before >= was.matin * whole)
+}
+
+fn Settlement.parts_the_ports(self) -> Bool { not @standings.has(:disputed(:claimed_by_both)) }
+
+fn Settlement.is_short(self, republic: Republic) -> Bool {
+  100 * @shares.of(republic) < least_percent * max(@shares.total(), 1)
+}
+
+// Two lines cover different amounts of land, so it's the fractions that are compared.
+fn Settlement.gives_less(self, republic: Republic, other: Settlement) -> Bool {
+  @shares.of(republic) * max(other.shares.total(), 1)
+    < other.shares.of(republic) * max(@shares.total(), 1)
+}
+
+// The figures are rounded as the tally's are.
+fn Settlement.complaint(self, republic: Republic, least: Int) -> Text {
+  if least == 0 {
+    return "{republic.title} would get just under the share that it has, which rounds to 0% of the land, and won’t sign for less."
   }
 
-  for (republic, cells, percent) in [
-    (Republic.vesper, @shares.vesper, @percents.vesper),
-    (Republic.matin, @shares.matin, @percents.matin),
-  ] {
-    if 100 * cells < least_percent * max(@shares.total(), 1) {
-      share = if percent < least_percent { "{percent}%" } else { "just under {least_percent}%" }
-      return "{republic.title} would get {share} of the land, and won’t sign for less than {least_percent}%."
-    }
-  }
-
-  none
+  percent = @percents.of(republic)
+  share = if percent < least { "{percent}%" } else { "just under {least}%" }
+  "{republic.title} would get {share} of the land, and won’t sign for less than {least}%."
 }

@@ -67,6 +67,50 @@ test "30% of the land is enough" {
   expect due_south_from(each(73, 107)).objection() is not none
 }
 
+test "an amendment may leave a republic under 30%, but not with less than it inherited" {
+  // Vesper has x - 50 of the 80 columns, and Matin has the rest.
+  (was, now) = (each(60, 73, 74, 90, 107, 120), each(59, 60, 61, 73, 74, 106, 107, 120, 121))
+  expect (due_south_from(now).objection_in_place_of(due_south_from(was)) is none)
+    == (min(was, 74) <= now <= max(was, 106))
+}
+
+fn objection_to_moving(from: Int, to: Int) -> Text? {
+  due_south_from(to).objection_in_place_of(due_south_from(from))
+}
+
+test objection_to_moving {
+  90, 66   => "Vesper would get 20% of the land, and won’t sign for less than 30%."
+  70, 66   => "Vesper would get 20% of the land, and won’t sign for less than 25%."
+  110, 114 => "Matin would get 20% of the land, and won’t sign for less than 25%."
+  110, 66  => "Vesper would get 20% of the land, and won’t sign for less than 30%."
+}
+
+// On the pyramid, a line whose shares are replaced by these.
+fn with_shares(vesper: Size, matin: Size) -> Settlement {
+  shares = Shares { vesper, matin }
+  Settlement { ..due_south_from(90), shares, percents: shares.percents() }
+}
+
+test "shares are compared as fractions of the land, with no rounding" {
+  inherited = with_shares(750, 250)
+  expect with_shares(747, 249).objection_in_place_of(inherited) is none
+  expect with_shares(751, 250).objection_in_place_of(inherited)
+    == "Matin would get just under 25% of the land, and won’t sign for less than 25%."
+}
+
+test "a republic that has only a sliver of land won't give that up either" {
+  expect with_shares(1, 999).objection_in_place_of(with_shares(2, 998))
+    == "Vesper would get just under the share that it has, which rounds to 0% of the land, and won’t sign for less."
+}
+
+test "a line that doesn't part the ports passes only in place of one that gives nothing either" {
+  (beside_the_port, halves) = (due_south_from(51), due_south_from(90))
+  expect beside_the_port.objection_in_place_of(halves)
+    == "This line doesn’t run between the two ports, so it divides nothing. Vesper would get 0% of the land, and won’t sign for less than 30%."
+  expect due_south_from(129).objection_in_place_of(beside_the_port) is none
+  expect due_south_from(60).objection_in_place_of(beside_the_port) is none
+}
+
 test "a share that only rounds up to 30% isn't enough" {
   // By way of Cape Mercy and the spring of the Linnet, Matin has 2,384 cells of 8,049.
   wording = treaty_of([

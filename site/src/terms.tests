@@ -1,6 +1,6 @@
 import ./land/island { Island }
 import ./land/samples as isle { east_cape, island_on, pyramid, summit, west_cape }
-import ./law/clause { Clause, Phrase }
+import ./law/clause { Clause }
 import ./law/samples { treaty_of, words }
 
 fn eras_on(lands: [Island]) -> List<Frozen<Era>> {
@@ -28,7 +28,7 @@ test "neither a draft nor an amendment passes unless it meets the terms" {
   }
 }
 
-test "once the lava has broken the terms, time passes with any amendment or none" {
+test "once the lava has broken the terms, time passes unless an amendment makes things worse" {
   // New land in the west shrinks Matin's share.
   wider = isle.shaped(point => {
     is_new = 2.0 <= point.x < 50.0 and 20.0 <= point.y <= 130.0
@@ -40,7 +40,13 @@ test "once the lava has broken the terms, time passes with any amendment or none
   reword(edit commission, words(:due_south))
   expect hand_on(edit commission, eras)
 
-  reword(edit commission, words(each(Phrase.due_south, Phrase.due_north)))
+  for closing in [words(:to_cape, [isle.south_cape]), words(:due_north)] {
+    reword(edit commission, closing)
+    expect not hand_on(edit commission, eras) and commission.generation() == 1
+  }
+
+  // The inherited words, and others that draw the same line.
+  reword(edit commission, each(words(:due_south), words(:downstream, [isle.brook])))
   expect settle(commission.wording(), eras[1], []).objection() is not none
   expect hand_on(edit commission, eras) and commission.generation() == 2
 }

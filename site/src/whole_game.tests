@@ -13,7 +13,7 @@ import ./law/samples { words }
 import ./law/territory { Republic, Standing }
 import ./law/treaty { article }
 import ./settlement
-import ./steps { color, has_line_at, open_game, tally, turn_to }
+import ./steps { color, has_line_at, houses, open_game, tally, turn_to }
 
 with test_tabs
 
@@ -186,17 +186,40 @@ test "in each frame of an eruption, a gap hands no ground over" {
   }
 }
 
-test "once the lava has broken the terms, the republics stop holding an amendment to them" {
+test "once the lava has broken the terms, the republics pass only what leaves neither worse off" {
   set_time_limit(3m)
 
   // On island 35, the first draft leaves Matin 25% of the land after the last eruption.
   tab = open_game(game(35, 8))
   expect tally(tab)[2].ends_with("25% land") and tab.is_enabled("Write your report")
 
-  tab.type("Phrase of Article III", "Due north to the sea")
-  expect tab.is_visible("Withdraw the amendment") and tab.count(css(".objection")) == 0
+  tab.type("Phrase of Article I", "At a cape")
+  for (cape, percent) in [("Seal Head", 12), ("Black Head", 22)] {
+    tab.type("Landmark in Article I", cape)
+    expect tab.is_disabled("Write your report")
+      and tab.texts(css(".objection"))
+        == ["Matin would get {percent}% of the land, and won’t sign for less than 25%."]
+  }
+
+  // An amendment that was saved is judged again when the game is opened.
+  tab.reload()
+  expect tab.is_disabled("Write your report") and tab.count(css(".objection")) == 1
+
+  tab.type("Phrase of Article I", "At a stream’s mouth")
+  tab.type("Landmark in Article I", "the Linnet")
+  expect houses(tab) == [38, 0, 16] and tab.count(css(".objection")) == 0
+  if each(true, false) { tab.click("Withdraw the amendment") }
   tab.click("Write your report")
   expect tab.count(css(".report")) == 1
+}
+
+test "an earlier generation's amendment stands, though it would now be refused" {
+  set_time_limit(3m)
+  commission = game(35, 8, [amend(6, 2, words(:due_north))])
+  tab = open_game(commission)
+  tab.click("Write your report")
+  expect tab.texts(css(".report li span:first-of-type"))[6]
+    == "Article III: Lastly it runs due north to the sea."
 }
 
 // In 1858, the opening has lost a cape and the closing its stream, so no article has a line.

@@ -69,7 +69,7 @@ pub fn reach(is_open: Layer<Bool>, start: Cell) -> Layer<Bool> {
   prove every cell in 0..cell_count {
     if is_joined(start, cell, is_open) { walk.is_reached[cell] }
   } by {
-    none_escapes(walk.is_reached, start, cell, is_open)
+    none_crosses(walk.is_reached, start, cell, is_open)
   }
 
   walk.is_reached
@@ -99,24 +99,24 @@ proof fn one_step_more(from: Int, here: Int, there: Int, is_open: [Bool]) {
   }
 }
 
-// No path leads out of a region that has all the open neighbors of its own cells.
-proof fn none_escapes(region: [Bool], from: Int, to: Int, is_open: [Bool]) {
+// No path leads into or out of a region that has all the open neighbors of its own cells.
+pub proof fn none_crosses(region: [Bool], from: Int, to: Int, is_open: [Bool]) {
   require region.size == cell_count, is_open.size == cell_count
   require 0 <= from < cell_count, 0 <= to < cell_count
-  require region[from] == is_open[from], is_joined(from, to, is_open)
+  require is_joined(from, to, is_open)
   require every here in 0..cell_count {
     every there in 0..cell_count {
       if region[here] and are_side_by_side(here, there) and is_open[there] { region[there] }
     }
   }
 
-  claim region[to]
+  claim is_open[from] and region[to] == region[from]
 
   prove every path: Path {
-    if leads(path, from, to, is_open) { region[to] }
+    if leads(path, from, to, is_open) { is_open[from] and region[to] == region[from] }
   } by {
     // By induction along the path.
-    prove every i in 0..path.cells.size { region[path.cells[i]] }
+    prove every i in 0..path.cells.size { region[path.cells[i]] == region[from] }
   }
 }
 

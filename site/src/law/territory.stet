@@ -78,11 +78,30 @@ pub fn divide(legs: [Leg], land: Island) -> Layer<Standing> {
       and (not result.has(:held(:matin)) or result[land.ports.east] == :held(:matin))
   }
 
+  // A line that doesn't part the ports gives each republic nothing.
+  claim if result.has(:disputed(:claimed_by_both)) {
+    not result.has(:held(:vesper)) and not result.has(:held(:matin))
+  }
+
   is_wall = walls_of(legs)
   is_open = List.filled_by(cell_count, cell => land.ground.is_land(cell) and not is_wall[cell])
   prove open_land(legs, land) == is_open
   west = walk.reach(is_open, land.ports.west)
   east = walk.reach(is_open, land.ports.east)
+
+  // Two walks that meet cover the same ground.
+  prove every cell in 0..cell_count {
+    (not west[cell] or east[cell] == east[land.ports.west])
+      and (not east[cell] or west[cell] == west[land.ports.east])
+  } by {
+    if west[cell] {
+      walk.none_crosses(east, land.ports.west, cell, open_land(legs, land))
+    }
+
+    if east[cell] {
+      walk.none_crosses(west, land.ports.east, cell, open_land(legs, land))
+    }
+  }
 
   // A belt that reaches a port goes round it.
   var strip = disputed_strip(legs)
@@ -203,6 +222,10 @@ fn sure_ends(legs: [Leg]) -> List<Point> {
 pub data Shares { vesper: Size = 0, matin: Size = 0, disputed: Size = 0 }
 
 pub fn Shares.total(self) -> Int { @vesper + @matin + @disputed }
+
+pub fn Shares.of(self, republic: Republic) -> Int {
+  if republic == :vesper { @vesper } else { @matin }
+}
 
 pub fn shares(standings: Layer<Standing>, land: Island) -> Shares {
   claim result.vesper == acreage(standings, land, one => one == :held(:vesper))
