@@ -124,7 +124,9 @@ the republic, the share that it would get and the least that it will take.
   its earlier years aren't.
 
 **A republic holds nothing while the line, or the middle of a gap, runs through its port.** A sentence
-above the articles then says so.
+above the articles then names the port, and says so.
+- Proved: the words give such a republic no land, and there's a sentence in just those cases.
+- Only tested: its words, and that the page shows it for the line on show.
 
 The news and the report are only tested. So is it that an island can be made at all, that it grows
 with each eruption, and that its first draft can be signed, which are tried on generated numbers.

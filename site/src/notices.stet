@@ -3,6 +3,8 @@ import ./land/island { Island }
 import ./land/landmark { Landmark }
 import ./law/border { Leg }
 import ./law/clause { Clause }
+import ./law/route
+import ./law/territory { Republic }
 
 // Why a clause has no line, or none if it has one.
 pub fn about_leg(leg: Leg, clause: Clause, land: Island) -> Text? {
@@ -18,6 +20,19 @@ pub fn about_leg(leg: Leg, clause: Clause, land: Island) -> Text? {
       "Flagged. {losses.join(" ")} No line is drawn here, and nothing takes its place."
     }
   }
+}
+
+// Why a republic holds no land, if it's because the border runs through its port.
+pub fn about_port(republic: Republic, legs: [Leg], land: Island) -> Text? {
+  claim (result is not none) == match republic {
+    :vesper => territory.is_on_the_way(land.ports.west, legs)
+    :matin => territory.is_on_the_way(land.ports.east, legs)
+  }
+
+  through = legs.filter(leg => route.cells_under(leg.way()).has(republic.port_on(land)))
+  if through.is_empty() { return none }
+  what = if through.any(leg => leg is :drawn(_)) { "The line" } else { "The middle of a gap" }
+  "{what} runs through {republic.port}, so {republic.title} holds no land."
 }
 
 pub fn loss(mark: Landmark) -> Text {

@@ -17,6 +17,10 @@ pub fn Republic.other(self) -> Republic {
   if self == :vesper { :matin } else { :vesper }
 }
 
+pub fn Republic.port_on(self, land: Island) -> Cell {
+  if self == :vesper { land.ports.west } else { land.ports.east }
+}
+
 pub table Dispute | reason: Str {
   on_the_line     | "the border runs through it"
   in_the_gap      | "a flagged article leaves the border undrawn there"
@@ -77,6 +81,10 @@ pub fn divide(legs: [Leg], land: Island) -> Layer<Standing> {
     (not result.has(:held(:vesper)) or result[land.ports.west] == :held(:vesper))
       and (not result.has(:held(:matin)) or result[land.ports.east] == :held(:matin))
   }
+
+  // One whose port is under the line, or the middle of a gap, holds nothing.
+  claim if is_on_the_way(land.ports.west, legs) { not result.has(:held(:vesper)) }
+  claim if is_on_the_way(land.ports.east, legs) { not result.has(:held(:matin)) }
 
   // A line that doesn't part the ports gives each republic nothing.
   claim if result.has(:disputed(:claimed_by_both)) {

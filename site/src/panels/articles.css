@@ -1,3 +1,5 @@
+.landless { margin-bottom: 12px; font-size: 0.88rem; font-weight: 600; color: var(--alarm) }
+
 .articles { display: grid; gap: 8px; margin: 0 0 8px; padding: 0; list-style: none; outline: none }
 
 .article {

@@ -8,12 +8,17 @@ import ../law/border { Leg }
 import ../law/clause { Clause, Phrase }
 import ../law/drafting
 import ../law/proposal { Proposal }
+import ../law/territory { Republic }
 import ../law/treaty { article }
 import ../notices
 import ../session
 
 pub view Articles() {
   <p class="preamble">{preamble()}</p>
+  for republic in Republic.all {
+    notice = notices.about_port(republic, session.settled.legs, session.era.land) else continue
+    <p class="landless" role="status">{notice}</p>
+  }
   <ol id="articles" class="articles" tabindex="-1">
     for position, clause in session.wording.clauses key position {
       leg = session.settled.legs.get(position) else continue

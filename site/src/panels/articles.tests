@@ -5,7 +5,7 @@ import ../history { Era }
 import ../law/commission { Commission }
 import ../law/treaty { Treaty, article }
 import ../settlement { Settlement }
-import ../steps { houses, has_line_at, pass, sign, tally, turn_to }
+import ../steps { has_line_at, houses, open_game, pass, sign, tally, turn_to }
 
 with test_tabs
 
@@ -311,4 +311,30 @@ test "whatever is tried, a flagged article gains only what's picked, and the tal
     if position != 1 { expect named(tab, position).all(id => allowed.has(id)) }
     expect_in_force(tab, saved(tab).wording(), eras[3], earlier)
   }
+}
+
+test "a sentence above the articles names a port that the line runs through, in the year on show" {
+  set_time_limit(3m)
+  tab = open_game(Commission(20))
+  tab.type("Phrase of Article I", "At the shore nearest a place")
+  tab.type("Landmark in Article I", "the spring of the Tansy")
+  tab.type("Phrase of Article II", "Level round the mountain")
+  tab.type("Landmark in Article II", "the spring of the Merrow")
+  tab.type("Phrase of Article III", "Due south to the sea")
+  expect tab.count(css(".landless")) == 0
+
+  go_on_to(tab, 1808)
+  expect houses(tab) == [0, 27, 15]
+  expect tab.texts(css(".landless"))
+    == ["The line runs through Port Vesper, so Vesper holds no land."]
+  expect tab.bounding_box(css(".landless")).y < tab.bounding_box(css(".articles")).y
+
+  pass(tab, 6)
+  turn_to(tab, "Treaty")
+  expect tab.count(css(".landless")) == 0
+
+  tab.click("1883")
+  expect houses(tab) == [28, 20, 0]
+  expect tab.texts(css(".landless"))
+    == ["The line runs through Port Matin, so Matin holds no land."]
 }
