@@ -37,7 +37,7 @@ are saved, and the line is traced afresh, even in each frame of an eruption.
 
 **Every house belongs to one country, or is listed as disputed.**
 - Proved: each house is on exactly one of the three lists, the one for the ground that it stands on.
-  A republic holds just the land that a walk joins to its own port and not to the other's, without
+  A republic holds only land that a walk joins to its own port and not to the other's, without
   crossing the line or the middle of a gap. Other land is disputed because both or neither can
   reach it, because it's under the line, because it's within 550 meters of a gap, or because it
   isn't given up while there's a gap (below). No step north, south, east or west leads straight from
@@ -73,8 +73,8 @@ Once every article has a line again, the words alone decide. **Ground that neith
 isn't covered:** new coast, say, goes to the port on its side of the gap's middle.
 - Proved: exactly that ground is disputed for this reason, and all the rest goes as the words say.
   Ground that one republic holds in some generation is never the other's in a later one, unless the
-  border was whole in that one or in one between. The shares, the lists, the families' lots and the
-  terms for passing time all go by the result.
+  border has been whole at some generation's end since. The shares, the lists, the families' lots
+  and the terms for passing time all go by the result.
 - Only tested: that the page gives this rule the right earlier years, when looking back and in each
   frame of an eruption too, and that the map hatches such ground and the register and the letters
   give its reason.

@@ -40,6 +40,7 @@ pub fn settle(wording: Treaty, era: Era, earlier: [Frozen<Settlement>]) -> Settl
   }
 
   claim if border.has_gap(result.legs) { respects_holders(result.standings, earlier) }
+
   claim result.shares == territory.shares(result.standings, era.land)
   claim result.percents == result.shares.percents()
 

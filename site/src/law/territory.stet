@@ -106,6 +106,7 @@ pub fn divide(legs: [Leg], land: Island) -> Layer<Standing> {
       walk.none_crosses(east, land.ports.west, cell, open_land(legs, land))
     }
 
+    // The same goes for the walk from the east.
     if east[cell] {
       walk.none_crosses(west, land.ports.east, cell, open_land(legs, land))
     }
