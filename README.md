@@ -71,7 +71,7 @@ go to one republic is disputed if the other held it last, anywhere on the island
 latest earlier generation in which either held it, under the words that the generation ended with.
 Once every article has a line again, the words alone decide. **Ground that neither has ever held
 isn't covered:** new coast, say, goes to the port on its side of the gap's middle.
-- Proved: exactly that ground is disputed for this reason, and all the rest goes as the words say.
+- Proved: just the ground that would change hands gets this reason, and the rest goes by the words.
   Ground that one republic holds in some generation is never the other's in a later one, unless the
   border has been whole at some generation's end since. The shares, the lists, the families' lots
   and the terms for passing time all go by the result.
