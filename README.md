@@ -6,9 +6,11 @@ coast and turns the streams, and the same words give a different line.
 
 1. **Word the treaty** by choosing its phrases and landmarks. The map follows each change.
 2. **Sign it.** The mountain erupts every 25 years, where it was smoking.
-3. **Read your letters,** and amend one article if you like. Click a house to follow its family, or
-   a year to look back.
-4. After eight generations, **a report** says how many families you kept at peace.
+3. **Read your letters,** and amend one article if you like. Answer a letter, and the clerk offers
+   amendments that would put its writer at peace. Adopt one, and that family has your word. Click a
+   house to follow its family, or a year to look back.
+4. After eight generations, **a report** says how many families you kept at peace, and how those who
+   have your word fared.
 
 The game is saved in the browser. Each number from 1 to 9999 is another island.
 
@@ -128,6 +130,26 @@ above the articles then names the port, and says so.
 - Proved: the words give such a republic no land, and there's a sentence in just those cases.
 - Only tested: its words, and that the page shows it for the line on show.
 
+**The clerk's offers tell the truth, and nothing changes until you adopt one.** While you can amend,
+any of the eruption's letters that has a grievance can be answered. Starting from the inherited
+words, the clerk tries every phrase with every standing landmark that fits, never the same one twice.
+For each article he offers one rewording at most, which puts the writer at peace and passes. It's the
+one that leaves most families at peace, and then the one that moves least ground between Vesper,
+Matin and disputed.
+
+**Adopting an offer gives its writer's family your word.** The offer takes the place of any pending
+or half-made amendment. Changing or withdrawing it takes your word back, and an amendment made by
+hand gives none. Once time passes, your word stands for good. A family that's given it twice counts
+once, from the first year. It's saved with the game, and an older save opens with none given.
+
+**No amendment takes peace from a family that has your word from an earlier generation.** One is
+refused if such a family is at peace under the inherited words, and wouldn't be under the new ones.
+The objection names each such family and its year, unless there's one about land. Lava may still
+take their peace, and their letter then leads the eruption's and recalls the year.
+
+**The statue needs 94%, and five families who have your word at peace in 1958.** With 94% and fewer
+you get the street, and the report says why.
+
 The news and the report are only tested. So is it that an island can be made at all, that it grows
 with each eruption, and that its first draft can be signed, which are tried on generated numbers.
 The proofs are about calls that return, and don't rule out a panic.
@@ -154,6 +176,8 @@ The proofs are about calls that return, and don't rule out a panic.
   country that it's loyal to. Children are loyal to the country that they grew up in.
 - A button that's pressed twice in haste doesn't end the game, pass two generations or strike out
   two articles. Tab picks an article out on the map, as the pointer does.
+- Neighboring letters never have the same text, and no house covers a name on the map. The report
+  compares your score with the signed treaty's only if something was amended.
 - Eruptions and house moves don't depend on the treaty. They follow from the island's number, so a
   change to the code that makes them changes the land under saved games. A test holds four islands
   to what they are today.
