@@ -8,6 +8,8 @@ import ./register { FamilyLink }
 
 pub view Report() {
   live percent = verdict.percent_at_peace(session.lots_so_far)
+  live is_amended =
+    session.commission.wordings.any(words => words != session.commission.wordings[0])
   live unamended = settlement.chronicle(
     session.commission.wordings.map(_ => session.commission.wordings[0]),
     session.eras,
@@ -16,9 +18,11 @@ pub view Report() {
   <section class="report">
     <h2>{verdict.honor(@percent)}</h2>
     <p class="score">
-      "Over eight generations, " <strong>"{@percent}%"</strong>
-      " of families were at peace. With the treaty left as you signed it, that would have been "
-      <strong>"{verdict.percent_at_peace(@unamended)}%"</strong> "."
+      "Over eight generations, " <strong>"{@percent}%"</strong> " of families were at peace."
+      if @is_amended {
+        " With the treaty left as you signed it, that would have been "
+        <strong>"{verdict.percent_at_peace(@unamended)}%"</strong> "."
+      }
     </p>
     if verdict.most_traveled(session.lots_so_far) is some((id, changes)) {
       <p class="traveled">

@@ -37,3 +37,12 @@ test "the report adds up what each generation showed, and closes the commission"
   tab.click("1783")
   expect tab.count(css(".report")) == 0 and tab.count(css(".article")) == 3
 }
+
+test "a treaty that was never amended isn't compared with itself" {
+  set_time_limit(3m)
+  tab = open_tab("/")
+  sign(tab)
+  pass(tab, 6)
+  tab.click("Write your report")
+  expect tab.texts(css(".score")) == ["Over eight generations, 76% of families were at peace."]
+}
