@@ -1,5 +1,6 @@
 // The letters and the news of the generation on show.
 import ./gazette
+import ./people/census { Lot }
 import ./people/letters { Letter }
 import ./session
 
@@ -12,11 +13,18 @@ pub live amendment_letters = if session.amended is none {
   letters.about_amendment(session.inherited.lots, session.settled.lots)
 }
 
-pub live all = if session.generation == 0 {
+live letters_on_new_words = if session.generation == 0 {
   letters.about_draft(session.settled.lots)
 } else {
-  @amendment_letters + @eruption_letters
+  @amendment_letters
 }
+
+pub live all = @letters_on_new_words + @eruption_letters
+
+// The words of each of those. The two batches are written apart, so that an amendment can't reword
+// the eruption's.
+pub live texts = texts_of(@letters_on_new_words, session.settled.lots)
+  + texts_of(@eruption_letters, session.inherited.lots)
 
 pub live news = latest_news()
 
@@ -25,6 +33,10 @@ fn after_eruption() -> List<Letter> {
   if session.is_erupting { return [] }
   parents = session.eras[session.generation - 1].families
   letters.after_eruption(session.era.families, session.inherited.lots, parents, former.lots)
+}
+
+fn texts_of(batch: [Letter], lots: [Lot]) -> List<Text> {
+  letters.texts(batch, session.era.families, lots, session.generation)
 }
 
 fn latest_news() -> List<Text> {

@@ -12,7 +12,10 @@ pub view Inbox() {
   if post.all.is_empty() {
     <p class="preamble">"There are no letters. Nobody has anything to complain of."</p>
   }
-  for letter in post.all key (letter.from, letter.occasion) { <Envelope letter={letter}/> }
+  for i, letter in post.all key (letter.from, letter.occasion) {
+    text = post.texts.get(i) else continue
+    <Envelope letter={letter} text={text}/>
+  }
 }
 
 view Gazette() {
@@ -36,12 +39,8 @@ view Gazette() {
   </section>
 }
 
-view Envelope(letter: Letter) {
-  live is_on_new_words = letter.occasion is :amendment | :draft
-  live lots = if @is_on_new_words { session.settled.lots } else { session.inherited.lots }
-
+view Envelope(letter: Letter, text: Str) {
   writer = session.era.families.get(letter.from) else return
-  lot = @lots.get(letter.from) else return
 
   <article
     class="letter"
@@ -49,7 +48,7 @@ view Envelope(letter: Letter) {
     on.pointermove={attention.point_out(:family(letter.from))}
     on.pointerleave={attention.point_out(none)}
   >
-    <p class="body">"Commissioner, "<br/>{letter.text(writer, lot, session.generation)}</p>
+    <p class="body">"Commissioner, "<br/>{text}</p>
     <footer>
       <span class="signature">
         <FamilyLink id={letter.from}>"{writer.full_name()}, {writer.trade.title}"</FamilyLink>

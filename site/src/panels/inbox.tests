@@ -1,5 +1,5 @@
 import test_tabs { css, open_tab }
-import ../steps { sign, turn_to }
+import ../steps { pass, sign, turn_to }
 
 with test_tabs
 
@@ -41,4 +41,17 @@ test "an amendment marks the letters that it answers, and draws protests of its 
   expect letters.size == 9 and tab.texts(css(".letter .body"))[protests..] == letters
   expect tab.texts(css(".gazette li")) == news
   expect tab.texts(css(".peace strong")) == ["{35 + answered - protests} of 42"]
+}
+
+test "in no year do neighboring letters have the same text" {
+  set_time_limit(3m)
+  tab = open_tab("/")
+  sign(tab)
+  pass(tab, 6)
+  for year in 1783..=1958 by 25 {
+    tab.click("{year}")
+    bodies = tab.texts(css(".letter .body"))
+    expect bodies.size > 1
+    for i in 1..bodies.size { expect bodies[i] != bodies[i - 1] }
+  }
 }

@@ -88,19 +88,41 @@ pub fn about_amendment(before: [Lot], after: [Lot]) -> List<Letter> {
 
 fn ids(lots: [Lot]) -> List<FamilyId> { List.filled_by(lots.size, id => id) }
 
-pub fn Letter.text(self, writer: Family, lot: Lot, generation: Int) -> Text {
-  pick = @from + 3 * generation
-  news = match @grievance {
-    some(:parted) => "I sleep in {country(lot.house)}, and my {writer.trade.workplace} is abroad, in {country(lot.work)}. {voices.on_being_parted(writer.trade)}"
-    some(:uprooted) => "We are {lot.loyalty?.people else "islanders"}, and our house is in {country(lot.house)}. {voices.on_being_uprooted(pick)}"
-    some(:disputed(dispute)) =>
-      "Our house is disputed, because {dispute.reason}. {voices.on_being_disputed(dispute, pick)}"
-    none if @occasion == :relief =>
-      "We are at peace in {country(lot.house)}. {voices.on_being_relieved(pick)}"
-    none => "By your treaty, that puts us in {country(lot.house)}. {voices.on_being_new(pick)}"
+// The words of each letter in a batch. None ends with the same remark as the one before it.
+pub fn texts(post: [Letter], families: [Family], lots: [Lot], generation: Int) -> List<Text> {
+  var written = List<Text>(), previous = ""
+  for letter in post {
+    writer = families[letter.from]
+    is_taken = letter.remark(writer, generation, false) == previous
+    previous = letter.remark(writer, generation, is_taken)
+    written.push(
+      "{letter.opening(generation)} {letter.facts(writer, lots[letter.from])} {previous}"
+    )
   }
 
-  "{@opening(generation)} {news}"
+  written
+}
+
+fn Letter.facts(self, writer: Family, lot: Lot) -> Text {
+  match @grievance {
+    some(:parted) => "I sleep in {country(lot.house)}, and my {writer.trade.workplace} is abroad, in {country(lot.work)}."
+    some(:uprooted) =>
+      "We are {lot.loyalty?.people else "islanders"}, and our house is in {country(lot.house)}."
+    some(:disputed(dispute)) => "Our house is disputed, because {dispute.reason}."
+    none if @occasion == :relief => "We are at peace in {country(lot.house)}."
+    none => "By your treaty, that puts us in {country(lot.house)}."
+  }
+}
+
+fn Letter.remark(self, writer: Family, generation: Int, is_second_choice: Bool) -> Text {
+  pick = @from + 3 * generation + if is_second_choice { 1 } else { 0 }
+  match @grievance {
+    some(:parted) => voices.on_being_parted(writer.trade, pick, is_second_choice)
+    some(:uprooted) => voices.on_being_uprooted(pick)
+    some(:disputed(dispute)) => voices.on_being_disputed(dispute, pick)
+    none if @occasion == :relief => voices.on_being_relieved(pick)
+    none => voices.on_being_new(pick)
+  }
 }
 
 fn Letter.opening(self, generation: Int) -> Text {

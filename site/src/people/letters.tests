@@ -39,9 +39,24 @@ test "only those whom an amendment gives a new grievance protest at it" {
 
 test "a letter names the right countries" {
   letter = Letter { from: 0, occasion: :old_trouble, grievance: :parted }
-  expect letter.text(baker(), parted, 1).starts_with(
+  expect texts([letter], [baker()], [parted], 1)[0].starts_with(
     "Marta bore this before me, and I bear it still. I sleep in Vesper, and my oven is abroad, in Matin."
   )
-  expect Letter { ..letter, grievance: :uprooted }.text(baker(), uprooted, 1)
+  expect texts([Letter { ..letter, grievance: :uprooted }], [baker()], [uprooted], 1)[0]
     .contains("We are Vesperine, and our house is in Matin.")
+}
+
+// Every list of remarks comes round to its start again in this many steps.
+const full_circle = 84
+
+test "neighbors with the same trade and the same trouble don't write the same letter" (
+  lot: Lot,
+  occasion: Occasion,
+  generation: u8,
+) {
+  post =
+    List.filled_by(4, i => Letter { from: i * full_circle, occasion, grievance: lot.grievance() })
+  count = 4 * full_circle
+  written = texts(post, List.filled(count, baker()), List.filled(count, lot), generation)
+  for i in 1..4 { expect written[i] != written[i - 1] }
 }

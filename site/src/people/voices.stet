@@ -2,7 +2,7 @@
 import ../law/territory { Dispute }
 import ./family { Trade }
 
-pub table on_being_parted(trade: Trade) -> Str {
+table on_the_trade(trade: Trade) -> Str {
   :baker       => "I cross at four each morning with the dough, and come home with loaves that are imports. The customs officer has grown stout."
   :fisher      => "The herring are foreign when I land them, and contraband by the time I have carried them to my own table."
   :goatherd    => "Each goat needs a passport, and each goat has eaten it."
@@ -18,6 +18,12 @@ pub table on_being_parted(trade: Trade) -> Str {
   :doctor      => "My license is good only on the side where I keep no medicines. Please ask people to fall ill accordingly."
   :astronomer  => "I am told that the moon, seen from there, is a state secret, and that I may not bring it home in my notes."
 }
+
+const parted_remarks: [Str] = [
+  "I go abroad every morning, and have yet to feel that it has broadened my mind.",
+  "My passport is full by Easter, and all of it is the same gate.",
+  "The two republics keep different time, so I am late for work and late for supper.",
+]
 
 const uprooted_remarks: [Str] = [
   "The children must learn another anthem, and this one has a high note in it.",
@@ -76,6 +82,11 @@ const relieved_remarks: [Str] = [
   "Please change nothing.",
   "We have left a cake at the crater.",
 ]
+
+// A family speaks of its own trade, unless another has just said the same.
+pub fn on_being_parted(trade: Trade, pick: Int, is_second_choice: Bool) -> Str {
+  if is_second_choice { parted_remarks[pick % parted_remarks.size] } else { on_the_trade(trade) }
+}
 
 pub fn on_being_uprooted(pick: Int) -> Str { uprooted_remarks[pick % uprooted_remarks.size] }
 pub fn on_being_new(pick: Int) -> Str { newcomer_remarks[pick % newcomer_remarks.size] }
