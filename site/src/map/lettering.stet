@@ -8,136 +8,221 @@ import ../law/route
 import ../law/territory { Republic }
 import ../settlement { Settlement }
 import ./countries
+import ./places { Disc }
 import ./sheet { Pen, place_cell }
+
+// A name that has no room by its place moves out this far at a time, in the sheet's units.
+const stride = 7.0
+const most_strides = 40
 
 data Style { face: Text, points: F64, color: Text }
 
-// Where a name's middle goes, and how it's tilted.
-data Spot { at: Point, tilt: F64 = 0.0 }
+type Anchor = beside(site: Cell) | along(course: List<Cell>) | within(Republic)
 
-// `taken` has points that a name shouldn't cover.
-type Scribe { pen: Pen, size: F64, taken: List<Point> }
+data Name { text: Text, style: Style, anchor: Anchor }
+
+// Where a name's middle goes, and how it's tilted. One that's far from its place has a line to it.
+data Spot { at: Point, tilt: F64 = 0.0, leads_to: Point? = none }
+
+data Label { name: Name, spot: Spot, width: F64, height: F64 }
+
+// A name keeps clear of the `obstacles`, and covers as few of the points in `taken` as it can.
+type Scribe { size: F64, obstacles: List<Disc>, taken: List<Point> }
 
 pub fn paint(pen: Pen, era: Era, settled: Settlement, size: F64) {
+  pen.text_align = :center
+  pen.text_baseline = :middle
+  labels = lay_out(era, settled, size, name => {
+    pen.font = name.style.font(size)
+    pen.measure_text(name.text).width
+  })
+
+  for label in labels { label.paint_leader(pen) }
+  for label in labels { label.paint(pen, size) }
+}
+
+fn lay_out(era: Era, settled: Settlement, size: F64, measure: fn(Name) -> F64) -> List<Label> {
   land = era.land
   cells = era.families.map(one => one.house)
     + land.landmarks.map(mark => mark.site)
     + [land.ports.west, land.ports.east]
     + settled.legs.flat_map(leg => route.cells_under(leg.way()))
-  var scribe = Scribe { pen, size, taken: cells.map(cell => place_cell(cell)) }
-  pen.text_align = :center
-  pen.text_baseline = :middle
+  var scribe = Scribe {
+    size,
+    obstacles: places.covered(era, settled.lots, size),
+    taken: cells.map(cell => place_cell(cell)),
+  }
 
+  var labels = List<Label>()
+  for name in names(era) {
+    label = scribe.find_room(name, measure(name), land, settled) else continue
+    scribe.taken.extend(label.footprint())
+    scribe.obstacles.extend(label.footprint().map(at => Disc { at, radius: label.height / 2.0 }))
+    labels.push(label)
+  }
+
+  labels
+}
+
+// The earlier names get the better spots.
+fn names(era: Era) -> List<Name> {
   bold = Style { face: "bold", points: 14.0, color: sheet.ink }
-  scribe.write_beside(Republic.vesper.port, bold, land.ports.west)
-  scribe.write_beside(Republic.matin.port, bold, land.ports.east)
-  for mark in land.landmarks { scribe.write_name(mark, land, era.year) }
-  scribe.write_country(:vesper, land.ports.west, settled)
-  scribe.write_country(:matin, land.ports.east, settled)
+  Republic.all.map(one => Name {
+    text: one.port,
+    style: bold,
+    anchor: :beside(one.port_on(era.land)),
+  })
+    + era.land.landmarks.filter_map(mark => name_of(mark, era.land, era.year))
+    + Republic.all.map(name_of_country)
 }
 
 // A lost landmark keeps its name on the map for one generation.
-fn Scribe.write_name(edit self, mark: Landmark, land: Island, year: Int) {
-  name = if mark.kind == :summit { "Summit" } else { mark.name.strip_prefix("the ") else mark.name }
+fn name_of(mark: Landmark, land: Island, year: Int) -> Name? {
+  text = if mark.kind == :summit { "Summit" } else { mark.name.strip_prefix("the ") else mark.name }
   if mark.lost_in == year {
     style = Style { face: "italic", points: 13.0, color: countries.alarm }
-    @write_beside("{name} (lost)", style, mark.site)
-  } else if mark.stands() and mark.kind == :stream {
-    @write_along(name, Style { face: "italic", points: 14.0, color: "#1d5780" }, land.stream(mark))
-  } else if mark.stands() {
-    @write_beside(name, Style { face: "normal", points: 13.0, color: sheet.ink }, mark.site)
+    Name { text: "{text} (lost)", style, anchor: :beside(mark.site) }
+  } else if not mark.stands() {
+    none
+  } else if mark.kind == :stream {
+    style = Style { face: "italic", points: 14.0, color: "#1d5780" }
+    Name { text, style, anchor: :along(land.stream(mark)) }
+  } else {
+    style = Style { face: "normal", points: 13.0, color: sheet.ink }
+    Name { text, style, anchor: :beside(mark.site) }
   }
 }
 
-// A country's name goes between its port and the peak. It's left out if it won't fit in the
-// country.
-fn Scribe.write_country(edit self, republic: Republic, port: Cell, settled: Settlement) {
-  letters = republic.title.upper_ascii().chars.list().map(letter => "{letter}").join(" ")
-  style = Style { face: "bold", points: 19.0, color: countries.ink_of(republic) }
-  width = @measure(letters, style)
+fn name_of_country(republic: Republic) -> Name {
+  Name {
+    text: republic.title.upper_ascii().chars.list().map(letter => "{letter}").join(" "),
+    style: Style { face: "bold", points: 19.0, color: countries.ink_of(republic) },
+    anchor: :within(republic),
+  }
+}
 
+// A country's name is left out if it won't fit in the country.
+fn Scribe.find_room(self, name: Name, width: F64, land: Island, settled: Settlement) -> Label? {
+  for strides in 0..most_strides {
+    spots = match name.anchor {
+      :beside(site) => @spots_beside(site, width, strides)
+      :along(course) => @spots_along(course, strides)
+      :within(republic) => spots_inland(republic.port_on(land), strides)
+    }
+
+    clear = spots
+      .map(spot => Label { name, spot, width, height: name.style.points * @size })
+      .filter(
+        label => label.is_in_bounds(settled) and not @obstacles.any(one => label.touches(one))
+      )
+    if clear.min_by(label => @crowding(label.footprint())) is some(best) { return best }
+  }
+
+  none
+}
+
+// A country's name goes between its port and the peak, or failing that, farther north or south.
+fn spots_inland(port: Cell, strides: Int) -> List<Spot> {
+  farther = stride * F64(strides)
   var spots = List<Spot>()
   for share in [0.38, 0.28, 0.18] {
     inland = place_cell(port) * (1.0 - share) + sheet.place(middle) * share
     for down in [-30.0, 30.0, -55.0, 55.0] {
-      spots.push(Spot { at: inland + Point { x: 0.0, y: down } })
+      spots.push(Spot { at: inland + Point { x: 0.0, y: down + down.sign() * farther } })
     }
   }
 
-  spots.retain(spot => spot.footprint(width).all(point => {
-    settled.standings[grid.cell_at(point / sheet.cell_size)] == :held(republic)
-  }))
-
-  @write(letters, style, spots)
+  spots
 }
 
 // The side that faces the sea is tried first.
-fn Scribe.write_beside(edit self, text: Str, style: Style, site: Cell) {
-  half_width = @measure(text, style) / 2.0
+fn Scribe.spots_beside(self, site: Cell, width: F64, strides: Int) -> List<Spot> {
+  gap = 15.0 * @size
   outward = (grid.center(site) - middle).bearing()
-  spots = List.filled_by(16, i => {
+  List.filled_by(16, i => {
     turn = F64((i + 1) / 2) * if i % 2 == 0 { 0.4 } else { -0.4 }
     way = heading(outward + turn)
-    sideways = (1.5 * way.x).clamp(-1.0, 1.0) * (half_width + 15.0 * @size)
-    Spot {
-      at: place_cell(site)
-        + Point { x: sideways, y: (15.0 * @size) * (1.4 * way.y).clamp(-1.0, 1.0) },
+    offset = Point {
+      x: (1.5 * way.x).clamp(-1.0, 1.0) * (width / 2.0 + gap),
+      y: gap * (1.4 * way.y).clamp(-1.0, 1.0),
     }
-  })
 
-  @write(text, style, spots)
+    Spot { at: place_cell(site) + offset }.moved(way, strides, place_cell(site))
+  })
 }
 
-fn Scribe.write_along(edit self, text: Str, style: Style, course: [Cell]) {
+fn Scribe.spots_along(self, course: [Cell], strides: Int) -> List<Spot> {
   var spots = List<Spot>()
   for tenths in [5, 6, 4, 7, 3, 8, 2] {
     i = course.size * tenths / 10
     run = place_cell(course[min(i + 4, course.size - 1)]) - place_cell(course[max(i - 4, 0)])
     tilt = (if run.x < 0.0 { -run } else { run }).bearing()
     for side in [-1.57, 1.57] {
-      spots.push(Spot { at: place_cell(course[i]) + heading(tilt + side) * (11.0 * @size), tilt })
+      (bed, way) = (place_cell(course[i]), heading(tilt + side))
+      spots.push(Spot { at: bed + way * (11.0 * @size), tilt }.moved(way, strides, bed))
     }
   }
 
-  @write(text, style, spots)
+  spots
 }
 
-// This also leaves the pen set to the style's font.
-fn Scribe.measure(self, text: Str, style: Style) -> F64 {
-  @pen.font = "{style.face} {style.points * @size}px {sheet.serif}"
-  @pen.measure_text(text).width
+fn Spot.moved(self, way: Point, strides: Int, place: Point) -> Spot {
+  if strides == 0 { return self }
+  Spot { ..self, at: @at + way * (stride * F64(strides)), leads_to: place }
 }
 
-fn Scribe.write(edit self, text: Str, style: Style, spots: [Spot]) {
-  width = @measure(text, style)
-  spot = spots.min_by(one => @crowding(one.footprint(width))) else return
-  @taken.extend(spot.footprint(width))
-
-  @pen.save()
-  @pen.translate(spot.at.x, spot.at.y)
-  @pen.rotate(spot.tilt)
-  @pen.set_line_dash(List<F64>())
-  @pen.stroke_style = "#fbf6e6d8"
-  @pen.line_width = 3.4 * @size
-  @pen.stroke_text(text, 0, 0)
-  @pen.fill_style = style.color
-  @pen.fill_text(text, 0, 0)
-  @pen.restore()
+fn Scribe.crowding(self, footprint: [Point]) -> Int {
+  footprint.sum(point => @taken.count(other => other.distance_to(point) < 12.5 * @size))
 }
 
 // A row of points along the length of a name.
-fn Spot.footprint(self, width: F64) -> List<Point> {
-  List.filled_by(9, i => @at + heading(@tilt) * (width * (F64(i) / 8.0 - 0.5)))
+fn Label.footprint(self) -> List<Point> {
+  List.filled_by(9, i => @spot.at + heading(@spot.tilt) * (@width * (F64(i) / 8.0 - 0.5)))
 }
 
-// Running off the sheet is worse than any crowd.
-fn Scribe.crowding(self, footprint: [Point]) -> Int {
-  footprint.sum(point => {
-    is_on_sheet = 12.0 < point.x < sheet.width - 12.0 and 16.0 < point.y < sheet.height - 16.0
-    if is_on_sheet {
-      @taken.count(other => other.distance_to(point) < 12.5 * @size)
+// A name stays on the sheet, and a country's stays in the country.
+fn Label.is_in_bounds(self, settled: Settlement) -> Bool {
+  @footprint().all(point => {
+    if @name.anchor is :within(republic) {
+      settled.standings[grid.cell_at(point / sheet.cell_size)] == :held(republic)
     } else {
-      100
+      12.0 < point.x < sheet.width - 12.0 and 16.0 < point.y < sheet.height - 16.0
     }
   })
+}
+
+fn Label.touches(self, disc: Disc) -> Bool { @nearest(disc.at).distance_to(disc.at) < disc.radius }
+
+// The nearest part of the name's box to a point.
+fn Label.nearest(self, point: Point) -> Point {
+  (offset, along) = (point - @spot.at, heading(@spot.tilt))
+  down = Point { x: -along.y, y: along.x }
+  @spot.at
+    + along * (offset.x * along.x + offset.y * along.y).clamp(-@width / 2.0, @width / 2.0)
+    + down * (offset.x * down.x + offset.y * down.y).clamp(-@height / 2.0, @height / 2.0)
+}
+
+fn Style.font(self, size: F64) -> Text { "{@face} {@points * size}px {sheet.serif}" }
+
+fn Label.paint_leader(self, pen: Pen) {
+  place = @spot.leads_to else return
+  leader = Path2D()
+  leader.move_to(place.x, place.y)
+  leader.line_to(@nearest(place).x, @nearest(place).y)
+  sheet.stroke(pen, leader, "#fbf6e6d8", 2.6)
+  sheet.stroke(pen, leader, @name.style.color, 0.8)
+}
+
+fn Label.paint(self, pen: Pen, size: F64) {
+  pen.save()
+  pen.font = @name.style.font(size)
+  pen.translate(@spot.at.x, @spot.at.y)
+  pen.rotate(@spot.tilt)
+  pen.set_line_dash(List<F64>())
+  pen.stroke_style = "#fbf6e6d8"
+  pen.line_width = 3.4 * size
+  pen.stroke_text(@name.text, 0, 0)
+  pen.fill_style = @name.style.color
+  pen.fill_text(@name.text, 0, 0)
+  pen.restore()
 }

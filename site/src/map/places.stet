@@ -11,6 +11,23 @@ import ./sheet { Pen, fill, place_cell, stroke }
 import ./symbols { stamp }
 import ./terrain
 
+// A family that has a grievance is ringed.
+const ring_radius = 9.5
+
+pub data Disc { at: Point, radius: F64 }
+
+// The parts of the sheet that the houses and the other symbols cover.
+pub fn covered(era: Era, lots: [Lot], size: F64) -> List<Disc> {
+  sites = era.land.landmarks.map(mark => mark.site) + [era.land.ports.west, era.land.ports.east]
+  var discs = sites.map(site => Disc { at: place_cell(site), radius: 7.0 * size })
+  for id, one in era.families {
+    radius = if lots[id].grievance() is none { 7.5 } else { ring_radius + 1.0 }
+    discs.push(Disc { at: place_cell(one.house), radius: radius * size })
+  }
+
+  discs
+}
+
 pub fn paint(pen: Pen, era: Era, lots: [Lot], size: F64) {
   for mark in era.land.landmarks { paint_landmark(pen, mark, size) }
   stamp(pen, symbols.port, place_cell(era.land.ports.west), color_of(:vesper), size: size)
@@ -40,11 +57,10 @@ fn color_for(standing: Standing) -> Str {
   }
 }
 
-// A family that has a grievance is ringed.
 fn paint_house(pen: Pen, one: Family, lot: Lot, size: F64) {
   at = place_cell(one.house)
   if lot.grievance() is not none {
-    ring = sheet.circle(at, 9.5 * size)
+    ring = sheet.circle(at, ring_radius * size)
     fill(pen, ring, "#fffaf0b0")
     stroke(pen, ring, alarm, 1.6)
   }

@@ -1,0 +1,45 @@
+import ../history
+import ../law/commission { Commission, IslandNumber }
+import ../settlement
+
+// Only a browser can measure text, so this takes each letter to be half as wide as it's tall.
+fn labels_for(era: Era, settled: Settlement, size: F64) -> List<Label> {
+  lay_out(era, settled, size, name => 0.5 * name.style.points * size * F64(name.text.char_count()))
+}
+
+// Points all over a name, a unit or two apart.
+fn ink(label: Label) -> List<Point> {
+  (along, down) = (heading(label.spot.tilt), heading(label.spot.tilt + 1.5708))
+  List.filled_by(61 * 7, i => {
+    label.spot.at
+      + along * (label.width * (F64(i / 7) / 60.0 - 0.5))
+      + down * (label.height * (F64(i % 7) / 6.0 - 0.5))
+  })
+}
+
+fn expect_clear_names(number: IslandNumber, size: F64) {
+  eras = history.unfold(number)
+  for g, settled in settlement.chronicle(List.filled(8, Commission(number).wording()), eras) {
+    labels = labels_for(eras[g], settled, size)
+
+    // No place goes without its name.
+    expect labels.count(label => label.name.anchor is not :within(_)) == names(eras[g]).size - 2
+    for id, one in eras[g].families {
+      house = place_cell(one.house)
+      reach = size * if settled.lots[id].grievance() is none { 7.0 } else { 10.3 }
+      for label in labels.filter(near => near.spot.at.distance_to(house) < near.width + 30.0) {
+        expect ink(label).all(point => point.distance_to(house) > reach)
+      }
+    }
+  }
+}
+
+test "no house covers a name on the first island, on a wide screen or a narrow one" {
+  set_time_limit(2m)
+  expect_clear_names(639, each(1.0, 1.45))
+}
+
+test "no house covers a name on any island" (number: IslandNumber, is_narrow: Bool) {
+  set_time_limit(3m)
+  expect_clear_names(number, if is_narrow { 1.45 } else { 1.0 })
+}
