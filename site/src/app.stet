@@ -9,8 +9,10 @@ import ./terms
 // No handler can move time on without asking the republics.
 claim never uses Commission.advance except [terms.hand_on]
 
-// Nor can one put words in force, but by saying what the commissioner did.
+// Nor can one put words in force, or give the commissioner's word, but by saying what the
+// commissioner did.
 claim never uses Commission.reword except [Sitting.make]
+claim never uses Commission.give_word except [Sitting.make]
 
 view Page() {
   <div class="page light">

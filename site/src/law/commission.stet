@@ -1,6 +1,7 @@
 // All that the commissioner has decided, which is all that the page saves.
 import json { Json }
 import ../land/raise
+import ../people/family { FamilyId }
 import ./clause { Clause }
 import ./treaty { Treaty }
 
@@ -9,10 +10,12 @@ pub const generations = 8
 pub type IslandNumber = Int where 1 <= it <= 9999, "Choose a number from 1 to 9999."
 
 // There's a wording for each generation so far. The first is the treaty as it's drafted and signed.
+// `promised` has the family that a generation gave its word to, so none can give it twice.
 pub type Commission {
   pub readonly island: IslandNumber,
   pub readonly wordings: List<Treaty>,
   pub readonly is_closed: Bool = false,
+  pub readonly promised: Map<Int, FamilyId> = Map(),
 }
   claim 1 <= @wordings.size <= generations
   claim if @is_closed { @wordings.size == generations }
@@ -22,15 +25,22 @@ pub type Commission {
     differ_by_one_clause_at_most(@wordings[g - 1], @wordings[g])
   }
 
+  // A generation gives its word only with an amendment.
+  claim every g, _ in @promised { 0 < g < @wordings.size and @wordings[g] != @wordings[g - 1] }
+
   // Nothing rewrites the past, or a commission that has closed.
   claim every method { keeps_the_past(old self, self) }
 
 pub Commission is Json
 
+// A family that has the commissioner's word, and the first generation that gave it.
+pub data Promise { key family: FamilyId, generation: Int }
+
 spec fn keeps_the_past(was: Commission, now: Commission) -> Bool {
   now.island == was.island
     and now.wordings.size >= was.wordings.size
     and (every g in 0..was.wordings.size - 1 { now.wordings[g] == was.wordings[g] })
+    and (every g in 0..was.wordings.size - 1 { now.promised.get(g) == was.promised.get(g) })
     and (not was.is_closed or now == was)
 }
 
@@ -54,7 +64,7 @@ fn first_change(a: Treaty, b: Treaty) -> Int? {
 }
 
 pub fn Commission.new(island: IslandNumber) -> Commission {
-  claim result.island == island and result.wordings.size == 1
+  claim result.island == island and result.wordings.size == 1 and result.promised.is_empty()
 
   Commission { island, wordings: [first_draft()] }
 }
@@ -128,11 +138,52 @@ pub fn Commission.reword(edit self, wording: Treaty) -> Bool {
   // The past can't be rewritten.
   claim @generation() == present and every g in 0..present { @wordings[g] == old @wordings[g] }
 
+  // A change to the words takes back this generation's word, and no rewording gives one.
+  claim @promised.get(present)
+    == if @wording() == old @wording() { old @promised.get(present) } else { none }
+
   now = @generation()
   if @is_closed { return false }
   if now > 0 and not differ_by_one_clause_at_most(@wordings[now - 1], wording) { return false }
+  if wording != @wordings[now] { _ = @promised.swap_remove(now) }
   @wordings[now] = wording
   true
+}
+
+// Gives a family the present generation's word, in place of any other that had it.
+pub fn Commission.give_word(edit self, family: FamilyId) {
+  require not @is_closed and @amended(@generation()) is not none
+  claim @promised.get(@generation()) == family
+  claim identical(self, Commission { ..old self, promised: @promised })
+
+  @promised[@generation()] = family
+}
+
+// The families that had been given the commissioner's word before a generation, earliest first.
+pub fn Commission.promises_before(self, generation: Int) -> List<Promise> {
+  // Each is there once, from the first time that it was given.
+  claim every promise in result {
+    0 <= promise.generation < generation
+      and @promised.get(promise.generation) == promise.family
+      and every g in 0..promise.generation { @promised.get(g) != promise.family }
+  }
+
+  claim result.all_distinct(promise => promise.family)
+  claim every g in 0..generation {
+    if @promised.get(g) is some(family) {
+      any promise in result { promise.family == family }
+    }
+  }
+
+  var promises = List<Promise>()
+  for g in 0..generation {
+    family = @promised.get(g) else continue
+    if promises.all(one => one.family != family) {
+      promises.push(Promise { family, generation: g })
+    }
+  }
+
+  promises
 }
 
 // Hands the treaty on to the next generation, or closes the commission after the last.
@@ -149,6 +200,7 @@ pub spec fn Commission.comes_next_after(self, was: Commission) -> Bool {
     and @is_closed == was_last
     and @island == was.island
     and @wording() == was.wording()
+    and identical(@promised, was.promised)
     and (every g in 0..was.wordings.size { @wordings[g] == was.wordings[g] })
     and (was_last or @amended(@generation()) is none)
 }

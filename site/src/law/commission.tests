@@ -1,3 +1,4 @@
+import ./clause { Phrase }
 import ./samples { words }
 
 fn amend(edit commission: Commission, position: Int, clause: Clause) -> Bool {
@@ -53,4 +54,34 @@ test "a save in which one generation changed two clauses can't be read" {
 
   (first, rest) = text.cut_text("straight")
   expect json.try_decode<Commission>("{first}level{rest else ""}") is none
+}
+
+// Family 7 is given the commissioner's word in generations 1 and 3, and family 4 in between.
+fn with_promises() -> Commission {
+  var commission = Commission(1)
+  for (phrase, family) in [(Phrase.due_south, 7), (:downhill, 4), (:shortest_way, 7)] {
+    commission.advance()
+    expect amend(edit commission, 2, words(phrase))
+    commission.give_word(family)
+  }
+
+  commission
+}
+
+test "a family counts once, from the first generation that gave it the word" {
+  (seven, four) = (Promise { family: 7, generation: 1 }, Promise { family: 4, generation: 2 })
+  var commission = with_promises()
+  expect commission.promises_before(1) == [] and commission.promises_before(2) == [seven]
+  expect commission.promises_before(4) == [seven, four]
+
+  // Withdrawing takes back only this generation's word.
+  expect commission.reword(copy commission.inherited(3))
+  expect commission.promises_before(4) == [seven, four] and commission.promised.size == 2
+}
+
+test "the word is saved, but a save that gives it without an amendment can't be read" {
+  text = json.encode(with_promises())
+  expect json.try_decode<Commission>(text) == with_promises()
+  expect json.try_decode<Commission>(text.replace("shortest_way", "downhill")) is none
+  expect json.try_decode<Commission>(text.replace("[3,7]", each("[0,7]", "[4,7]"))) is none
 }

@@ -3,8 +3,9 @@
 import ../land/grid { Cell }
 import ../land/island { Island }
 import ../land/landmark { LandmarkId }
+import ../people/family { FamilyId }
 import ./border { names_a_loss }
-import ./clause { Phrase }
+import ./clause { Clause, Phrase }
 import ./commission { Commission }
 import ./drafting
 import ./proposal { Proposal }
@@ -17,6 +18,7 @@ pub type Move =
   | add_article(near: Cell)
   | strike_out(position: Int)
   | withdraw
+  | adopt(position: Int, clause: Clause, family: FamilyId)
 
 // A new phrase that still has an empty blank. No other module can make one up.
 pub type HalfMade { position: Int, proposal: Proposal }
@@ -83,6 +85,24 @@ pub fn Sitting.make(edit self, move: Move, land: Island) {
     @commission.wording() == inherited and @commission.amended(now) is none and @half_made is none
   }
 
+  // An offer that's adopted is the generation's one amendment, whatever was pending or half made.
+  claim if move is :adopt(position, clause, family) and move.is_adoptable(was.commission) {
+    inherited.with_replaced(position, clause) == @commission.wording()
+      and @commission.promised.get(now) == family
+      and @half_made is none
+  }
+
+  // No other move gives the commissioner's word, and any that changes the words takes it back.
+  claim if not move.is_adoptable(was.commission) {
+    spec is_unchanged = @commission.wording() == was.commission.wording()
+    @commission.promised.get(now)
+      == if is_unchanged { was.commission.promised.get(now) } else { none }
+  }
+
+  claim every g in 0..now {
+    @commission.promised.get(g) == was.commission.promised.get(g)
+  }
+
   // While a blank is empty, the words in force stay as they were.
   claim @half_made is none or @commission == was.commission
 
@@ -100,7 +120,16 @@ pub fn Sitting.make(edit self, move: Move, land: Island) {
     }
     :strike_out(position) => @reword(@commission.wording().without(position))
     :withdraw => @reword(copy @commission.inherited(@commission.generation()))
+    :adopt(position, clause, family) => @adopt(position, clause, family)
   }
+}
+
+fn Sitting.adopt(edit self, position: Int, clause: Clause, family: FamilyId) {
+  now = @commission.generation()
+  wording = @commission.inherited(now).with_replaced(position, clause) else return
+  if now == 0 or @commission.is_closed or wording == @commission.inherited(now) { return }
+  @reword(wording)
+  @commission.give_word(family)
 }
 
 // Puts an article's new words in force, unless they have an empty blank.
@@ -123,8 +152,23 @@ pub spec fn Sitting.names(self, position: Int, id: LandmarkId) -> Bool {
     or (@half_made_in(position) is some(proposal) and proposal.names.has(some(id)))
 }
 
+// Adopting an offer picks the landmarks that it names.
 pub spec fn Move.picks(self, position: Int, id: LandmarkId) -> Bool {
-  self is :pick(article, _, picked) and article == position and picked == id
+  match self {
+    :pick(article, _, picked) => article == position and picked == id
+    :adopt(article, clause, _) => article == position and clause.names.has(id)
+    else => false
+  }
+}
+
+// Whether it adopts new words that fit their article, in a treaty that can be amended.
+pub spec fn Move.is_adoptable(self, commission: Commission) -> Bool {
+  :adopt(position, clause, _) = self else return false
+  was = commission.inherited(commission.generation()).clauses.get(position) else return false
+  commission.generation() > 0
+    and not commission.is_closed
+    and clause.phrase.part == was.phrase.part
+    and clause != was
 }
 
 spec fn Move.goes_back(self, commission: Commission) -> Bool {
