@@ -42,3 +42,9 @@ pub fn loss(mark: Landmark) -> Text {
 
 // Every name and sentence on the page begins with a plain letter.
 pub fn capitalized(text: Str) -> Text { text[..1].upper_ascii() + text[1..] }
+
+// As in "Ashby, Crake and Pike".
+pub fn listed(items: [Text]) -> Text {
+  if items.size <= 2 { return items.join(" and ") }
+  "{items[..items.size - 1].join(", ")} and {items[items.size - 1]}"
+}

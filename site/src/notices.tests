@@ -18,3 +18,7 @@ test "a port is named if the line or the middle of a gap runs through it, and no
     "The line runs through Port Matin, so Matin holds no land.",
   ]
 }
+
+expect listed(["Ashby"]) == "Ashby"
+expect listed(["Ashby", "Crake"]) == "Ashby and Crake"
+expect listed(["Ashby", "Crake", "Pike"]) == "Ashby, Crake and Pike"

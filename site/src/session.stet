@@ -50,6 +50,9 @@ live inherited_wording = @commission.wordings[max(@generation - 1, 0)]
 
 pub live inherited = if @amended is none { @settled } else { settle(@inherited_wording) }
 
+// Who had the commissioner's word when the generation on show began.
+pub live inherited_promises = @commission.promises_before(@generation)
+
 pub live former = if @generation == 0 { none } else { some(@past[@generation - 1]) }
 
 // The map shows the border of the generation before, and beside the report, every earlier one.
@@ -77,7 +80,8 @@ pub live is_drafting = @commission.generation() == 0
 
 // Why the republics won't pass the wording on show.
 pub live objection = if @is_open {
-  terms.objection(@settled, if @is_drafting { none } else { some(@inherited.value) })
+  before = if @is_drafting { none } else { some(@inherited.value) }
+  terms.objection(@settled, before, @inherited_promises, @era.families)
 } else {
   none
 }

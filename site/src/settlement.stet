@@ -5,7 +5,7 @@ import ./law/border { Leg }
 import ./law/territory { Republic, Shares, Standing }
 import ./law/treaty { Treaty }
 import ./people/census { Census, Lot }
-import ./people/family { Family }
+import ./people/family { Family, FamilyId }
 
 const least_percent = 30
 const divides_nothing = "This line doesn’t run between the two ports, so it divides nothing."
@@ -199,6 +199,13 @@ fn founding_loyalty(one: Family) -> Republic? {
 }
 
 pub fn at_peace(lots: [Lot]) -> Int { lots.count(lot => lot.grievance() is none) }
+
+// Only a save that was edited by hand can ask about a family that isn't on the island.
+pub fn Settlement.has_peace(self, id: FamilyId) -> Bool {
+  claim result == (0 <= id < @lots.size and @lots[id].grievance() is none)
+
+  @lots.get(id) is some(lot) and lot.grievance() is none
+}
 
 // The line parts the two ports, and leaves each republic 30% of the land, with no rounding.
 pub spec fn Settlement.meets_the_terms(self) -> Bool {

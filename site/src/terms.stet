@@ -1,19 +1,44 @@
 // When the republics let time move on.
-import ./history { Era }
-import ./law/commission { Commission }
+import ./history { Era, year_of }
+import ./law/commission { Commission, Promise }
+import ./notices { listed }
+import ./people/family { Family }
 import ./settlement { Settlement, chronicle, settle }
 
 // Why the republics won't pass a wording. `inherited` is what the words that it amends make of
-// the same land, and a draft has none.
-pub fn objection(proposed: Settlement, inherited: read Settlement?) -> Text? {
-  claim (result is none) == is_acceptable(proposed, inherited)
+// the same land, and a draft has none. `promises` are those of earlier generations.
+pub fn objection(
+  proposed: Settlement,
+  inherited: read Settlement?,
+  promises: [Promise],
+  families: [Family],
+) -> Text? {
+  claim (result is none) == is_acceptable(proposed, inherited, promises)
+
+  // An objection about land comes first.
+  claim if inherited is some(before) and not proposed.may_replace(before) {
+    result == proposed.objection_in_place_of(before)
+  }
 
   before = inherited else return proposed.objection()
-  proposed.objection_in_place_of(before)
+  if proposed.objection_in_place_of(before) is some(about_land) { return about_land }
+  broken =
+    promises.filter(one => before.has_peace(one.family) and not proposed.has_peace(one.family))
+  if broken.is_empty() { return none }
+  given =
+    broken.map(one => "the {families[one.family].surname} family in {year_of(one.generation)}")
+  "You gave your word to {listed(given)}, and this amendment would take their peace."
 }
 
-spec fn is_acceptable(proposed: Settlement, inherited: Settlement?) -> Bool {
-  if inherited is some(before) { proposed.may_replace(before) } else { proposed.meets_the_terms() }
+pub spec fn is_acceptable(
+  proposed: Settlement,
+  inherited: Settlement?,
+  promises: [Promise],
+) -> Bool {
+  before = inherited else return proposed.meets_the_terms()
+  proposed.may_replace(before) and every promise in promises {
+    if before.has_peace(promise.family) { proposed.has_peace(promise.family) }
+  }
 }
 
 // Signs the draft, or hands the treaty on to the next generation. It returns false, and changes
@@ -26,7 +51,12 @@ pub fn hand_on(edit commission: Commission, eras: [Frozen<Era>]) -> Bool {
   spec proposed = settle(was.wording(), eras[now], past)
   spec inherited = settle(was.inherited(now), eras[now], past)
   claim result
-    == if now == 0 { proposed.meets_the_terms() } else { proposed.may_replace(inherited) }
+    == if now == 0 {
+      proposed.meets_the_terms()
+    } else {
+      is_acceptable(proposed, inherited, was.promises_before(now))
+    }
+
   claim if result { commission.comes_next_after(was) } else { identical(commission, was) }
 
   // Whatever the lava does, a signed treaty that's left alone never holds up the game.
@@ -36,6 +66,13 @@ pub fn hand_on(edit commission: Commission, eras: [Frozen<Era>]) -> Bool {
   claim if result and now > 0 {
     (inherited.shares.vesper == 0 or proposed.shares.vesper > 0)
       and (inherited.shares.matin == 0 or proposed.shares.matin > 0)
+  }
+
+  // Nor does one take the peace of a family that any earlier generation gave its word to.
+  claim every g in 0..now {
+    if result and was.promised.get(g) is some(id) and 0 <= id < eras[now].families.size {
+      inherited.lots[id].grievance() is not none or proposed.lots[id].grievance() is none
+    }
   }
 
   // No treaty is signed that takes a republic's port from it.
@@ -53,7 +90,9 @@ pub fn hand_on(edit commission: Commission, eras: [Frozen<Era>]) -> Bool {
     some(settle(commission.inherited(generation), era, earlier))
   }
 
-  if objection(settle(commission.wording(), era, earlier), before) is not none { return false }
+  after = settle(commission.wording(), era, earlier)
+  promises = commission.promises_before(generation)
+  if objection(after, before, promises, era.families) is not none { return false }
   commission.advance()
   true
 }

@@ -1,5 +1,5 @@
 import ./land/island { Island }
-import ./land/samples as isle { east_cape, island_on, pyramid, summit, west_cape }
+import ./land/samples as isle { at, east_cape, island_on, pyramid, summit, west_cape }
 import ./law/clause { Clause }
 import ./law/samples { treaty_of, words }
 
@@ -49,4 +49,61 @@ test "once the lava has broken the terms, time passes unless an amendment makes 
   reword(edit commission, each(words(:due_south), words(:downstream, [isle.brook])))
   expect settle(commission.wording(), eras[1], []).objection() is not none
   expect hand_on(edit commission, eras) and commission.generation() == 2
+}
+
+fn household(surname: Str, x: Int) -> Family {
+  Family { surname, head: "Marta", trade: :baker, house: at(x, 110), work: at(x, 111) }
+}
+
+// The line runs down x = 90, so all these live in Matin but Dunmore, whose house it runs through.
+// In turn, each generation gives its word to one of `promised`, with words that draw the same line.
+fn after_promises(promised: [Int]) -> (Commission, List<Frozen<Era>>) {
+  families = [
+    household("Alder", 95), household("Bellamy", 97), household("Corvo", 120),
+    household("Dunmore", 90),
+  ]
+  eras =
+    List.filled(8, Frozen.of(Era { year: 1783, land: island_on(pyramid()), families, flows: [] }))
+  var commission = Commission(1)
+  reword(edit commission, words(:due_south))
+  expect hand_on(edit commission, eras)
+  for i, family in promised {
+    reword(
+      edit commission,
+      if i % 2 == 0 { words(:downstream, [isle.brook]) } else { words(:due_south) },
+    )
+    commission.give_word(family)
+    expect hand_on(edit commission, eras)
+  }
+
+  (commission, eras)
+}
+
+// The objection to a new closing, which is there just when time won't pass.
+fn objection_to(closing: Clause, promised: [Int]) -> Text? {
+  (before, eras) = after_promises(promised)
+  var commission = copy before
+  reword(edit commission, closing)
+  now = commission.generation()
+  settled = chronicle(commission.wordings, eras)
+  inherited = settle(before.wording(), eras[now], settled[..now])
+  reason = objection(settled[now], inherited, commission.promises_before(now), eras[now].families)
+  expect hand_on(edit commission, eras) == (reason is none)
+  reason
+}
+
+test "an amendment that takes the peace of families who have the word is refused, and names them" {
+  // This puts Alder and Bellamy in Vesper.
+  closing = words(:to_cape, [isle.south_cape])
+  expect objection_to(closing, each([], [2], [3], [99], [-1])) is none
+  expect objection_to(closing, [2, 1])
+    == "You gave your word to the Bellamy family in 1833, and this amendment would take their peace."
+  expect objection_to(closing, [1, 2, 0, 1])
+    == "You gave your word to the Bellamy family in 1808 and the Alder family in 1858, and this amendment would take their peace."
+}
+
+test "an objection about land comes before one about the word" {
+  // This leaves both ports on one side, and so puts Alder's house in dispute.
+  expect objection_to(words(:to_cape, [east_cape]), [0])
+    == "This line doesn’t run between the two ports, so it divides nothing. Vesper would get 0% of the land, and won’t sign for less than 30%."
 }
