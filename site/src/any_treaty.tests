@@ -21,7 +21,7 @@ fn any_clause(part: Part, land: Island, edit rng: random.Rng) -> Clause {
   words(phrase, List.filled_by(phrase.blanks, _ => fitting[rng.below(fitting.size)]))
 }
 
-fn any_treaty(land: Island, edit rng: random.Rng) -> Treaty {
+pub fn any_treaty(land: Island, edit rng: random.Rng) -> Treaty {
   count = rng.between(2, 6)
   treaty_of(List.filled_by(count, i => any_clause(treaty.part_at(i, count), land, edit rng)))
 }

@@ -3,7 +3,7 @@ import ../land/grid { Cell, distance }
 import ../land/island { Island }
 import ../land/landmark { LandmarkId }
 import ./border
-import ./clause { Blank, Clause, Phrase }
+import ./clause { Blank, Clause, Part, Phrase }
 import ./proposal { Proposal }
 import ./treaty { Treaty }
 
@@ -17,6 +17,31 @@ pub fn choices(blank: Blank, land: Island) -> List<LandmarkId> {
   }
 
   land.standing().filter(id => blank.accepts(land.landmarks[id].kind))
+}
+
+// Every way to word one part of a treaty today. Two names give the same line in either order, so
+// they come just once, with the older first.
+pub fn every_clause(part: Part, land: Island) -> List<Clause> {
+  claim every clause: Clause { result.has(clause) == is_sayable(clause, part, land) }
+
+  Phrase.all.filter(phrase => phrase.part == part).flat_map(phrase => every_filling(phrase, land))
+}
+
+pub spec fn is_sayable(clause: Clause, part: Part, land: Island) -> Bool {
+  clause.phrase.part == part
+    and not border.names_a_loss(clause, land)
+    and (clause.names.size < 2 or clause.names[0] < clause.names[1])
+}
+
+fn every_filling(phrase: Phrase, land: Island) -> List<Clause> {
+  ids = choices(phrase.blank, land)
+  match phrase.blanks {
+    0 => [Clause { phrase, names: [] }]
+    1 => ids.map(id => Clause { phrase, names: [id] })
+    else => ids.flat_map(first => {
+      ids.filter(second => first < second).map(second => Clause { phrase, names: [first, second] })
+    })
+  }
 }
 
 // An article put into another phrase. It keeps the names that fit, first from the blanks on show
