@@ -1,13 +1,11 @@
 // Plays games in which the treaty has a gap, and reads back who holds what.
-import test_tabs { BrowserTab, css, open_tab }
+import test_tabs { css, open_tab }
 import ./law/commission { Commission }
-import ./steps { houses, open_game, pass, sign, tally, turn_to }
+import ./steps { houses, open_game, pass, peace, sign, tally, turn_to }
 
 with test_tabs
 
 const reason = "neither republic gives up ground while the treaty has a gap"
-
-fn peace(tab: BrowserTab) -> Text { tab.texts(css(".peace strong")).join("") }
 
 test "a gap that moves with the coast gives none of Matin's houses to Vesper" {
   set_time_limit(3m)

@@ -1,6 +1,6 @@
 // What the page tests do again and again.
 import json
-import test_tabs { BrowserTab, TestColor, css, open_tab }
+import test_tabs { BrowserTab, TestColor, css, open_tab, wait }
 import ./land/grid { Point }
 import ./law/commission { Commission }
 
@@ -23,6 +23,31 @@ pub fn pass(tab: BrowserTab, generations: Int) {
     tab.click("Let 25 years pass")
     tab.click("Skip")
   }
+}
+
+// Opens the clerk's offers for a letter, and waits for them.
+pub fn answer(tab: BrowserTab, surname: Str) {
+  turn_to(tab, "Letters")
+  tab.click(css(".answer[aria-label$=' {surname}']"))
+  wait(100ms)
+}
+
+// A selector for the offers to one family.
+pub fn offers_for(surname: Str) -> Text { ".offers[aria-label*=' {surname} ']" }
+
+// The same for just one, whose article has this numeral.
+pub fn offer_for(surname: Str, numeral: Str) -> Text {
+  "{offers_for(surname)} .offer[aria-label$=' {numeral}']"
+}
+
+pub fn adopt(tab: BrowserTab, surname: Str, numeral: Str) {
+  tab.click(css("{offer_for(surname, numeral)} button"))
+}
+
+pub fn peace(tab: BrowserTab) -> Text { tab.texts(css(".peace strong")).join("") }
+
+pub fn saved(tab: BrowserTab) -> Commission {
+  json.decode<Commission>(tab.stored(:local, "commission") else panic("nothing is saved"))
 }
 
 // Vesper's houses and land, then those in dispute, and then Matin's.

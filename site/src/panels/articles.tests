@@ -1,11 +1,10 @@
-import json
 import random
 import test_tabs { BrowserTab, css, open_tab }
 import ../history { Era }
 import ../law/commission { Commission }
 import ../law/treaty { Treaty, article }
 import ../settlement { Settlement }
-import ../steps { has_line_at, houses, open_game, pass, sign, tally, turn_to }
+import ../steps { has_line_at, houses, open_game, pass, saved, sign, tally, turn_to }
 
 with test_tabs
 
@@ -246,10 +245,6 @@ test "a game that was saved before blanks could be empty still opens" {
   tab.store(:local, "commission", `{"island":639,"wordings":[` + wordings + `],"is_closed":false}`)
   tab.reload()
   expect blanks(tab, 2) == ["the Linnet (lost)"] and houses(tab) == [28, 11, 7]
-}
-
-fn saved(tab: BrowserTab) -> Commission {
-  json.decode<Commission>(tab.stored(:local, "commission") else panic("nothing is saved"))
 }
 
 // The labels of an article's blanks, of which a locked article has none.

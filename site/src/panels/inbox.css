@@ -4,6 +4,8 @@ ul { margin: 0; padding-left: 1.1em; font-size: 0.88rem; line-height: 1.4 }
 .warning-line { display: flex; align-items: center; gap: 6px; font-weight: 600; color: var(--alarm) }
 
 .letter {
+  display: grid;
+  grid-template-columns: 1fr auto;
   margin-bottom: 10px;
   padding: 10px 14px;
   border: 1px solid var(--rule);
@@ -12,8 +14,9 @@ ul { margin: 0; padding-left: 1.1em; font-size: 0.88rem; line-height: 1.4 }
 }
 .letter:nth-of-type(odd) { rotate: -0.3deg }
 .letter:nth-of-type(even) { rotate: 0.25deg }
-.body { font: 1rem/1.35 var(--font-heading) }
+.body { grid-column: 1 / -1; font: 1rem/1.35 var(--font-heading) }
 .answered .body { color: var(--faint-ink) }
 
 footer { display: flex; flex-wrap: wrap; align-items: center; justify-content: space-between; gap: 4px 8px; margin-top: 6px }
 .signature { font: italic 1rem var(--font-heading) }
+.answer { align-self: end; margin: 6px 0 0 8px }

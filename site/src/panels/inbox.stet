@@ -1,10 +1,12 @@
 // The news of the latest eruption, and the letters that it brought.
 import icons { Icon }
+import ../answers
 import ../attention
 import ../law/treaty { article }
 import ../people/letters { Letter }
 import ../post
 import ../session
+import ./offers { Offers }
 import ./register { FamilyLink }
 
 pub view Inbox() {
@@ -59,5 +61,19 @@ view Envelope(letter: Letter, text: Str) {
         <span class="badge danger">{grievance.label()}</span>
       }
     </footer>
+    if answers.can_answer(letter) {
+      <button
+        class="answer small"
+        aria-label="Answer {writer.full_name()}"
+        aria-expanded={answers.is_answering(letter)}
+        on.click={if event.click_count <= 1 { answers.toggle(letter.from) }}
+      >
+        "Answer"
+        <Icon
+          name={if answers.is_answering(letter) { icons.chevron_up } else { icons.chevron_down }}
+        />
+      </button>
+    }
   </article>
+  if answers.is_answering(letter) { <Offers writer={letter.from} surname={writer.surname}/> }
 }

@@ -1,0 +1,78 @@
+// What the clerk offers in answer to a letter.
+import icons { Icon }
+import ../answers
+import ../clerk { Offer }
+import ../law/border
+import ../law/treaty { article }
+import ../notices { listed }
+import ../people/family { FamilyId }
+import ../session
+
+pub view Offers(writer: FamilyId, surname: Str) {
+  live offers = answers.offers_to(writer)
+
+  <section class="offers" aria-label="The clerk’s offers for the {surname} family">
+    <p role="status">
+      if @offers is none { <span class="spinner" aria-hidden="true"></span> }
+      {summary(@offers?.size, surname)}
+    </p>
+    if @offers is some(offers) {
+      for offer in offers key offer.position {
+        <Slip offer={offer} writer={writer} surname={surname}/>
+      }
+    }
+  </section>
+}
+
+fn summary(count: Int?, surname: Str) -> Text {
+  match count {
+    none => "The clerk is searching…"
+    some(0) =>
+      "The clerk has no offer. No amendment that would pass puts the {surname} family at peace."
+    some(n) => "The clerk has {n.with_noun("offer", "offers")} for the {surname} family."
+  }
+}
+
+view Slip(offer: Offer, writer: FamilyId, surname: Str) {
+  live is_adopted = answers.is_adopted(offer, writer)
+
+  <div
+    class="offer"
+    class.adopted={@is_adopted}
+    role="group"
+    aria-label="Offer for {article(offer.position)}"
+    tabindex="0"
+  >
+    <h3>{article(offer.position)}</h3>
+    <p class="sentence">{offer.clause.sentence(session.era.land.landmarks)}</p>
+    <ul>
+      <li>"Puts {offer.put_right.size} right: {surnames(offer.put_right)}."</li>
+      if offer.upset.is_empty() {
+        <li>"Takes nobody’s peace."</li>
+      } else {
+        <li class="danger">"Takes the peace of {surnames(offer.upset)}."</li>
+      }
+      <li>
+        <strong>"{offer.at_peace} of {session.era.families.size}"</strong>" would be at peace."
+      </li>
+      if border.has_gap(offer.legs) {
+        <li class="danger">"A gap would remain in the border."</li>
+      } else {
+        <li>"The border would have no gap."</li>
+      }
+    </ul>
+    if @is_adopted {
+      <p class="given" role="status">
+        <Icon name={icons.star}/>"Adopted. The {surname} family has your word."
+      </p>
+    } else {
+      <button class="small" on.click={answers.adopt(offer, writer)}>
+        "Adopt, and give my word"
+      </button>
+    }
+  </div>
+}
+
+fn surnames(ids: [FamilyId]) -> Text {
+  listed(ids.map(id => session.era.families[id].surname).sorted())
+}

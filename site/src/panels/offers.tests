@@ -1,0 +1,188 @@
+import json
+import test_tabs { BrowserTab, css, open_tab, wait }
+import ../law/commission { Commission }
+import ../steps {
+  adopt, answer, offer_for, offers_for, open_game, pass, peace, saved, sign, tally, turn_to,
+}
+
+with test_tabs
+
+const by_wreck_head = "Article II Thence it runs to a point halfway between Wreck Head and Cape Ember. Puts 5 right: Ashby, Crake, Larkin, Pike and Ulloa. Takes nobody’s peace. 40 of 42 would be at peace. The border would have no gap. Adopt, and give my word"
+
+const to_cape_patience = "Article III Lastly it runs straight to the tip of Cape Patience. Puts 6 right: Ashby, Crake, Larkin, Navarro, Pike and Ulloa. Takes nobody’s peace. 41 of 42 would be at peace. The border would have no gap. Adopt, and give my word"
+
+// Ashby's id.
+const baker = 28
+
+fn open_in_1808() -> BrowserTab {
+  tab = open_tab("/")
+  sign(tab)
+  tab
+}
+
+test "only the eruption's complaints can be answered, and only while the treaty can be amended" {
+  set_time_limit(3m)
+  tab = open_tab("/")
+  turn_to(tab, "Letters")
+  expect tab.count(css(".letter")) == 6 and tab.count(css(".answer")) == 0
+
+  sign(tab)
+  expect tab.count(css(".letter")) == 9 and tab.texts(css(".answer")) == List.filled(7, "Answer")
+  expect tab.count(css(".letter:has(.danger) .answer")) == 7
+
+  // This puts all seven right, and draws protests.
+  turn_to(tab, "Treaty")
+  tab.type("Landmark in Article III", "the Linnet")
+  answer(tab, "Ashby")
+  expect tab.count(css(".letter")) > 9 and tab.count(css(".answered .answer")) == 7
+  expect tab.count(css(".answer")) == 7 and tab.count(css(".offer")) == 2
+
+  pass(tab, 1)
+  expect tab.count(css(".answer")) > 0 and tab.count(css(".offers")) == 0
+  tab.click("1808")
+  expect tab.count(css(".letter")) > 9 and tab.count(css(".answer, .offers")) == 0
+}
+
+test "the baker has two offers, and looking at them changes nothing" {
+  set_time_limit(3m)
+  tab = open_in_1808()
+  (shares, save) = (tally(tab), saved(tab))
+  answer(tab, "Ashby")
+  expect tab.texts(css(".offer")) == [by_wreck_head, to_cape_patience]
+  for numeral in ["II", "III"] {
+    tab.hover(css(offer_for("Ashby", numeral)))
+    expect peace(tab) == "35 of 42" and tally(tab) == shares and saved(tab) == save
+  }
+
+  tab.click("Answer Rosa Ashby")
+  expect tab.count(css(".offers")) == 0
+  tab.double_click("Answer Rosa Ashby")
+  expect tab.count(css(".offer")) == 2
+}
+
+test "the page says that the clerk is searching, and can be used meanwhile" {
+  set_time_limit(3m)
+  tab = open_in_1808()
+  tab.click("Answer Rosa Ashby")
+  expect tab.texts(css(".offers")) == ["The clerk is searching…"]
+
+  turn_to(tab, "Treaty")
+  tab.type("Phrase of Article I", "At a cape")
+  turn_to(tab, "Letters")
+  wait(100ms)
+  expect tab.texts(css(".offer")) == [by_wreck_head, to_cape_patience]
+}
+
+test "a search that time overtakes offers nothing in the next generation" {
+  set_time_limit(3m)
+  tab = open_in_1808()
+  tab.click("Answer Rosa Ashby")
+  pass(tab, 1)
+  wait(100ms)
+  expect tab.count(css(".offers")) == 0
+
+  answer(tab, "Thorne")
+  expect tab.texts(css(".offer .sentence")) == [
+    "The border begins on the shore, halfway between Gull Point and Clinker Point.",
+    "Thence it runs to a point halfway between Gull Point and Clinker Point.",
+  ]
+}
+
+test "an offer replaces an amendment made by hand, and only an offer gives my word" {
+  set_time_limit(3m)
+  tab = open_in_1808()
+  turn_to(tab, "Treaty")
+  tab.type("Phrase of Article I", "At a cape")
+  answer(tab, "Ashby")
+  expect tab.texts(css(".offer")) == [by_wreck_head, to_cape_patience]
+
+  adopt(tab, "Ashby", "III")
+  expect tab.texts(css(".given")) == ["Adopted. The Ashby family has your word."]
+  tab.reload()
+  expect tab.texts(css(".sentence"))[0]
+    == "The border begins on the shore, halfway between Gull Point and Cape Mercy."
+  expect peace(tab) == "41 of 42" and saved(tab).promised.values() == [baker]
+
+  adopted = saved(tab).wording()
+  tab.click("Withdraw the amendment")
+  expect peace(tab) == "35 of 42" and saved(tab).promised.is_empty()
+  tab.type("Phrase of Article III", "Straight to a cape")
+  tab.type("Landmark in Article III", "Cape Patience")
+  expect saved(tab).wording() == adopted and saved(tab).promised.is_empty()
+
+  answer(tab, "Ashby")
+  expect tab.count(css(".given")) == 0
+  adopt(tab, "Ashby", "III")
+  pass(tab, 1)
+  expect saved(tab).promised.get(1) == baker and saved(tab).promised.size == 1
+}
+
+test "adopting the same words for another writer moves my word to that family" {
+  set_time_limit(3m)
+  tab = open_in_1808()
+  for surname in ["Ashby", "Pike"] {
+    answer(tab, surname)
+    adopt(tab, surname, "III")
+    expect tab.texts(css(".given")) == ["Adopted. The {surname} family has your word."]
+    expect peace(tab) == "41 of 42" and saved(tab).promised.size == 1
+  }
+}
+
+test "an offer replaces a half-made choice, and keeps the focus once it's adopted" {
+  set_time_limit(3m)
+  tab = open_in_1808()
+  pass(tab, 1)
+  turn_to(tab, "Treaty")
+  tab.type("Phrase of Article I", "At a stream’s mouth")
+  answer(tab, "Thorne")
+  turn_to(tab, "Treaty")
+  expect tab.count(css(".in-force")) == 1
+
+  turn_to(tab, "Letters")
+  tab.press_in(css("{offer_for("Thorne", "I")} button"), "enter")
+  expect tab.is_focused(css(".offer.adopted"))
+  turn_to(tab, "Treaty")
+  expect tab.count(css(".in-force, .flagged")) == 0
+}
+
+test "the clerk says so when he has no offer" {
+  set_time_limit(3m)
+  tab = open_game(Commission(35))
+  sign(tab)
+  pass(tab, 2)
+  for surname in ["Hale", "Zabala"] { answer(tab, surname) }
+  expect tab.texts(css(offers_for("Hale")))
+    == ["The clerk has no offer. No amendment that would pass puts the Hale family at peace."]
+  expect tab.texts(css(".offer .sentence")) == ["The border begins at the mouth of the Linnet."]
+  expect tab.texts(css("{offer_for("Zabala", "I")} strong")) == ["43 of 46"]
+}
+
+test "a tab that hasn't heard of my word doesn't overwrite it" {
+  set_time_limit(3m)
+  tab = open_in_1808()
+  turn_to(tab, "Treaty")
+  tab.type("Phrase of Article III", "Straight to a cape")
+  tab.type("Landmark in Article III", "Cape Patience")
+  answer(tab, "Pike")
+
+  // The other tab's game differs in nothing but the word.
+  var theirs = saved(tab)
+  theirs.give_word(baker)
+  tab.store(:local, "commission", json.encode(theirs), is_heard: false)
+  if each(true, false) { adopt(tab, "Pike", "III") } else { tab.click("Let 25 years pass") }
+  expect saved(tab) == theirs and tab.count(css(".given")) == 0
+}
+
+test "offers follow another tab's amendment, and are put away when it moves on" {
+  set_time_limit(3m)
+  tab = open_in_1808()
+  other = open_tab("/")
+  for one in [tab, other] { answer(one, "Ashby") }
+  adopt(other, "Ashby", "II")
+  expect tab.texts(css(".adopted h3")) == ["Article II"] and peace(tab) == "40 of 42"
+
+  adopt(tab, "Ashby", "III")
+  expect other.texts(css(".adopted h3")) == ["Article III"]
+  pass(other, 1)
+  expect tab.is_visible("The eruption of 1833") and tab.count(css(".offers")) == 0
+}
