@@ -1,6 +1,7 @@
 // The map, as it appears on the page. It's a stack of canvases, so that a change repaints only the
 // layer that it touches.
 import browser
+import ../answers
 import ../attention
 import ../land/grid { Point }
 import ../land/names
@@ -60,9 +61,20 @@ pub view Chart() {
   }
 
   task paint_marks {
-    restart on session.era, session.wording, attention.highlight, attention.followed, @symbol_size
+    restart on session.era,
+      session.wording,
+      attention.highlight,
+      attention.followed,
+      answers.sketched,
+      @symbol_size
 
-    paint_highlights(await pen_for("marks") else return)
+    pen = await pen_for("marks") else return
+    paint_highlights(pen)
+
+    // The sketch goes on top, since the pointer may be resting on its writer's letter.
+    if answers.sketched is some(offer) {
+      marks.paint_offer(pen, offer, session.era.families, @symbol_size)
+    }
   }
 
   // The register of families does for the keyboard what a click on a house does here.

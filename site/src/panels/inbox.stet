@@ -66,7 +66,7 @@ view Envelope(letter: Letter, text: Str) {
         class="answer small"
         aria-label="Answer {writer.full_name()}"
         aria-expanded={answers.is_answering(letter)}
-        on.click={if event.click_count <= 1 { answers.toggle(letter.from) }}
+        on.click={offers.toggle(letter.from, event)}
       >
         "Answer"
         <Icon

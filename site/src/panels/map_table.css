@@ -13,9 +13,38 @@
   font-size: 0.76rem;
   color: #d9d2bf;
 }
-.key li { display: flex; align-items: center; gap: 5px }
+.key li, .caption li { display: flex; align-items: center; gap: 5px }
 svg { width: 26px; border-radius: 2px; background: #d5ccae; fill: none; stroke: var(--ink) }
 .alarm { stroke: var(--alarm); stroke-width: 1.4 }
+
+.frame { position: relative }
+.caption {
+  position: absolute;
+  inset: 0 0 auto;
+  display: flex;
+  flex-wrap: wrap;
+  justify-content: center;
+  gap: 0 14px;
+  margin: 0;
+  padding: 3px 8px;
+  list-style: none;
+  border-bottom: 2px dotted var(--pencil);
+  background: var(--letter-paper);
+  font-size: 0.82rem;
+  pointer-events: none;
+}
+.caption strong { color: var(--pencil) }
+.caption svg { background: none; stroke: none; stroke-linecap: round }
+.pencil { stroke: var(--pencil); stroke-width: 4.6; stroke-dasharray: 0.1 9 }
+.comfort { fill: var(--comfort) }
+.harm { fill: var(--alarm) }
+.sign { stroke: white; stroke-width: 1.8 }
+
+@media (max-width: 600px) {
+  .caption { gap: 0 6px; padding: 1px 4px; font-size: 0.68rem }
+  .caption li { gap: 2px }
+  .caption svg { width: 20px }
+}
 
 @media (max-width: 860px) {
   .map { container-type: normal; display: block }

@@ -1,6 +1,9 @@
 // The map with all that lies on it or under it: the zoom, a family's card and the key.
 import extra/zoomable { Zoomable }
+import ../answers
 import ../attention
+import ../clerk { Offer }
+import ../law/border
 import ../map/chart { Chart }
 import ../map/symbols
 import ./family_card { FamilyCard }
@@ -8,11 +11,37 @@ import ./family_card { FamilyCard }
 pub view MapTable() {
   <section class="map" aria-label="Map">
     <div class="sheet">
-      <div class="frame"><Zoomable label="The map" most={4.0}><Chart/></Zoomable></div>
+      <div class="frame">
+        <Zoomable label="The map" most={4.0}><Chart/></Zoomable>
+        if answers.sketched is some(offer) { <Caption offer={offer}/> }
+      </div>
       if attention.followed is some(id) { <FamilyCard id={id}/> }
       <Key/>
     </div>
   </section>
+}
+
+// It lies over the map, so that it shows however far that's zoomed.
+view Caption(offer: Offer) {
+  <ul class="caption" aria-label="Key to the proposal">
+    <li>
+      <Sample><path class="pencil" d="M-9 0h19"/></Sample>
+      <strong>
+        "Only a proposal"
+        if border.has_gap(offer.legs) { ", with a gap" }
+      </strong>
+    </li>
+    <li>
+      <Sample><circle class="comfort" r="7"/><path class="sign" d={symbols.tick}/></Sample>
+      "Put right"
+    </li>
+    if not offer.upset.is_empty() {
+      <li>
+        <Sample><circle class="harm" r="7"/><path class="sign" d={symbols.cross}/></Sample>
+        "Loses peace"
+      </li>
+    }
+  </ul>
 }
 
 view Key() {

@@ -11,7 +11,11 @@ import ../session
 pub view Offers(writer: FamilyId, surname: Str) {
   live offers = answers.offers_to(writer)
 
-  <section class="offers" aria-label="The clerk’s offers for the {surname} family">
+  <section
+    id="offers-{writer}"
+    class="offers"
+    aria-label="The clerk’s offers for the {surname} family"
+  >
     <p role="status">
       if @offers is none { <span class="spinner" aria-hidden="true"></span> }
       {summary(@offers?.size, surname)}
@@ -22,6 +26,13 @@ pub view Offers(writer: FamilyId, surname: Str) {
       }
     }
   </section>
+}
+
+// Opens or closes the offers under a letter, which may be at the very foot of the desk.
+pub fn toggle(writer: FamilyId, event: PointerEvent) {
+  if event.click_count > 1 { return }
+  answers.toggle(writer)
+  Window.scroll_into_view("offers-{writer}")
 }
 
 fn summary(count: Int?, surname: Str) -> Text {
@@ -42,6 +53,10 @@ view Slip(offer: Offer, writer: FamilyId, surname: Str) {
     role="group"
     aria-label="Offer for {article(offer.position)}"
     tabindex="0"
+    on.pointermove={answers.point_at((writer, offer.position))}
+    on.pointerleave={answers.point_at(none)}
+    on.focusin={answers.focus_on((writer, offer.position))}
+    on.focusout={answers.focus_on(none)}
   >
     <h3>{article(offer.position)}</h3>
     <p class="sentence">{offer.clause.sentence(session.era.land.landmarks)}</p>

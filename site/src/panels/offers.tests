@@ -1,8 +1,11 @@
 import json
 import test_tabs { BrowserTab, css, open_tab, wait }
+import ../history
+import ../land/grid { center }
 import ../law/commission { Commission }
 import ../steps {
-  adopt, answer, offer_for, offers_for, open_game, pass, peace, saved, sign, tally, turn_to,
+  adopt, answer, color, game_of_promises, has_line_at, offer_for, offers_for, open_game, pass,
+  peace, saved, sign, tally, turn_to,
 }
 
 with test_tabs
@@ -185,4 +188,67 @@ test "offers follow another tab's amendment, and are put away when it moves on" 
   expect other.texts(css(".adopted h3")) == ["Article III"]
   pass(other, 1)
   expect tab.is_visible("The eruption of 1833") and tab.count(css(".offers")) == 0
+}
+
+test "the offers to a letter at the foot of the desk are brought into view" {
+  set_time_limit(3m)
+  tab = open_in_1808()
+  tab.resize(1280, 600)
+  tab.click("Answer Rosa Ashby")
+  status = tab.bounding_box(css(".offers"))
+  expect status.y + status.height < tab.bounding_box(css(".next-step")).y
+}
+
+// Whether one of the sketch's dots is within a cell or two of a point.
+fn is_sketched(tab: BrowserTab, x: F64, y: F64) -> Bool {
+  List
+    .filled_by(49, i => color(tab, "#marks", x + F64(i % 7 - 3) / 2.0, y + F64(i / 7 - 3) / 2.0))
+    .any(paint => paint.b > 190 and paint.r < 60)
+}
+
+// The families whose houses have a green ring in 1858, and those that have a red one.
+fn marked(tab: BrowserTab) -> (List<Text>, List<Text>) {
+  var green = List<Text>(), red = List<Text>()
+  for one in history.unfold(639)[3].families {
+    rim = color(tab, "#marks", center(one.house).x + 2.2, center(one.house).y)
+    if rim.a == 255 and rim.g > 2 * rim.r and rim.g > rim.b { green.push(one.surname) }
+    if rim.a == 255 and rim.r > 2 * rim.g { red.push(one.surname) }
+  }
+
+  (green, red)
+}
+
+test "pointing at an offer or tabbing to it sketches its line, and marks its families" {
+  set_time_limit(3m)
+  tab = open_game(game_of_promises(1858))
+  answer(tab, "Prado")
+  expect not is_sketched(tab, 89.0, 90.0) and tab.count(css(".caption")) == 0
+
+  if each(true, false) { tab.hover(css(offer_for("Prado", "II"))) } else { tab.press("tab") }
+  expect tab.texts(css(".caption li")) == ["Only a proposal", "Put right", "Loses peace"]
+  expect is_sketched(tab, 89.0, 90.0) and marked(tab) == (["Prado"], ["Navarro", "Zabala"])
+
+  // The border still goes straight from the summit to Cape Patience.
+  expect has_line_at(tab, 96.0, 86.0) and not is_sketched(tab, 96.0, 86.0)
+  expect peace(tab) == "45 of 46"
+
+  // The focus takes over from a pointer that's resting.
+  tab.focus(css(offer_for("Prado", "III")))
+  expect marked(tab).1 == ["Pike", "Larkin", "Navarro", "Zabala"]
+
+  turn_to(tab, "Treaty")
+  expect marked(tab) == ([], []) and tab.count(css(".caption")) == 0
+}
+
+test "a sketch has no line across a gap, and goes when its offer is adopted" {
+  set_time_limit(3m)
+  tab = open_game(game_of_promises(1883))
+  answer(tab, "Quill")
+  tab.hover(css(offer_for("Quill", "II")))
+  expect tab.texts(css(".caption strong")) == ["Only a proposal, with a gap"]
+  expect is_sketched(tab, 103.0, 107.0)
+  expect List.filled_by(6, i => 80.0 + 3.0 * F64(i)).all(x => not is_sketched(tab, x, 60.0))
+
+  adopt(tab, "Quill", "II")
+  expect not is_sketched(tab, 103.0, 107.0) and tab.count(css(".caption")) == 0
 }
