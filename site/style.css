@@ -3,7 +3,7 @@
 @palette { color: #9c2f1f; gray: warm }
 
 /* The page is papers on a dark desk, whatever the device's theme. The two countries' colors are
-   also in map/countries.stet, and those of the clerk's sketch are in map/marks.stet. */
+   also in map/countries.stet, the clerk's sketch's in map/marks.stet, and gold in map/places.stet. */
 :root {
   --font-heading: "Iowan Old Style", "Palatino Linotype", Palatino, Georgia, "Liberation Serif", serif;
   --radius: 5px;
@@ -16,6 +16,7 @@
   --alarm: #b3261e;
   --pencil: #0b57d0;
   --comfort: #14753a;
+  --gold: #ffd91a;
   --hatching: repeating-linear-gradient(135deg, var(--alarm) 0 1.5px, #fff 1.5px 5px);
 }
 

@@ -5,6 +5,7 @@ import ./history
 import ./law/commission as commissions { Commission, IslandNumber, generations }
 import ./law/sitting as sittings { HalfMade, Move, Sitting }
 import ./law/treaty { Treaty }
+import ./people/family { FamilyId }
 import ./settlement { Settlement }
 import ./terms
 
@@ -50,8 +51,10 @@ live inherited_wording = @commission.wordings[max(@generation - 1, 0)]
 
 pub live inherited = if @amended is none { @settled } else { settle(@inherited_wording) }
 
-// Who had the commissioner's word when the generation on show began.
+// Who had the commissioner's word when the generation on show began, and who has it with that
+// generation's own.
 pub live inherited_promises = @commission.promises_before(@generation)
+pub live promises = @commission.promises_before(@generation + 1)
 
 pub live former = if @generation == 0 { none } else { some(@past[@generation - 1]) }
 
@@ -94,6 +97,12 @@ fn era_on_show() -> Frozen<history.Era> {
   share = @poured else return @eras[@generation]
   flow = @eras[@generation].flows.last() else return @eras[@generation]
   Frozen.of(@eras[@generation - 1].erupting(flow, share))
+}
+
+// The year in which a family was first given the commissioner's word, if it had been by the one on
+// show.
+pub fn year_promised(id: FamilyId) -> Int? {
+  history.year_of((try @promises.first_where(one => one.family == id)).generation)
 }
 
 pub fn can_change(position: Int) -> Bool { @is_open and @commission.can_change(position) }

@@ -52,11 +52,11 @@ pub view Chart() {
   }
 
   task paint_politics {
-    restart on session.era, session.settled, session.former_legs, @symbol_size
+    restart on session.era, session.settled, session.former_legs, session.promises, @symbol_size
 
     pen = await pen_for("politics") else return
     countries.paint(pen, session.settled, session.former_legs, session.era.land)
-    lettering.paint(pen, session.era, session.settled, @symbol_size)
+    lettering.paint(pen, session.era, session.settled, session.promises, @symbol_size)
     places.paint(pen, session.era, session.settled.lots, @symbol_size)
   }
 
@@ -66,6 +66,7 @@ pub view Chart() {
       attention.highlight,
       attention.followed,
       answers.sketched,
+      session.promises,
       @symbol_size
 
     pen = await pen_for("marks") else return
@@ -75,6 +76,9 @@ pub view Chart() {
     if answers.sketched is some(offer) {
       marks.paint_offer(pen, offer, session.era.families, @symbol_size)
     }
+
+    // The stars are on this layer so that a ring round a house doesn't hide them.
+    places.paint_stars(pen, session.era, session.promises, @symbol_size)
   }
 
   // The register of families does for the keyboard what a click on a house does here.

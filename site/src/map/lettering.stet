@@ -4,6 +4,7 @@ import ../history { Era }
 import ../land/grid { Cell, Point, heading, middle }
 import ../land/island { Island }
 import ../land/landmark { Landmark }
+import ../law/commission { Promise }
 import ../law/route
 import ../law/territory { Republic }
 import ../settlement { Settlement }
@@ -29,10 +30,10 @@ data Label { name: Name, spot: Spot, width: F64, height: F64 }
 // A name keeps clear of the `obstacles`, and covers as few of the points in `taken` as it can.
 type Scribe { size: F64, obstacles: List<Disc>, taken: List<Point> }
 
-pub fn paint(pen: Pen, era: Era, settled: Settlement, size: F64) {
+pub fn paint(pen: Pen, era: Era, settled: Settlement, promises: [Promise], size: F64) {
   pen.text_align = :center
   pen.text_baseline = :middle
-  labels = lay_out(era, settled, size, name => {
+  labels = lay_out(era, settled, promises, size, name => {
     pen.font = name.style.font(size)
     pen.measure_text(name.text).width
   })
@@ -41,7 +42,13 @@ pub fn paint(pen: Pen, era: Era, settled: Settlement, size: F64) {
   for label in labels { label.paint(pen, size) }
 }
 
-fn lay_out(era: Era, settled: Settlement, size: F64, measure: fn(Name) -> F64) -> List<Label> {
+fn lay_out(
+  era: Era,
+  settled: Settlement,
+  promises: [Promise],
+  size: F64,
+  measure: fn(Name) -> F64,
+) -> List<Label> {
   land = era.land
   cells = era.families.map(one => one.house)
     + land.landmarks.map(mark => mark.site)
@@ -49,7 +56,7 @@ fn lay_out(era: Era, settled: Settlement, size: F64, measure: fn(Name) -> F64) -
     + settled.legs.flat_map(leg => route.cells_under(leg.way()))
   var scribe = Scribe {
     size,
-    obstacles: places.covered(era, settled.lots, size),
+    obstacles: places.covered(era, settled.lots, promises, size),
     taken: cells.map(cell => place_cell(cell)),
   }
 

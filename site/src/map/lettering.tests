@@ -2,9 +2,18 @@ import ../history
 import ../law/commission { Commission, IslandNumber }
 import ../settlement
 
+// Every eighth family has a star.
+const promises = List.filled_by(5, i => Promise { family: 8 * i, generation: 1 })
+
 // Only a browser can measure text, so this takes each letter to be half as wide as it's tall.
 fn labels_for(era: Era, settled: Settlement, size: F64) -> List<Label> {
-  lay_out(era, settled, size, name => 0.5 * name.style.points * size * F64(name.text.char_count()))
+  lay_out(
+    era,
+    settled,
+    promises,
+    size,
+    name => 0.5 * name.style.points * size * F64(name.text.char_count()),
+  )
 }
 
 // Points all over a name, a unit or two apart.
@@ -29,6 +38,10 @@ fn expect_clear_names(number: IslandNumber, size: F64) {
       reach = size * if settled.lots[id].grievance() is none { 7.0 } else { 10.3 }
       for label in labels.filter(near => near.spot.at.distance_to(house) < near.width + 30.0) {
         expect ink(label).all(point => point.distance_to(house) > reach)
+        if promises.any(promise => promise.family == id) {
+          star = house + Point { x: 6.5, y: -8.5 } * size
+          expect ink(label).all(point => point.distance_to(star) > 6.5 * size)
+        }
       }
     }
   }

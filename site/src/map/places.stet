@@ -3,6 +3,7 @@ import browser
 import ../history { Era }
 import ../land/grid { Point }
 import ../land/landmark { Landmark }
+import ../law/commission { Promise }
 import ../law/territory { Republic, Standing }
 import ../people/census { Lot }
 import ../people/family { Family }
@@ -14,18 +15,29 @@ import ./terrain
 // A family that has a grievance is ringed.
 const ring_radius = 9.5
 
+// One that has the commissioner's word has a star over its roof.
+const star_offset = Point { x: 6.5, y: -8.5 }
+const gold = "#ffd91a"
+
 pub data Disc { at: Point, radius: F64 }
 
 // The parts of the sheet that the houses and the other symbols cover.
-pub fn covered(era: Era, lots: [Lot], size: F64) -> List<Disc> {
+pub fn covered(era: Era, lots: [Lot], promises: [Promise], size: F64) -> List<Disc> {
   sites = era.land.landmarks.map(mark => mark.site) + [era.land.ports.west, era.land.ports.east]
   var discs = sites.map(site => Disc { at: place_cell(site), radius: 7.0 * size })
   for id, one in era.families {
     radius = if lots[id].grievance() is none { 7.5 } else { ring_radius + 1.0 }
     discs.push(Disc { at: place_cell(one.house), radius: radius * size })
+    if lots[id].grievance() == :parted {
+      discs.push(Disc { at: place_cell(one.work), radius: 4.0 })
+    }
   }
 
-  discs
+  discs + stars(era, promises, size).map(at => Disc { at, radius: 7.0 * size })
+}
+
+fn stars(era: Era, promises: [Promise], size: F64) -> List<Point> {
+  promises.filter_map(one => place_cell((try era.families.get(one.family)).house) + star_offset * size)
 }
 
 pub fn paint(pen: Pen, era: Era, lots: [Lot], size: F64) {
@@ -38,6 +50,10 @@ pub fn paint(pen: Pen, era: Era, lots: [Lot], size: F64) {
   }
 
   for id, one in era.families { paint_house(pen, one, lots[id], size) }
+}
+
+pub fn paint_stars(pen: Pen, era: Era, promises: [Promise], size: F64) {
+  for at in stars(era, promises, size) { stamp(pen, symbols.star, at, gold, size: size) }
 }
 
 fn paint_landmark(pen: Pen, mark: Landmark, size: F64) {

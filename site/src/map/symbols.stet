@@ -7,6 +7,7 @@ import ./sheet { Pen }
 pub const house = "M-4.5 4.5v-5l4.5-4.5 4.5 4.5v5z"
 pub const port = "M-11 5v-7l3-3 3 3v-5h2v-2l3-4 3 4v2h2v5l3-3 3 3v7z"
 pub const ruin = "M-4-4l8 8m0-8l-8 8"
+pub const star = "M0-6l1.7 3.7 4 .4-3 2.8.8 4-3.5-2-3.5 2 .8-4-3-2.8 4-.4z"
 pub const tick = "M-3.5 0l2.5 3 4.5-6"
 pub const cross = "M-3-3l6 6m0-6l-6 6"
 

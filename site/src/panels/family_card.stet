@@ -7,6 +7,7 @@ import ../people/family { FamilyId }
 import ../people/letters { country }
 import ../people/story
 import ../session
+import ./register { Star }
 
 pub view FamilyCard(id: FamilyId) {
   live chapters = story.of(id, session.lots_so_far)
@@ -31,6 +32,9 @@ pub view FamilyCard(id: FamilyId) {
       </button>
     </header>
     <p class.danger={lot.grievance() is not none}>{story.situation(one, lot)}</p>
+    if session.year_promised(id) is some(year) {
+      <p class="promised"><Star/>"Has your word, since {year}."</p>
+    }
     <ol>
       for chapter in @chapters key chapter.generation {
         <li>

@@ -1,5 +1,5 @@
 import test_tabs { css, open_tab }
-import ../steps { pass, sign, turn_to }
+import ../steps { adopt, answer, game_of_promises, open_game, pass, sign, turn_to }
 
 with test_tabs
 
@@ -54,4 +54,21 @@ test "in no year do neighboring letters have the same text" {
     expect bodies.size > 1
     for i in 1..bodies.size { expect bodies[i] != bodies[i - 1] }
   }
+}
+
+test "a letter that recalls my word leads, and giving my word rewords none of the eruption's" {
+  set_time_limit(3m)
+  tab = open_game(game_of_promises(1883))
+  turn_to(tab, "Letters")
+  letters = tab.texts(css(".letter .body"))
+  expect tab.texts(css(".signature"))[0].contains("Thorne")
+  expect letters[0].starts_with("Commissioner, In 1833 you gave my family your word")
+  expect letters.count(text => text.contains("your word")) == 1
+
+  answer(tab, "Quill")
+  adopt(tab, "Quill", "I")
+
+  // A protest at the amendment goes above them, as ever.
+  expect tab.texts(css(".letter .body"))[0].contains("your amendment does")
+  expect tab.texts(css(".letter .body"))[1..] == letters
 }

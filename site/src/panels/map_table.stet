@@ -63,6 +63,7 @@ view Key() {
       <Sample><circle class="alarm" r="7.5"/><path d={symbols.house} fill="#7d4bb0"/></Sample>
       "Family with a grievance"
     </li>
+    <li><Sample><path class="gold" d={symbols.star}/></Sample>"Has your word"</li>
     <li><Sample><path class="alarm" d={symbols.ruin}/></Sample>"Lost landmark"</li>
   </ul>
 }

@@ -1,5 +1,4 @@
 // What the clerk offers in answer to a letter.
-import icons { Icon }
 import ../answers
 import ../clerk { Offer }
 import ../law/border
@@ -7,6 +6,7 @@ import ../law/treaty { article }
 import ../notices { listed }
 import ../people/family { FamilyId }
 import ../session
+import ./register { Star }
 
 pub view Offers(writer: FamilyId, surname: Str) {
   live offers = answers.offers_to(writer)
@@ -78,7 +78,7 @@ view Slip(offer: Offer, writer: FamilyId, surname: Str) {
     </ul>
     if @is_adopted {
       <p class="given" role="status">
-        <Icon name={icons.star}/>"Adopted. The {surname} family has your word."
+        <Star/>"Adopted. The {surname} family has your word."
       </p>
     } else {
       <button class="small" on.click={answers.adopt(offer, writer)}>

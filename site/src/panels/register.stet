@@ -2,6 +2,8 @@
 import fields
 import extra/data_table
 import ../attention
+import ../history
+import ../map/symbols
 import ../people/family { FamilyId }
 import ../people/letters { country }
 import ../people/story
@@ -36,12 +38,16 @@ pub view Register() {
   )
 
   <DisputedHouses/>
+  if not session.promises.is_empty() { <Promises/> }
   <h2>"All {@entries.size} families"</h2>
   <data_table.Table table={@table} label="Families" cards={false}>
     view cell(entry, field) {
       lot = session.settled.lots.get(entry.id) else return
       match field {
-        "family" => <FamilyLink id={entry.id}>{entry.family}</FamilyLink>
+        "family" => {
+          if session.year_promised(entry.id) is not none { <Star label="Has your word"/> }
+          <FamilyLink id={entry.id}>{entry.family}</FamilyLink>
+        }
         "country" => <span class="flag {story.flag_class(lot.house)}">{entry.country}</span>
         else => <span class.danger={lot.grievance() is not none}>{entry.state}</span>
       }
@@ -61,6 +67,33 @@ view DisputedHouses() {
       <li><FamilyLink id={id}>{one.surname}</FamilyLink>": {dispute.reason}."</li>
     }
   </ul>
+}
+
+view Promises() {
+  <h2><Star/>"Families who have your word"</h2>
+  <ul class="promises">
+    for promise in session.promises {
+      one = session.era.families.get(promise.family) else continue
+      <li>
+        <FamilyLink id={promise.family}>{one.surname}</FamilyLink>
+        ", since {history.year_of(promise.generation)}."
+      </li>
+    }
+  </ul>
+}
+
+// The map's mark for a family that has the commissioner's word. It needs no label beside words that
+// say so.
+pub view Star(label: Str? = none) {
+  <svg
+    class="star"
+    viewBox="-7 -7.5 14 14"
+    role="img"
+    aria-label={label}
+    aria-hidden={label is none}
+  >
+    <path d={symbols.star}/>
+  </svg>
 }
 
 // A name that points out its house on the map, and opens its family's story.

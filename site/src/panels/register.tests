@@ -1,7 +1,9 @@
 import test_tabs { BrowserTab, TestColor, css, open_tab }
 import ../history
 import ../land/grid { Cell, center }
-import ../steps { color, pass, pixel, sign, tally, turn_to }
+import ../steps {
+  adopt, answer, color, game_of_promises, open_game, pass, pixel, sign, tally, turn_to,
+}
 
 with test_tabs
 
@@ -105,4 +107,55 @@ test "the keyboard can pick out an article's stretch of the line in an earlier y
   tab.focus(css("[role=tabpanel]"))
   for _ in 0..2 { tab.press("tab") }
   expect color(tab, "#marks", 88.0, 55.0).a > 0 and color(tab, "#marks", 96.0, 98.0).a == 0
+}
+
+// The families that have a gold star over their houses in a generation.
+fn starred(tab: BrowserTab, generation: Int) -> List<Text> {
+  history.unfold(639)[generation].families
+    .filter(one => {
+      paint = color(tab, "#marks", center(one.house).x + 1.3, center(one.house).y - 1.7)
+      paint == TestColor { r: 255, g: 217, b: 26, a: 255 }
+    })
+    .map(one => one.surname)
+    .sorted()
+}
+
+fn expect_marked(tab: BrowserTab, generation: Int, promises: [(Str, Int)]) {
+  surnames = promises.map(((surname, _)) => "{surname}").sorted()
+  turn_to(tab, "Families")
+  expect starred(tab, generation) == surnames
+  expect tab.texts(css("tr:has(.star) .family-link")).map(row => "{row.cut(',').0}") == surnames
+  expect tab.texts(css(".promises li"))
+    == promises.map(((surname, year)) => "{surname}, since {year}.")
+}
+
+test "the map, the register and the card mark who had my word by the year on show" {
+  set_time_limit(3m)
+  tab = open_game(game_of_promises(1883))
+  tab.resize(1280, 2800)
+  expect tab.texts(css(".key li")).has("Has your word")
+  expect_marked(tab, 4, [("Ashby", 1808), ("Thorne", 1833), ("Prado", 1858)])
+  tab.click(css(".promises button", text: "Prado"))
+  expect tab.texts(css(".family-card .promised")) == ["Has your word, since 1858."]
+
+  tab.click("1833")
+  expect_marked(tab, 2, [("Ashby", 1808), ("Thorne", 1833)])
+  expect tab.count(css(".family-card")) == 1 and tab.count(css(".promised")) == 0
+  tab.click("1783")
+  expect_marked(tab, 0, [])
+}
+
+test "the marks follow my word as it's given and taken back, even if the line doesn't move" {
+  set_time_limit(3m)
+  tab = open_game(game_of_promises(1808))
+  tab.resize(1280, 2800)
+  for surname in ["Ashby", "Pike"] {
+    answer(tab, surname)
+    adopt(tab, surname, "III")
+    expect_marked(tab, 1, [(surname, 1808)])
+  }
+
+  turn_to(tab, "Treaty")
+  tab.type("Landmark in Article III", "Cape Ember")
+  expect_marked(tab, 1, [])
 }

@@ -1,4 +1,6 @@
 // The commissioner's post. Every fact in a letter comes from its writer's lot.
+import ../history { year_of }
+import ../law/commission { Promise }
 import ../law/territory { Standing }
 import ./census { Grievance, Lot }
 import ./family { Family, FamilyId }
@@ -7,19 +9,34 @@ import ./voices
 // Why a letter is written now. The post is sorted in this order.
 pub type Occasion = amendment | draft | eruption | rebuilding | arrival | old_trouble | relief
 
-pub data Letter { from: FamilyId, occasion: Occasion, grievance: Grievance? }
+// A complaint `recalls` the word that its writer's family was given.
+pub data Letter {
+  from: FamilyId,
+  occasion: Occasion,
+  grievance: Grievance?,
+  recalls: Promise? = none,
+}
 
 // Everyone who has a grievance writes. So do newcomers, and those whose trouble the lava has ended.
-// `parents` and `parents_lots` are the generation before.
+// `parents` and `parents_lots` are the generation before, and `promises` those given by its end.
 pub fn after_eruption(
   families: [Family],
   lots: [Lot],
   parents: [Family],
   parents_lots: [Lot],
+  promises: [Promise],
 ) -> List<Letter> {
   claim every letter in result { is_truthful(letter, lots) }
   claim every id in 0..lots.size {
     lots[id].grievance() is none or any letter in result { letter.from == id }
+  }
+
+  // The complaints of those who have the commissioner's word recall it, and lead the rest.
+  claim every letter in result { is_mindful(letter, promises) }
+  claim every later in 0..result.size {
+    every earlier in 0..later {
+      result[later].recalls is none or result[earlier].recalls is not none
+    }
   }
 
   var post = List<Letter>()
@@ -38,17 +55,27 @@ pub fn after_eruption(
       :eruption
     }
 
-    post.push(Letter { from: id, occasion, grievance })
+    recalls = if grievance is none { none } else { promises.first_where(one => one.family == id) }
+    post.push(Letter { from: id, occasion, grievance, recalls })
   }
 
   post.sorted_by(letter => {
-    (letter.grievance is none, Int(letter.occasion), Int(families[letter.from].trade))
+    trade = families[letter.from].trade
+    (letter.recalls is none, letter.grievance is none, Int(letter.occasion), Int(trade))
   })
 }
 
 // A letter has its writer's grievance, if there is one, and no other.
 spec fn is_truthful(letter: Letter, lots: [Lot]) -> Bool {
   0 <= letter.from < lots.size and letter.grievance == lots[letter.from].grievance()
+}
+
+spec fn is_mindful(letter: Letter, promises: [Promise]) -> Bool {
+  match letter.recalls {
+    some(promise) =>
+      letter.grievance is not none and promises.has(promise) and promise.family == letter.from
+    none => letter.grievance is none or every promise in promises { promise.family != letter.from }
+  }
 }
 
 // Being uprooted passes by itself, as the children grow up in the new country.
@@ -96,11 +123,16 @@ pub fn texts(post: [Letter], families: [Family], lots: [Lot], generation: Int) -
     is_taken = letter.remark(writer, generation, false) == previous
     previous = letter.remark(writer, generation, is_taken)
     written.push(
-      "{letter.opening(generation)} {letter.facts(writer, lots[letter.from])} {previous}"
+      "{letter.reminder()}{letter.opening(generation)} {letter.facts(writer, lots[letter.from])} {previous}"
     )
   }
 
   written
+}
+
+fn Letter.reminder(self) -> Text {
+  promise = @recalls else return ""
+  "In {year_of(promise.generation)} you gave my family your word, and we have not forgotten it. "
 }
 
 fn Letter.facts(self, writer: Family, lot: Lot) -> Text {

@@ -17,13 +17,24 @@ test "the post has the aggrieved first, then newcomers and the relieved, and nob
   before = [content, content, parted, parted, uprooted, content, Lot { ..content, loyalty: :matin }]
   now = [content, parted, parted, content, content, uprooted, uprooted, content]
   families = List.filled_by(8, id => baker(house: if id == 5 { 77 } else { 0 }))
-  expect senders(after_eruption(families, now, List.filled(7, baker()), before))
+  expect senders(after_eruption(families, now, List.filled(7, baker()), before, []))
     == ["1 eruption", "6 eruption", "5 rebuilding", "2 old_trouble", "7 arrival", "3 relief"]
+}
+
+test "a complaint from a family that has the word leads the post, and recalls the year" {
+  (before, now) = ([content, parted, parted, content], [parted, content, parted, content])
+  promises = List.filled_by(3, i => Promise { family: i + 1, generation: i + 1 })
+  families = List.filled(4, baker())
+  post = after_eruption(families, now, families, before, promises)
+  expect senders(post) == ["2 old_trouble", "0 eruption", "1 relief"]
+  expect texts(post, families, now, 4).map(text => text.contains("your word"))
+    == [true, false, false]
+  expect texts(post, families, now, 4)[0].starts_with("In 1833 you gave my family your word")
 }
 
 test "every family with a grievance writes once about it" (pairs: List<(Lot, Lot)>) {
   (families, lots) = (List.filled(pairs.size, baker()), pairs.map(pair => pair.1))
-  post = after_eruption(families, lots, families, pairs.map(pair => pair.0))
+  post = after_eruption(families, lots, families, pairs.map(pair => pair.0), [])
   for id, lot in lots {
     complaints = post.filter(letter => letter.from == id).filter_map(letter => letter.grievance)
     expect complaints.first() == lot.grievance() and complaints.size <= 1
