@@ -28,7 +28,7 @@
 .flag::before { content: ""; display: inline-block; width: 0.7em; height: 0.7em; margin-right: 0.4em; background: var(--flag) }
 
 dialog { background: var(--paper) }
-dialog h2 { font: bold 1.3rem var(--font-heading) }
+dialog h2 { font: bold 1.3rem var(--font-heading); outline: none }
 
 body { background: var(--desk) }
 :where(h1, h2, h3, p) { margin: 0 }

@@ -10,11 +10,33 @@ pub fn percent_at_peace(lots: [List<Lot>]) -> Int {
   100 * lots.sum(all => at_peace(all)) / max(lots.sum(all => all.size), 1)
 }
 
-pub table honor(percent: Int) -> Str {
-  94..=100 => "There is a statue of you in both ports."
-  88..=93  => "A street is named after you. It runs through both countries."
-  78..=87  => "You are given a pension, half in each currency."
-  else     => "You are burned in effigy each spring, and it brings the two peoples together."
+pub const statue_percent = 94
+pub const statue_families = 5
+
+pub table Honor | sentence: Str {
+  statue        | "There is a statue of you in both ports."
+  street        | "A street is named after you. It runs through both countries."
+  pension       | "You are given a pension, half in each currency."
+  effigy        | "You are burned in effigy each spring, and it brings the two peoples together."
+}
+
+// `kept` is how many of the families that have the commissioner's word end at peace.
+pub fn honor(percent: Int, kept: Int) -> Honor {
+  claim (result == :statue) == (percent >= 94 and kept >= 5)
+  claim (result is :statue | :street) == (percent >= 88)
+  claim (result == :effigy) == (percent < 78)
+
+  if percent >= statue_percent and kept >= statue_families { return :statue }
+  if percent >= 88 { :street } else if percent >= 78 { :pension } else { :effigy }
+}
+
+// Why a score that's high enough for the statue didn't earn it.
+pub fn why_no_statue(percent: Int, kept: Int) -> Text? {
+  claim (result is not none) == (percent >= 94 and honor(percent, kept) != :statue)
+
+  if percent < statue_percent or kept >= statue_families { return none }
+  had = if kept == 0 { "none" } else { "only {kept}" }
+  "That is peace enough for a statue. But a statue also needs {statue_families} families who have your word to end at peace, and you have {had}."
 }
 
 // The family whose country changed most often, or none if nobody's did.

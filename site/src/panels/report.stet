@@ -4,10 +4,11 @@ import ../law/treaty { article }
 import ../session
 import ../settlement
 import ../verdict
-import ./register { FamilyLink }
+import ./register { FamilyLink, Star }
 
 pub view Report() {
   live percent = verdict.percent_at_peace(session.lots_so_far)
+  live kept = session.promises.count(one => session.settled.has_peace(one.family))
   live is_amended =
     session.commission.wordings.any(words => words != session.commission.wordings[0])
   live unamended = settlement.chronicle(
@@ -16,7 +17,7 @@ pub view Report() {
   ).map(settled => settled.lots)
 
   <section class="report">
-    <h2>{verdict.honor(@percent)}</h2>
+    <h2>{verdict.honor(@percent, @kept).sentence}</h2>
     <p class="score">
       "Over eight generations, " <strong>"{@percent}%"</strong> " of families were at peace."
       if @is_amended {
@@ -24,6 +25,8 @@ pub view Report() {
         <strong>"{verdict.percent_at_peace(@unamended)}%"</strong> "."
       }
     </p>
+    if verdict.why_no_statue(@percent, @kept) is some(reason) { <p class="no-statue">{reason}</p> }
+    <Promises/>
     if verdict.most_traveled(session.lots_so_far) is some((id, changes)) {
       <p class="traveled">
         "The " <FamilyLink id={id}>"{session.era.families[id].surname} family"</FamilyLink>
@@ -41,6 +44,28 @@ pub view Report() {
     </ol>
     <p class="muted">"The thin lines on the map are the borders of earlier generations."</p>
   </section>
+}
+
+view Promises() {
+  if session.promises.is_empty() {
+    <p>"You gave no family your word."</p>
+  } else {
+    <h3><Star/>"Families who have your word"</h3>
+    <ul class="promises">
+      for promise in session.promises {
+        one = session.era.families.get(promise.family) else continue
+        <li>
+          <strong>"{history.year_of(promise.generation)} "</strong>
+          <div><FamilyLink id={promise.family}>{one.surname}</FamilyLink></div>
+          if session.settled.has_peace(promise.family) {
+            <div>"At peace in {session.era.year}"</div>
+          } else {
+            <div class="danger">"Not at peace in {session.era.year}"</div>
+          }
+        </li>
+      }
+    </ul>
+  }
 }
 
 fn how_often(times: Int) -> Text {

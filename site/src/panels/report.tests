@@ -1,5 +1,6 @@
+import json
 import test_tabs { css, open_tab }
-import ../steps { pass, sign, turn_to }
+import ../steps { game_of_promises, open_game, pass, sign, turn_to }
 
 with test_tabs
 
@@ -45,4 +46,50 @@ test "a treaty that was never amended isn't compared with itself" {
   pass(tab, 6)
   tab.click("Write your report")
   expect tab.texts(css(".score")) == ["Over eight generations, 76% of families were at peace."]
+}
+
+const street = "A street is named after you. It runs through both countries."
+
+test "the statue needs five families who have my word, and the report says when that's all it lacks" {
+  set_time_limit(3m)
+  tab = open_game(game_of_promises(1983, by_hand: [1808]))
+  turn_to(tab, "Report")
+  expect tab.is_visible("There is a statue of you in both ports.")
+    and tab.count(css(".no-statue")) == 0
+
+  tab.store(:local, "commission", json.encode(game_of_promises(1983, by_hand: [1808, 1958])))
+  expect tab.is_visible(street) and tab.texts(css(".score strong")) == ["94%", "76%"]
+  expect tab.texts(css(".no-statue")) == [
+    "That is peace enough for a statue. But a statue also needs 5 families who have your word to end at peace, and you have only 4.",
+  ]
+}
+
+test "the same amendments, made by hand or read from an older save, earn the street" {
+  set_time_limit(3m)
+  by_hand = game_of_promises(1983, by_hand: [1808, 1833, 1858, 1883, 1933, 1958])
+  tab = open_game(by_hand)
+  if each(true, false) {
+    older = `{"island":639,"wordings":` + json.encode(by_hand.wordings) + `,"is_closed":true}`
+    tab.store(:local, "commission", older)
+    tab.reload()
+  }
+
+  turn_to(tab, "Report")
+  expect tab.is_visible(street) and tab.texts(css(".score strong"))[0] == "94%"
+  expect tab.has_text(css(".no-statue"), "and you have none.")
+  expect tab.is_visible("You gave no family your word.")
+}
+
+test "the report says who has my word and ends without peace" {
+  set_time_limit(3m)
+  var commission = game_of_promises(1883)
+  for _ in 0..4 { commission.advance() }
+  tab = open_game(commission)
+  turn_to(tab, "Report")
+  expect tab.texts(css(".promises li")) == [
+    "1808 Ashby At peace in 1958",
+    "1833 Thorne Not at peace in 1958",
+    "1858 Prado At peace in 1958",
+  ]
+  expect tab.count(css(".no-statue")) == 0
 }
