@@ -3,7 +3,7 @@
 @palette { color: #9c2f1f; gray: warm }
 
 /* The page is papers on a dark desk, whatever the device's theme. The two countries' colors are
-   also in map/countries.stet, the clerk's sketch's in map/marks.stet, and gold in map/places.stet. */
+   also in map/countries.stet, the sketch's in map/marks.stet, and the star's in map/places.stet. */
 :root {
   --font-heading: "Iowan Old Style", "Palatino Linotype", Palatino, Georgia, "Liberation Serif", serif;
   --radius: 5px;

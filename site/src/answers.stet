@@ -60,9 +60,7 @@ pub fn offers_to(writer: FamilyId) -> List<Offer>? {
   if latest.brief == @brief { clerk.offers(latest.found, writer) } else { none }
 }
 
-pub fn adopt(offer: Offer, writer: FamilyId) {
-  session.make(:adopt(offer.position, offer.clause, writer))
-}
+pub fn adopt(offer: Offer, writer: FamilyId) { session.make(offer.adoption(writer)) }
 
 pub fn is_adopted(offer: Offer, writer: FamilyId) -> Bool {
   session.commission.promised.get(session.generation) == writer

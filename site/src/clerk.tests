@@ -2,7 +2,6 @@ import random
 import ./any_treaty { any_treaty }
 import ./law/clause { Phrase }
 import ./law/samples { words }
-import ./law/sitting { Sitting }
 import ./people/census { Lot }
 import ./people/letters { country }
 
@@ -16,8 +15,7 @@ test "in 1808 there are 344 amendments to try, and 22 of them bring more peace" 
   eras = history.unfold(639)
   var commission = Commission(639)
   commission.advance()
-  parts = commission.wording().clauses.map(clause => clause.phrase.part)
-  expect parts.sum(part => drafting.every_clause(part, eras[1].land).size) == 344
+  expect drafting.every_amendment(commission.wording(), eras[1].land).size == 344
   expect found_for(commission, eras).count(offer => offer.at_peace > 35) == 22
 }
 
@@ -88,9 +86,8 @@ fn expect_the_best(offered: [Offer], trials: [Trial], writer: FamilyId) {
 fn adopt(edit sitting: Sitting, offer: Offer, writer: FamilyId, eras: [Frozen<Era>]) {
   now = sitting.commission.generation()
   before = peace(chronicle(sitting.commission.wordings, eras)[now].lots)
-  sitting.make(:adopt(offer.position, offer.clause, writer), eras[now].land)
+  sitting.commission = after_adopting(sitting, offer, writer, eras) else panic("it didn't pass")
   after = chronicle(sitting.commission.wordings, eras)[now]
-  expect terms.hand_on(edit sitting.commission, eras)
 
   expect after.legs == offer.legs and at_peace(after.lots) == offer.at_peace
   for id, is_at_peace in peace(after.lots) {

@@ -32,7 +32,9 @@ fn after_eruption() -> List<Letter> {
   former = session.former else return []
   if session.is_erupting { return [] }
   parents = session.eras[session.generation - 1].families
-  letters.after_eruption(session.era.families, session.inherited.lots, parents, former.lots, session.inherited_promises)
+  letters.after_eruption(
+    session.era.families, session.inherited.lots, parents, former.lots, session.inherited_promises,
+  )
 }
 
 fn texts_of(batch: [Letter], lots: [Lot]) -> List<Text> {

@@ -244,6 +244,13 @@ pub spec fn Settlement.may_replace(self, inherited: Settlement) -> Bool {
     and (10 * now.matin >= 3 * whole or now.matin * whole_before >= was.matin * whole)
 }
 
+// An amendment that passes leaves some land to a republic that had any.
+pub proof fn keeps_some_land(proposed: Settlement, inherited: Settlement) {
+  require proposed.may_replace(inherited)
+  claim inherited.shares.vesper == 0 or proposed.shares.vesper > 0
+  claim inherited.shares.matin == 0 or proposed.shares.matin > 0
+}
+
 fn Settlement.parts_the_ports(self) -> Bool { not @standings.has(:disputed(:claimed_by_both)) }
 
 fn Settlement.is_short(self, republic: Republic) -> Bool {

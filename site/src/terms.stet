@@ -93,6 +93,10 @@ pub fn hand_on(edit commission: Commission, eras: [Frozen<Era>]) -> Bool {
   after = settle(commission.wording(), era, earlier)
   promises = commission.promises_before(generation)
   if objection(after, before, promises, era.families) is not none { return false }
+  if before is some(was_so) {
+    proof settlement.keeps_some_land(after, was_so)
+  }
+
   commission.advance()
   true
 }

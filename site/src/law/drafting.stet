@@ -3,7 +3,7 @@ import ../land/grid { Cell, distance }
 import ../land/island { Island }
 import ../land/landmark { LandmarkId }
 import ./border
-import ./clause { Blank, Clause, Part, Phrase }
+import ./clause { Blank, Clause, Phrase }
 import ./proposal { Proposal }
 import ./treaty { Treaty }
 
@@ -19,29 +19,88 @@ pub fn choices(blank: Blank, land: Island) -> List<LandmarkId> {
   land.standing().filter(id => blank.accepts(land.landmarks[id].kind))
 }
 
-// Every way to word one part of a treaty today. Two names give the same line in either order, so
-// they come just once, with the older first.
-pub fn every_clause(part: Part, land: Island) -> List<Clause> {
-  claim every clause: Clause { result.has(clause) == is_sayable(clause, part, land) }
+pub data Amendment { position: Int, clause: Clause }
 
-  Phrase.all.filter(phrase => phrase.part == part).flat_map(phrase => every_filling(phrase, land))
+// Every way to reword one article of a treaty today, its own words included.
+pub fn every_amendment(wording: Treaty, land: Island) -> List<Amendment> {
+  claim every one in result { is_sayable(one.clause, land) }
+  claim every position, was in wording.clauses {
+    every clause: Clause {
+      if clause.phrase.part == was.phrase.part and is_sayable(clause, land) {
+        result.has(Amendment { position, clause })
+      }
+    }
+  }
+
+  clauses = every_clause(land)
+  List.filled_by(wording.clauses.size, i => i).flat_map(position => {
+    clauses
+      .filter(clause => clause.phrase.part == wording.clauses[position].phrase.part)
+      .map(clause => Amendment { position, clause })
+  })
 }
 
-pub spec fn is_sayable(clause: Clause, part: Part, land: Island) -> Bool {
-  clause.phrase.part == part
-    and not border.names_a_loss(clause, land)
+// Its landmarks stand, and fit its blanks. Two give the same line in either order, so only the
+// order with the older one first counts.
+pub spec fn is_sayable(clause: Clause, land: Island) -> Bool {
+  not border.names_a_loss(clause, land)
     and (clause.names.size < 2 or clause.names[0] < clause.names[1])
 }
 
-fn every_filling(phrase: Phrase, land: Island) -> List<Clause> {
-  ids = choices(phrase.blank, land)
-  match phrase.blanks {
-    0 => [Clause { phrase, names: [] }]
-    1 => ids.map(id => Clause { phrase, names: [id] })
-    else => ids.flat_map(first => {
-      ids.filter(second => first < second).map(second => Clause { phrase, names: [first, second] })
-    })
+fn every_clause(land: Island) -> List<Clause> {
+  claim every clause in result { is_sayable(clause, land) }
+  claim every clause: Clause {
+    if is_sayable(clause, land) { result.has(clause) }
   }
+
+  var clauses = List<Clause>()
+  for i, phrase in Phrase.all {
+    invariant every clause: Clause {
+      if Int(clause.phrase) < i and is_sayable(clause, land) { clauses.has(clause) }
+    }
+
+    clauses.append(every_filling(phrase, land))
+  }
+
+  clauses
+}
+
+fn every_filling(phrase: Phrase, land: Island) -> List<Clause> {
+  claim every clause in result { is_sayable(clause, land) }
+  claim every clause: Clause {
+    if clause.phrase == phrase and is_sayable(clause, land) { result.has(clause) }
+  }
+
+  fillings = fillings_from(choices(phrase.blank, land), phrase.blanks)
+  var clauses = List<Clause>()
+  for names in fillings { clauses.push(Clause { phrase, names }) }
+
+  clauses
+}
+
+fn fillings_from(ids: [LandmarkId], blanks: Int) -> List<List<LandmarkId>> {
+  require 0 <= blanks <= 2
+  claim every names in result { is_filling(names, ids, blanks) }
+  claim every names: List<LandmarkId> {
+    if is_filling(names, ids, blanks) { result.has(names) }
+  }
+
+  prove every names: List<LandmarkId> {
+    (names.size != 1 or names == [names[0]]) and (names.size != 2 or names == [names[0], names[1]])
+  }
+
+  match blanks {
+    0 => [[]]
+    1 => ids.map(id => [id])
+    else =>
+      ids.flat_map(first => ids.filter(second => first < second).map(second => [first, second]))
+  }
+}
+
+spec fn is_filling(names: [LandmarkId], ids: [LandmarkId], blanks: Int) -> Bool {
+  names.size == blanks
+    and (every id in names { ids.has(id) })
+    and (blanks < 2 or names[0] < names[1])
 }
 
 // An article put into another phrase. It keeps the names that fit, first from the blanks on show

@@ -37,7 +37,9 @@ pub fn covered(era: Era, lots: [Lot], promises: [Promise], size: F64) -> List<Di
 }
 
 fn stars(era: Era, promises: [Promise], size: F64) -> List<Point> {
-  promises.filter_map(one => place_cell((try era.families.get(one.family)).house) + star_offset * size)
+  promises.filter_map(
+    one => place_cell((try era.families.get(one.family)).house) + star_offset * size
+  )
 }
 
 pub fn paint(pen: Pen, era: Era, lots: [Lot], size: F64) {
