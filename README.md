@@ -84,17 +84,19 @@ isn't covered:** new coast, say, goes to the port on its side of the gap's middl
 **In an article whose inherited words are flagged, the page never fills a blank itself.** Names that
 fit a new phrase carry over, and any other blank stays empty until you choose. Meanwhile the last
 complete wording stays in force, and the article shows it. A half-made choice is dropped if you
-amend another article, withdraw the amendment, look at another year, let time pass, change island
-or reload.
+amend another article, adopt an offer, withdraw the amendment, look at another year, let time pass,
+change island or reload.
 - Proved: after any run of moves, such an article names only landmarks that it inherited or that
-  were picked for it, whether in its blanks or in force. The page has no way to reword but by those
-  moves. A pick fills its own blank, and leaves the other alone, even if that name is lost. A blank
-  offers just the standing landmarks of its kind. In any other article, a new phrase has no empty
-  blank. A choice yields a clause exactly when every blank is filled, with just the words that were
-  chosen, and until then the words in force don't change.
+  were picked for it, whether in its blanks or in force. Adopting an offer picks those that it
+  names. The page has no way to reword but by those moves. A pick fills its own blank, and leaves
+  the other alone, even if that name is lost. A blank offers just the standing landmarks of its
+  kind. In any other article, a new phrase has no empty blank. A choice yields a clause exactly when
+  every blank is filled, with just the words that were chosen, and until then the words in force
+  don't change.
 - Only tested: that each control sends its own move, on the present year's land, that a pick is one
   of the landmarks on offer, which phrases are offered, which names carry over, when a half-made
-  choice is dropped, and that the map, the tally and the letters follow the wording shown as in force.
+  choice is dropped, and that the map, the tally and the letters follow the wording shown as in
+  force.
 
 **A generation may amend a single clause.**
 - Proved: each generation's wording differs from the last in one article at most, and any such
@@ -117,10 +119,10 @@ refuse an amendment that leaves either of them both under 30% and with less than
 give it on the same land. Shares aren't rounded, an equal one passes, and the land under the line
 doesn't count. A line that doesn't part the ports gives each republic nothing. The objection names
 the republic, the share that it would get and the least that it will take.
-- Proved: time moves on exactly when those terms allow it, and the page has no way round them. A
-  draft that's signed leaves each republic its own port, no amendment takes all the land of a
-  republic that had any, and a signed treaty that's left alone never holds up the game. If any land
-  can be reached from both ports, neither republic has a share.
+- Proved: time moves on exactly when those terms and your word (below) allow it, and the page has no
+  way round them. A draft that's signed leaves each republic its own port, no amendment takes all
+  the land of a republic that had any, and a signed treaty that's left alone never holds up the
+  game. If any land can be reached from both ports, neither republic has a share.
 - Only tested: that the page judges by the right island, and the objection's words and figures.
   Those are rounded as the tally's are. A saved game's pending amendment is held to these terms, and
   its earlier years aren't.
@@ -136,21 +138,46 @@ words, the clerk tries every phrase with every standing landmark that fits, neve
 For each article he offers one rewording at most, which puts the writer at peace and passes. It's the
 one that leaves most families at peace, and then the one that moves least ground between Vesper,
 Matin and disputed.
+- Proved: an offer names only standing landmarks that fit, and no name twice. Adopted over whatever
+  was pending or half made, it lets time pass, and gives just the line, the count at peace and the
+  families put right or upset that it said. Its writer is among those put right. The offers come in
+  the articles' order, one to each at most. If any such rewording of an article would pass and put
+  the writer right, that article has an offer that's at least as good. That covers two names in one
+  order, with the older landmark first.
+- Only tested: that the other order does no better, which letters can be answered, that the page
+  shows and adopts the offers for the present year and that writer, its sentences, the sketch, and
+  that looking changes nothing.
+- Timed by hand in Chromium: three articles take him up to a second and a half, and six along the
+  high ground about seven. He works off the page's thread, unless the browser can't start a worker.
 
 **Adopting an offer gives its writer's family your word.** The offer takes the place of any pending
 or half-made amendment. Changing or withdrawing it takes your word back, and an amendment made by
 hand gives none. Once time passes, your word stands for good. A family that's given it twice counts
 once, from the first year. It's saved with the game, and an older save opens with none given.
+- Proved: adopting leaves the inherited words with just that article replaced, and gives that
+  family the generation's one word. No other move gives it, and any other that changes the words
+  takes it back. Nothing alters an earlier generation's word, and passing time keeps this one's.
+  Each family is listed once, from its first year.
+- Checked as a save is read: that a word was given only by a generation that amended the treaty.
+- Only tested: saving it, keeping it from a tab that hasn't heard, and the stars on the map, in the
+  register and on the card, when looking back too.
 
 **No amendment takes peace from a family that has your word from an earlier generation.** One is
 refused if such a family is at peace under the inherited words, and wouldn't be under the new ones.
 The objection names each such family and its year, unless there's one about land. Lava may still
 take their peace, and their letter then leads the eruption's and recalls the year.
+- Proved: time never passes on such an amendment, and one that keeps your word and meets the terms
+  on land always passes, as does leaving the words alone. An objection about land comes first. The
+  eruption's letters that recall your word are just the complaints of such families, and lead the
+  rest.
+- Only tested: the objection's and the letter's words, names and years.
 
 **The statue needs 94%, and five families who have your word at peace in 1958.** With 94% and fewer
 you get the street, and the report says why.
+- Proved: which honor a percentage and a count of families earn, and when a reason is given.
+- Only tested: working out those two figures.
 
-The news and the report are only tested. So is it that an island can be made at all, that it grows
+The news and the rest of the report are only tested. So is it that an island can be made at all, that it grows
 with each eruption, and that its first draft can be signed, which are tried on generated numbers.
 The proofs are about calls that return, and don't rule out a panic.
 
@@ -161,7 +188,8 @@ The proofs are about calls that return, and don't rule out a panic.
   reach it, or if it would change hands while the treaty has a gap.
 - The disputed belt round a gap goes by where the lost landmark used to be. It's up to 550 meters
   each side, moves with the coast, and goes round a port. The land beyond it belongs to the port on
-  its side of the belt's middle, even if the belt lies between the two, unless the other held it last.
+  its side of the belt's middle, even if the belt lies between the two, unless the other held it
+  last.
 - An article that starts where a flagged one would have ended has no line either.
 - A cape is lost once lava covers its tip or closes round it. The new headland gets a new name. A
   stream is lost when its spring is buried, and one that joins another shares its mouth.
@@ -176,8 +204,18 @@ The proofs are about calls that return, and don't rule out a panic.
   country that it's loyal to. Children are loyal to the country that they grew up in.
 - A button that's pressed twice in haste doesn't end the game, pass two generations or strike out
   two articles. Tab picks an article out on the map, as the pointer does.
-- Neighboring letters never have the same text, and no house covers a name on the map. The report
-  compares your score with the signed treaty's only if something was amended.
+- To the clerk, ground under the line is disputed, and ground that stays disputed for a new reason
+  hasn't moved. Further ties go to the phrase that's listed first, and then to the older landmarks.
+- An offer's lists compare it with the inherited words, and not with a pending amendment. A letter
+  that the pending amendment has put right can still be answered, and a protest at it can't. Such
+  protests stay above the eruption's letters, even one that recalls your word.
+- Several letters' offers can be open at once, until time passes or the page is reloaded. A sketch
+  has no line across a gap, and an offer that's been adopted isn't sketched.
+- Starting a half-made choice doesn't take your word back, since the adopted words are still in
+  force.
+- A letter that would end with the same remark as the one above it makes another. A name on the map
+  that a house would cover moves away, with a thin line back to its place. The report compares your
+  score with the signed treaty's only if something was amended.
 - Eruptions and house moves don't depend on the treaty. They follow from the island's number, so a
   change to the code that makes them changes the land under saved games. A test holds four islands
   to what they are today.
@@ -189,8 +227,8 @@ The proofs are about calls that return, and don't rule out a panic.
 | land/ | The ground, its shore and streams, and the volcano |
 | law/ | Phrases, the treaty, the commissioner's moves, tracing the border, and dividing the land |
 | people/ | Families, the census, and their letters |
-| history, settlement, terms, gazette, notices, verdict | Those put together, still with no state |
-| session, attention, post | The page's state |
+| history, settlement, terms, clerk, gazette, notices, verdict | Those put together, still with no state |
+| session, attention, post, answers | The page's state |
 | map/ | Painting the canvases |
 | panels/ | The views |
 
