@@ -71,16 +71,19 @@ fn lay_out(
   labels
 }
 
-// The earlier names get the better spots.
+// The earlier names get the better spots. The countries' are first, as they have least room to
+// move.
 fn names(era: Era) -> List<Name> {
   bold = Style { face: "bold", points: 14.0, color: sheet.ink }
-  Republic.all.map(one => Name {
+  ports = Republic.all.map(one => Name {
     text: one.port,
     style: bold,
     anchor: :beside(one.port_on(era.land)),
   })
+
+  Republic.all.map(name_of_country)
+    + ports
     + era.land.landmarks.filter_map(mark => name_of(mark, era.land, era.year))
-    + Republic.all.map(name_of_country)
 }
 
 // A lost landmark keeps its name on the map for one generation.
@@ -128,18 +131,20 @@ fn Scribe.find_room(self, name: Name, width: F64, land: Island, settled: Settlem
   none
 }
 
-// A country's name goes between its port and the peak, or failing that, farther north or south.
+// A country's name goes between its port and the peak, or failing that, anywhere north or south.
 fn spots_inland(port: Cell, strides: Int) -> List<Spot> {
   farther = stride * F64(strides)
-  var spots = List<Spot>()
-  for share in [0.38, 0.28, 0.18] {
-    inland = place_cell(port) * (1.0 - share) + sheet.place(middle) * share
-    for down in [-30.0, 30.0, -55.0, 55.0] {
-      spots.push(Spot { at: inland + Point { x: 0.0, y: down + down.sign() * farther } })
-    }
+  shares: List<F64> = if strides == 0 {
+    [0.38, 0.28, 0.18]
+  } else {
+    List.filled_by(16, i => 0.15 + 0.05 * F64(i))
   }
 
-  spots
+  downs: List<F64> = if strides == 0 { [-30.0, 30.0, -55.0, 55.0] } else { [-farther, farther] }
+  shares.flat_map(share => {
+    inland = place_cell(port) * (1.0 - share) + sheet.place(middle) * share
+    downs.map(down => Spot { at: inland + Point { x: 0.0, y: down } })
+  })
 }
 
 // The side that faces the sea is tried first.

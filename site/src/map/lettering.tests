@@ -56,3 +56,11 @@ test "no house covers a name on any island" (number: IslandNumber, is_narrow: Bo
   set_time_limit(3m)
   expect_clear_names(number, if is_narrow { 1.45 } else { 1.0 })
 }
+
+test "the other names don't crowd a country's off a narrow map" {
+  set_time_limit(2m)
+  eras = history.unfold(1)
+  for g, settled in settlement.chronicle(List.filled(8, Commission(1).wording()), eras) {
+    expect labels_for(eras[g], settled, 1.45).count(label => label.name.anchor is :within(_)) == 2
+  }
+}
