@@ -21,19 +21,19 @@ svg { width: 26px; border-radius: 2px; background: #d5ccae; fill: none; stroke: 
 .frame { position: relative }
 .caption {
   position: absolute;
-  inset: 0 0 auto;
-  display: flex;
-  flex-wrap: wrap;
-  justify-content: center;
-  gap: 0 14px;
+  inset: auto auto 0 0;
+  display: grid;
+  grid-template-columns: auto 1fr;
+  column-gap: 8px;
   margin: 0;
-  padding: 3px 8px;
+  padding: 4px 10px 4px 6px;
   list-style: none;
-  border-bottom: 2px dotted var(--pencil);
+  border: 2px dotted var(--pencil);
   background: var(--letter-paper);
   font-size: 0.82rem;
   pointer-events: none;
 }
+.caption li:first-child { grid-column: 1 / -1 }
 .caption strong { color: var(--pencil) }
 .caption svg { background: none; stroke: none; stroke-linecap: round }
 .pencil { stroke: var(--pencil); stroke-width: 4.6; stroke-dasharray: 0.1 9 }
@@ -41,8 +41,10 @@ svg { width: 26px; border-radius: 2px; background: #d5ccae; fill: none; stroke: 
 .harm { fill: var(--alarm) }
 .sign { stroke: white; stroke-width: 1.8 }
 
+/* A phone's map has room for just the first line, and the offer itself says the rest. */
 @media (max-width: 600px) {
-  .caption { gap: 0 6px; padding: 1px 4px; font-size: 0.68rem }
+  .caption { padding: 0 4px; font-size: 0.68rem }
+  .caption li:not(:first-child) { display: none }
   .caption li { gap: 2px }
   .caption svg { width: 20px }
 }
