@@ -8,7 +8,7 @@ coast and turns the streams, and the same words give a different line.
 2. **Sign it.** The mountain erupts every 25 years, where it was smoking.
 3. **Read your letters,** and amend one article if you like. Answer a letter, and the clerk offers
    amendments that would put its writer at peace. Adopt one, and that family has your word. Click a
-   house to follow its family, or a year to look back.
+   house to follow its family, or a year to look back. The news lets you name the new hill and cape.
 4. After eight generations, **a report** says how many families you kept at peace, and how those who
    have your word fared.
 
@@ -172,6 +172,19 @@ take their peace, and their letter then leads the eruption's and recalls the yea
   rest.
 - Only tested: the objection's and the letter's words, names and years.
 
+**While you can amend, you can name the landmarks that the latest eruption brought,** and no others.
+Spaces at a name's ends are dropped, and an empty one gives back the surveyors'. Yours is used
+wherever theirs was. It's saved with the game, and a new game or an older save has none.
+
+**A name is refused, with the reason, if it has more than 24 characters or could pass for another
+landmark's.** That includes a lost one's, and a name that the surveyors have given this eruption's
+other landmark or will give a later one. So no two landmarks ever share a name.
+
+**Naming moves no line, changes no family's lot, and spends no amendment.** It leaves a pending or
+half-made amendment, your word and any open offers in place.
+
+**Once time has passed, or the report is written, a name that you gave never changes.**
+
 **The statue needs 94%, and five families who have your word at peace in 1958.** With 94% and fewer
 you get the street, and the report says why.
 - Proved: which honor a percentage and a count of families earn, and when a reason is given.
@@ -214,8 +227,8 @@ The proofs are about calls that return, and don't rule out a panic.
 - Starting a half-made choice doesn't take your word back, since the adopted words are still in
   force.
 - A letter that would end with the same remark as the one above it makes another. A name on the map
-  that a house would cover moves away, with a thin line back to its place. The report compares your
-  score with the signed treaty's only if something was amended.
+  that a house would cover, or that would lie on the title, moves away, with a thin line back to its
+  place. The report compares your score with the signed treaty's only if something was amended.
 - Eruptions and house moves don't depend on the treaty. They follow from the island's number, so a
   change to the code that makes them changes the land under saved games. A test holds four islands
   to what they are today.
