@@ -25,6 +25,8 @@ const reach = 16.0
 // Symbols and names are enlarged on a narrow screen, where the whole map is small.
 var symbol_size = size_for_window()
 
+live island_name = names.island(session.commission.island)
+
 fn size_for_window() -> F64 {
   if Window.size().0 < 600 { 1.45 } else { 1.0 }
 }
@@ -42,7 +44,7 @@ pub view Chart() {
 
     pen = await pen_for("land") else return
     terrain.paint(pen, session.era, session.eras[0].land.ground)
-    margin.paint(pen, names.island(session.commission.island), session.era.year)
+    margin.paint(pen, @island_name, session.era.year)
   }
 
   task paint_fire {
@@ -56,7 +58,7 @@ pub view Chart() {
 
     pen = await pen_for("politics") else return
     countries.paint(pen, session.settled, session.former_legs, session.era.land)
-    lettering.paint(pen, session.era, session.settled, session.promises, @symbol_size)
+    lettering.paint(pen, @island_name, session.era, session.settled, session.promises, @symbol_size)
     places.paint(pen, session.era, session.settled.lots, @symbol_size)
   }
 

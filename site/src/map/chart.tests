@@ -1,7 +1,8 @@
 import test_tabs { BrowserTab, css, open_tab }
 import ../history
 import ../land/grid { Cell, center }
-import ../steps { color, has_line_at, sign, turn_to }
+import ../law/commission { Commission }
+import ../steps { color, has_line_at, open_game, sign, turn_to }
 
 with test_tabs
 
@@ -48,4 +49,17 @@ test "the houses that are ringed are those of the families who write to complain
   ringed = history.unfold(639)[0].families.filter(one => is_ringed(tab, one.house))
   expect ringed.size == 6
   expect ringed.map(one => "{one.full_name()}, {one.trade.title}") == tab.texts(css(".signature"))
+}
+
+test "on a phone, no name is printed over the year of the survey" {
+  set_time_limit(2m)
+  var commission = Commission(35)
+  for _ in 0..3 { commission.advance() }
+  tab = open_game(commission)
+  tab.resize(390, 800)
+
+  // These run through the second half of "as surveyed in 1858", which is on the land's layer.
+  xs = List.filled_by(24, i => 18.0 + F64(i) / 2.0)
+  expect xs.any(x => color(tab, "#land", x, 14.8).g < 150)
+  for y in [13.6, 14.8, 16.0] { expect xs.all(x => color(tab, "#politics", x, y).a == 0) }
 }

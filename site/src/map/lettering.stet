@@ -9,6 +9,7 @@ import ../law/route
 import ../law/territory { Republic }
 import ../settlement { Settlement }
 import ./countries
+import ./margin
 import ./places { Disc }
 import ./sheet { Pen, place_cell }
 
@@ -30,10 +31,22 @@ data Label { name: Name, spot: Spot, width: F64, height: F64 }
 // A name keeps clear of the `obstacles`, and covers as few of the points in `taken` as it can.
 type Scribe { size: F64, obstacles: List<Disc>, taken: List<Point> }
 
-pub fn paint(pen: Pen, era: Era, settled: Settlement, promises: [Promise], size: F64) {
+pub fn paint(
+  pen: Pen,
+  island_name: Str,
+  era: Era,
+  settled: Settlement,
+  promises: [Promise],
+  size: F64,
+) {
+  title = margin.title(island_name, era.year).flat_map(line => {
+    pen.font = line.font()
+    line.covered(pen.measure_text(line.text).width)
+  })
+
   pen.text_align = :center
   pen.text_baseline = :middle
-  labels = lay_out(era, settled, promises, size, name => {
+  labels = lay_out(title, era, settled, promises, size, name => {
     pen.font = name.style.font(size)
     pen.measure_text(name.text).width
   })
@@ -43,6 +56,7 @@ pub fn paint(pen: Pen, era: Era, settled: Settlement, promises: [Promise], size:
 }
 
 fn lay_out(
+  title: [Disc],
   era: Era,
   settled: Settlement,
   promises: [Promise],
@@ -56,7 +70,7 @@ fn lay_out(
     + settled.legs.flat_map(leg => route.cells_under(leg.way()))
   var scribe = Scribe {
     size,
-    obstacles: places.covered(era, settled.lots, promises, size),
+    obstacles: places.covered(era, settled.lots, promises, size) + title,
     taken: cells.map(cell => place_cell(cell)),
   }
 

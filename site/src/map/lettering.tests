@@ -8,6 +8,8 @@ const promises = List.filled_by(5, i => Promise { family: 8 * i, generation: 1 }
 // Only a browser can measure text, so this takes each letter to be half as wide as it's tall.
 fn labels_for(era: Era, settled: Settlement, size: F64) -> List<Label> {
   lay_out(
+    margin.title("Cinder Holm", era.year)
+      .flat_map(line => line.covered(0.5 * line.points * F64(line.text.size))),
     era,
     settled,
     promises,
@@ -26,6 +28,12 @@ fn ink(label: Label) -> List<Point> {
   })
 }
 
+// By the same measure, the title's lines are 187 and 143 units long.
+fn is_on_the_title(point: Point) -> Bool {
+  (30.0 <= point.x <= 217.0 and 32.0 <= point.y <= 66.0)
+    or (31.0 <= point.x <= 174.0 and 69.0 <= point.y <= 85.0)
+}
+
 fn expect_clear_names(number: IslandNumber, size: F64) {
   eras = history.unfold(number)
   for g, settled in settlement.chronicle(List.filled(8, Commission(number).wording()), eras) {
@@ -33,6 +41,7 @@ fn expect_clear_names(number: IslandNumber, size: F64) {
 
     // No place goes without its name.
     expect labels.count(label => label.name.anchor is not :within(_)) == names(eras[g]).size - 2
+    expect labels.all(label => not ink(label).any(is_on_the_title))
     for id, one in eras[g].families {
       house = place_cell(one.house)
       reach = size * if settled.lots[id].grievance() is none { 7.0 } else { 10.3 }
@@ -50,6 +59,11 @@ fn expect_clear_names(number: IslandNumber, size: F64) {
 test "no house covers a name on the first island, on a wide screen or a narrow one" {
   set_time_limit(2m)
   expect_clear_names(639, each(1.0, 1.45))
+}
+
+test "a cape in the north-west corner keeps its name off the title" {
+  set_time_limit(2m)
+  expect_clear_names(35, each(1.0, 1.45))
 }
 
 test "no house covers a name on any island" (number: IslandNumber, is_narrow: Bool) {

@@ -1,14 +1,36 @@
 // Paints what goes round the island: the title, the compass, the scale and the frame.
 import browser
 import ../land/grid { Point }
+import ./places { Disc }
 import ./sheet { Pen, fill, height, ink, serif, stroke, width }
+
+// A line of the title. `at` is the left end of its baseline.
+pub data Line { text: Text, face: Text, points: F64, at: Point }
+
+pub fn title(island_name: Str, year: Int) -> List<Line> {
+  [
+    Line { text: island_name, face: "italic", points: 34.0, at: Point { x: 30.0, y: 58.0 } },
+    Line { text: "as surveyed in {year}", face: "normal", points: 15.0, at: Point { x: 31.0, y: 81.0 } },
+  ]
+}
+
+pub fn Line.font(self) -> Text { "{@face} {@points}px {serif}" }
+
+// The part of the sheet that a line of this length covers, with room for a name's halo.
+pub fn Line.covered(self, length: F64) -> List<Disc> {
+  steps = (2.0 * length / @points).ceil()
+  List.filled_by(steps.to_int_clamped() + 1, i => Disc {
+    at: @at + Point { x: length * F64(i) / steps, y: -0.3 * @points },
+    radius: 0.6 * @points + 3.0,
+  })
+}
 
 pub fn paint(pen: Pen, island_name: Str, year: Int) {
   pen.fill_style = ink
-  pen.font = "italic 34px {serif}"
-  pen.fill_text(island_name, 30, 58)
-  pen.font = "15px {serif}"
-  pen.fill_text("as surveyed in {year}", 31, 81)
+  for line in title(island_name, year) {
+    pen.font = line.font()
+    pen.fill_text(line.text, line.at.x, line.at.y)
+  }
 
   paint_compass(pen, Point { x: width - 62.0, y: 76.0 })
   paint_scale(pen, Point { x: 32.0, y: height - 36.0 })
@@ -21,6 +43,7 @@ pub fn paint(pen: Pen, island_name: Str, year: Int) {
 fn paint_compass(pen: Pen, at: Point) {
   pen.save()
   pen.translate(at.x, at.y)
+  pen.font = "15px {serif}"
   pen.text_align = :center
   pen.fill_text("N", 0, -35)
   stroke(pen, sheet.circle(Point { x: 0.0, y: 0.0 }, 18.0), "{ink}a0", 0.8)
