@@ -1,5 +1,6 @@
 // All that the commissioner has decided, which is all that the page saves.
 import json { Json }
+import ../land/landmark { LandmarkId }
 import ../land/raise
 import ../people/family { FamilyId }
 import ./clause { Clause }
@@ -11,11 +12,13 @@ pub type IslandNumber = Int where 1 <= it <= 9999, "Choose a number from 1 to 99
 
 // There's a wording for each generation so far. The first is the treaty as it's drafted and signed.
 // `promised` has the family that a generation gave its word to, so none can give it twice.
+// `names` has those that the commissioner gave to landmarks, in place of the surveyors'.
 pub type Commission {
   pub readonly island: IslandNumber,
   pub readonly wordings: List<Treaty>,
   pub readonly is_closed: Bool = false,
   pub readonly promised: Map<Int, FamilyId> = Map(),
+  pub readonly names: Map<LandmarkId, GivenName> = Map(),
 }
   claim 1 <= @wordings.size <= generations
   claim if @is_closed { @wordings.size == generations }
@@ -28,10 +31,17 @@ pub type Commission {
   // A generation gives its word only with an amendment.
   claim every g, _ in @promised { 0 < g < @wordings.size and @wordings[g] != @wordings[g - 1] }
 
+  // Nothing is named before the first eruption.
+  claim every _, name in @names { 0 < name.generation < @wordings.size }
+
   // Nothing rewrites the past, or a commission that has closed.
   claim every method { keeps_the_past(old self, self) }
 
 pub Commission is Json
+
+// A landmark's name, and the generation that gave it.
+pub data GivenName { text: Text, generation: Int }
+pub GivenName is Json
 
 // A family that has the commissioner's word, and the first generation that gave it.
 pub data Promise { key family: FamilyId, generation: Int }
@@ -41,6 +51,9 @@ spec fn keeps_the_past(was: Commission, now: Commission) -> Bool {
     and now.wordings.size >= was.wordings.size
     and (every g in 0..was.wordings.size - 1 { now.wordings[g] == was.wordings[g] })
     and (every g in 0..was.wordings.size - 1 { now.promised.get(g) == was.promised.get(g) })
+    and (every id: LandmarkId {
+      now.name_before(was.generation(), id) == was.name_before(was.generation(), id)
+    })
     and (not was.is_closed or now == was)
 }
 
@@ -65,6 +78,7 @@ fn first_change(a: Treaty, b: Treaty) -> Int? {
 
 pub fn Commission.new(island: IslandNumber) -> Commission {
   claim result.island == island and result.wordings.size == 1 and result.promised.is_empty()
+  claim result.names.is_empty()
 
   Commission { island, wordings: [first_draft()] }
 }
@@ -133,7 +147,7 @@ pub fn Commission.reword(edit self, wording: Treaty) -> Bool {
     == (not @is_closed
       and (present == 0 or differ_by_one_clause_at_most(old @wordings[present - 1], wording)))
   claim if result { @wording() == wording } else { identical(self, old self) }
-  claim @island == old @island and @is_closed == old @is_closed
+  claim @island == old @island and @is_closed == old @is_closed and identical(@names, old @names)
 
   // The past can't be rewritten.
   claim @generation() == present and every g in 0..present { @wordings[g] == old @wordings[g] }
@@ -186,6 +200,34 @@ pub fn Commission.promises_before(self, generation: Int) -> List<Promise> {
   promises
 }
 
+// The name that a landmark had been given before a generation.
+pub fn Commission.name_before(self, generation: Int, id: LandmarkId) -> Text? {
+  name = try @names.get(id)
+  if name.generation < generation { name.text } else { none }
+}
+
+// An earlier generation's name stands for good.
+pub fn Commission.can_name(self, id: LandmarkId) -> Bool {
+  not @is_closed and @generation() > 0 and @name_before(@generation(), id) is none
+}
+
+// Gives a landmark a name, or with an empty one, takes back the one that it was given.
+pub fn Commission.set_name(edit self, id: LandmarkId, text: Str) {
+  proved require @can_name(id)
+  claim @names.get(id)?.text == if text.is_empty() { none } else { some(text) }
+  claim every other: LandmarkId { other == id or @names.get(other) == old @names.get(other) }
+  claim identical(@unnamed(), old @unnamed())
+
+  if text.is_empty() {
+    _ = @names.swap_remove(id)
+  } else {
+    @names[id] = GivenName { text, generation: @generation() }
+  }
+}
+
+// The same game, had nothing been named.
+pub fn Commission.unnamed(self) -> Commission { Commission { ..self, names: Map() } }
+
 // Hands the treaty on to the next generation, or closes the commission after the last.
 pub fn Commission.advance(edit self) {
   claim @comes_next_after(old self)
@@ -201,6 +243,7 @@ pub spec fn Commission.comes_next_after(self, was: Commission) -> Bool {
     and @island == was.island
     and @wording() == was.wording()
     and identical(@promised, was.promised)
+    and identical(@names, was.names)
     and (every g in 0..was.wordings.size { @wordings[g] == was.wordings[g] })
     and (was_last or @amended(@generation()) is none)
 }

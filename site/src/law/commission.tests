@@ -85,3 +85,33 @@ test "the word is saved, but a save that gives it without an amendment can't be 
   expect json.try_decode<Commission>(text.replace("shortest_way", "downhill")) is none
   expect json.try_decode<Commission>(text.replace("[3,7]", each("[0,7]", "[4,7]"))) is none
 }
+
+// Landmark 18 is named in generation 1, which is the present one.
+fn with_a_name() -> Commission {
+  var commission = Commission(1)
+  commission.advance()
+  if commission.can_name(18) { commission.set_name(18, "Étoile Point") }
+  commission
+}
+
+test "a name can be changed or taken back until time passes" {
+  expect not Commission(1).can_name(18)
+  var commission = with_a_name()
+  expect commission.names.get(18) == GivenName { text: "Étoile Point", generation: 1 }
+  if commission.can_name(18) { commission.set_name(18, "") }
+  expect commission == with_a_name().unnamed()
+
+  commission = with_a_name()
+  commission.advance()
+  expect not commission.can_name(18) and commission.can_name(20)
+  for _ in 0..6 { commission.advance() }
+  expect commission.is_closed and not commission.can_name(30)
+  expect commission.names == with_a_name().names
+}
+
+test "names are saved, but a save that has one from a year with no eruption can't be read" {
+  text = json.encode(with_a_name())
+  expect json.try_decode<Commission>(text) == with_a_name()
+  misdated = text.replace(`"generation":1`, each(`"generation":0`, `"generation":2`))
+  expect json.try_decode<Commission>(misdated) is none
+}

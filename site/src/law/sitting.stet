@@ -57,6 +57,7 @@ pub fn Sitting.make(edit self, move: Move, land: Island) {
   spec inherited = was.commission.inherited(now)
   claim @commission.generation() == now and @commission.island == was.commission.island
   claim every g in 0..now { @commission.wordings[g] == was.commission.wordings[g] }
+  claim identical(@commission.names, was.commission.names)
 
   // A flagged article gains no landmark but one that it inherited, or that has just been picked.
   claim every position in 0..inherited.clauses.size {
