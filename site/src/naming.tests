@@ -1,0 +1,99 @@
+// On island 639, 1808 brings landmarks 17 and 18, and 1833 brings 19 and 20.
+const hill = 17
+const cape = 18
+
+fn game_in(year: Int) -> Commission {
+  var commission = Commission(639)
+  for _ in 1783..year by 25 { commission.advance() }
+  commission
+}
+
+fn called(id: LandmarkId, commission: Commission, eras: [Frozen<Era>]) -> Text {
+  landmarks(eras[7].land.landmarks, commission)[id].name
+}
+
+// Why a name is refused, or "" if it isn't.
+fn objection(take commission: Commission, id: LandmarkId, typed: Str, eras: [Frozen<Era>]) -> Text {
+  before = copy commission
+  give(edit commission, id, typed, eras) catch refusal {
+    expect commission == before
+    return refusal.reason()
+  }
+
+  ""
+}
+
+test "just the landmarks of the latest eruption can be named" {
+  eras = history.unfold(639)
+  expect [1783, 1808, 1833, 1958, 1983].map(year => nameable(game_in(year), eras))
+    == [[], [17, 18], [19, 20], [29, 30], []]
+  for id in [-1, 0, cape, 21, 99] {
+    expect objection(game_in(1833), id, "Rosa Point", eras) == "This landmark can’t be named now."
+  }
+}
+
+test "spaces at a name's ends are dropped, and an empty one gives back the surveyors'" {
+  eras = history.unfold(639)
+  var commission = game_in(1808)
+  for blank in ["", "   ", "\u{a0}\u{3000}"] {
+    give(edit commission, cape, "{blank}Rosa Point{blank}", eras)
+    expect called(cape, commission, eras) == "Rosa Point"
+    expect called(hill, commission, eras) == "Red Hill"
+    give(edit commission, cape, blank, eras)
+    expect commission == game_in(1808)
+  }
+}
+
+test "a name has 24 characters at most, in any alphabet" {
+  eras = history.unfold(639)
+  for letter in ["a", "É", "E\u{301}", "ж", "岬", "कि", "𐌰", "👩‍🍳"] {
+    expect objection(game_in(1808), hill, " {letter.repeat(24)} ", eras) == ""
+    expect objection(game_in(1808), hill, letter.repeat(25), eras)
+      == "A name can have 24 characters at most, and that one has 25."
+  }
+}
+
+test "a name that can't be printed is refused, but Persian may have its non-joiner" {
+  eras = history.unfold(639)
+  for name in ["Rosa\nPoint", "Rosa\u{0}", "\u{202e}Rosa", "\u{200b}", "\u{3164} \u{200d}"] {
+    expect objection(game_in(1808), hill, name, eras)
+      == "That name has characters that can’t be printed."
+  }
+
+  expect objection(game_in(1808), hill, "دماغه\u{200c}ی نانوا", eras) == ""
+}
+
+test "a name that could pass for another landmark's is refused, even if that one is lost" {
+  eras = history.unfold(639)
+  var commission = game_in(1808)
+  give(edit commission, hill, "the Crêpe", eras)
+  commission.advance()
+  for (typed, name) in [
+    ("Cape Mercy", "Cape Mercy"),
+    ("Cape Mercy (lost)", "Cape Mercy"),
+    ("cape  ember", "Cape Ember"),
+    ("The Gull\u{200b} Point", "Gull Point"),
+    ("Anvil", "the Anvil"),
+    ("Summit", "the summit"),
+    ("St Florian's Chapel", "St Florian’s Chapel"),
+    ("the spring of the Wend", "the Wend"),
+    ("CRE\u{302}PE", "the Crêpe"),
+  ] {
+    expect objection(commission, 20, typed, eras) == "Another landmark is already called {name}."
+  }
+
+  // Red Hill has another name for good, and this island has no Cape Gannet.
+  for free in ["Red Hill", "Cape Gannet", "Crepe", "Clinker Point", "the Clinker Point"] {
+    expect objection(commission, 20, free, eras) == ""
+  }
+}
+
+test "the surveyors' name for a landmark that's new, or still to come, is kept for it" {
+  eras = history.unfold(639)
+  var commission = game_in(1808)
+  give(edit commission, cape, "Rosa Point", eras)
+  for name in ["Cape Ember", "Clinker Point", "the Anvil", "Cape Latecomer"] {
+    expect objection(commission, hill, name, eras)
+      == "The surveyors are keeping the name {name} for another landmark."
+  }
+}
