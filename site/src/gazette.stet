@@ -1,6 +1,7 @@
 // The news of an eruption, worked out by comparing the island before and after.
 import ./history { Era }
 import ./land/grid { Cell, center, middle }
+import ./land/landmark { Landmark }
 import ./law/territory { Republic }
 import ./notices { capitalized }
 import ./settlement { Settlement }
@@ -17,8 +18,15 @@ pub fn flank(cell: Cell) -> Str {
   compass[eighths.floor_mod(8)]
 }
 
-// `was` and `is_now` are the same wording, applied to the two eras.
-pub fn news(before: Era, after: Era, was: Settlement, is_now: Settlement) -> List<Text> {
+// `was` and `is_now` are the same wording, applied to the two eras. `landmarks` are the later
+// one's, as they're called.
+pub fn news(
+  before: Era,
+  after: Era,
+  was: Settlement,
+  is_now: Settlement,
+  landmarks: [Landmark],
+) -> List<Text> {
   flow = after.flows.last() else return []
   growth = after.land.ground.land_cells() - before.land.ground.land_cells()
   var items: List<Text> = [
@@ -31,11 +39,11 @@ pub fn news(before: Era, after: Era, was: Settlement, is_now: Settlement) -> Lis
   }
 
   items.extend(diversions(before, after))
-  for mark in after.land.landmarks {
+  for mark in landmarks {
     if mark.lost_in == after.year { items.push(notices.loss(mark)) }
   }
 
-  new_names = after.land.landmarks[before.land.landmarks.size..].map(mark => mark.name)
+  new_names = landmarks[before.land.landmarks.size..].map(mark => mark.name)
   items.push("New on the map: {new_names.join(" and ")}.")
 
   for gainer in Republic.all {

@@ -13,7 +13,13 @@ fn news_of(take land: Island, flow: lava.Flow) -> List<Text> {
   eruption.name_new_places(edit land, flow, 0)
   after = Era { year: 1808, land, families, flows: [flow] }
   wording = down_the_middle()
-  news(before, after, settlement.settle(wording, before, []), settlement.settle(wording, after, []))
+  news(
+    before,
+    after,
+    settlement.settle(wording, before, []),
+    settlement.settle(wording, after, []),
+    after.land.landmarks,
+  )
 }
 
 test "the news has what was buried" {

@@ -3,7 +3,6 @@
 import unicode
 import ./history { Era }
 import ./land/landmark { Landmark, LandmarkId }
-import ./land/names
 import ./law/commission { Commission }
 
 pub const most_characters = 24
@@ -117,5 +116,5 @@ fn gist(name: Str) -> Text {
   }
 
   key = unicode.name_key(unicode.words(seen).join(" "))
-  names.without_the(key.strip_suffix(" (lost)") else key)
+  landmark.without_the(key.strip_suffix(" (lost)") else key)
 }

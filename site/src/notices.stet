@@ -1,4 +1,5 @@
 // The sentences in which the page explains the treaty's state.
+import unicode
 import ./land/island { Island }
 import ./land/landmark { Landmark }
 import ./law/border { Leg }
@@ -6,14 +7,14 @@ import ./law/clause { Clause }
 import ./law/route
 import ./law/territory { Republic }
 
-// Why a clause has no line, or none if it has one.
-pub fn about_leg(leg: Leg, clause: Clause, land: Island) -> Text? {
+// Why a clause has no line, or none if it has one. `landmarks` are the land's, as they're called.
+pub fn about_leg(leg: Leg, clause: Clause, land: Island, landmarks: [Landmark]) -> Text? {
   match leg {
     :drawn(_) => none
     :adrift(_) => "No line is drawn, since nobody can say where the article before this one ends."
     :flagged(_) => {
       losses = Set.of(border.missing(clause, land)).keys().map(id => {
-        mark = land.landmarks.get(id) else return "It names a place that isn’t on the island."
+        mark = landmarks.get(id) else return "It names a place that isn’t on the island."
         loss(mark)
       })
 
@@ -40,8 +41,10 @@ pub fn loss(mark: Landmark) -> Text {
   "{capitalized(mark.name)} {mark.kind.fate} in {year}."
 }
 
-// Every name and sentence on the page begins with a plain letter.
-pub fn capitalized(text: Str) -> Text { text[..1].upper_ascii() + text[1..] }
+pub fn capitalized(text: Str) -> Text {
+  first = text.chars.list().first() else return ""
+  "{unicode.title_char(first)}{text["{first}".size..]}"
+}
 
 // As in "Ashby, Crake and Pike".
 pub fn listed(items: [Text]) -> Text {

@@ -22,3 +22,8 @@ test "a port is named if the line or the middle of a gap runs through it, and no
 expect listed(["Ashby"]) == "Ashby"
 expect listed(["Ashby", "Crake"]) == "Ashby and Crake"
 expect listed(["Ashby", "Crake", "Pike"]) == "Ashby, Crake and Pike"
+
+expect capitalized("the Loaf") == "The Loaf"
+expect capitalized("étoile Point") == "Étoile Point"
+expect capitalized("мыс Розы") == "Мыс Розы"
+expect capitalized("岬") == "岬"

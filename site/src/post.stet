@@ -44,7 +44,13 @@ fn texts_of(batch: [Letter], lots: [Lot]) -> List<Text> {
 fn latest_news() -> List<Text> {
   former = session.former else return []
   if session.is_erupting { return [] }
-  gazette.news(session.eras[session.generation - 1], session.era, former, session.inherited)
+  gazette.news(
+    session.eras[session.generation - 1],
+    session.era,
+    former,
+    session.inherited,
+    session.landmarks,
+  )
 }
 
 // Whether the amendment has brought the writer of a complaint peace.

@@ -5,6 +5,7 @@ import ./history
 import ./law/commission as commissions { Commission, IslandNumber, generations }
 import ./law/sitting as sittings { HalfMade, Move, Sitting }
 import ./law/treaty { Treaty }
+import ./naming
 import ./people/family { FamilyId }
 import ./settlement { Settlement }
 import ./terms
@@ -39,9 +40,11 @@ live past_wordings: List<Treaty> = @commission.wordings[..@commission.generation
 live past = settlement.chronicle(@past_wordings, @eras)
 
 // These describe what's on show. The border is traced from the era and the wording whenever either
-// changes, even in the middle of an eruption.
+// changes, even in the middle of an eruption. The era has the surveyors' names, so any name that's
+// shown comes from `landmarks`.
 pub live generation = min(@looked_back_at else generations, @commission.generation())
 pub live era = era_on_show()
+pub live landmarks = naming.landmarks(@era.land.landmarks, @commission)
 pub live wording = @commission.wordings[@generation]
 pub live settled = settle(@wording)
 pub live amended = @commission.amended(@generation)

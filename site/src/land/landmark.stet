@@ -31,3 +31,8 @@ pub fn Landmark.stands(self) -> Bool { @lost_in is none }
 pub fn Landmark.point_name(self) -> Text {
   if @kind == :stream { "the spring of {@name}" } else { @name }
 }
+
+// A name as the map has it.
+pub fn without_the(name: Str) -> Str {
+  name.strip_prefix("the ") else name.strip_prefix("The ") else name
+}

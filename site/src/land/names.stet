@@ -38,11 +38,6 @@ pub spec fn is_kept(name: Str, eruption: Int) -> Bool {
 
 pub fn island(number: Int) -> Str { islands[(number - 1).floor_mod(islands.size)] }
 
-// A name as the map has it.
-pub fn without_the(name: Str) -> Str {
-  name.strip_prefix("the ") else name.strip_prefix("The ") else name
-}
-
 pub fn for_capes(edit rng: random.Rng, count: Size) -> List<Text> {
   claim result.all_distinct(name => name) and every name in result { is_for_cape(name) }
 

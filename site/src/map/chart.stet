@@ -54,11 +54,19 @@ pub view Chart() {
   }
 
   task paint_politics {
-    restart on session.era, session.settled, session.former_legs, session.promises, @symbol_size
+    restart on session.era,
+      session.landmarks,
+      session.settled,
+      session.former_legs,
+      session.promises,
+      @symbol_size
 
     pen = await pen_for("politics") else return
     countries.paint(pen, session.settled, session.former_legs, session.era.land)
-    lettering.paint(pen, @island_name, session.era, session.settled, session.promises, @symbol_size)
+    lettering.paint(
+      pen, @island_name, session.era, session.landmarks, session.settled, session.promises,
+      @symbol_size,
+    )
     places.paint(pen, session.era, session.settled.lots, @symbol_size)
   }
 

@@ -35,6 +35,7 @@ pub fn paint(
   pen: Pen,
   island_name: Str,
   era: Era,
+  landmarks: [Landmark],
   settled: Settlement,
   promises: [Promise],
   size: F64,
@@ -46,7 +47,7 @@ pub fn paint(
 
   pen.text_align = :center
   pen.text_baseline = :middle
-  labels = lay_out(title, era, settled, promises, size, name => {
+  labels = lay_out(title, era, landmarks, settled, promises, size, name => {
     pen.font = name.style.font(size)
     pen.measure_text(name.text).width
   })
@@ -58,6 +59,7 @@ pub fn paint(
 fn lay_out(
   title: [Disc],
   era: Era,
+  landmarks: [Landmark],
   settled: Settlement,
   promises: [Promise],
   size: F64,
@@ -75,7 +77,7 @@ fn lay_out(
   }
 
   var labels = List<Label>()
-  for name in names(era) {
+  for name in names(era, landmarks) {
     label = scribe.find_room(name, measure(name), land, settled) else continue
     scribe.taken.extend(label.footprint())
     scribe.obstacles.extend(label.footprint().map(at => Disc { at, radius: label.height / 2.0 }))
@@ -87,7 +89,7 @@ fn lay_out(
 
 // The earlier names get the better spots. The countries' are first, as they have least room to
 // move.
-fn names(era: Era) -> List<Name> {
+fn names(era: Era, landmarks: [Landmark]) -> List<Name> {
   bold = Style { face: "bold", points: 14.0, color: sheet.ink }
   ports = Republic.all.map(one => Name {
     text: one.port,
@@ -97,12 +99,12 @@ fn names(era: Era) -> List<Name> {
 
   Republic.all.map(name_of_country)
     + ports
-    + era.land.landmarks.filter_map(mark => name_of(mark, era.land, era.year))
+    + landmarks.filter_map(mark => name_of(mark, era.land, era.year))
 }
 
 // A lost landmark keeps its name on the map for one generation.
 fn name_of(mark: Landmark, land: Island, year: Int) -> Name? {
-  text = if mark.kind == :summit { "Summit" } else { mark.name.strip_prefix("the ") else mark.name }
+  text = if mark.kind == :summit { "Summit" } else { landmark.without_the(mark.name) }
   if mark.lost_in == year {
     style = Style { face: "italic", points: 13.0, color: countries.alarm }
     Name { text: "{text} (lost)", style, anchor: :beside(mark.site) }

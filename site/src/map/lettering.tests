@@ -1,5 +1,6 @@
 import ../history
 import ../law/commission { Commission, IslandNumber }
+import ../naming
 import ../settlement
 
 // Every eighth family has a star.
@@ -11,6 +12,7 @@ fn labels_for(era: Era, settled: Settlement, size: F64) -> List<Label> {
     margin.title("Cinder Holm", era.year)
       .flat_map(line => line.covered(0.5 * line.points * F64(line.text.size))),
     era,
+    era.land.landmarks,
     settled,
     promises,
     size,
@@ -40,7 +42,8 @@ fn expect_clear_names(number: IslandNumber, size: F64) {
     labels = labels_for(eras[g], settled, size)
 
     // No place goes without its name.
-    expect labels.count(label => label.name.anchor is not :within(_)) == names(eras[g]).size - 2
+    expect labels.count(label => label.name.anchor is not :within(_))
+      == names(eras[g], eras[g].land.landmarks).size - 2
     expect labels.all(label => not ink(label).any(is_on_the_title))
     for id, one in eras[g].families {
       house = place_cell(one.house)
@@ -77,4 +80,23 @@ test "the other names don't crowd a country's off a narrow map" {
   for g, settled in settlement.chronicle(List.filled(8, Commission(1).wording()), eras) {
     expect labels_for(eras[g], settled, 1.45).count(label => label.name.anchor is :within(_)) == 2
   }
+}
+
+test "the map has my names without a leading the, and marks one that's lost" {
+  eras = history.unfold(639)
+  var commission = Commission(639)
+  commission.advance()
+  naming.give(edit commission, 17, each("the Loaf", "The Loaf"), eras)
+  commission.advance()
+  naming.give(edit commission, 20, "Étoile Point", eras)
+
+  texts = [1, 2, 4].map(g => {
+    names(eras[g], naming.landmarks(eras[g].land.landmarks, commission)).map(name => name.text)
+  })
+
+  expect texts[0][texts[0].size - 2..] == ["Loaf", "Cape Ember"]
+  expect texts[1].last() == "Étoile Point" and texts[2].has("Étoile Point (lost)")
+  expect not texts.any(
+    year => year.any(text => text.contains("Red Hill") or text.contains("Clinker"))
+  )
 }

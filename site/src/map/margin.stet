@@ -10,7 +10,12 @@ pub data Line { text: Text, face: Text, points: F64, at: Point }
 pub fn title(island_name: Str, year: Int) -> List<Line> {
   [
     Line { text: island_name, face: "italic", points: 34.0, at: Point { x: 30.0, y: 58.0 } },
-    Line { text: "as surveyed in {year}", face: "normal", points: 15.0, at: Point { x: 31.0, y: 81.0 } },
+    Line {
+      text: "as surveyed in {year}",
+      face: "normal",
+      points: 15.0,
+      at: Point { x: 31.0, y: 81.0 },
+    },
   ]
 }
 

@@ -87,17 +87,17 @@ view Article(position: Int, clause: Clause, leg: Leg) {
     if @can_change {
       <Blanks position={position} shown={@shown}/>
     } else {
-      <p class="sentence">{clause.sentence(session.era.land.landmarks)}</p>
+      <p class="sentence">{clause.sentence(session.landmarks)}</p>
     }
     if @half_made is not none {
       <div class="in-force">
         <p role="status">
           "The new phrase isn’t yet in force. Until every blank is filled, the treaty reads:"
         </p>
-        <p class="sentence">{clause.sentence(session.era.land.landmarks)}</p>
+        <p class="sentence">{clause.sentence(session.landmarks)}</p>
       </div>
     }
-    if notices.about_leg(leg, clause, session.era.land) is some(notice) {
+    if notices.about_leg(leg, clause, session.era.land, session.landmarks) is some(notice) {
       <p class="trouble"><Icon name={icons.flag}/><span>{notice}</span></p>
     }
     if @is_amended { <FormerWords position={position}/> }
@@ -134,7 +134,6 @@ view Blanks(position: Int, shown: Proposal) {
 
 // A lost landmark stays in its blank, and an empty blank stays empty, until the commissioner picks.
 view Blank(position: Int, shown: Proposal, blank: Int, name: LandmarkId?) {
-  live landmarks = session.era.land.landmarks
   live choices = drafting.choices(shown.phrase.blank, session.era.land)
   live lost = if name is some(id) and not @choices.has(id) { name } else { none }
 
@@ -150,10 +149,10 @@ view Blank(position: Int, shown: Proposal, blank: Int, name: LandmarkId?) {
       <option value="" disabled>"choose a {shown.phrase.blank.name}"</option>
     }
     if @lost is some(id) {
-      <option value={id} disabled>"{shown.phrase.name_of(id, @landmarks)} (lost)"</option>
+      <option value={id} disabled>"{shown.phrase.name_of(id, session.landmarks)} (lost)"</option>
     }
     for choice in @choices {
-      <option value={choice}>{shown.phrase.name_of(choice, @landmarks)}</option>
+      <option value={choice}>{shown.phrase.name_of(choice, session.landmarks)}</option>
     }
   </select>
 }
@@ -162,7 +161,7 @@ view FormerWords(position: Int) {
   former = session.commission.inherited(session.generation).clauses.get(position) else return
 
   <p class="former">
-    <del>{former.sentence(session.era.land.landmarks)}</del>
+    <del>{former.sentence(session.landmarks)}</del>
     if session.is_open {
       <button class="link" on.click={session.make(:withdraw)}>"Withdraw the amendment"</button>
     }

@@ -59,7 +59,7 @@ view Slip(offer: Offer, writer: FamilyId, surname: Str) {
     on.focusout={answers.focus_on(none)}
   >
     <h3>{article(offer.position)}</h3>
-    <p class="sentence">{offer.clause.sentence(session.era.land.landmarks)}</p>
+    <p class="sentence">{offer.clause.sentence(session.landmarks)}</p>
     <ul>
       <li>"Puts {offer.put_right.size} right: {surnames(offer.put_right)}."</li>
       if offer.upset.is_empty() {

@@ -80,5 +80,5 @@ fn deed(generation: Int) -> Text {
   if generation == 0 { return "The treaty was signed." }
   position = session.commission.amended(generation) else return "The words were left alone."
   clause = session.commission.wordings[generation].clauses[position]
-  "{article(position)}: {clause.sentence(session.era.land.landmarks)}"
+  "{article(position)}: {clause.sentence(session.landmarks)}"
 }
