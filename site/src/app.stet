@@ -4,6 +4,7 @@ import ./panels/map_table { MapTable }
 import ./panels/masthead { Masthead }
 import ./law/commission { Commission }
 import ./law/sitting { Sitting }
+import ./naming
 import ./terms
 
 // No handler can move time on without asking the republics.
@@ -13,6 +14,9 @@ claim never uses Commission.advance except [terms.hand_on]
 // commissioner did.
 claim never uses Commission.reword except [Sitting.make]
 claim never uses Commission.give_word except [Sitting.make]
+
+// Nor can one give a name without its being checked.
+claim never uses Commission.set_name except [naming.give]
 
 view Page() {
   <div class="page light">

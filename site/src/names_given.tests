@@ -1,9 +1,14 @@
 // Names the new landmarks, and reads the names back from every part of the page.
-import test_tabs { BrowserTab, css }
+import json
+import test_tabs { BrowserTab, TestColor, css, open_tab, role }
 import ./history
+import ./land/grid { center }
 import ./law/commission { Commission }
 import ./naming
-import ./steps { game_of_promises, open_game, turn_to }
+import ./steps {
+  adopt, answer, color, game_of_promises, give_name, offer_for, open_game, pass, peace, saved, sign,
+  tally, turn_to,
+}
 
 with test_tabs
 
@@ -39,4 +44,152 @@ test "a lost landmark has my name in the news, the flag, its blank and the words
   tab.click("1833")
   expect tab.texts(css(".sentence"))[0] == words
   expect news(tab).has("New on the map: the Anvil and étoile Point.")
+}
+
+// The surveyors' names for the landmarks that can be named.
+fn nameable(tab: BrowserTab) -> List<Text> {
+  turn_to(tab, "Letters")
+  tab.texts(css(".gazette button")).filter(label => label.starts_with("Name")).map(label => {
+    tab.click(role(:button, label))
+    name = tab.attribute("Name", "placeholder") else ""
+    tab.click("Cancel")
+    name
+  })
+}
+
+fn choices(tab: BrowserTab) -> List<Text> {
+  turn_to(tab, "Treaty")
+  tab.texts(css("select.blank option"))
+}
+
+test "a commissioner names a cape after the baker, and the names last to the report" {
+  set_time_limit(5m)
+  tab = open_tab("/")
+  expect nameable(tab) == []
+  sign(tab)
+  expect nameable(tab) == ["Red Hill", "Cape Ember"]
+  (surveyed, shares) = (choices(tab), tally(tab))
+  give_name(tab, "cape", "  Rosa Point ")
+  expect news(tab).has("New on the map: Red Hill and Rosa Point.")
+  expect surveyed.has("Cape Ember")
+    and choices(tab) == surveyed.map(name => name.replace("Cape Ember", "Rosa Point"))
+  expect peace(tab) == "35 of 42" and tally(tab) == shares and tab.count(css("select.phrase")) == 3
+
+  answer(tab, "Ashby")
+  expect tab.texts(css("{offer_for("Ashby", "II")} :is(.sentence, strong)"))
+    == ["Thence it runs to a point halfway between Wreck Head and Rosa Point.", "40 of 42"]
+  adopt(tab, "Ashby", "III")
+  give_name(tab, "hill", "the Loaf")
+  expect tab.is_visible("Adopted. The Ashby family has your word.")
+  for is_reloaded in [false, true] {
+    if is_reloaded { tab.reload() }
+    expect news(tab).has("New on the map: the Loaf and Rosa Point.") and peace(tab) == "41 of 42"
+    turn_to(tab, "Treaty")
+    expect tab.is_visible("Withdraw the amendment")
+    turn_to(tab, "Families")
+    expect tab.texts(css(".promises li")) == ["Ashby, since 1808."]
+  }
+
+  before = saved(tab)
+  give_name(tab, "hill", "the Great Northern Bakery")
+  expect tab.texts(css("dialog [role=alert]"))
+    == ["A name can have 24 characters at most, and that one has 25."]
+  tab.click("Cancel")
+  expect news(tab).has("New on the map: the Loaf and Rosa Point.") and saved(tab) == before
+  for (typed, name) in [
+    ("the Great Western Bakery", "the Great Western Bakery"),
+    ("   ", "Red Hill"),
+    ("the Loaf", "the Loaf"),
+  ] {
+    give_name(tab, "hill", typed)
+    expect news(tab).has("New on the map: {name} and Rosa Point.")
+  }
+
+  pass(tab, 1)
+  expect nameable(tab) == ["the Anvil", "Clinker Point"]
+  turn_to(tab, "Treaty")
+  tab.type("Phrase of Article I", "At a stream’s mouth")
+  give_name(tab, "cape", "Étoile Point")
+  turn_to(tab, "Treaty")
+  expect tab.value("Phrase of Article I") == "from_mouth" and tab.count(css("select.empty")) == 1
+  answer(tab, "Thorne")
+  words = "The border begins on the shore, halfway between Gull Point and Étoile Point."
+  expect tab.texts(css("{offer_for("Thorne", "I")} .sentence")) == [words]
+  adopt(tab, "Thorne", "I")
+  expect peace(tab) == "41 of 44"
+  tab.click("1808")
+  expect news(tab).has("New on the map: the Loaf and Rosa Point.") and nameable(tab) == []
+  tab.click("Return to 1833")
+
+  pass(tab, 2)
+  loss = "Étoile Point was swallowed by new coast in 1883."
+  expect news(tab).has(loss) and news(tab).has("New on the map: Little Sister and Black Head.")
+  turn_to(tab, "Treaty")
+  expect tab.has_text(css(".flagged:first-child .trouble"), loss)
+  pass(tab, 3)
+  expect nameable(tab) == ["Last Word", "Cape Latecomer"]
+  tab.click("Write your report")
+  expect tab.texts(css(".report ol li"))[2] == "1833 Article I: {words} 41 of 44"
+  expect nameable(tab) == []
+
+  tab.click("Another island")
+  tab.type("Island number", "639")
+  tab.click("Set sail")
+  sign(tab)
+  expect news(tab).has("New on the map: Red Hill and Cape Ember.")
+}
+
+test "a game that was saved before there were names has the surveyors'" {
+  set_time_limit(2m)
+  tab = open_tab("/")
+  wordings = json.encode(game_of_promises(1808).wordings)
+  older = `{"island":639,"wordings":` + wordings + `,"is_closed":false,"promised":[]}`
+  tab.store(:local, "commission", older)
+  tab.reload()
+  expect news(tab).has("New on the map: Red Hill and Cape Ember.")
+  expect nameable(tab) == ["Red Hill", "Cape Ember"]
+}
+
+test "a refused name stays in its field to be mended, and open offers take the new one" {
+  set_time_limit(3m)
+  tab = open_game(game_of_promises(1808))
+  answer(tab, "Ashby")
+  give_name(tab, "cape", "Clinker Point")
+  expect tab.texts(css("dialog [role=alert]"))
+    == ["The surveyors are keeping the name Clinker Point for another landmark."]
+  expect tab.value("Name") == "Clinker Point" and saved(tab) == game_of_promises(1808)
+
+  tab.type("Name", "мыс Розы")
+  expect tab.count(css("dialog [role=alert]")) == 0
+  tab.press_in("Name", "enter")
+  expect tab.count(css("dialog")) == 0 and tab.is_focused("Name the cape")
+  expect tab.texts(css("{offer_for("Ashby", "II")} .sentence"))
+    == ["Thence it runs to a point halfway between Wreck Head and мыс Розы."]
+
+  // The field opens with my name, and what isn't confirmed isn't kept.
+  tab.click("Name the cape")
+  expect tab.value("Name") == "мыс Розы"
+  tab.type("Name", "Rosa Point")
+  tab.press("escape")
+  expect news(tab).has("New on the map: Red Hill and мыс Розы.")
+}
+
+// A sample of what's printed round the hill of 1808.
+fn round_the_hill(tab: BrowserTab) -> List<TestColor> {
+  hill = center(history.unfold(639)[1].land.landmarks[17].site)
+  List.filled_by(99, i => {
+    color(tab, "#politics", hill.x + 2.0 * F64(i % 11 - 5), hill.y + F64(i / 11 - 4))
+  })
+}
+
+test "the map is painted again with each name that I give" {
+  set_time_limit(3m)
+  tab = open_game(game_of_promises(1808))
+  surveyed = round_the_hill(tab)
+  give_name(tab, "hill", "the Loaf")
+  loaf = round_the_hill(tab)
+  give_name(tab, "hill", "Loaf")
+  expect loaf != surveyed and round_the_hill(tab) == loaf
+  give_name(tab, "hill", "")
+  expect round_the_hill(tab) == surveyed
 }

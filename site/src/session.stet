@@ -2,6 +2,7 @@
 import storage
 import ./attention
 import ./history
+import ./land/landmark { LandmarkId }
 import ./law/commission as commissions { Commission, IslandNumber, generations }
 import ./law/sitting as sittings { HalfMade, Move, Sitting }
 import ./law/treaty { Treaty }
@@ -84,6 +85,8 @@ pub live is_open =
 pub live has_report = @commission.is_closed and @generation == @commission.generation()
 pub live is_drafting = @commission.generation() == 0
 
+pub live nameable = if @is_open { naming.nameable(@commission, @eras) } else { List<LandmarkId>() }
+
 // Why the republics won't pass the wording on show.
 pub live objection = if @is_open {
   before = if @is_drafting { none } else { some(@inherited.value) }
@@ -119,6 +122,14 @@ pub fn make(move: Move) {
   } else {
     _ = save(next.commission)
   }
+}
+
+// Returns the reason if the name wasn't given. It isn't an amendment, so a half-made choice stays.
+pub fn give_name(id: LandmarkId, typed: Str) -> Text? {
+  if not @is_open { return naming.Refusal.not_new.reason() }
+  var next = copy @commission
+  naming.give(edit next, id, typed, @eras) catch refusal { return refusal.reason() }
+  if store(next) { none } else { "Another tab has changed the game, so the name wasn’t given." }
 }
 
 pub fn look_at(chosen: Int) {
@@ -175,10 +186,14 @@ task play_eruption {
 
 pub fn end_eruption() { @eruption_progress = none }
 
-// Returns false if another tab has changed the commission, and this one hadn't heard. That tab's
-// game is then kept, and shown here.
 fn save(next: Commission) -> Bool {
   show_the_present()
+  store(next)
+}
+
+// Returns false if another tab has changed the commission, and this one hadn't heard. That tab's
+// game is then kept, and shown here.
+fn store(next: Commission) -> Bool {
   seen = @commission
   @saved.change(it => {
     if it != seen { return false }

@@ -1,6 +1,6 @@
 // What the page tests do again and again.
 import json
-import test_tabs { BrowserTab, TestColor, css, open_tab, wait }
+import test_tabs { BrowserTab, TestColor, css, open_tab, role, wait }
 import ./land/grid { Point }
 import ./law/commission { Commission }
 import ./law/samples { words }
@@ -70,6 +70,14 @@ pub fn offer_for(surname: Str, numeral: Str) -> Text {
 
 pub fn adopt(tab: BrowserTab, surname: Str, numeral: Str) {
   tab.click(css("{offer_for(surname, numeral)} button"))
+}
+
+// Types a name for the new "hill" or "cape", and confirms it.
+pub fn give_name(tab: BrowserTab, what: Str, typed: Str) {
+  turn_to(tab, "Letters")
+  tab.click(role(:button, "Name the {what}"))
+  tab.type("Name", typed)
+  tab.click("Confirm")
 }
 
 pub fn peace(tab: BrowserTab) -> Text { tab.texts(css(".peace strong")).join("") }

@@ -19,6 +19,10 @@ pub view Help(on.close) {
         "An article that names something that’s gone is flagged, and has no line. Until you amend it, the land round the gap is disputed, and so is any ground that would pass from one republic to the other."
       </p>
       <p>
+        <strong>"New names. "</strong>
+        "An eruption’s news lets you name the hill and the cape that it brought, which spends no amendment, and once time passes the names stand for good."
+      </p>
+      <p>
         <strong>"Peace. "</strong>
         "A family is at peace unless its house is disputed, its work is abroad, or it finds itself in the wrong country. Children belong to the country that they grew up in. Click any house to follow its story."
       </p>

@@ -1,6 +1,7 @@
 .gazette { display: grid; justify-items: start; gap: 8px; margin-bottom: 14px }
 h2 { width: 100%; padding-bottom: 4px; border-bottom: 3px double var(--ink); font: bold 1.3rem var(--font-heading) }
 ul { margin: 0; padding-left: 1.1em; font-size: 0.88rem; line-height: 1.4 }
+.row { --gap: 6px }
 .warning-line { display: flex; align-items: center; gap: 6px; font-weight: 600; color: var(--alarm) }
 
 .letter {

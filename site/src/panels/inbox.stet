@@ -6,6 +6,7 @@ import ../law/treaty { article }
 import ../people/letters { Letter }
 import ../post
 import ../session
+import ./new_name { NewName }
 import ./offers { Offers }
 import ./register { FamilyLink }
 
@@ -34,9 +35,12 @@ view Gazette() {
       }
     }
     if session.is_open {
-      <button class="small" on.click={attention.turn_to(:treaty)}>
-        <Icon name={icons.feather}/>"Amend an article"
-      </button>
+      <div class="row">
+        <button class="small" on.click={attention.turn_to(:treaty)}>
+          <Icon name={icons.feather}/>"Amend an article"
+        </button>
+        for id in session.nameable key (session.commission.island, id) { <NewName id={id}/> }
+      </div>
     }
   </section>
 }

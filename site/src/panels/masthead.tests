@@ -73,7 +73,10 @@ test "the help opens and closes" {
   tab = open_tab("/")
   tab.click("How it works")
   expect tab.has_text(css("dialog"), "One amendment to a generation.")
-  for topic in ["The clerk’s offers.", "Your word.", "The statue."] { expect tab.is_visible(topic) }
+  for topic in ["New names.", "The clerk’s offers.", "Your word.", "The statue."] {
+    expect tab.is_visible(topic)
+  }
+
   expect tab.bounding_box(css("dialog h2")).y > 0.0
   tab.click("Back to the map")
   expect tab.count(css("dialog")) == 0
