@@ -193,3 +193,70 @@ test "the map is painted again with each name that I give" {
   give_name(tab, "hill", "")
   expect round_the_hill(tab) == surveyed
 }
+
+test "another tab shows my name, and keeps its offers and its half-made choice until I amend" {
+  set_time_limit(3m)
+  tab = open_game(game_of_promises(1833))
+  other = open_tab("/")
+  answer(other, "Thorne")
+  turn_to(other, "Treaty")
+  other.type("Phrase of Article I", "At a stream’s mouth")
+
+  give_name(tab, "cape", "Étoile Point")
+  expect other.count(css("select.empty")) == 1
+  expect news(other).has("New on the map: the Anvil and Étoile Point.")
+  expect other.has_text(css(offer_for("Thorne", "I")), "Gull Point and Étoile Point.")
+
+  turn_to(other, "Treaty")
+  turn_to(tab, "Treaty")
+  tab.type("Phrase of Article III", "Due south to the sea")
+  tab.click("Withdraw the amendment")
+  expect other.count(css("select.empty")) == 0
+}
+
+test "a tab that hasn't heard of my name doesn't overwrite it" {
+  set_time_limit(3m)
+  tab = open_game(game_of_promises(1808))
+  var theirs = game_of_promises(1808)
+  naming.give(edit theirs, 18, "Rosa Point", history.unfold(639))
+  tab.store(:local, "commission", json.encode(theirs), is_heard: false)
+  match each("amend", "pass", "hill", "cape") {
+    "amend" => tab.type("Phrase of Article III", "Due south to the sea")
+    "pass" => tab.click("Let 25 years pass")
+    what => {
+      give_name(tab, what, "the Loaf")
+      expect tab.texts(css("dialog [role=alert]"))
+        == ["Another tab has changed the game, so the name wasn’t given."]
+      tab.click("Cancel")
+    }
+  }
+
+  expect saved(tab) == theirs and news(tab).has("New on the map: Red Hill and Rosa Point.")
+}
+
+test "a name can't be confirmed once another tab has let time pass, whether this one heard or not" {
+  set_time_limit(3m)
+  is_heard = each(true, false)
+  tab = open_game(game_of_promises(1808))
+  turn_to(tab, "Letters")
+  tab.click("Name the cape")
+  tab.type("Name", "Rosa Point")
+  tab.store(:local, "commission", json.encode(game_of_promises(1833)), is_heard: is_heard)
+  if not is_heard { tab.click("Confirm") }
+  expect tab.count(css("dialog")) == 0 and tab.is_visible("The eruption of 1833")
+  expect saved(tab) == game_of_promises(1833)
+}
+
+test "a name that's dropped for another tab's amendment takes my half-made choice with it" {
+  set_time_limit(3m)
+  tab = open_game(game_of_promises(1833))
+  tab.type("Phrase of Article I", "At a stream’s mouth")
+  expect tab.count(css("select.empty")) == 1
+  var theirs = game_of_promises(1833)
+  expect theirs.reword(copy game_of_promises(1858).wording())
+  tab.store(:local, "commission", json.encode(theirs), is_heard: false)
+  give_name(tab, "hill", "the Loaf")
+  tab.click("Cancel")
+  turn_to(tab, "Treaty")
+  expect saved(tab) == theirs and tab.count(css("select.empty")) == 0
+}

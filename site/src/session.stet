@@ -20,7 +20,7 @@ const flowing_ms = 4200.0
 pub const cooled = 1.25
 
 live saved =
-  storage.slot("commission", Commission(first_island), on.outside_change: show_the_present())
+  storage.slot("commission", Commission(first_island), on.outside_change: hear_other_tab())
 
 // An eruption is only shown, and the commission has already moved on when it starts. So nothing is
 // lost if it's skipped, or the page is closed.
@@ -31,6 +31,9 @@ var looked_back_at: Int? = none
 
 // A new phrase that still has an empty blank. It isn't saved, and nothing is traced from it.
 var half_made: HalfMade? = none
+
+// The game that it was begun in, apart from its names.
+var half_made_in: Commission? = none
 
 pub live commission = @saved.value
 pub live sitting = Sitting { commission: @commission, half_made: @half_made }
@@ -119,6 +122,7 @@ pub fn make(move: Move) {
   next.make(move, @era.land)
   if next.commission == @commission {
     @half_made = next.half_made
+    @half_made_in = @commission.unnamed()
   } else {
     _ = save(next.commission)
   }
@@ -160,6 +164,13 @@ pub fn begin_again(island: IslandNumber) -> Bool {
   attention.turn_to(:treaty)
   attention.follow(none)
   true
+}
+
+// A name that's given there leaves a half-made choice in place, as one that's given here does.
+fn hear_other_tab() {
+  kept = if @half_made_in == @commission.unnamed() { copy @half_made } else { none }
+  show_the_present()
+  @half_made = kept
 }
 
 fn show_the_present() {

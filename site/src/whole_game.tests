@@ -285,7 +285,7 @@ test "beside the report, the map has the line of an amendment that was later rep
   expect color(tab, "#politics", spot.x, spot.y).a >= 160
 }
 
-// Every control that changes the save.
+// Every control that changes the save, but for naming, which names_given.tests has.
 type Control = phrase | blank | add_article | strike_out | sign | withdraw | pass | report | sail
 
 fn game_with(control: Control) -> Commission {
