@@ -63,6 +63,9 @@ main { display: grid; grid-template-columns: minmax(0, 1fr) clamp(380px, 34vw, 4
 .desk [role="tab"] { gap: 6px }
 .papers { flex: 1; min-height: 0; margin: 0; overflow-y: auto; padding: 14px 18px }
 
+/* A name that the commissioner gives may be one very wide word. */
+.papers :is(.sentence, .trouble, del, .gazette li, .report li > span), dialog [role="alert"] { overflow-wrap: anywhere }
+
 .papers table { --row-background: var(--paper); font-size: 0.86rem }
 .papers :is(td, th) { height: 32px; padding: 2px 4px; white-space: nowrap }
 

@@ -260,3 +260,28 @@ test "a name that's dropped for another tab's amendment takes my half-made choic
   turn_to(tab, "Treaty")
   expect saved(tab) == theirs and tab.count(css("select.empty")) == 0
 }
+
+fn fits(tab: BrowserTab) -> Bool {
+  not tab.overflows_horizontally(css("html")) and not tab.overflows_horizontally(css(".papers"))
+}
+
+test "the widest of names leaves the page fitting a phone" {
+  set_time_limit(3m)
+  tab = open_game(game_of_promises(1808))
+  tab.resize(360, 740)
+  answer(tab, "Ashby")
+  give_name(tab, "cape", "W".repeat(24))
+  expect tab.has_text(css(offer_for("Ashby", "II")), "WWW") and fits(tab)
+
+  adopt(tab, "Ashby", "II")
+  turn_to(tab, "Treaty")
+  expect fits(tab)
+  pass(tab, 1)
+  give_name(tab, "cape", "W".repeat(24))
+  expect tab.has_text(css("dialog"), "already called WWW")
+  expect not tab.overflows_horizontally(css("dialog"))
+  tab.click("Cancel")
+  turn_to(tab, "Treaty")
+  tab.click("1808")
+  expect tab.texts(css(".sentence"))[1].contains("WWW") and fits(tab)
+}

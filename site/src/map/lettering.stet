@@ -17,6 +17,9 @@ import ./sheet { Pen, place_cell }
 const stride = 7.0
 const most_strides = 40
 
+// A name that's more than this many times as long as it's tall is squeezed.
+const most_ems = 16.0
+
 data Style { face: Text, points: F64, color: Text }
 
 type Anchor = beside(site: Cell) | along(course: List<Cell>) | within(Republic)
@@ -78,9 +81,9 @@ fn lay_out(
 
   var labels = List<Label>()
   for name in names(era, landmarks) {
-    label = scribe.find_room(name, measure(name), land, settled) else continue
+    label = scribe.fit(name, measure(name), land, settled) else continue
     scribe.taken.extend(label.footprint())
-    scribe.obstacles.extend(label.footprint().map(at => Disc { at, radius: label.height / 2.0 }))
+    scribe.obstacles.extend(label.covered())
     labels.push(label)
   }
 
@@ -127,7 +130,17 @@ fn name_of_country(republic: Republic) -> Name {
   }
 }
 
-// A country's name is left out if it won't fit in the country.
+// A country's name is left out if it won't fit in the country. Any other is squeezed to fit.
+fn Scribe.fit(self, name: Name, width: F64, land: Island, settled: Settlement) -> Label? {
+  if name.anchor is :within(_) { return @find_room(name, width, land, settled) }
+  widest = min(width, most_ems * name.style.points * @size)
+  for share in [1.0, 0.75, 0.5, 0.25] {
+    if @find_room(name, widest * share, land, settled) is some(label) { return label }
+  }
+
+  none
+}
+
 fn Scribe.find_room(self, name: Name, width: F64, land: Island, settled: Settlement) -> Label? {
   for strides in 0..most_strides {
     spots = match name.anchor {
@@ -204,8 +217,17 @@ fn Scribe.crowding(self, footprint: [Point]) -> Int {
 }
 
 // A row of points along the length of a name.
-fn Label.footprint(self) -> List<Point> {
-  List.filled_by(9, i => @spot.at + heading(@spot.tilt) * (@width * (F64(i) / 8.0 - 0.5)))
+fn Label.footprint(self, steps: Int = 8) -> List<Point> {
+  List.filled_by(
+    steps + 1,
+    i => @spot.at + heading(@spot.tilt) * (@width * (F64(i) / F64(steps) - 0.5)),
+  )
+}
+
+// However long it is, a short name can't fit between these.
+fn Label.covered(self) -> List<Disc> {
+  steps = max((@width / @height).ceil().to_int_clamped(), 8)
+  @footprint(steps: steps).map(at => Disc { at, radius: @height / 2.0 })
 }
 
 // A name stays on the sheet, and a country's stays in the country.
@@ -249,8 +271,8 @@ fn Label.paint(self, pen: Pen, size: F64) {
   pen.set_line_dash(List<F64>())
   pen.stroke_style = "#fbf6e6d8"
   pen.line_width = 3.4 * size
-  pen.stroke_text(@name.text, 0, 0)
+  pen.stroke_text(@name.text, 0, 0, max_width: @width)
   pen.fill_style = @name.style.color
-  pen.fill_text(@name.text, 0, 0)
+  pen.fill_text(@name.text, 0, 0, max_width: @width)
   pen.restore()
 }

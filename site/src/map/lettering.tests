@@ -6,13 +6,22 @@ import ../settlement
 // Every eighth family has a star.
 const promises = List.filled_by(5, i => Promise { family: 8 * i, generation: 1 })
 
+// Every island starts with this many landmarks.
+const first_new = 17
+
 // Only a browser can measure text, so this takes each letter to be half as wide as it's tall.
-fn labels_for(era: Era, settled: Settlement, size: F64) -> List<Label> {
+// `letters` has the length of each new landmark's name, if it isn't to keep the surveyors'.
+fn labels_for(era: Era, settled: Settlement, size: F64, letters: [Int] = []) -> List<Label> {
+  var landmarks = copy era.land.landmarks
+  for i, count in letters {
+    if edit landmarks.get(first_new + i) is some(mark) { mark.name = "m".repeat(count) }
+  }
+
   lay_out(
     margin.title("Cinder Holm", era.year)
       .flat_map(line => line.covered(0.5 * line.points * F64(line.text.size))),
     era,
-    era.land.landmarks,
+    landmarks,
     settled,
     promises,
     size,
@@ -36,15 +45,24 @@ fn is_on_the_title(point: Point) -> Bool {
     or (31.0 <= point.x <= 174.0 and 69.0 <= point.y <= 85.0)
 }
 
-fn expect_clear_names(number: IslandNumber, size: F64) {
+fn expect_clear_names(number: IslandNumber, size: F64, letters: [Int] = []) {
   eras = history.unfold(number)
   for g, settled in settlement.chronicle(List.filled(8, Commission(number).wording()), eras) {
-    labels = labels_for(eras[g], settled, size)
+    labels = labels_for(eras[g], settled, size, letters: letters)
 
     // No place goes without its name.
     expect labels.count(label => label.name.anchor is not :within(_))
       == names(eras[g], eras[g].land.landmarks).size - 2
     expect labels.all(label => not ink(label).any(is_on_the_title))
+
+    // One name may touch another, but doesn't run into it.
+    for i, label in labels {
+      middles = label.footprint(steps: 60)
+      expect labels[..i].all(
+        other => middles.all(point => other.nearest(point).distance_to(point) > 0.001)
+      )
+    }
+
     for id, one in eras[g].families {
       house = place_cell(one.house)
       reach = size * if settled.lots[id].grievance() is none { 7.0 } else { 10.3 }
@@ -72,6 +90,20 @@ test "a cape in the north-west corner keeps its name off the title" {
 test "no house covers a name on any island" (number: IslandNumber, is_narrow: Bool) {
   set_time_limit(3m)
   expect_clear_names(number, if is_narrow { 1.45 } else { 1.0 })
+}
+
+// Twenty-four Chinese characters are as wide as 48 of these letters, and some ligatures far wider.
+test "on any island, names of any width are all on the map, and clear" (
+  number: IslandNumber,
+  is_mixed: Bool,
+) {
+  set_time_limit(3m)
+  (hill, cape) = if is_mixed { (400, 1) } else { (48, 48) }
+  expect_clear_names(number, 1.45, letters: List.filled_by(14, i => if i % 2 == 0 {
+    hill
+  } else {
+    cape
+  }))
 }
 
 test "the other names don't crowd a country's off a narrow map" {
