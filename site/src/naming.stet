@@ -2,8 +2,11 @@
 // be shown: the eras, which the border and the families' lots are worked out from, never have them.
 import unicode
 import ./history { Era }
+import ./land/eruption
 import ./land/landmark { Landmark, LandmarkId }
-import ./law/commission { Commission }
+import ./law/commission { Commission, generations }
+import ./law/sitting { Move, Sitting }
+import ./terms
 
 pub const most_characters = 24
 
@@ -62,6 +65,28 @@ fn first_new(generation: Int, eras: [Frozen<Era>]) -> LandmarkId {
 // Names a landmark as it was typed, or gives back the surveyors' name if nothing was.
 pub fn give(edit commission: Commission, id: LandmarkId, typed: Str, eras: [Frozen<Era>]) {
   require commission.wordings.size <= eras.size
+  spec was = old commission
+  spec wanted = unicode.trim(typed)
+  claim succeeds
+    == (was.can_name(id)
+      and is_new(id, was.generation(), eras)
+      and (wanted.is_empty() or (is_well_spelled(wanted) and is_free(wanted, id, was, eras))))
+  claim if fails { identical(commission, was) }
+  claim if succeeds {
+    commission.names.get(id)?.text == if wanted.is_empty() { none } else { some(wanted) }
+  }
+
+  claim every other: LandmarkId {
+    other == id or commission.names.get(other) == was.names.get(other)
+  }
+
+  // Naming changes no words, spends no amendment and takes back nobody's word.
+  claim commission.island == was.island
+    and identical(commission.wordings, was.wordings)
+    and identical(commission.promised, was.promised)
+    and commission.is_closed == was.is_closed
+
+  claim if are_apart(was, eras) { are_apart(commission, eras) }
 
   name = unicode.trim(typed)
   if not nameable(commission, eras).has(id) { fail Refusal.not_new }
@@ -75,9 +100,17 @@ pub fn give(edit commission: Commission, id: LandmarkId, typed: Str, eras: [Froz
 
 // A letter with its accents is one character, however it was typed.
 fn check_spelling(name: Str) {
+  claim succeeds == is_well_spelled(name)
+
   characters = unicode.grapheme_count(name)
   if characters > most_characters { fail Refusal.too_long(characters) }
   if name.chars.list().any(is_disruptive) or gist(name).is_empty() { fail Refusal.unprintable }
+}
+
+spec fn is_well_spelled(name: Str) -> Bool {
+  unicode.grapheme_count(name) <= 24
+    and not name.chars.list().any(is_disruptive)
+    and not gist(name).is_empty()
 }
 
 // These would break a line, or turn round the rest of the sentence that a name is in.
@@ -88,6 +121,9 @@ fn is_disruptive(c: Char) -> Bool {
 // The last era has every landmark that the island ever will. The surveyors' name for one that's
 // new, or still to come, has to stay free, since that's what it's called if it's left alone.
 fn check_free(name: Str, id: LandmarkId, commission: Commission, eras: [Frozen<Era>]) {
+  require commission.wordings.size <= eras.size
+  claim succeeds == is_free(name, id, commission, eras)
+
   now = commission.generation()
   surveyed = eras[eras.size - 1].land.landmarks
   for other, mark in landmarks(surveyed, commission) {
@@ -102,7 +138,40 @@ fn check_free(name: Str, id: LandmarkId, commission: Commission, eras: [Frozen<E
   }
 }
 
+spec fn is_free(name: Str, id: LandmarkId, commission: Commission, eras: [Frozen<Era>]) -> Bool {
+  now = commission.generation()
+  surveyed = eras[eras.size - 1].land.landmarks
+  every other, mark in landmarks(surveyed, commission) {
+    other == id
+      or ((other >= eras[now].land.landmarks.size or not passes_for(name, mark))
+        and (other < first_new(now, eras) or not passes_for(name, surveyed[other])))
+  }
+}
+
+// No two landmarks are called the same, nor would be if the surveyors' names were given back to
+// those that are new.
+spec fn are_apart(commission: Commission, eras: [Frozen<Era>]) -> Bool {
+  now = commission.generation()
+  surveyed = eras[eras.size - 1].land.landmarks
+  (every id, _ in commission.names { id < eras[now].land.landmarks.size })
+    and eras[now].land.landmarks.size <= surveyed.size
+    and every id in 0..surveyed.size {
+      every other in 0..surveyed.size {
+        id == other
+          or (called(id, commission, surveyed) != called(other, commission, surveyed)
+            and (other < first_new(now, eras)
+              or called(id, commission, surveyed) != surveyed[other].name))
+      }
+    }
+}
+
+spec fn called(id: LandmarkId, commission: Commission, surveyed: [Landmark]) -> Str {
+  commission.names.get(id)?.text else surveyed[id].name
+}
+
 fn passes_for(name: Str, mark: Landmark) -> Bool {
+  claim if name == mark.name { result }
+
   gist(name) == gist(mark.name) or gist(name) == gist(mark.point_name())
 }
 
@@ -117,4 +186,67 @@ fn gist(name: Str) -> Text {
 
   key = unicode.name_key(unicode.words(seen).join(" "))
   landmark.without_the(key.strip_suffix(" (lost)") else key)
+}
+
+// All that the page can do to a game.
+pub type Deed = name(id: LandmarkId, typed: Text) | move(Move) | pass
+
+// Nothing calls this but the tests: it's here for its claims, which cover a whole game.
+pub fn after_deeds(start: Commission, deeds: [Deed]) -> Commission {
+  spec years = history.unfold(start.island)
+
+  // In no year do two landmarks share a name, lost ones included.
+  claim if start.names.is_empty() {
+    every g in 0..generations {
+      landmarks(years[g].land.landmarks, result).all_distinct(mark => mark.name)
+    }
+  }
+
+  // Once time has passed, a landmark keeps its name, whether that's mine or the surveyors'.
+  claim every id in 0..first_new(start.generation(), years) {
+    result.names.get(id) == start.names.get(id)
+  }
+
+  claim if start.is_closed { result.names == start.names }
+
+  eras = history.unfold(start.island)
+  var sitting = Sitting { commission: start }
+  for deed in deeds {
+    invariant sitting.commission.generation() >= start.generation()
+    invariant if start.names.is_empty() { are_apart(sitting.commission, eras) }
+    invariant every id in 0..first_new(start.generation(), eras) {
+      sitting.commission.names.get(id) == start.names.get(id)
+    }
+
+    invariant if start.is_closed {
+      sitting.commission.is_closed and sitting.commission.names == start.names
+    }
+
+    match deed {
+      :name(id, typed) => give(edit sitting.commission, id, typed, eras) catch _ { continue }
+      :move(move) => sitting.make(move, eras[sitting.commission.generation()].land)
+      :pass => _ = terms.hand_on(edit sitting.commission, eras)
+    }
+  }
+
+  // Each year's landmarks are the first of the last year's, which are all apart.
+  prove every g in 0..generations {
+    if start.names.is_empty() {
+      landmarks(eras[g].land.landmarks, sitting.commission).all_distinct(mark => mark.name)
+    }
+  } by {
+    if start.names.is_empty() { apart_in_a_year(sitting.commission, eras, g) }
+  }
+
+  sitting.commission
+}
+
+proof fn apart_in_a_year(commission: Commission, eras: [Frozen<Era>], g: Int) {
+  require 0 <= g < eras.size, commission.wordings.size <= eras.size, are_apart(commission, eras)
+  require g == eras.size - 1 or eruption.is_same_island(eras[g].land, eras[eras.size - 1].land)
+  claim landmarks(eras[g].land.landmarks, commission).all_distinct(mark => mark.name)
+
+  prove every id, mark in landmarks(eras[g].land.landmarks, commission) {
+    mark.name == called(id, commission, eras[eras.size - 1].land.landmarks)
+  }
 }

@@ -1,3 +1,6 @@
+import ./law/samples { words }
+import ./notices
+
 // On island 639, 1808 brings landmarks 17 and 18, and 1833 brings 19 and 20.
 const hill = 17
 const cape = 18
@@ -8,7 +11,7 @@ fn game_in(year: Int) -> Commission {
   commission
 }
 
-fn called(id: LandmarkId, commission: Commission, eras: [Frozen<Era>]) -> Text {
+fn shown(id: LandmarkId, commission: Commission, eras: [Frozen<Era>]) -> Text {
   landmarks(eras[7].land.landmarks, commission)[id].name
 }
 
@@ -37,8 +40,8 @@ test "spaces at a name's ends are dropped, and an empty one gives back the surve
   var commission = game_in(1808)
   for blank in ["", "   ", "\u{a0}\u{3000}"] {
     give(edit commission, cape, "{blank}Rosa Point{blank}", eras)
-    expect called(cape, commission, eras) == "Rosa Point"
-    expect called(hill, commission, eras) == "Red Hill"
+    expect shown(cape, commission, eras) == "Rosa Point"
+    expect shown(hill, commission, eras) == "Red Hill"
     give(edit commission, cape, blank, eras)
     expect commission == game_in(1808)
   }
@@ -96,4 +99,43 @@ test "the surveyors' name for a landmark that's new, or still to come, is kept f
     expect objection(commission, hill, name, eras)
       == "The surveyors are keeping the name {name} for another landmark."
   }
+}
+
+// These clash with each other, with the surveyors' names of every year, or with nothing.
+const favorites: [Str] = [
+  "", "the Loaf", "loaf", "Rosa Point", "Red Hill", "Cape Ember", "Anvil", "Clinker Point",
+  "the Kettle", "Last Word", "Cape Mercy",
+]
+
+// Each choice is of a landmark near those that are new, a name for it, and whether time then
+// passes.
+test "however a game is named, it plays the same, and no two names can be confused" (
+  choices: List<(u8, u8, Bool)>,
+) {
+  set_time_limit(3m)
+  var deeds: List<Deed> = [:pass, :move(:adopt(2, words(:to_cape, [3]), 28))]
+  var newest = cape
+  for (which, name, is_last) in choices[..min(choices.size, 16)] {
+    deeds.push(:name(newest - Int(which) % 3, favorites[Int(name) % favorites.size]))
+    if is_last {
+      deeds.push(:pass)
+      newest += 2
+    }
+  }
+
+  game = after_deeds(Commission(639), deeds)
+  expect game.unnamed()
+    == after_deeds(Commission(639), deeds.filter(deed => deed is not :name(_, _)))
+  on_the_map = landmarks(history.unfold(639)[7].land.landmarks, game)
+    .map(mark => { mark.name.lower_ascii().replace("the ", "") })
+
+  expect Set.of(on_the_map).size == on_the_map.size
+}
+
+test "whatever is typed is refused, or can begin a sentence" (typed: Text) {
+  set_time_limit(3m)
+  eras = history.unfold(639)
+  var commission = game_in(1808)
+  give(edit commission, cape, typed, eras) catch _ { return }
+  expect 1 <= unicode.grapheme_count(notices.capitalized(shown(cape, commission, eras))) <= 24
 }

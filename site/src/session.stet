@@ -133,7 +133,11 @@ pub fn give_name(id: LandmarkId, typed: Str) -> Text? {
   if not @is_open { return naming.Refusal.not_new.reason() }
   var next = copy @commission
   naming.give(edit next, id, typed, @eras) catch refusal { return refusal.reason() }
-  if store(next) { none } else { "Another tab has changed the game, so the name wasn’t given." }
+  if store(next) {
+    none
+  } else {
+    "Another tab has changed the game, so the name wasn’t given."
+  }
 }
 
 pub fn look_at(chosen: Int) {

@@ -9,6 +9,7 @@ pub view NewName(id: LandmarkId) {
 
   surveyed = session.era.land.landmarks.get(id) else return
   title = if surveyed.kind == :cape { "Name the cape" } else { "Name the hill" }
+
   <button class="small" on.click={@is_asking = true}>{title}</button>
   if @is_asking {
     <dialog.Dialog aria-label={title} on.close={@is_asking = false}>
