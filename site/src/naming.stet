@@ -245,8 +245,4 @@ proof fn apart_in_a_year(commission: Commission, eras: [Frozen<Era>], g: Int) {
   require 0 <= g < eras.size, commission.wordings.size <= eras.size, are_apart(commission, eras)
   require g == eras.size - 1 or eruption.is_same_island(eras[g].land, eras[eras.size - 1].land)
   claim landmarks(eras[g].land.landmarks, commission).all_distinct(mark => mark.name)
-
-  prove every id, mark in landmarks(eras[g].land.landmarks, commission) {
-    mark.name == called(id, commission, eras[eras.size - 1].land.landmarks)
-  }
 }
