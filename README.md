@@ -62,8 +62,9 @@ are saved, and the line is traced afresh, even in each frame of an eruption.
   no line starts from where it would have ended, and one that resumes later starts from a place
   that doesn't depend on that. An eruption takes just the landmarks that its lava covers, and the
   capes that it leaves inland. From any year to a later one, and into each frame of an eruption, no
-  landmark moves, is renamed or comes back, the ports stay put, and no land turns into sea. No two
-  landmarks on an island share a name, lost ones included. Nobody holds the middle of a gap.
+  landmark moves, comes back or is renamed by the surveyors, the ports stay put, and no land turns
+  into sea. No two landmarks on an island share a name, lost ones included. Nobody holds the middle
+  of a gap.
 - Only tested: which cells the lava covers, how wide a gap's belt is, and that the map hatches it,
   draws no line in it and crosses out what's lost. So is it that losing a landmark, on the same
   ground, doesn't change what the words give beyond the belt.
@@ -175,15 +176,33 @@ take their peace, and their letter then leads the eruption's and recalls the yea
 **While you can amend, you can name the landmarks that the latest eruption brought,** and no others.
 Spaces at a name's ends are dropped, and an empty one gives back the surveyors'. Yours is used
 wherever theirs was. It's saved with the game, and a new game or an older save has none.
+- Proved: no other landmark can be named, and none before signing or after the report. The page has
+  no way round that check. The landmark gets just what was typed, less the spaces at its ends, and
+  no other's name changes. The list of landmarks that's made for the page has your names in place of
+  the surveyors', and differs in nothing else.
+- Checked as a save is read: that no name dates from the draft or the future. The names themselves
+  aren't checked again.
+- Only tested: that each part of the page takes its names from that list, that naming is closed when
+  looking back, saving the names, and keeping them from a tab that hasn't heard.
 
 **A name is refused, with the reason, if it has more than 24 characters or could pass for another
 landmark's.** That includes a lost one's, and a name that the surveyors have given this eruption's
-other landmark or will give a later one. So no two landmarks ever share a name.
+other landmark or will give a later one. So no two landmarks ever share a name. One that
+can't be printed is refused too.
+- Proved: a name is refused for those reasons and no others, and a refusal changes nothing. In a
+  game that's played from the start, no two landmarks have exactly the same name in any year.
+- Only tested: how characters are counted, which can't be printed, which other names are too alike,
+  and which reason is given.
 
 **Naming moves no line, changes no family's lot, and spends no amendment.** It leaves a pending or
 half-made amendment, your word and any open offers in place.
+- Proved: it leaves the island, every generation's wording and your word just as they were.
+- Only tested: that the page works out the line and the lots from those alone, and keeps a half-made
+  choice and the offers.
 
 **Once time has passed, or the report is written, a name that you gave never changes.**
+- Proved: after any run of namings, moves and generations, a landmark from an earlier year has the
+  name that it had, whether that's yours or the surveyors'. No move on the treaty changes a name.
 
 **The statue needs 94%, and five families who have your word at peace in 1958.** With 94% and fewer
 you get the street, and the report says why.
@@ -210,7 +229,8 @@ The proofs are about calls that return, and don't rule out a panic.
 - A line that keeps its height may cut across a ridge of lava, and so stray by 75 meters or so.
 - A treaty has two to six articles. An amendment replaces one, and can't add or remove any.
 - There's one half-made choice at a time, so starting one in another article drops it, and so does
-  a change to the game in another tab. It lasts while you read the letters or the register.
+  a change to the game in another tab, other than a name. It lasts while you read the letters or the
+  register.
 - A new phrase takes the names in the blanks first, and then those in force. It isn't offered if
   the island has too few landmarks to fill it, unless it's the inherited one.
 - A family is at peace unless its house is disputed, its work is abroad, or it lives outside the
@@ -229,6 +249,13 @@ The proofs are about calls that return, and don't rule out a panic.
 - A letter that would end with the same remark as the one above it makes another. A name on the map
   that a house would cover, or that would lie on the title, moves away, with a thin line back to its
   place. The report compares your score with the signed treaty's only if something was amended.
+- A character is what a reader sees as one, such as a letter with its accents. A name can't be
+  printed if it's all invisible, or has a control character or one that reverses the text round it.
+- Two names are too alike if they differ only in case, spacing, the kind of apostrophe, invisible
+  characters, a leading "the" or a closing "(lost)". Accents count. A stream also goes by "the spring
+  of" its name. A surveyors' name that you replaced is free again once time has passed.
+- The map drops a leading "The" too, and squeezes a name that's very wide or has no room. A name that
+  begins a sentence gets a capital.
 - Eruptions and house moves don't depend on the treaty. They follow from the island's number, so a
   change to the code that makes them changes the land under saved games. A test holds four islands
   to what they are today.
@@ -240,7 +267,7 @@ The proofs are about calls that return, and don't rule out a panic.
 | land/ | The ground, its shore and streams, and the volcano |
 | law/ | Phrases, the treaty, the commissioner's moves, tracing the border, and dividing the land |
 | people/ | Families, the census, and their letters |
-| history, settlement, terms, clerk, gazette, notices, verdict | Those put together, still with no state |
+| history, settlement, terms, clerk, naming, gazette, notices, verdict | Those put together, still with no state |
 | session, attention, post, answers | The page's state |
 | map/ | Painting the canvases |
 | panels/ | The views |
