@@ -23,195 +23,174 @@ It's written in Stet, whose pages are experimental. This one has been tried only
 
 ## The rules, and what's proved
 
+The proofs are about the rules, and not about what's on the screen. So for every rule below, **these
+are only tested:** that the page gives the rule the right island, year and wording, when looking back
+and during an eruption too; that each control does what it says; that the map, the tally, the
+register and the letters show the rule's answer; and the words of every message. No proof rules out
+a panic, or a call that never ends. REVIEWS.md has the known bugs.
+
+A *gap* is a stretch of the border that has no line, because a landmark is lost. *The middle of a
+gap* is where the line would run if that landmark were still where it used to be. A generation's
+*inherited words* are the treaty as it was handed on, before that generation's amendment.
+
 **The drawn border always follows the current wording, applied to the current land.** Only words
 are saved, and the line is traced afresh, even in each frame of an eruption.
-- Proved: the border is worked out from the wording and the land that it's given, and so are the
-  countries if it has no gap. Each article, the opening too, goes by the landmarks that it names. It
-  ends at its place, at the nearest shore, abreast of its place or at its stream's end, as its phrase
-  says, and one that follows a stream leaves none of the rest of it out. Each after the first starts
-  where the one before it ends. In every year and frame, the shore and the streams are worked out
-  from that moment's ground. The square of each cell's distance from the shore is exact.
-- Only tested: the rest of the measuring that those proofs take as given, which is finding the
-  shore, the halfway point along it, that square's root, a contour, the way that water runs and the
-  last land due north or south. So are the way that a line takes over high ground or along a contour,
-  that both its ends touch the sea, and that the page paints the line for the year, the frame and
-  the wording on show.
+- Proved: the border depends on nothing but the wording and the land, and so do the countries if it
+  has no gap. Each article starts where the one before it ends, and ends where its own phrase and
+  landmarks say. The shore and the streams are always worked out from that moment's ground, and the
+  square of each cell's distance from that shore is exact.
+- Only tested: the way that a line takes between its ends, over high ground, along a contour or to
+  join a stream. (A line that went straight to the stream's mouth would meet the proof.) Also finding
+  the shore, the halfway point along it, a contour, the way that water runs and the last land due
+  north or south, and that both ends of the border touch the sea.
 
 **Every house belongs to one country, or is listed as disputed.**
 - Proved: each house is on exactly one of the three lists, the one for the ground that it stands on.
-  A republic holds only land that a walk joins to its own port and not to the other's, without
-  crossing the line or the middle of a gap. Other land is disputed because both or neither can
-  reach it, because it's under the line, because it's within 550 meters of a gap, or because it
-  isn't given up while there's a gap (below). No step north, south, east or west leads straight from
-  one country into the other, and neither republic is given the other's port.
-- Only tested: which cells are under a line, that the map's sides are sea (a walk would wrap round
-  them), and that the map, the tally and the register show those lists.
+  A republic holds only land that can be walked to from its own port and not from the other's,
+  without crossing the line or the middle of a gap. Land is disputed only if both ports or neither
+  can reach it, it's under the line, it's within 550 meters of the middle of a gap, or it would
+  change hands during a gap (below). No step north, south, east or west leads straight from one
+  country into the other, and neither republic is given the other's port.
+- Only tested: which cells are under a line, and that the map's sides are sea, which those walks
+  rely on.
 
-**A family's peace follows from the ground under its house and its work, and from its loyalty.**
-- Proved: the lots that the register and the letters read go by the same ground as the lists. An
-  heir is loyal to the country of the parents' house, or as they were if it was disputed, and a
-  newcomer to neither. A family is at peace just as the rule below says. A draft or an eruption
-  brings a letter from everyone with a grievance, and an amendment from those to whom it gives a
-  new one. No letter has a grievance that wasn't its writer's when it was written. An eruption's
-  letters stay as they are after an amendment.
-- Only tested: the founders' loyalties, where families settle and when they move, a letter's words,
-  and that the page gives these rules the right years' lots.
+**A family is at peace unless its house is disputed, its work is in the other republic, or it lives
+outside the country that it's loyal to.**
+- Proved: that rule, on the same ground as the three lists. Heirs are loyal to the country of their
+  parents' house, or keep their parents' loyalty if it was disputed. Newcomers are loyal to neither.
+  A draft or an eruption brings a letter from everyone with a grievance, and an amendment from those
+  to whom it gives a new one. No letter has a grievance that wasn't its writer's when it was written.
+- Only tested: the founders' loyalties, where families settle and when they move, and that an
+  eruption's letters stay as they are after an amendment.
 
-**When a landmark disappears, its article is flagged, and nothing is put in its place.**
+**When a landmark disappears, its article is flagged, and nothing is put in its place.** The land on
+either side of the gap still goes by where the landmark used to be.
 - Proved: an article is flagged exactly when it names something that's gone. It then has no line,
-  no line starts from where it would have ended, and one that resumes later starts from a place
-  that doesn't depend on that. An eruption takes just the landmarks that its lava covers, and the
-  capes that it leaves inland. From any year to a later one, and into each frame of an eruption, no
-  landmark moves, comes back or is renamed by the surveyors, the ports stay put, and no land turns
-  into sea. No two landmarks on an island share a name, lost ones included. Nobody holds the middle
-  of a gap.
-- Only tested: which cells the lava covers, how wide a gap's belt is, and that the map hatches it,
-  draws no line in it and crosses out what's lost. So is it that losing a landmark, on the same
-  ground, doesn't change what the words give beyond the belt.
+  and nobody holds the middle of its gap. The line resumes only from a place that doesn't depend on
+  where that article would have ended. An eruption takes just the landmarks that its lava covers, and
+  the capes that it leaves inland. As the years pass, no landmark moves, comes back or is renamed by
+  the surveyors, the ports stay put, and no land turns into sea.
+- Only tested: which cells the lava covers, how wide the disputed belt round a gap is, and that the
+  loss itself doesn't change what the words give beyond that belt.
 
 **A treaty with a gap in it gives no land away.** While any article has no line, ground that would
-go to one republic is disputed if the other held it last, anywhere on the island. That goes by the
-latest earlier generation in which either held it, under the words that the generation ended with.
-Once every article has a line again, the words alone decide. **Ground that neither has ever held
-isn't covered:** new coast, say, goes to the port on its side of the gap's middle.
-- Proved: just the ground that would change hands gets this reason, and the rest goes by the words.
-  Ground that one republic holds in some generation is never the other's in a later one, unless the
-  border has been whole at some generation's end since. The shares, the lists, the families' lots
-  and the terms for passing time all go by the result.
-- Only tested: that the page gives this rule the right earlier years, when looking back and in each
-  frame of an eruption too, and that the map hatches such ground and the register and the letters
-  give its reason.
+go to one republic is disputed if the other was the last to hold it at the end of a generation. That
+goes for the whole island, until every article has a line again. **Ground that neither has ever held
+isn't covered:** new coast, say, goes to the port on its side of the middle of the gap.
+- Proved: just that ground is disputed for this reason, and the rest goes by the words. However many
+  generations a gap lasts, no ground passes from one republic to the other. The shares, the lists,
+  the families' peace and the terms for passing time all go by the result.
 
-**In an article whose inherited words are flagged, the page never fills a blank itself.** Names that
-fit a new phrase carry over, and any other blank stays empty until you choose. Meanwhile the last
-complete wording stays in force, and the article shows it. A half-made choice is dropped if you
-amend another article, adopt an offer, withdraw the amendment, look at another year, let time pass,
-change island or reload.
-- Proved: after any run of moves, such an article names only landmarks that it inherited or that
-  were picked for it, whether in its blanks or in force. Adopting an offer picks those that it
-  names. The page has no way to reword but by those moves. A pick fills its own blank, and leaves
-  the other alone, even if that name is lost. A blank offers just the standing landmarks of its
-  kind. In any other article, a new phrase has no empty blank. A choice yields a clause exactly when
-  every blank is filled, with just the words that were chosen, and until then the words in force
-  don't change.
-- Only tested: that each control sends its own move, on the present year's land, that a pick is one
-  of the landmarks on offer, which phrases are offered, which names carry over, when a half-made
-  choice is dropped, and that the map, the tally and the letters follow the wording shown as in
-  force.
+**The page never fills a blank for you in an article whose inherited words are flagged.** If you
+change its phrase, the landmarks that fit carry over, and any other blank stays empty until you
+choose. That's a *half-made choice*. Meanwhile the last complete wording stays in force, and the
+article shows it. The choice is dropped if you amend another article, adopt an offer, withdraw the
+amendment, look at another year, let time pass, change island or reload.
+- Proved: whatever you do, such an article names only landmarks that it inherited, that you picked
+  for it or that are in an offer that you adopted. Picking a landmark fills that blank and leaves
+  the other alone, even if the other's is lost. A blank offers just the standing landmarks of its
+  kind. While a blank is empty, the words in force don't change. In any other article, a new phrase
+  has no empty blank.
+- Only tested: which phrases are offered, which landmarks carry over, that a completed choice comes
+  into force, and when a half-made one is dropped.
 
-**A generation may amend a single clause.**
-- Proved: each generation's wording differs from the last in one article at most, and any such
-  change is recorded. Until the commission closes, an article is locked exactly when another has
-  been amended. Time moves one generation at a step, which hands on the same words with the
-  amendment unspent, and a step from the eighth closes the commission. No change to a commission
-  alters an earlier generation's wording, or one that has closed.
-- Checked as a save is read: that no generation in it changed two articles.
-- Only tested: that a tab doesn't overwrite a move that it hasn't heard of, even by setting sail.
-  Its own move is dropped, and it shows the other's game.
+**A generation may amend a single article.**
+- Proved: each generation's wording differs from the last in one article at most. Until the report
+  is written, an article is locked exactly when another has been amended. Time moves one generation
+  at a step, and hands on the same words with the amendment unspent. The step after the eighth is
+  the report. Nothing alters an earlier generation's wording, or any wording after the report.
 
-**Going back to the phrase that a generation inherited gives back that article's inherited words,**
-in their order, lost names and flag included. The amendment is then unspent.
-- Proved: that move, like withdrawing, puts exactly the inherited words in force, drops any
+**Going back to an article's inherited phrase gives back its inherited words,** in their order, lost
+landmarks and flag included.
+- Proved: that, like withdrawing the amendment, puts exactly the inherited words in force, drops any
   half-made choice and leaves the amendment unspent, whatever the article said meanwhile.
-- Only tested: that the page shows them, and the other articles' controls.
 
 **The republics won't sign unless the line parts their ports and leaves each 30% of the land.** They
 refuse an amendment that leaves either of them both under 30% and with less than the inherited words
 give it on the same land. Shares aren't rounded, an equal one passes, and the land under the line
-doesn't count. A line that doesn't part the ports gives each republic nothing. The objection names
-the republic, the share that it would get and the least that it will take.
+doesn't count. The objection names the republic, the share that it would get and the least that it
+will take, rounded as in the tally.
 - Proved: time moves on exactly when those terms and your word (below) allow it, and the page has no
-  way round them. A draft that's signed leaves each republic its own port, no amendment takes all
-  the land of a republic that had any, and a signed treaty that's left alone never holds up the
-  game. If any land can be reached from both ports, neither republic has a share.
-- Only tested: that the page judges by the right island, and the objection's words and figures.
-  Those are rounded as the tally's are. A saved game's pending amendment is held to these terms, and
-  its earlier years aren't.
+  way round them. A line that doesn't part the ports gives each republic nothing. A draft that's
+  signed leaves each republic its own port, no amendment takes all the land of a republic that had
+  any, and a signed treaty that's left alone never holds up the game.
 
 **A republic holds nothing while the line, or the middle of a gap, runs through its port.** A sentence
 above the articles then names the port, and says so.
 - Proved: the words give such a republic no land, and there's a sentence in just those cases.
-- Only tested: its words, and that the page shows it for the line on show.
 
 **The clerk's offers tell the truth, and nothing changes until you adopt one.** While you can amend,
-any of the eruption's letters that has a grievance can be answered. Starting from the inherited
-words, the clerk tries every phrase with every standing landmark that fits, never the same one twice.
-For each article he offers one rewording at most, which puts the writer at peace and passes. It's the
-one that leaves most families at peace, and then the one that moves least ground between Vesper,
-Matin and disputed.
-- Proved: an offer names only standing landmarks that fit, and no name twice. Adopted over whatever
-  was pending or half made, it lets time pass, and gives just the line, the count at peace and the
-  families put right or upset that it said. Its writer is among those put right. The offers come in
-  the articles' order, one to each at most. If any such rewording of an article would pass and put
-  the writer right, that article has an offer that's at least as good. That covers two names in one
-  order, with the older landmark first.
-- Only tested: that the other order does no better, which letters can be answered, that the page
-  shows and adopts the offers for the present year and that writer, its sentences, the sketch, and
-  that looking changes nothing.
+you can answer any of the eruption's letters that has a grievance. Starting from the inherited
+words, the clerk tries every phrase with every standing landmark that fits. For each article he
+offers one rewording at most, which puts the writer at peace and which the republics would pass. He
+picks the one that leaves most families at peace, and then the one that moves least ground between
+Vesper, Matin and disputed.
+- Proved: an offer names only standing landmarks that fit, and none twice. Once it's adopted, time
+  can pass, and the line, the count at peace and the families put right or upset are just as it said.
+  Its writer is among those put right. The offers come in the articles' order. If any rewording that
+  he tries would pass and put the writer right, its article has an offer that's at least as good.
+- Only tested: that two landmarks do no better in the other order (he tries the older one first),
+  which letters can be answered, and that looking changes nothing.
 - Timed by hand in Chromium: three articles take him up to a second and a half, and six along the
-  high ground about seven. He works off the page's thread, unless the browser can't start a worker.
+  high ground about seven. The page works meanwhile, unless the browser can't start a worker.
 
 **Adopting an offer gives its writer's family your word.** The offer takes the place of any pending
 or half-made amendment. Changing or withdrawing it takes your word back, and an amendment made by
 hand gives none. Once time passes, your word stands for good. A family that's given it twice counts
-once, from the first year. It's saved with the game, and an older save opens with none given.
-- Proved: adopting leaves the inherited words with just that article replaced, and gives that
-  family the generation's one word. No other move gives it, and any other that changes the words
-  takes it back. Nothing alters an earlier generation's word, and passing time keeps this one's.
-  Each family is listed once, from its first year.
-- Checked as a save is read: that a word was given only by a generation that amended the treaty.
-- Only tested: saving it, keeping it from a tab that hasn't heard, and the stars on the map, in the
-  register and on the card, when looking back too.
+once, from the first year.
+- Proved: all of that, and that adopting replaces just the offer's article in the inherited words.
 
 **No amendment takes peace from a family that has your word from an earlier generation.** One is
 refused if such a family is at peace under the inherited words, and wouldn't be under the new ones.
-The objection names each such family and its year, unless there's one about land. Lava may still
-take their peace, and their letter then leads the eruption's and recalls the year.
-- Proved: time never passes on such an amendment, and one that keeps your word and meets the terms
-  on land always passes, as does leaving the words alone. An objection about land comes first. The
-  eruption's letters that recall your word are just the complaints of such families, and lead the
-  rest.
-- Only tested: the objection's and the letter's words, names and years.
+The objection names each such family and its year. Lava may still take their peace, and their letter
+then leads the eruption's and recalls the year.
+- Proved: time never passes on such an amendment. One that keeps your word and meets the terms on
+  land always passes. An objection about land is given in place of one about your word. Of an
+  eruption's letters, just those families' complaints recall your word, and they come first.
 
 **While you can amend, you can name the landmarks that the latest eruption brought,** and no others.
 Spaces at a name's ends are dropped, and an empty one gives back the surveyors'. Yours is used
-wherever theirs was. It's saved with the game, and a new game or an older save has none.
-- Proved: no other landmark can be named, and none before signing or after the report. The page has
-  no way round that check. The landmark gets just what was typed, less the spaces at its ends, and
-  no other's name changes. The list of landmarks that's made for the page has your names in place of
-  the surveyors', and differs in nothing else.
-- Checked as a save is read: that no name dates from the draft or the future. The names themselves
-  aren't checked again.
-- Only tested: that each part of the page takes its names from that list, that naming is closed when
-  looking back, saving the names, and keeping them from a tab that hasn't heard.
+wherever theirs was.
+- Proved: no other landmark can be named, and none before signing or after the report. The landmark
+  gets just what was typed, less the spaces at its ends, and no other's name changes. The page is
+  handed a list of the landmarks with your names in place of the surveyors', and no other change.
 
-**A name is refused, with the reason, if it has more than 24 characters or could pass for another
-landmark's.** That includes a lost one's, and a name that the surveyors have given this eruption's
-other landmark or will give a later one. So no two landmarks ever share a name. One that
-can't be printed is refused too.
-- Proved: a name is refused for those reasons and no others, and a refusal changes nothing. In a
-  game that's played from the start, no two landmarks have exactly the same name in any year.
-- Only tested: how characters are counted, which can't be printed, which other names are too alike,
-  and which reason is given.
+**A name is refused, with the reason, if it has more than 24 characters, can't be printed, or could
+pass for another landmark's.** That includes a lost one's, and a name that the surveyors have given
+this eruption's other landmark or will give a later one.
+- Proved: a name is refused only by those three checks, and a refusal changes nothing. In a game
+  that's played from the start, no two landmarks ever have exactly the same name, lost ones included.
+- Only tested: the checks themselves, which is how characters are counted, which can't be printed,
+  and which names are too alike without being the same. REVIEWS.md has some that they let through.
 
 **Naming moves no line, changes no family's lot, and spends no amendment.** It leaves a pending or
 half-made amendment, your word and any open offers in place.
 - Proved: it leaves the island, every generation's wording and your word just as they were.
-- Only tested: that the page works out the line and the lots from those alone, and keeps a half-made
-  choice and the offers.
+- Only tested: that the page works out the line and the lots without the names, and keeps a
+  half-made choice and the offers.
 
 **Once time has passed, or the report is written, a name that you gave never changes.**
-- Proved: after any run of namings, moves and generations, a landmark from an earlier year has the
-  name that it had, whether that's yours or the surveyors'. No move on the treaty changes a name.
+- Proved: whatever you do afterward, the landmark keeps the name that it had, whether that's yours or
+  the surveyors'. No change to the treaty changes a name.
 
-**The statue needs 94%, and five families who have your word at peace in 1958.** With 94% and fewer
-you get the street, and the report says why.
-- Proved: which honor a percentage and a count of families earn, and when a reason is given.
-- Only tested: working out those two figures.
+**The statue needs 94% of families at peace over the eight generations, and five families who have
+your word at peace in 1958.** With 94% and fewer than five, a street is named after you instead, and
+the report says why.
+- Proved: which honor those two figures earn, and when a reason is given.
+- Only tested: working out the two figures.
 
-The news and the rest of the report are only tested. So is it that an island can be made at all, that it grows
-with each eruption, and that its first draft can be signed, which are tried on generated numbers.
-The proofs are about calls that return, and don't rule out a panic.
+**The treaty, your word and your names are saved.** A new game has no word given and no names, and
+neither has a save from before they existed.
+- Only tested: saving, and that a tab doesn't overwrite a move in another that it hasn't heard of,
+  even by setting sail. Its own move is dropped, and it shows the other's game.
+- Checked as a save is read: that no generation changed two articles or gave its word without an
+  amendment, and that no name dates from the draft or the future. A save that fails, or can't be
+  read, opens as a new game with no notice.
+- Not checked again: the names themselves, and whether the republics would have passed the earlier
+  years' words. A pending amendment is held to their terms as usual.
+
+The news and the rest of the report are only tested. So is it that any island can be made, grows
+with each eruption, and has a first draft that can be signed.
 
 ## What the brief left open
 
