@@ -48,6 +48,18 @@ test "a line that follows the shore bends with new coast, and one that keeps its
   expect route_on(land, :level, [chapel], at(52, 60)).all(cell => center(cell).y >= 37.0)
 }
 
+test "a level line from inland keeps to a coast that's higher than it is" {
+  // The line is 25 meters up, and east of x = 70 the north shore is a cliff of 45.
+  land = island_on(shaped(point => {
+    height = pyramid_height(point)
+    if height > 0.0 and point.x >= 70.0 and point.y < 75.0 { max(height, 45.0) } else { height }
+  }))
+
+  way = route_on(land, :level, [chapel], at(60, 37))
+  expect way.has(at(65, 37)) and way.last() == at(100, 35)
+  expect way.all(cell => center(cell).x < 72.0 or center(cell).y == 35.0)
+}
+
 test "a line on the high ground leaves the straight way for a ridge" {
   land = island_on(shaped(point => {
     is_ridge = point.x == 104.0 and 40.0 <= point.y <= 55.0

@@ -1,0 +1,78 @@
+// Reads back the lines that go by the height of the ground, on islands where that's awkward.
+import test_tabs { BrowserTab, css }
+import ./history
+import ./land/grid { center }
+import ./land/island { Island }
+import ./law/border
+import ./law/commission { Commission }
+import ./law/samples { words }
+import ./steps { answer, has_line_at, houses, open_game, pass, peace, saved, sign, turn_to }
+
+with test_tabs
+
+fn id_of(name: Str, land: Island) -> Int {
+  land.landmarks.find_where(mark => mark.name == name) else panic("there's no such landmark")
+}
+
+fn reword(tab: BrowserTab, numeral: Str, phrase: Str, landmark: Str) {
+  turn_to(tab, "Treaty")
+  tab.type("Phrase of Article {numeral}", phrase)
+  tab.type("Landmark in Article {numeral}", landmark)
+}
+
+test "a level line from the shore runs along it to Cape Patience, and the clerk knows that" {
+  set_time_limit(3m)
+  land = history.unfold(139)[1].land
+  tab = open_game(Commission(139))
+  sign(tab)
+  answer(tab, "Corvo")
+  expect tab.has_text(css(".offers"), "for the Corvo family")
+  expect not tab.texts(css(".offer")).any(offer => {
+    offer.contains("its height, until abreast of Cape Patience.") and offer.contains("41 of 42")
+  })
+
+  for phrase in ["Level round the mountain", "Following the shore"] {
+    reword(tab, "II", phrase, "Cape Patience")
+    expect houses(tab) == [30, 1, 11] and peace(tab) == "32 of 42"
+    way = border.trace(saved(tab).wording(), land)[1].way()
+    expect way.last() == land.landmarks[id_of("Cape Patience", land)].site
+    expect way.all(cell => has_line_at(tab, center(cell).x, center(cell).y))
+  }
+}
+
+test "a level line from the shore sets off for the Old Windmill, and then divides nothing" {
+  set_time_limit(3m)
+  tab = open_game(Commission(254))
+  reword(tab, "II", "Level round the mountain", "the Old Windmill")
+  expect houses(tab) == [0, 40, 0] and tab.is_disabled("Sign the treaty")
+  expect tab.has_text(css(".objection"), "divides nothing")
+}
+
+test "a saved game whose treaty couldn't be signed today keeps its words, and plays to its report" {
+  set_time_limit(3m)
+  var game = Commission(254)
+  level = words(:level, [id_of("the Old Windmill", history.unfold(254)[0].land)])
+  draft = game.wording().with_replaced(1, level) else panic("it doesn't fit")
+  expect game.reword(draft)
+  game.advance()
+
+  tab = open_game(game)
+  expect tab.texts(css("select.blank option:checked")).has("the Old Windmill")
+  tab.click("1783")
+  expect houses(tab) == [0, 40, 0]
+  tab.click("Return to 1808")
+  pass(tab, 6)
+  tab.click("Write your report")
+  expect tab.count(css(".report ol li")) == 8 and saved(tab).wordings == List.filled(8, draft)
+}
+
+test "a level line from Cape Mercy reaches Cape Herring" {
+  set_time_limit(3m)
+  land = history.unfold(639)[0].land
+  tab = open_game(Commission(639))
+  reword(tab, "I", "At a cape", "Cape Mercy")
+  reword(tab, "II", "Level round the mountain", "Cape Herring")
+  expect border.trace(saved(tab).wording(), land)[1].way().last()
+    == land.landmarks[id_of("Cape Herring", land)].site
+  expect houses(tab) == [40, 0, 0] and tab.has_text(css(".objection"), "Matin would get 0% of")
+}
