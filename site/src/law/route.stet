@@ -58,7 +58,11 @@ pub spec fn obeys(
     :upstream => end == marks[0].site and runs_along(way, land.stream(marks[0]).reversed())
     :downstream => runs_along(way, land.stream(marks[0]))
     :with_shore => is_abreast(end, marks[0].site, from, land.shore_distances, land)
-    :level => is_abreast(end, marks[0].site, from, land.ground.heights, land)
+    :level => {
+      kept = if is_on_shore(from, land) { land.shore_distances } else { land.ground.heights }
+      is_abreast(end, marks[0].site, from, kept, land)
+        and goes_far_enough(end, marks[0].site, from, land)
+    }
     :downhill => way == land.course(from)
     :due_south => is_straight and end == land.ground.last_land(from, Point { x: 0.0, y: 1.0 })
     :due_north => is_straight and end == land.ground.last_land(from, Point { x: 0.0, y: -1.0 })
@@ -79,6 +83,21 @@ spec fn is_abreast(end: Cell, toward: Cell, from: Cell, values: Layer<F64>, land
       not (distance(cell, toward) < distance(end, toward))
     }
   }
+}
+
+// The line gets as near to `toward` as any shore that's higher than its start does, or any shore at
+// all if it starts there.
+spec fn goes_far_enough(end: Cell, toward: Cell, from: Cell, land: Island) -> Bool {
+  heights = land.ground.heights
+  every cell in 0..cell_count {
+    if is_on_shore(cell, land) and (is_on_shore(from, land) or heights[cell] > heights[from]) {
+      not (distance(cell, toward) < distance(end, toward))
+    }
+  }
+}
+
+fn is_on_shore(cell: Cell, land: Island) -> Bool {
+  land.ground.is_land(cell) and land.shore_distances[cell] == 0.0
 }
 
 // For a cape that still stands, this is its tip.
