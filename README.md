@@ -44,6 +44,12 @@ are saved, and the line is traced afresh, even in each frame of an eruption.
   the shore, the halfway point along it, a contour, the way that water runs and the last land due
   north or south, and that both ends of the border touch the sea.
 
+**A level line that starts on the shore takes just the way that "Following the shore" takes.** One
+that starts anywhere else keeps to the shore wherever the coast is higher than it is.
+- Proved: it ends at least as near to its landmark as any shore that's higher than its start, or as
+  any shore at all if it starts there.
+- Only tested: that the two ways are the same, and how closely it keeps to the shore.
+
 **Every house belongs to one country, or is listed as disputed.**
 - Proved: each house is on exactly one of the three lists, the one for the ground that it stands on.
   A republic holds only land that can be walked to from its own port and not from the other's,
@@ -205,7 +211,10 @@ with each eruption, and has a first draft that can be signed.
 - A cape is lost once lava covers its tip or closes round it. The new headland gets a new name. A
   stream is lost when its spring is buried, and one that joins another shares its mouth.
 - "Halfway between two capes" is measured along the shore, by the shorter way round.
-- A line that keeps its height may cut across a ridge of lava, and so stray by 75 meters or so.
+- A line that keeps its height may cut across a ridge of lava, and so stray by 75 meters or so. One
+  that keeps to the shore may cut across a headland, some 200 meters inland.
+- A level line that starts in a bay is lower than all the coast, so it makes for the shore and keeps
+  to it. One that starts inland may end in a hollow at its own height, if that's nearest its landmark.
 - A treaty has two to six articles. An amendment replaces one, and can't add or remove any.
 - There's one half-made choice at a time, so starting one in another article drops it, and so does
   a change to the game in another tab, other than a name. It lasts while you read the letters or the

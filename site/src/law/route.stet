@@ -18,7 +18,8 @@ pub fn follow(phrase: Phrase, marks: [Landmark], from: Cell, land: Island) -> Li
     :to_midpoint => [from, cell_at((center(marks[0].site) + center(marks[1].site)) / 2.0)]
     :high_ground => cheapest(from, marks[0].site, cell => valley_cost(cell, land))
     :upstream => join(from, land.stream(marks[0]).reversed())
-    :with_shore => keep_level(from, marks[0].site, land.shore_distances, 1.0, land)
+    :with_shore => keep_distance(from, marks[0].site, land)
+    :level if is_on_shore(from, land) => keep_distance(from, marks[0].site, land)
     :level => keep_level(from, marks[0].site, land.ground.heights, 10.0, land)
     :downstream => join(from, land.stream(marks[0]))
     :to_between_capes => [from, land.shore.halfway(marks[0].site, marks[1].site)]
@@ -122,6 +123,10 @@ fn valley_cost(cell: Cell, land: Island) -> F64 {
   ((around - land.ground.heights[cell]) / 4.0).clamp(-2.0, 3.0).exp()
 }
 
+fn keep_distance(from: Cell, toward: Cell, land: Island) -> List<Cell> {
+  keep_level(from, toward, land.shore_distances, 1.0, land)
+}
+
 // Follows the contour of `values` that passes through `from`, as far as its nearest point to
 // `toward`. `slack` is about how much the values change from one cell to the next.
 fn keep_level(
@@ -149,15 +154,20 @@ fn keep_level(
     }
   }
 
+  // Behind a coast that's above the level, the line strays by leaving the shore.
+  high_coast = land.shore.cells.filter(shore => values[shore] > level)
   cheapest(from, end, cell => {
-    stray = (values[cell] - level) / slack
+    inland = land.shore_distances[cell]
+    is_behind = values[cell] > level and high_coast.any(shore => distance(cell, shore) <= inland)
+    stray = if is_behind { inland } else { (values[cell] - level) / slack }
     if land.ground.is_land(cell) { 1.0 + stray * stray } else { 1000.0 }
   })
 }
 
+// Where the coast is above the level, the contour runs along the shore.
 fn is_on_contour(cell: Cell, level: F64, values: Layer<F64>, land: Island) -> Bool {
+  if values[cell] > level { return is_on_shore(cell, land) }
   land.ground.is_land(cell)
-    and values[cell] <= level
     and (values[cell] == level or grid.side_steps.any(step => values[beside(cell, step)] > level))
 }
 

@@ -310,16 +310,16 @@ test "whatever is tried, a flagged article gains only what's picked, and the tal
 
 test "a sentence above the articles names a port that the line runs through, in the year on show" {
   set_time_limit(3m)
-  tab = open_game(Commission(20))
+  tab = open_game(Commission(115))
   tab.type("Phrase of Article I", "At the shore nearest a place")
-  tab.type("Landmark in Article I", "the spring of the Tansy")
-  tab.type("Phrase of Article II", "Level round the mountain")
-  tab.type("Landmark in Article II", "the spring of the Merrow")
+  tab.type("Landmark in Article I", "the spring of the Sorrel")
+  tab.type("Phrase of Article II", "Along the high ground")
+  tab.type("Landmark in Article II", "Cape Mercy")
   tab.type("Phrase of Article III", "Due south to the sea")
   expect tab.count(css(".landless")) == 0
 
   go_on_to(tab, 1808)
-  expect houses(tab) == [0, 27, 15]
+  expect houses(tab) == [0, 1, 41]
   expect tab.texts(css(".landless"))
     == ["The line runs through Port Vesper, so Vesper holds no land."]
   expect tab.bounding_box(css(".landless")).y < tab.bounding_box(css(".articles")).y
@@ -328,8 +328,14 @@ test "a sentence above the articles names a port that the line runs through, in 
   turn_to(tab, "Treaty")
   expect tab.count(css(".landless")) == 0
 
-  tab.click("1883")
-  expect houses(tab) == [28, 20, 0]
+  tab.type("Phrase of Article III", "To halfway between two capes")
+  tab.type("Landmark in Article III", "Cape Gannet")
+  tab.type("Second landmark in Article III", "Cape Ember")
+  expect houses(tab) == [29, 25, 0]
   expect tab.texts(css(".landless"))
     == ["The line runs through Port Matin, so Matin holds no land."]
+
+  tab.click("1883")
+  expect tab.texts(css(".landless"))
+    == ["The line runs through Port Vesper, so Vesper holds no land."]
 }
