@@ -5,6 +5,7 @@ import ./land/grid { center }
 import ./land/island { Island }
 import ./law/border
 import ./law/commission { Commission }
+import ./law/route
 import ./law/samples { words }
 import ./steps { answer, has_line_at, houses, open_game, pass, peace, saved, sign, turn_to }
 
@@ -75,4 +76,38 @@ test "a level line from Cape Mercy reaches Cape Herring" {
   expect border.trace(saved(tab).wording(), land)[1].way().last()
     == land.landmarks[id_of("Cape Herring", land)].site
   expect houses(tab) == [40, 0, 0] and tab.has_text(css(".objection"), "Matin would get 0% of")
+}
+
+// The height of the lowest ground under Article III, in the game that's saved.
+fn lowest_of_third(tab: BrowserTab, land: Island) -> F64 {
+  cells = route.cells_under(border.trace(saved(tab).wording(), land)[2].way())
+  expect cells.all(cell => has_line_at(tab, center(cell).x, center(cell).y))
+  cells.map(cell => land.ground.heights[cell]).min() else panic("it has no line")
+}
+
+fn height_of(name: Str, land: Island) -> F64 {
+  land.ground.heights[land.landmarks[id_of(name, land)].site]
+}
+
+test "the high ground from the summit to the Chimney is never lower than the Chimney" {
+  set_time_limit(3m)
+  land = history.unfold(124)[7].land
+  tab = open_game(Commission(124))
+  tab.click("Add an article")
+  reword(tab, "III", "Straight to a place", "the summit")
+  sign(tab)
+  pass(tab, 6)
+  reword(tab, "III", "Along the high ground", "the Chimney")
+  expect lowest_of_third(tab, land) == height_of("the Chimney", land)
+}
+
+test "the high ground between two springs that are 284 meters up stays at that height or above" {
+  set_time_limit(3m)
+  land = history.unfold(108)[0].land
+  tab = open_game(Commission(108))
+  reword(tab, "II", "Straight to a place", "the spring of the Ouzel")
+  tab.click("Add an article")
+  reword(tab, "III", "Along the high ground", "the spring of the Merrow")
+  lower = min(height_of("the Ouzel", land), height_of("the Merrow", land))
+  expect lower.round() == 284.0 and lowest_of_third(tab, land) == lower
 }
