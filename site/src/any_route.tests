@@ -1,7 +1,7 @@
 // Holds the lines that go by the height of the ground to their words, on any island in any year.
 import random
 import ./history
-import ./land/grid { Cell, cell_count, center, distance }
+import ./land/grid { Cell, cell_at, cell_count, center, distance }
 import ./land/island { Island }
 import ./land/landmark { Landmark }
 import ./law/commission { IslandNumber }
@@ -63,5 +63,24 @@ test "where the coast is higher than a level line, the line doesn't climb inland
         expect land.shore_distances[cell] <= 4.0
       }
     }
+  }
+}
+
+fn lowest_under(way: [Cell], land: Island) -> F64 {
+  route.cells_under(way).map(cell => land.ground.heights[cell]).min() else panic("it's empty")
+}
+
+test "a line along the high ground never goes lower than a straight one would" (
+  number: IslandNumber,
+  seed: u32,
+) {
+  set_time_limit(3m)
+  var rng = random.new(seed)
+  for era in history.unfold(number) {
+    (land, mark) = (era.land, any_mark(era.land, edit rng))
+    (one, other) = (any_mark(land, edit rng).site, any_mark(land, edit rng).site)
+    from = if rng.chance(0.5) { one } else { cell_at((center(one) + center(other)) / 2.0) }
+    way = route.follow(:high_ground, [mark], from, land)
+    expect lowest_under(way, land) >= lowest_under([from, mark.site], land)
   }
 }

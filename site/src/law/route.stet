@@ -54,7 +54,7 @@ pub spec fn obeys(
     :straight => is_straight and end == marks[0].site
     :to_midpoint =>
       is_straight and end == cell_at((center(marks[0].site) + center(marks[1].site)) / 2.0)
-    :high_ground => end == marks[0].site
+    :high_ground => end == marks[0].site and stays_up(way, from, end, land)
     :from_mouth => land.stream(marks[0]).last() == end
     :upstream => end == marks[0].site and runs_along(way, land.stream(marks[0]).reversed())
     :downstream => runs_along(way, land.stream(marks[0]))
@@ -75,6 +75,16 @@ spec fn runs_along(way: [Cell], course: [Cell]) -> Bool {
   1 <= way.size <= course.size + 1
     and way.last() == course.last()
     and way[1..] == course[course.size - (way.size - 1)..]
+}
+
+// Between its ends, no cell of the way is lower than all the ground under a straight line.
+spec fn stays_up(way: [Cell], from: Cell, to: Cell, land: Island) -> Bool {
+  heights = land.ground.heights
+  every cell in way {
+    cell == from or cell == to or any under in cells_under([from, to]) {
+      not (heights[cell] < heights[under])
+    }
+  }
 }
 
 // Of the contour through `from`, no part is nearer to `toward` than `end` is.
