@@ -50,6 +50,12 @@ that starts anywhere else keeps to the shore wherever the coast is higher than i
   any shore at all if it starts there.
 - Only tested: that the two ways are the same, and how closely it keeps to the shore.
 
+**A line along the high ground never goes lower than the lowest ground under a straight line between
+its ends.** It takes the best of the ridges that allow that.
+- Proved: between its ends, none of the cells that it's drawn through is lower than that.
+- Only tested: that it skips no cell on the way, and which ridges it takes. (A straight line would
+  meet the proof.)
+
 **Every house belongs to one country, or is listed as disputed.**
 - Proved: each house is on exactly one of the three lists, the one for the ground that it stands on.
   A republic holds only land that can be walked to from its own port and not from the other's,

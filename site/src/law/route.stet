@@ -16,7 +16,7 @@ pub fn follow(phrase: Phrase, marks: [Landmark], from: Cell, land: Island) -> Li
     :from_mouth => [land.stream(marks[0]).last() else marks[0].site]
     :straight => [from, marks[0].site]
     :to_midpoint => [from, cell_at((center(marks[0].site) + center(marks[1].site)) / 2.0)]
-    :high_ground => cheapest(from, marks[0].site, cell => valley_cost(cell, land))
+    :high_ground => keep_high(from, marks[0].site, land)
     :upstream => join(from, land.stream(marks[0]).reversed())
     :with_shore => keep_distance(from, marks[0].site, land)
     :level if is_on_shore(from, land) => keep_distance(from, marks[0].site, land)
@@ -81,9 +81,9 @@ spec fn runs_along(way: [Cell], course: [Cell]) -> Bool {
 spec fn stays_up(way: [Cell], from: Cell, to: Cell, land: Island) -> Bool {
   heights = land.ground.heights
   every cell in way {
-    cell == from or cell == to or any under in cells_under([from, to]) {
-      not (heights[cell] < heights[under])
-    }
+    cell == from
+      or cell == to
+      or any under in cells_under([from, to]) { not (heights[cell] < heights[under]) }
   }
 }
 
@@ -124,6 +124,23 @@ fn join(from: Cell, way: [Cell]) -> List<Cell> {
   }
 
   if way[nearest] == from { way[nearest..] } else { [from] + way[nearest..] }
+}
+
+// Takes the ridges, but none that leads lower than a straight line would go.
+fn keep_high(from: Cell, to: Cell, land: Island) -> List<Cell> {
+  claim result.first() == from and result.last() == to and stays_up(result, from, to, land)
+
+  heights = land.ground.heights
+  lowest = cells_under([from, to]).min_by(cell => heights[cell]) else panic("a line has no cells")
+
+  // Barring the low ground can break a tie another way, so it's only done where it has to be.
+  way = cheapest(from, to, cell => valley_cost(cell, land))
+  if not way.any(cell => heights[cell] < heights[lowest]) { return way }
+  cheapest(from, to, cell => if heights[cell] < heights[lowest] {
+    none
+  } else {
+    valley_cost(cell, land)
+  })
 }
 
 // A ridge stands above the ground round it, and is cheap. A valley or the sea is dear.
@@ -186,8 +203,10 @@ data Visit { total: F64, cell: Cell }
 fn is_cheaper(a: Visit, b: Visit) -> Bool { a.total < b.total }
 
 // Dijkstra's search. `cost` is the price of crossing a cell, and has to be more than zero.
-fn cheapest(from: Cell, to: Cell, cost: fn(Cell) -> F64) -> List<Cell> {
+// It's none for a cell that can't be crossed.
+fn cheapest(from: Cell, to: Cell, cost: fn(Cell) -> F64?) -> List<Cell> {
   claim result.first() == from and result.last() == to
+  claim every cell in result { cell == from or cell == to or cost(cell) is not none }
 
   // It searches from the far end, so that the way can be read off in order.
   var totals = List.filled(cell_count, F64.infinity()), next = List.filled(cell_count, to)
@@ -195,9 +214,11 @@ fn cheapest(from: Cell, to: Cell, cost: fn(Cell) -> F64) -> List<Cell> {
   totals[to] = 0.0
   waiting.push(Visit { total: 0.0, cell: to }, is_cheaper)
   while waiting.pop(is_cheaper) is some(visit) {
+    invariant every onward in next { onward == to or cost(onward) is not none }
+
     if visit.cell == from { break }
     if visit.total > totals[visit.cell] { continue }
-    price = cost(visit.cell)
+    price = cost(visit.cell) else continue
     for step in all_steps {
       cell = beside(visit.cell, step)
       total = visit.total + price * distance(visit.cell, cell)
@@ -209,7 +230,12 @@ fn cheapest(from: Cell, to: Cell, cost: fn(Cell) -> F64) -> List<Cell> {
   }
 
   var way: List<Cell> = [from]
-  while way[way.size - 1] != to { way.push(next[way[way.size - 1]]) }
+  while way[way.size - 1] != to {
+    invariant every cell in way { cell == from or cell == to or cost(cell) is not none }
+
+    way.push(next[way[way.size - 1]])
+  }
+
   way
 }
 

@@ -70,6 +70,28 @@ test "a line on the high ground leaves the straight way for a ridge" {
   expect way.has(at(104, 47)) and way.last() == at(100, 55)
 }
 
+test "a line on the high ground passes up a ridge that dips, for one that doesn't" {
+  // Both ends are 205 meters up. A spur runs north from each, and a low ridge joins their feet.
+  land = island_on(shaped(point => {
+    is_spur = (point.x == 80.0 or point.x == 100.0) and 50.0 <= point.y < 55.0
+    is_low_ridge = point.y == 50.0 and 80.0 <= point.x <= 100.0
+    is_high_ridge = point.y == 57.0 and 82.0 <= point.x <= 98.0
+    pyramid_height(point)
+      + if is_spur or is_low_ridge { 30.0 } else if is_high_ridge { 5.0 } else { 0.0 }
+  }))
+
+  expect cheapest(at(80, 55), at(100, 55), cell => valley_cost(cell, land)).has(at(90, 50))
+  expect route_on(land, :high_ground, [chapel], at(80, 55)).has(at(90, 57))
+}
+
+test "a line on the high ground that's high enough is left as it is, even where two ways tie" {
+  // From the summit of island 1 to Cape Ember, in 1958.
+  land = history.unfold(1)[7].land
+  (from, to) = (at(90, 75), land.landmarks[18].site)
+  expect route_on(land, :high_ground, [18], from)
+    == cheapest(from, to, cell => valley_cost(cell, land))
+}
+
 test "the cells under a route leave no gap" (from: Cell, to: Cell) {
   cells = cells_under([from, to])
   expect cells.first() == from and cells.last() == to
