@@ -199,6 +199,37 @@ test "the offers to a letter at the foot of the desk are brought into view" {
   expect status.y + status.height < tab.bounding_box(css(".next-step")).y
 }
 
+// Scrolls until an offer's button just shows above the foot of the desk, and presses it.
+fn expect_adopting_to_keep_its_place(tab: BrowserTab, offer: Str) {
+  (button, foot) = (css("{offer} button"), css(".next-step"))
+  is_narrow = tab.bounding_box(css(".desk")).x < 20.0
+  for _ in 0..2 {
+    box = tab.bounding_box(button)
+    excess = box.y + box.height + 2.0 - tab.bounding_box(foot).y
+    tab.scroll_by(if is_narrow { foot } else { css(".papers") }, 0.0, excess)
+    wait(500ms)
+  }
+
+  (top, pressed) = (tab.bounding_box(css(offer)).y, tab.bounding_box(button))
+  tab.click(button)
+  wait(500ms)
+  expect tab.bounding_box(css(offer)).y.is_near(top, 10.0)
+
+  given = tab.bounding_box(css("{offer} .given"))
+  expect given.overlaps(pressed) and given.y + given.height <= tab.bounding_box(foot).y
+  for other in tab.bounding_boxes(css(".papers button")) { expect not other.overlaps(pressed) }
+}
+
+test "Ulloa's offer stays where it is on the screen when I adopt it" {
+  set_time_limit(3m)
+  (width, height) = each((1920, 950), (1366, 800), (390, 664))
+  tab = open_in_1808()
+  tab.resize(width, height)
+  answer(tab, "Ulloa")
+  expect_adopting_to_keep_its_place(tab, offer_for("Ulloa", "III"))
+  expect peace(tab) == "41 of 42"
+}
+
 // Whether one of the sketch's dots is within a cell or two of a point.
 fn is_sketched(tab: BrowserTab, x: F64, y: F64) -> Bool {
   List
