@@ -199,24 +199,32 @@ test "the offers to a letter at the foot of the desk are brought into view" {
   expect status.y + status.height < tab.bounding_box(css(".next-step")).y
 }
 
-// Scrolls until an offer's button just shows above the foot of the desk, and presses it.
-fn expect_adopting_to_keep_its_place(tab: BrowserTab, offer: Str) {
-  (button, foot) = (css("{offer} button"), css(".next-step"))
+// In a narrow window, the letters scroll with the whole page.
+fn scroll_letters(tab: BrowserTab, pixels: F64) {
   is_narrow = tab.bounding_box(css(".desk")).x < 20.0
+  tab.scroll_by(css(if is_narrow { ".next-step" } else { ".papers" }), 0.0, pixels)
+  wait(500ms)
+}
+
+// Scrolls until an offer's button just shows above the foot of the desk, and presses it.
+fn expect_adopting_in_place(tab: BrowserTab, offer: Str) {
+  button = css("{offer} button")
   for _ in 0..2 {
     box = tab.bounding_box(button)
-    excess = box.y + box.height + 2.0 - tab.bounding_box(foot).y
-    tab.scroll_by(if is_narrow { foot } else { css(".papers") }, 0.0, excess)
-    wait(500ms)
+    scroll_letters(tab, box.y + box.height + 2.0 - tab.bounding_box(css(".next-step")).y)
   }
 
+  // A test's pointer may itself scroll a little, to honor the button's margin.
+  tab.hover(button)
   (top, pressed) = (tab.bounding_box(css(offer)).y, tab.bounding_box(button))
   tab.click(button)
   wait(500ms)
   expect tab.bounding_box(css(offer)).y.is_near(top, 10.0)
 
+  // "Adopted" is in the sentence's first line, which takes the button's place.
   given = tab.bounding_box(css("{offer} .given"))
-  expect given.overlaps(pressed) and given.y + given.height <= tab.bounding_box(foot).y
+  expect given.y.is_near(pressed.y, 2.0)
+  expect pressed.y + pressed.height <= tab.bounding_box(css(".next-step")).y
   for other in tab.bounding_boxes(css(".papers button")) { expect not other.overlaps(pressed) }
 }
 
@@ -226,8 +234,34 @@ test "Ulloa's offer stays where it is on the screen when I adopt it" {
   tab = open_in_1808()
   tab.resize(width, height)
   answer(tab, "Ulloa")
-  expect_adopting_to_keep_its_place(tab, offer_for("Ulloa", "III"))
+  expect_adopting_in_place(tab, offer_for("Ulloa", "III"))
   expect peace(tab) == "41 of 42"
+}
+
+// Each offer takes the place of the one before, and the first of an amendment that's refused. So
+// protests, badges, the news of a flag and the objection all come and go.
+test "any offer keeps its place when it's adopted, whatever letters come or go above it" {
+  set_time_limit(5m)
+  tab = open_game(game_of_promises(each(1833, 1858)))
+  (width, height) = each((1366, 800), (390, 664))
+  tab.resize(width, height)
+  tab.type("Phrase of Article III", "Due north to the sea")
+  expect tab.count(css(".objection")) == 1
+  turn_to(tab, "Letters")
+  writers = tab.texts(css(".letter:has(.answer) .signature"))
+    .map(signature => "{signature.cut(',').0.cut_last(' ').1 else ""}")
+  for surname in writers { answer(tab, surname) }
+
+  var letter_counts = Set<Int>()
+  for surname in writers.reversed() {
+    for title in tab.texts(css("{offers_for(surname)} h3")) {
+      offer = offer_for(surname, title.replace("Article ", ""))
+      letter_counts.add(tab.count(css(".letter")))
+      expect_adopting_in_place(tab, offer)
+    }
+  }
+
+  expect letter_counts.size > 1
 }
 
 // Whether one of the sketch's dots is within a cell or two of a point.
