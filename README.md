@@ -151,6 +151,8 @@ or half-made amendment. Changing or withdrawing it takes your word back, and an 
 hand gives none. Once time passes, your word stands for good. A family that's given it twice counts
 once, from the first year.
 - Proved: all of that, and that adopting replaces just the offer's article in the inherited words.
+- Only tested: that the offer keeps its place on the screen, as far as the letters can scroll,
+  whatever letters come or go above it.
 
 **No amendment takes peace from a family that has your word from an earlier generation.** One is
 refused if such a family is at peace under the inherited words, and wouldn't be under the new ones.

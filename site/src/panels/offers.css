@@ -16,7 +16,7 @@
 h3 { font-size: 0.8rem; letter-spacing: 0.08em; text-transform: uppercase }
 .sentence { font: 1.02rem/1.3 var(--font-heading) }
 ul { margin: 0 0 4px; padding-left: 1.1em; font-size: 0.85rem; line-height: 1.4 }
-.given { display: flex; align-items: center; gap: 6px; min-height: 30px; font-size: 0.85rem; font-weight: 600 }
+.given { display: flex; align-items: center; gap: 6px; min-height: 26px; font-size: 0.85rem; font-weight: 600 }
 
 /* The map stays at the top of a phone's screen, and mustn't hide the offer that has the focus. */
 @media (max-width: 600px) and (min-height: 600px) {

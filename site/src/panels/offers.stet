@@ -1,4 +1,5 @@
 // What the clerk offers in answer to a letter.
+import browser
 import ../answers
 import ../clerk { Offer }
 import ../law/border
@@ -47,7 +48,25 @@ fn summary(count: Int?, surname: Str) -> Text {
 view Slip(offer: Offer, writer: FamilyId, surname: Str) {
   live is_adopted = answers.is_adopted(offer, writer)
 
+  // An amendment changes the letters above its offer, so they're scrolled to keep it in its place.
+  // In a narrow window, it's the whole page that scrolls.
+  action adopt() {
+    restart if running
+
+    slip = document.get_element_by_id("offer-{writer}-{offer.position}") else return
+    top = slip.get_bounding_client_rect().top
+    answers.adopt(offer, writer)
+    await next_draw()
+
+    // Another tab may have moved on, and then the offer has gone.
+    if not slip.is_connected { return }
+    for scroller in [slip.closest(".papers"), document.scrolling_element] {
+      scroller?.scroll_by(top: slip.get_bounding_client_rect().top - top, behavior: :instant)
+    }
+  }
+
   <div
+    id="offer-{writer}-{offer.position}"
     class="offer"
     class.adopted={@is_adopted}
     role="group"
@@ -81,9 +100,7 @@ view Slip(offer: Offer, writer: FamilyId, surname: Str) {
         <Star/>"Adopted. The {surname} family has your word."
       </p>
     } else {
-      <button class="small" on.click={answers.adopt(offer, writer)}>
-        "Adopt, and give my word"
-      </button>
+      <button class="small" on.click={adopt()}>"Adopt, and give my word"</button>
     }
   </div>
 }
