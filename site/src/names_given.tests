@@ -150,6 +150,20 @@ test "a game that was saved before there were names has the surveyors'" {
   expect nameable(tab) == ["Red Hill", "Cape Ember"]
 }
 
+test "a saved name that would be refused today stays" {
+  set_time_limit(3m)
+  var game = game_of_promises(1808)
+  game.set_name(18, "Port Vesper")
+  tab = open_game(game)
+  give_name(tab, "hill", "Port Matin")
+  expect tab.texts(css("dialog [role=alert]")) == ["That name could be mistaken for Port Matin."]
+  tab.click("Cancel")
+  expect news(tab).has("New on the map: Red Hill and Port Vesper.") and saved(tab) == game
+
+  pass(tab, 1)
+  expect choices(tab).has("Port Vesper")
+}
+
 test "a refused name stays in its field to be mended, and open offers take the new one" {
   set_time_limit(3m)
   tab = open_game(game_of_promises(1808))

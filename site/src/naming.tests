@@ -91,6 +91,56 @@ test "a name that could pass for another landmark's is refused, even if that one
   }
 }
 
+test "spaces, punctuation and the kind of apostrophe don't make a name another" {
+  eras = history.unfold(639)
+  for (typed, name) in [
+    ("St Florian\u{2018}s Chapel", "St Florian’s Chapel"),
+    ("Hermit\u{2bc}s Cairn", "the Hermit’s Cairn"),
+    ("Hermit´s Cairn", "the Hermit’s Cairn"),
+    ("Hermit`s Cairn", "the Hermit’s Cairn"),
+    ("Hermits Cairn", "the Hermit’s Cairn"),
+    ("RedHill", "Red Hill"),
+    ("Gull-Point", "Gull Point"),
+  ] {
+    expect objection(game_in(1808), cape, typed, eras)
+      == "Another landmark is already called {name}."
+  }
+
+  for free in ["Rosa’s Point", "Cape Vesper", "Réd Hill", "Lost Hope"] {
+    expect objection(game_in(1808), cape, free, eras) == ""
+  }
+}
+
+test "a name can't pass for a port, a republic or the mouth of a stream" {
+  eras = history.unfold(639)
+  for (typed, name) in [
+    ("Port Vesper", "Port Vesper"),
+    ("matin", "Matin"),
+    ("the mouth of the Wend", "the mouth of the Wend"),
+  ] {
+    expect objection(game_in(1808), cape, typed, eras) == "That name could be mistaken for {name}."
+  }
+}
+
+test "a name can't pass for that of something lost" {
+  eras = history.unfold(639)
+  for typed in [
+    "Rosa (lost)",
+    "Rosa(LOST)",
+    "Rosa （lost）",
+    "Rosa ( lost ).",
+    "Rosa (lost)\u{2800}",
+    "(lost)",
+  ] {
+    expect objection(game_in(1808), cape, typed, eras)
+      == "A name can’t end in “(lost)”, which is how the map marks a landmark that’s gone."
+  }
+
+  for free in ["Paradise Lost", "Rosa (lost) Point", "Rosa (found)"] {
+    expect objection(game_in(1808), cape, free, eras) == ""
+  }
+}
+
 test "the surveyors' name for a landmark that's new, or still to come, is kept for it" {
   eras = history.unfold(639)
   var commission = game_in(1808)
