@@ -29,6 +29,11 @@ fn labels_for(era: Era, settled: Settlement, size: F64, letters: [Int] = []) -> 
   )
 }
 
+// Every name that the map has to find room for.
+pub fn names_on_the_map(era: Era, landmarks: [Landmark]) -> List<Text> {
+  names(era, landmarks).map(name => name.text)
+}
+
 // Points all over a name, a unit or two apart.
 fn ink(label: Label) -> List<Point> {
   (along, down) = (heading(label.spot.tilt), heading(label.spot.tilt + 1.5708))
