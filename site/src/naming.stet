@@ -6,6 +6,7 @@ import ./land/eruption
 import ./land/landmark { Landmark, LandmarkId }
 import ./law/commission { Commission, generations }
 import ./law/sitting { Move, Sitting }
+import ./law/territory { Republic }
 import ./terms
 
 pub const most_characters = 24
@@ -16,6 +17,8 @@ pub type Refusal =
   | unprintable
   | taken(name: Text)
   | kept(name: Text)
+  | mistakable(place: Text)
+  | marked_lost
 
 pub fn Refusal.reason(self) -> Text {
   match self {
@@ -24,6 +27,9 @@ pub fn Refusal.reason(self) -> Text {
     :unprintable => "That name has characters that can’t be printed."
     :taken(name) => "Another landmark is already called {name}."
     :kept(name) => "The surveyors are keeping the name {name} for another landmark."
+    :mistakable(place) => "That name could be mistaken for {place}."
+    :marked_lost =>
+      "A name can’t end in “(lost)”, which is how the map marks a landmark that’s gone."
   }
 }
 
@@ -104,13 +110,13 @@ fn check_spelling(name: Str) {
 
   characters = unicode.grapheme_count(name)
   if characters > most_characters { fail Refusal.too_long(characters) }
-  if name.chars.list().any(is_disruptive) or gist(name).is_empty() { fail Refusal.unprintable }
+  if name.chars.list().any(is_disruptive) or as_seen(name).is_empty() { fail Refusal.unprintable }
 }
 
 spec fn is_well_spelled(name: Str) -> Bool {
   unicode.grapheme_count(name) <= 24
     and not name.chars.list().any(is_disruptive)
-    and not gist(name).is_empty()
+    and not as_seen(name).is_empty()
 }
 
 // These would break a line, or turn round the rest of the sentence that a name is in.
@@ -136,16 +142,31 @@ fn check_free(name: Str, id: LandmarkId, commission: Commission, eras: [Frozen<E
       fail Refusal.kept(surveyed[other].name)
     }
   }
+
+  for place in other_places(surveyed) {
+    if are_alike(name, place) { fail Refusal.mistakable(place) }
+  }
+
+  if ends_in_lost(name) { fail Refusal.marked_lost }
 }
 
 spec fn is_free(name: Str, id: LandmarkId, commission: Commission, eras: [Frozen<Era>]) -> Bool {
   now = commission.generation()
   surveyed = eras[eras.size - 1].land.landmarks
-  every other, mark in landmarks(surveyed, commission) {
-    other == id
-      or ((other >= eras[now].land.landmarks.size or not passes_for(name, mark))
-        and (other < first_new(now, eras) or not passes_for(name, surveyed[other])))
-  }
+  not ends_in_lost(name)
+    and (every place in other_places(surveyed) { not are_alike(name, place) })
+    and every other, mark in landmarks(surveyed, commission) {
+      other == id
+        or ((other >= eras[now].land.landmarks.size or not passes_for(name, mark))
+          and (other < first_new(now, eras) or not passes_for(name, surveyed[other])))
+    }
+}
+
+// What the map and the articles name, besides landmarks.
+fn other_places(surveyed: [Landmark]) -> List<Text> {
+  Republic.all.map(one => "{one.title}")
+    + Republic.all.map(one => "{one.port}")
+    + surveyed.filter(mark => mark.kind == :stream).map(mark => "the mouth of {mark.name}")
 }
 
 // No two landmarks are called the same, nor would be if the surveyors' names were given back to
@@ -172,20 +193,70 @@ spec fn called(id: LandmarkId, commission: Commission, surveyed: [Landmark]) -> 
 fn passes_for(name: Str, mark: Landmark) -> Bool {
   claim if name == mark.name { result }
 
-  gist(name) == gist(mark.name) or gist(name) == gist(mark.point_name())
+  are_alike(name, mark.name) or are_alike(name, mark.point_name())
 }
 
-// What's left of a name without the differences that a reader could miss, or that the map hides.
-fn gist(name: Str) -> Text {
+fn are_alike(name: Str, other: Str) -> Bool {
+  claim if name == other { result }
+
+  theirs = gists(other)
+  gists(name).any(gist => theirs.has(gist))
+}
+
+// What's left of a name without its spaces and punctuation, both with and without the words that
+// the map may drop or add. So "theAnvil" and "Anvil" each meet "the Anvil", but "Theo" doesn't meet
+// "O".
+fn gists(name: Str) -> List<Text> {
+  claim not result.is_empty()
+
+  seen = as_seen(name)
+  (whole, short) = (words_of(seen), words_of(seen.strip_suffix(" (lost)") else seen))
+  [
+    whole.replace(" ", ""),
+    landmark.without_the(whole).replace(" ", ""),
+    landmark.without_the(short).replace(" ", ""),
+  ]
+}
+
+fn ends_in_lost(name: Str) -> Bool {
+  squeezed = as_seen(name).replace(" ", "")
+  parts = squeezed.split_text("(lost)").list()
+  parts.size > 1 and words_of(parts[parts.size - 1]).is_empty()
+}
+
+// A name in small letters, with single spaces and nothing that's invisible.
+fn as_seen(name: Str) -> Text {
   var seen = ""
   for c in unicode.nfkc(name).chars {
-    if not unicode.is_default_ignorable(c) {
-      seen.push_char(if c == '’' { '\'' } else { c })
-    }
+    if not unicode.is_default_ignorable(c) { seen.push_char(c) }
   }
 
-  key = unicode.name_key(unicode.words(seen).join(" "))
-  landmark.without_the(key.strip_suffix(" (lost)") else key)
+  unicode.name_key(unicode.words(seen).join(" "))
+}
+
+// The same with one space for each run of punctuation, and none at its ends. An accent goes with
+// what it's on, and `as_seen` has made one that stands alone, such as ´, into an accent on a space.
+fn words_of(seen: Str) -> Text {
+  var spaced = "", is_in_word = false
+  for c in seen.chars {
+    if unicode.mark_category(c) is none { is_in_word = not (is_blank(c) or is_punctuation(c)) }
+    spaced.push_char(if is_in_word { c } else { ' ' })
+  }
+
+  unicode.words(spaced).join(" ")
+}
+
+// Braille, hieroglyphs and music each have blanks that Unicode doesn't count as spaces.
+fn is_blank(c: Char) -> Bool {
+  unicode.category(c) is :space_separator | :format
+    or c is '\u{2800}' | '\u{13441}' | '\u{13442}' | '\u{1d159}'
+}
+
+// Unicode counts these apostrophes as letters or symbols.
+const apostrophes = "`\u{2b9}\u{2ba}\u{2bb}\u{2bc}\u{2bd}\u{2be}\u{2bf}\u{2c8}\u{2ca}\u{2cb}\u{2ee}\u{2f4}\u{559}\u{7f4}\u{7f5}\u{275b}\u{275c}\u{a78c}"
+
+fn is_punctuation(c: Char) -> Bool {
+  unicode.category(c).label.starts_with("P") or apostrophes.chars.has(c)
 }
 
 // All that the page can do to a game.
