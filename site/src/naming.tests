@@ -66,6 +66,40 @@ test "a name that can't be printed is refused, but Persian may have its non-join
   expect objection(game_in(1808), hill, "دماغه\u{200c}ی نانوا", eras) == ""
 }
 
+test "a name needs a letter or a digit that shows, even where the map drops its “the”" {
+  eras = history.unfold(639)
+  for name in [
+    "\u{2800}",
+    "...",
+    "\u{2bc}",
+    "\u{301}",
+    "★",
+    "\u{3164}!",
+    "\u{13441}",
+    "the \u{2800}",
+  ] {
+    expect objection(game_in(1808), cape, name, eras)
+      == "A name needs at least one letter or digit that shows, besides a leading “the”."
+  }
+
+  for name in ["Мыс Роза", "1808", "١٨٠٨", "〇", "★ A", "The"] {
+    expect objection(game_in(1808), cape, name, eras) == ""
+  }
+}
+
+test "a name has five combining marks in a row at most, however it was typed" {
+  eras = history.unfold(639)
+  (acute, five) = ("\u{301}", "\u{301}".repeat(5))
+  for name in ["e{five}{acute}", "e{acute.repeat(300)}", "é{five}", "e{five}\u{200d}{five}"] {
+    expect objection(game_in(1808), cape, name, eras)
+      == "A name can have no more than 5 accents or other combining marks in a row."
+  }
+
+  for name in ["Vie\u{323}\u{302}t", "e{five}", "e{five}a{five}", "မြှော်"] {
+    expect objection(game_in(1808), cape, name, eras) == ""
+  }
+}
+
 test "a name that could pass for another landmark's is refused, even if that one is lost" {
   eras = history.unfold(639)
   var commission = game_in(1808)
