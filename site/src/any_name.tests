@@ -78,3 +78,58 @@ test "no space, punctuation or apostrophe tells one name from another" {
     expect is_taken(game, "Rosa{gap}s Cairn", eras)
   }
 }
+
+// Marks of each kind. U+0345 has a capital that's a letter, and U+034F is invisible.
+const marks = "\u{301}\u{345}\u{34f}\u{93e}\u{e49}\u{20dd}"
+
+// What a name is made of here: what shows as a letter or a digit, what doesn't, or some marks.
+type Piece = readable(u8) | unreadable(u8) | invisible | stack(which: u8, height: u8)
+
+fn one_of(choices: Str, which: u8) -> Text {
+  all = choices.chars.list()
+  "{all[Int(which) % all.size]}"
+}
+
+test "a made-up name is taken just when it has a letter or a digit, and no tall stack of marks" (
+  names: List<List<Piece>>,
+) {
+  set_time_limit(3m)
+  eras = history.unfold(639)
+  var game = Commission(639)
+  game.advance()
+  for pieces in names {
+    var typed = "", is_readable = false, run = 0, longest_run = 0
+    for piece in pieces[..min(pieces.size, 6)] {
+      match piece {
+        :readable(which) => {
+          typed.add(one_of("zж岬ب7٣", which))
+          (is_readable, run) = (true, 0)
+        }
+        :unreadable(which) => {
+          typed.add(one_of(".’\u{2bc}★+🌋\u{2800}\u{13441}", which))
+          run = 0
+        }
+        :invisible => typed.add("\u{200d}")
+        :stack(which, height) => {
+          typed.add(one_of(marks, which).repeat(Int(height) % 7))
+          run += Int(height) % 7
+          longest_run = max(longest_run, run)
+        }
+      }
+    }
+
+    // An empty name gives back the surveyors'.
+    if typed.is_empty() { continue }
+    expect is_taken(game, typed, eras) == (is_readable and longest_run <= 5)
+  }
+}
+
+test "no combining mark can be piled on a letter, and none is a name by itself" {
+  set_time_limit(3m)
+  eras = history.unfold(639)
+  var game = Commission(639)
+  game.advance()
+  for mark in characters_where(c => unicode.category(c).label.starts_with("M")) {
+    expect not is_taken(game, "e{"{mark}".repeat(6)}", eras) and not is_taken(game, "{mark}", eras)
+  }
+}
