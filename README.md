@@ -169,15 +169,17 @@ wherever theirs was.
   gets just what was typed, less the spaces at its ends, and no other's name changes. The page is
   handed a list of the landmarks with your names in place of the surveyors', and no other change.
 
-**A name is refused, with the reason, if it has more than 24 characters, can't be printed, or could
-pass for something else.** That's another landmark, even a lost one, a port, a republic or "the mouth
-of" one of the island's streams. It's also a name that the surveyors have given this eruption's other
-landmark or will give a later one, and any that ends in "(lost)". **Letters of different alphabets
-that merely look alike still pass,** such as "Red Hill" with a Cyrillic е.
+**A name is refused, with the reason, if it has more than 24 characters, can't be printed or read,
+or could pass for something else.** To be read, it needs a letter or digit that shows, and no more
+than five combining marks in a row. It mustn't pass for another landmark, even a lost one, or for a
+port, a republic or "the mouth of" one of the island's streams. Nor for a name that the surveyors
+have given this eruption's other landmark or will give a later one, and it can't end in "(lost)".
+**Letters of different alphabets that merely look alike still pass,** such as "Red Hill" with a
+Cyrillic е.
 - Proved: a name is refused only by those checks, and a refusal changes nothing. In a game that's
   played from the start, no two landmarks ever have exactly the same name, lost ones included.
-- Only tested: the checks themselves, which is how characters are counted, which can't be printed,
-  and which names are too alike without being the same.
+- Only tested: the checks themselves, which is how characters are counted, which can't be printed or
+  read, and which names are too alike without being the same.
 
 **Naming moves no line, changes no family's lot, and spends no amendment.** It leaves a pending or
 half-made amendment, your word and any open offers in place.
@@ -249,6 +251,8 @@ with each eruption, and has a first draft that can be signed.
   place. The report compares your score with the signed treaty's only if something was amended.
 - A character is what a reader sees as one, such as a letter with its accents. A name can't be
   printed if it's all invisible, or has a control character or one that reverses the text round it.
+- A leading "the" doesn't count as a name's letter, since the map drops it. The accents that are part
+  of a letter, as in é, count among its five marks, and something invisible doesn't end a row of them.
 - Two names are too alike if they differ only in case, spaces, punctuation, apostrophes of any kind,
   invisible characters, a leading "the" or a closing "(lost)". Accents count, unless they stand alone
   as ´ does, and so do symbols such as + and ★. A stream also goes by "the spring of" its name. A

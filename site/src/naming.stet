@@ -10,11 +10,14 @@ import ./law/territory { Republic }
 import ./terms
 
 pub const most_characters = 24
+const most_marks = 5
 
 pub type Refusal =
   | not_new
   | too_long(characters: Int)
   | unprintable
+  | no_letter
+  | too_many_marks
   | taken(name: Text)
   | kept(name: Text)
   | mistakable(place: Text)
@@ -25,6 +28,9 @@ pub fn Refusal.reason(self) -> Text {
     :not_new => "This landmark can’t be named now."
     :too_long(characters) => "A name can have {most_characters} characters at most, and that one has {characters.with_commas()}."
     :unprintable => "That name has characters that can’t be printed."
+    :no_letter => "A name needs at least one letter or digit that shows, besides a leading “the”."
+    :too_many_marks =>
+      "A name can have no more than {most_marks} accents or other combining marks in a row."
     :taken(name) => "Another landmark is already called {name}."
     :kept(name) => "The surveyors are keeping the name {name} for another landmark."
     :mistakable(place) => "That name could be mistaken for {place}."
@@ -111,12 +117,41 @@ fn check_spelling(name: Str) {
   characters = unicode.grapheme_count(name)
   if characters > most_characters { fail Refusal.too_long(characters) }
   if name.chars.list().any(is_disruptive) or as_seen(name).is_empty() { fail Refusal.unprintable }
+  if not shows_a_letter(name) { fail Refusal.no_letter }
+  if most_marks_in_a_row(name) > most_marks { fail Refusal.too_many_marks }
 }
 
 spec fn is_well_spelled(name: Str) -> Bool {
   unicode.grapheme_count(name) <= 24
     and not name.chars.list().any(is_disruptive)
     and not as_seen(name).is_empty()
+    and shows_a_letter(name)
+    and most_marks_in_a_row(name) <= 5
+}
+
+// A digit counts too, but a leading "the" doesn't, since the map drops it.
+fn shows_a_letter(name: Str) -> Bool {
+  unicode.nfkd(landmark.without_the(name)).chars.list().any(c => {
+    (unicode.is_letter(c)
+        or unicode.category(c) is :decimal_number | :letter_number | :other_number)
+      and not (unicode.is_default_ignorable(c) or is_blank(c) or is_punctuation(c))
+  })
+}
+
+// A letter's own accents count, and marks still pile up across something that's invisible.
+fn most_marks_in_a_row(name: Str) -> Int {
+  var most = 0, run = 0
+  for c in unicode.nfkd(name).chars {
+    if unicode.mark_category(c) is not none {
+      run += 1
+    } else if not unicode.is_default_ignorable(c) {
+      run = 0
+    }
+
+    most = max(most, run)
+  }
+
+  most
 }
 
 // These would break a line, or turn round the rest of the sentence that a name is in.

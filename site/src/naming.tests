@@ -49,11 +49,15 @@ test "spaces at a name's ends are dropped, and an empty one gives back the surve
 
 test "a name has 24 characters at most, in any alphabet" {
   eras = history.unfold(639)
-  for letter in ["a", "É", "E\u{301}", "ж", "岬", "कि", "𐌰", "👩‍🍳"] {
+  for letter in ["a", "É", "E\u{301}", "ж", "岬", "कि", "𐌰"] {
     expect objection(game_in(1808), hill, " {letter.repeat(24)} ", eras) == ""
     expect objection(game_in(1808), hill, letter.repeat(25), eras)
       == "A name can have 24 characters at most, and that one has 25."
   }
+
+  expect objection(game_in(1808), hill, "a{"👩‍🍳".repeat(23)}", eras) == ""
+  expect objection(game_in(1808), hill, "a{"👩‍🍳".repeat(24)}", eras)
+    == "A name can have 24 characters at most, and that one has 25."
 }
 
 test "a name that can't be printed is refused, but Persian may have its non-joiner" {
