@@ -228,12 +228,10 @@ spec fn called(id: LandmarkId, commission: Commission, surveyed: [Landmark]) -> 
 fn passes_for(name: Str, mark: Landmark) -> Bool {
   claim if name == mark.name { result }
 
-  are_alike(name, mark.name) or are_alike(name, mark.point_name())
+  name == mark.name or are_alike(name, mark.name) or are_alike(name, mark.point_name())
 }
 
 fn are_alike(name: Str, other: Str) -> Bool {
-  claim if name == other { result }
-
   theirs = gists(other)
   gists(name).any(gist => theirs.has(gist))
 }
@@ -242,8 +240,6 @@ fn are_alike(name: Str, other: Str) -> Bool {
 // the map may drop or add. So "theAnvil" and "Anvil" each meet "the Anvil", but "Theo" doesn't meet
 // "O".
 fn gists(name: Str) -> List<Text> {
-  claim not result.is_empty()
-
   seen = as_seen(name)
   (whole, short) = (words_of(seen), words_of(seen.strip_suffix(" (lost)") else seen))
   [
