@@ -16,6 +16,12 @@ fn is_taken(take commission: Commission, typed: Str, eras: [Frozen<Era>]) -> Boo
   true
 }
 
+fn game_in_1808() -> Commission {
+  var game = Commission(639)
+  game.advance()
+  game
+}
+
 fn characters_where(fits: fn(Char) -> Bool) -> List<Char> {
   List.filled_by(0xe1000, code => Char.of(code)).filter_map(c => c).filter(fits)
 }
@@ -70,9 +76,7 @@ test "no name on the map can be given again, however it's spaced or punctuated" 
 
 test "no space, punctuation or apostrophe tells one name from another" {
   set_time_limit(3m)
-  eras = history.unfold(639)
-  var game = Commission(639)
-  game.advance()
+  (game, eras) = (game_in_1808(), history.unfold(639))
   for gap in characters_where(is_space_or_punctuation) {
     expect not is_taken(game, "Hermit{gap}s Cairn", eras)
     expect is_taken(game, "Rosa{gap}s Cairn", eras)
@@ -83,7 +87,7 @@ test "no space, punctuation or apostrophe tells one name from another" {
 const marks = "\u{301}\u{345}\u{34f}\u{93e}\u{e49}\u{20dd}"
 
 // What a name is made of here: what shows as a letter or a digit, what doesn't, or some marks.
-type Piece = readable(u8) | unreadable(u8) | invisible | stack(which: u8, height: u8)
+type Piece = readable(u8) | unreadable(u8) | invisible(u8) | stack(which: u8, height: u8)
 
 fn one_of(choices: Str, which: u8) -> Text {
   all = choices.chars.list()
@@ -94,9 +98,7 @@ test "a made-up name is taken just when it has a letter or a digit, and no tall 
   names: List<List<Piece>>,
 ) {
   set_time_limit(3m)
-  eras = history.unfold(639)
-  var game = Commission(639)
-  game.advance()
+  (game, eras) = (game_in_1808(), history.unfold(639))
   for pieces in names {
     var typed = "", is_readable = false, run = 0, longest_run = 0
     for piece in pieces[..min(pieces.size, 6)] {
@@ -109,7 +111,7 @@ test "a made-up name is taken just when it has a letter or a digit, and no tall 
           typed.add(one_of(".’\u{2bc}★+🌋\u{2800}\u{13441}", which))
           run = 0
         }
-        :invisible => typed.add("\u{200d}")
+        :invisible(which) => typed.add(one_of("\u{200d}\u{3164}\u{fff9}", which))
         :stack(which, height) => {
           typed.add(one_of(marks, which).repeat(Int(height) % 7))
           run += Int(height) % 7
@@ -126,9 +128,7 @@ test "a made-up name is taken just when it has a letter or a digit, and no tall 
 
 test "no combining mark can be piled on a letter, and none is a name by itself" {
   set_time_limit(3m)
-  eras = history.unfold(639)
-  var game = Commission(639)
-  game.advance()
+  (game, eras) = (game_in_1808(), history.unfold(639))
   for mark in characters_where(c => unicode.category(c).label.starts_with("M")) {
     expect not is_taken(game, "e{"{mark}".repeat(6)}", eras) and not is_taken(game, "{mark}", eras)
   }

@@ -132,9 +132,8 @@ spec fn is_well_spelled(name: Str) -> Bool {
 // A digit counts too, but a leading "the" doesn't, since the map drops it.
 fn shows_a_letter(name: Str) -> Bool {
   unicode.nfkd(landmark.without_the(name)).chars.list().any(c => {
-    (unicode.is_letter(c)
-        or unicode.category(c) is :decimal_number | :letter_number | :other_number)
-      and not (unicode.is_default_ignorable(c) or is_blank(c) or is_punctuation(c))
+    if is_invisible(c) or is_blank(c) or is_punctuation(c) { return false }
+    unicode.is_letter(c) or unicode.category(c).label.starts_with("N")
   })
 }
 
@@ -142,11 +141,7 @@ fn shows_a_letter(name: Str) -> Bool {
 fn most_marks_in_a_row(name: Str) -> Int {
   var most = 0, run = 0
   for c in unicode.nfkd(name).chars {
-    if unicode.mark_category(c) is not none {
-      run += 1
-    } else if not unicode.is_default_ignorable(c) {
-      run = 0
-    }
+    if unicode.mark_category(c) is not none { run += 1 } else if not is_invisible(c) { run = 0 }
 
     most = max(most, run)
   }
@@ -236,9 +231,8 @@ fn are_alike(name: Str, other: Str) -> Bool {
   gists(name).any(gist => theirs.has(gist))
 }
 
-// What's left of a name without its spaces and punctuation, both with and without the words that
-// the map may drop or add. So "theAnvil" and "Anvil" each meet "the Anvil", but "Theo" doesn't meet
-// "O".
+// A name without its spaces and punctuation, both with and without the words that the map may drop
+// or add. So "theAnvil" and "Anvil" each meet "the Anvil", but "Theresa" doesn't meet "Resa".
 fn gists(name: Str) -> List<Text> {
   seen = as_seen(name)
   (whole, short) = (words_of(seen), words_of(seen.strip_suffix(" (lost)") else seen))
@@ -259,7 +253,7 @@ fn ends_in_lost(name: Str) -> Bool {
 fn as_seen(name: Str) -> Text {
   var seen = ""
   for c in unicode.nfkc(name).chars {
-    if not unicode.is_default_ignorable(c) { seen.push_char(c) }
+    if not is_invisible(c) { seen.push_char(c) }
   }
 
   unicode.name_key(unicode.words(seen).join(" "))
@@ -277,9 +271,13 @@ fn words_of(seen: Str) -> Text {
   unicode.words(spaced).join(" ")
 }
 
+fn is_invisible(c: Char) -> Bool {
+  unicode.is_default_ignorable(c) or unicode.category(c) == :format
+}
+
 // Braille, hieroglyphs and music each have blanks that Unicode doesn't count as spaces.
 fn is_blank(c: Char) -> Bool {
-  unicode.category(c) is :space_separator | :format
+  unicode.category(c) == :space_separator
     or c is '\u{2800}' | '\u{13441}' | '\u{13442}' | '\u{1d159}'
 }
 

@@ -149,6 +149,17 @@ test "spaces, punctuation and the kind of apostrophe don't make a name another" 
   }
 }
 
+test are_alike {
+  "theAnvil", "the Anvil"    => true
+  "An-vil", "the Anvil"      => true
+  "“the Loaf”", "Loaf"       => true
+  "Rosa", "the Rosa (lost)"  => true
+  "Rosa lost", "Rosa (lost)" => true
+  "Theresa", "Resa"          => false
+  "Rosa lost", "Rosa"        => false
+  "Rosa+", "Rosa"            => false
+}
+
 test "a name can't pass for a port, a republic or the mouth of a stream" {
   eras = history.unfold(639)
   for (typed, name) in [
