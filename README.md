@@ -27,7 +27,8 @@ The proofs are about the rules, and not about what's on the screen. So for every
 are only tested:** that the page gives the rule the right island, year and wording, when looking back
 and during an eruption too; that each control does what it says; that the map, the tally, the
 register and the letters show the rule's answer; and the words of every message. No proof rules out
-a panic, or a call that never ends. REVIEWS.md has the known bugs.
+a panic, or a call that never ends. REVIEWS.md has some points that are open, beside bugs that are now
+mended.
 
 A *gap* is a stretch of the border that has no line, because a landmark is lost. *The middle of a
 gap* is where the line would run if that landmark were still where it used to be. A generation's
@@ -48,13 +49,14 @@ are saved, and the line is traced afresh, even in each frame of an eruption.
 that starts anywhere else keeps to the shore wherever the coast is higher than it is.
 - Proved: it ends at least as near to its landmark as any shore that's higher than its start, or as
   any shore at all if it starts there.
-- Only tested: that the two ways are the same, and how closely it keeps to the shore.
+- Only tested: that the two ways are the same, which cells are the shore, and how closely the line
+  keeps to it between its ends.
 
 **A line along the high ground never goes lower than the lowest ground under a straight line between
 its ends.** It takes the best of the ridges that allow that.
-- Proved: between its ends, none of the cells that it's drawn through is lower than that.
-- Only tested: that it skips no cell on the way, and which ridges it takes. (A straight line would
-  meet the proof.)
+- Proved: between its ends, no cell that it's drawn through is lower than all of that ground.
+- Only tested: that it skips no cell on the way, which cells are under the straight line, and which
+  ridges it takes. (A straight line would meet the proof.)
 
 **Every house belongs to one country, or is listed as disputed.**
 - Proved: each house is on exactly one of the three lists, the one for the ground that it stands on.
@@ -143,8 +145,8 @@ Vesper, Matin and disputed.
   he tries would pass and put the writer right, its article has an offer that's at least as good.
 - Only tested: that two landmarks do no better in the other order (he tries the older one first),
   which letters can be answered, and that looking changes nothing.
-- Timed by hand in Chromium: three articles take him up to a second and a half, and six along the
-  high ground about seven. The page works meanwhile, unless the browser can't start a worker.
+- Timed by hand in Chromium, in 1958: three articles take him about two seconds, and six, with four
+  along the high ground, about 17. The page works meanwhile, unless the browser can't start a worker.
 
 **Adopting an offer gives its writer's family your word.** The offer takes the place of any pending
 or half-made amendment. Changing or withdrawing it takes your word back, and an amendment made by
@@ -205,7 +207,8 @@ neither has a save from before they existed.
   amendment, and that no name dates from the draft or the future. A save that fails, or can't be
   read, opens as a new game with no notice.
 - Not checked again: the names themselves, and whether the republics would have passed the earlier
-  years' words. A pending amendment is held to their terms as usual.
+  years' words. So a saved name stays even if it would be refused today, and every year's border goes
+  by today's reading of its words. A pending amendment is held to the republics' terms as usual.
 
 The news and the rest of the report are only tested. So is it that any island can be made, grows
 with each eruption, and has a first draft that can be signed.
