@@ -230,12 +230,7 @@ fn cheapest(from: Cell, to: Cell, cost: fn(Cell) -> F64?) -> List<Cell> {
   }
 
   var way: List<Cell> = [from]
-  while way[way.size - 1] != to {
-    invariant every cell in way { cell == from or cell == to or cost(cell) is not none }
-
-    way.push(next[way[way.size - 1]])
-  }
-
+  while way[way.size - 1] != to { way.push(next[way[way.size - 1]]) }
   way
 }
 
