@@ -67,6 +67,23 @@ test "a saved game whose treaty couldn't be signed today keeps its words, and pl
   expect tab.count(css(".report ol li")) == 8 and saved(tab).wordings == List.filled(8, draft)
 }
 
+test "a saved offer that would no longer be made keeps my word, and goes by today's line" {
+  set_time_limit(3m)
+  era = history.unfold(139)[1]
+  var game = Commission(139)
+  game.advance()
+  level = words(:level, [id_of("Cape Patience", era.land)])
+  expect game.reword(game.wording().with_replaced(1, level) else panic("it doesn't fit"))
+  game.give_word(era.families.find_where(one => one.surname == "Corvo") else panic("she's gone"))
+
+  tab = open_game(game)
+  turn_to(tab, "Families")
+  expect tab.texts(css(".promises li")) == ["Corvo, since 1808."] and peace(tab) == "32 of 42"
+  pass(tab, 6)
+  tab.click("Write your report")
+  expect tab.has_text(css(".report .promises"), "Corvo") and saved(tab).promised == game.promised
+}
+
 test "a level line from Cape Mercy reaches Cape Herring" {
   set_time_limit(3m)
   land = history.unfold(639)[0].land
