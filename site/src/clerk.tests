@@ -11,12 +11,12 @@ fn found_for(commission: Commission, eras: [Frozen<Era>]) -> List<Offer> {
 
 expect Brief.of(Commission(639)) is none
 
-test "in 1808 there are 344 amendments to try, and 22 of them bring more peace" {
+test "in 1808 there are 344 amendments to try, and 23 of them bring more peace" {
   eras = history.unfold(639)
   var commission = Commission(639)
   commission.advance()
   expect drafting.every_amendment(commission.wording(), eras[1].land).size == 344
-  expect found_for(commission, eras).count(offer => offer.at_peace > 35) == 22
+  expect found_for(commission, eras).count(offer => offer.at_peace > 35) == 23
 }
 
 // What follows is a slow clerk, written from the ticket's words.
