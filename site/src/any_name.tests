@@ -1,6 +1,7 @@
 // Tries made-up names against all that the map prints, and against the whole of Unicode.
 import random
 import unicode
+import ./games { game_in }
 import ./history { Era }
 import ./law/commission { Commission }
 import ./map/lettering { names_on_the_map }
@@ -14,12 +15,6 @@ fn is_taken(take commission: Commission, typed: Str, eras: [Frozen<Era>]) -> Boo
   }
 
   true
-}
-
-fn game_in_1808() -> Commission {
-  var game = Commission(639)
-  game.advance()
-  game
 }
 
 fn characters_where(fits: fn(Char) -> Bool) -> List<Char> {
@@ -76,7 +71,7 @@ test "no name on the map can be given again, however it's spaced or punctuated" 
 
 test "no space, punctuation or apostrophe tells one name from another" {
   set_time_limit(3m)
-  (game, eras) = (game_in_1808(), history.unfold(639))
+  (game, eras) = (game_in(1808), history.unfold(639))
   for gap in characters_where(is_space_or_punctuation) {
     expect not is_taken(game, "Hermit{gap}s Cairn", eras)
     expect is_taken(game, "Rosa{gap}s Cairn", eras)
@@ -98,7 +93,7 @@ test "a made-up name is taken just when it has a letter or a digit, and no tall 
   names: List<List<Piece>>,
 ) {
   set_time_limit(3m)
-  (game, eras) = (game_in_1808(), history.unfold(639))
+  (game, eras) = (game_in(1808), history.unfold(639))
   for pieces in names {
     var typed = "", is_readable = false, run = 0, longest_run = 0
     for piece in pieces[..min(pieces.size, 6)] {
@@ -128,7 +123,7 @@ test "a made-up name is taken just when it has a letter or a digit, and no tall 
 
 test "no combining mark can be piled on a letter, and none is a name by itself" {
   set_time_limit(3m)
-  (game, eras) = (game_in_1808(), history.unfold(639))
+  (game, eras) = (game_in(1808), history.unfold(639))
   for mark in characters_where(c => unicode.category(c).label.starts_with("M")) {
     expect not is_taken(game, "e{"{mark}".repeat(6)}", eras) and not is_taken(game, "{mark}", eras)
   }

@@ -1,5 +1,6 @@
 import random
 import ./any_treaty { any_treaty }
+import ./games { game_in }
 import ./law/clause { Phrase }
 import ./law/samples { words }
 import ./people/census { Lot }
@@ -9,17 +10,16 @@ fn found_for(commission: Commission, eras: [Frozen<Era>]) -> List<Offer> {
   search(Brief.of(commission) else panic("it's a draft"), eras)
 }
 
-expect Brief.of(Commission(639)) is none
+expect Brief.of(game_in(1783)) is none
 
 test "in 1808 there are 344 amendments to try, and 23 of them bring more peace" {
   eras = history.unfold(639)
-  var commission = Commission(639)
-  commission.advance()
+  commission = game_in(1808)
   expect drafting.every_amendment(commission.wording(), eras[1].land).size == 344
   expect found_for(commission, eras).count(offer => offer.at_peace > 35) == 23
 }
 
-// What follows is a slow clerk, written from the ticket's words.
+// What follows is a slow clerk, written from the rule in README.md.
 
 data Trial { position: Int, clause: Clause, peace: List<Bool>, moved: Int }
 

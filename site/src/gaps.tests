@@ -1,5 +1,6 @@
 // Plays games in which the treaty has a gap, and reads back who holds what.
 import test_tabs { css, open_tab }
+import ./games { game_in }
 import ./law/commission { Commission }
 import ./steps { houses, open_game, pass, peace, sign, tally, turn_to }
 
@@ -9,7 +10,7 @@ const reason = "neither republic gives up ground while the treaty has a gap"
 
 test "a gap that moves with the coast gives none of Matin's houses to Vesper" {
   set_time_limit(3m)
-  tab = open_game(Commission(17))
+  tab = open_game(game_in(1783, island: 17))
   tab.click("Strike out Article II")
   tab.type("Phrase of Article I", "At the shore nearest a place")
   tab.type("Landmark in Article I", "the Old Windmill")
@@ -30,7 +31,7 @@ test "a gap that moves with the coast gives none of Matin's houses to Vesper" {
 
 test "a generation in dispute hands nothing over" {
   set_time_limit(3m)
-  tab = open_game(Commission(35))
+  tab = open_game(game_in(1783, island: 35))
   sign(tab)
   for counts in [[18, 6, 20], [17, 9, 20], [20, 11, 17]] {
     pass(tab, 1)

@@ -1,25 +1,16 @@
 // Names the new landmarks, and reads the names back from every part of the page.
 import json
 import test_tabs { BrowserTab, TestColor, css, open_tab, role }
+import ./games { game_in, game_of_promises, landmark_id, offers_before }
 import ./history
 import ./land/grid { center }
 import ./law/commission { Commission }
 import ./naming
 import ./steps {
-  adopt, answer, color, game_of_promises, give_name, offer_for, open_game, pass, peace, saved, sign,
-  tally, turn_to,
+  adopt, answer, color, give_name, offer_for, open_game, pass, peace, saved, sign, tally, turn_to,
 }
 
 with test_tabs
-
-// A game on island 639, in which 1833's cape has a name that begins with a small letter.
-fn game_with_a_star(year: Int) -> Commission {
-  var commission = game_of_promises(1833)
-  naming.give(edit commission, 20, "étoile Point", history.unfold(639))
-  expect commission.reword(copy game_of_promises(1858).wording())
-  for _ in 1833..year by 25 { commission.advance() }
-  commission
-}
 
 fn news(tab: BrowserTab) -> List<Text> {
   turn_to(tab, "Letters")
@@ -28,7 +19,10 @@ fn news(tab: BrowserTab) -> List<Text> {
 
 test "a lost landmark has my name in the news, the flag, its blank and the words that are replaced" {
   set_time_limit(3m)
-  tab = open_game(game_with_a_star(1883))
+
+  // The name begins with a small letter, and the loss is told at the start of a sentence.
+  amendments = offers_before(1858, by_hand: [1833])
+  tab = open_game(game_in(1883, amendments: amendments, names: [("Clinker Point", "étoile Point")]))
   loss = "Étoile Point was swallowed by new coast in 1883."
   expect news(tab).has(loss)
 
@@ -142,7 +136,7 @@ test "a commissioner names a cape after the baker, and the names last to the rep
 test "a game that was saved before there were names has the surveyors'" {
   set_time_limit(2m)
   tab = open_tab("/")
-  wordings = json.encode(game_of_promises(1808).wordings)
+  wordings = json.encode(game_in(1808).wordings)
   older = `{"island":639,"wordings":` + wordings + `,"is_closed":false,"promised":[]}`
   tab.store(:local, "commission", older)
   tab.reload()
@@ -152,8 +146,8 @@ test "a game that was saved before there were names has the surveyors'" {
 
 test "a saved name that would be refused today stays" {
   set_time_limit(3m)
-  var game = game_of_promises(1808)
-  game.set_name(18, "Port Vesper")
+  var game = game_in(1808)
+  game.set_name(landmark_id("Cape Ember", history.unfold(639)[1]), "Port Vesper")
   tab = open_game(game)
   give_name(tab, "hill", "Port Matin")
   expect tab.texts(css("dialog [role=alert]")) == ["That name could be mistaken for Port Matin."]
@@ -166,12 +160,12 @@ test "a saved name that would be refused today stays" {
 
 test "a refused name stays in its field to be mended, and open offers take the new one" {
   set_time_limit(3m)
-  tab = open_game(game_of_promises(1808))
+  tab = open_game(game_in(1808))
   answer(tab, "Ashby")
   give_name(tab, "cape", "Clinker Point")
   expect tab.texts(css("dialog [role=alert]"))
     == ["The surveyors are keeping the name Clinker Point for another landmark."]
-  expect tab.value("Name") == "Clinker Point" and saved(tab) == game_of_promises(1808)
+  expect tab.value("Name") == "Clinker Point" and saved(tab) == game_in(1808)
 
   tab.type("Name", "мыс Розы")
   expect tab.count(css("dialog [role=alert]")) == 0
@@ -190,7 +184,8 @@ test "a refused name stays in its field to be mended, and open offers take the n
 
 // A sample of what's printed round the hill of 1808.
 fn round_the_hill(tab: BrowserTab) -> List<TestColor> {
-  hill = center(history.unfold(639)[1].land.landmarks[17].site)
+  era = history.unfold(639)[1]
+  hill = center(era.land.landmarks[landmark_id("Red Hill", era)].site)
   List.filled_by(99, i => {
     color(tab, "#politics", hill.x + 2.0 * F64(i % 11 - 5), hill.y + F64(i / 11 - 4))
   })
@@ -198,7 +193,7 @@ fn round_the_hill(tab: BrowserTab) -> List<TestColor> {
 
 test "the map is painted again with each name that I give" {
   set_time_limit(3m)
-  tab = open_game(game_of_promises(1808))
+  tab = open_game(game_in(1808))
   surveyed = round_the_hill(tab)
   give_name(tab, "hill", "the Loaf")
   loaf = round_the_hill(tab)
@@ -230,9 +225,8 @@ test "another tab shows my name, and keeps its offers and its half-made choice u
 
 test "a tab that hasn't heard of my name doesn't overwrite it" {
   set_time_limit(3m)
-  tab = open_game(game_of_promises(1808))
-  var theirs = game_of_promises(1808)
-  naming.give(edit theirs, 18, "Rosa Point", history.unfold(639))
+  tab = open_game(game_in(1808))
+  theirs = game_in(1808, names: [("Cape Ember", "Rosa Point")])
   tab.store(:local, "commission", json.encode(theirs), is_heard: false)
   match each("amend", "pass", "hill", "cape") {
     "amend" => tab.type("Phrase of Article III", "Due south to the sea")
@@ -251,7 +245,7 @@ test "a tab that hasn't heard of my name doesn't overwrite it" {
 test "a name can't be confirmed once another tab has let time pass, whether this one heard or not" {
   set_time_limit(3m)
   is_heard = each(true, false)
-  tab = open_game(game_of_promises(1808))
+  tab = open_game(game_in(1808))
   turn_to(tab, "Letters")
   tab.click("Name the cape")
   tab.type("Name", "Rosa Point")
@@ -266,8 +260,7 @@ test "a name that's dropped for another tab's amendment takes my half-made choic
   tab = open_game(game_of_promises(1833))
   tab.type("Phrase of Article I", "At a stream’s mouth")
   expect tab.count(css("select.empty")) == 1
-  var theirs = game_of_promises(1833)
-  expect theirs.reword(copy game_of_promises(1858).wording())
+  theirs = game_in(1833, amendments: offers_before(1858, by_hand: [1833]))
   tab.store(:local, "commission", json.encode(theirs), is_heard: false)
   give_name(tab, "hill", "the Loaf")
   tab.click("Cancel")
@@ -281,7 +274,7 @@ fn fits(tab: BrowserTab) -> Bool {
 
 test "the widest of names leaves the page fitting a phone" {
   set_time_limit(3m)
-  tab = open_game(game_of_promises(1808))
+  tab = open_game(game_in(1808))
   tab.resize(360, 740)
   answer(tab, "Ashby")
   give_name(tab, "cape", "W".repeat(24))

@@ -1,15 +1,10 @@
-import ./law/samples { words }
+import ./games { after_the_report, clause_on, family_id, game_in, landmark_id }
 import ./notices
 
-// On island 639, 1808 brings landmarks 17 and 18, and 1833 brings 19 and 20.
+// On island 639, 1808 brings this hill and this cape, and 1833 the next cape.
 const hill = 17
 const cape = 18
-
-fn game_in(year: Int) -> Commission {
-  var commission = Commission(639)
-  for _ in 1783..year by 25 { commission.advance() }
-  commission
-}
+const next_cape = 20
 
 fn shown(id: LandmarkId, commission: Commission, eras: [Frozen<Era>]) -> Text {
   landmarks(eras[7].land.landmarks, commission)[id].name
@@ -28,7 +23,7 @@ fn objection(take commission: Commission, id: LandmarkId, typed: Str, eras: [Fro
 
 test "just the landmarks of the latest eruption can be named" {
   eras = history.unfold(639)
-  expect [1783, 1808, 1833, 1958, 1983].map(year => nameable(game_in(year), eras))
+  expect [1783, 1808, 1833, 1958, after_the_report].map(year => nameable(game_in(year), eras))
     == [[], [17, 18], [19, 20], [29, 30], []]
   for id in [-1, 0, cape, 21, 99] {
     expect objection(game_in(1833), id, "Rosa Point", eras) == "This landmark can’t be named now."
@@ -106,9 +101,7 @@ test "a name has five combining marks in a row at most, however it was typed" {
 
 test "a name that could pass for another landmark's is refused, even if that one is lost" {
   eras = history.unfold(639)
-  var commission = game_in(1808)
-  give(edit commission, hill, "the Crêpe", eras)
-  commission.advance()
+  commission = game_in(1833, names: [("Red Hill", "the Crêpe")])
   for (typed, name) in [
     ("Cape Mercy", "Cape Mercy"),
     ("Cape Mercy (lost)", "Cape Mercy"),
@@ -120,12 +113,13 @@ test "a name that could pass for another landmark's is refused, even if that one
     ("the spring of the Wend", "the Wend"),
     ("CRE\u{302}PE", "the Crêpe"),
   ] {
-    expect objection(commission, 20, typed, eras) == "Another landmark is already called {name}."
+    expect objection(commission, next_cape, typed, eras)
+      == "Another landmark is already called {name}."
   }
 
   // Red Hill has another name for good, and this island has no Cape Gannet.
   for free in ["Red Hill", "Cape Gannet", "Crepe", "Clinker Point", "the Clinker Point"] {
-    expect objection(commission, 20, free, eras) == ""
+    expect objection(commission, next_cape, free, eras) == ""
   }
 }
 
@@ -192,8 +186,7 @@ test "a name can't pass for that of something lost" {
 
 test "the surveyors' name for a landmark that's new, or still to come, is kept for it" {
   eras = history.unfold(639)
-  var commission = game_in(1808)
-  give(edit commission, cape, "Rosa Point", eras)
+  commission = game_in(1808, names: [("Cape Ember", "Rosa Point")])
   for name in ["Cape Ember", "Clinker Point", "the Anvil", "Cape Latecomer"] {
     expect objection(commission, hill, name, eras)
       == "The surveyors are keeping the name {name} for another landmark."
@@ -212,7 +205,9 @@ test "however a game is named, it plays the same, and no two names can be confus
   choices: List<(u8, u8, Bool)>,
 ) {
   set_time_limit(3m)
-  var deeds: List<Deed> = [:pass, :move(:adopt(2, words(:to_cape, [3]), 28))]
+  eras = history.unfold(639)
+  offer = clause_on(eras[1], :to_cape, ["Cape Patience"])
+  var deeds: List<Deed> = [:pass, :move(:adopt(2, offer, family_id("Ashby", eras[1])))]
   var newest = cape
   for (which, name, is_last) in choices[..min(choices.size, 16)] {
     deeds.push(:name(newest - Int(which) % 3, favorites[Int(name) % favorites.size]))
@@ -222,10 +217,9 @@ test "however a game is named, it plays the same, and no two names can be confus
     }
   }
 
-  game = after_deeds(Commission(639), deeds)
-  expect game.unnamed()
-    == after_deeds(Commission(639), deeds.filter(deed => deed is not :name(_, _)))
-  on_the_map = landmarks(history.unfold(639)[7].land.landmarks, game)
+  game = after_deeds(game_in(1783), deeds)
+  expect game.unnamed() == after_deeds(game_in(1783), deeds.filter(deed => deed is not :name(_, _)))
+  on_the_map = landmarks(eras[7].land.landmarks, game)
     .map(mark => { mark.name.lower_ascii().replace("the ", "") })
 
   expect Set.of(on_the_map).size == on_the_map.size

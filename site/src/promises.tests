@@ -1,8 +1,8 @@
 // Plays a whole game by answering letters, and is held to its word.
 import test_tabs { BrowserTab, css, open_tab }
+import ./games { after_the_report, game_in, game_of_promises, offers_before }
 import ./steps {
-  adopt, answer, game_of_promises, offer_for, offers_for, open_game, pass, peace, saved, sign,
-  turn_to,
+  adopt, answer, offer_for, offers_for, open_game, pass, peace, saved, sign, turn_to,
 }
 
 with test_tabs
@@ -69,7 +69,8 @@ test "a commissioner who answers six letters earns the statue" {
   tab.click("Write your report")
 
   expect tab.is_visible("There is a statue of you in both ports.")
-  expect tab.texts(css(".score strong"))[0] == "94%" and saved(tab) == game_of_promises(1983)
+  expect tab.texts(css(".score strong"))[0] == "94%"
+    and saved(tab) == game_of_promises(after_the_report)
   expect tab.texts(css(".promises li"))
     == ["1808 Ashby", "1833 Thorne", "1858 Prado", "1883 Quill", "1933 Lacey", "1958 Zabala"].map(
       promise => "{promise} At peace in 1958"
@@ -115,9 +116,7 @@ test "a family whose peace the lava took can be answered again, and counts once"
 
 test "a save whose word was given to a family that never was still plays" {
   set_time_limit(3m)
-  var commission = game_of_promises(1783)
-  commission.advance()
-  expect commission.reword(copy game_of_promises(1833).wording())
+  var commission = game_in(1808, amendments: offers_before(1833, by_hand: [1808]))
   commission.give_word(each(-1, 99))
   tab = open_game(commission)
   pass(tab, 1)

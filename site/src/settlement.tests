@@ -1,3 +1,4 @@
+import ./games { clause_on, landmark_id }
 import ./land/ground
 import ./land/landmark { Landmark }
 import ./land/samples as isle { at, east_cape, island_on, pyramid, summit, west_cape }
@@ -58,7 +59,8 @@ test "the first draft can be signed as it stands" {
 fn due_south_from(x: Int) -> Settlement {
   var era = era_on(pyramid())
   era.land.add(Landmark { name: "the post", kind: :cairn, site: at(x, 36) })
-  settle(treaty_of([words(:from_nearest_shore, [6]), words(:due_south)]), era, [])
+  post = landmark_id("the post", era)
+  settle(treaty_of([words(:from_nearest_shore, [post]), words(:due_south)]), era, [])
 }
 
 test "30% of the land is enough" {
@@ -112,14 +114,15 @@ test "a line that doesn't part the ports passes only in place of one that gives 
 }
 
 test "a share that only rounds up to 30% isn't enough" {
-  // By way of Cape Mercy and the spring of the Linnet, Matin has 2,384 cells of 8,049.
+  // Matin has 2,384 cells of 8,049.
+  era = history.unfold(639)[0]
   wording = treaty_of([
-    words(:from_between_capes, [0, 1]),
-    words(:straight, [1]),
-    words(:straight, [9]),
-    words(:downstream, [10]),
+    clause_on(era, :from_between_capes, ["Gull Point", "Cape Mercy"]),
+    clause_on(era, :straight, ["Cape Mercy"]),
+    clause_on(era, :straight, ["the Linnet"]),
+    clause_on(era, :downstream, ["the Wend"]),
   ])
-  settled = settle(wording, history.unfold(639)[0], [])
+  settled = settle(wording, era, [])
   expect settled.percents.matin == 30
   expect settled.objection()
     == "Matin would get just under 30% of the land, and won’t sign for less than 30%."
@@ -127,12 +130,12 @@ test "a share that only rounds up to 30% isn't enough" {
 
 test "a gap beside a port leaves the rest of the republic as it was" {
   // The line starts close to Port Matin, and in 1833 Cape Mercy is lost.
-  wording = treaty_of([
-    words(:from_between_capes, [3, 1]),
-    words(:straight, [12]),
-    words(:downstream, [11]),
-  ])
   eras = history.unfold(639)
+  wording = treaty_of([
+    clause_on(eras[0], :from_between_capes, ["Cape Patience", "Cape Mercy"]),
+    clause_on(eras[0], :straight, ["the summit"]),
+    clause_on(eras[0], :downstream, ["the Sorrel"]),
+  ])
   expect settle(wording, eras[0], []).objection() is none
   (before, after) = (settle(wording, eras[1], []), settle(wording, eras[2], []))
   expect after.legs[0] is :flagged(_) and before.census.matin.size == 21

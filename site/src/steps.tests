@@ -3,40 +3,12 @@ import json
 import test_tabs { BrowserTab, TestColor, css, open_tab, role, wait }
 import ./land/grid { Point }
 import ./law/commission { Commission }
-import ./law/samples { words }
 
 pub fn open_game(commission: Commission) -> BrowserTab {
   tab = open_tab("/")
   tab.store(:local, "commission", json.encode(commission))
   tab.reload()
   tab
-}
-
-// A game on island 639 at the start of a year, in which the commissioner's word was given to Ashby
-// in 1808, Thorne in 1833, Prado in 1858, Quill in 1883, Lacey in 1933 and Zabala in 1958. In the
-// years of `by_hand`, the same amendment was made without it.
-pub fn game_of_promises(year: Int, by_hand: [Int] = []) -> Commission {
-  offers = [
-    (1808, 28, 2, words(:to_cape, [3])),
-    (1833, 43, 0, words(:from_between_capes, [0, 20])),
-    (1858, 14, 1, words(:to_midpoint, [11, 15])),
-    (1883, 1, 0, words(:from_between_capes, [0, 24])),
-    (1933, 42, 0, words(:from_between_capes, [24, 28])),
-    (1958, 33, 2, words(:to_between_capes, [2, 30])),
-  ]
-
-  var commission = Commission(639)
-  for past in 1783..year by 25 {
-    if offers.first_where(offer => offer.0 == past) is some((_, family, position, clause)) {
-      wording = commission.wording().with_replaced(position, clause) else panic("it doesn't fit")
-      expect commission.reword(wording)
-      if not by_hand.has(past) { commission.give_word(family) }
-    }
-
-    commission.advance()
-  }
-
-  commission
 }
 
 pub fn sign(tab: BrowserTab) {

@@ -1,7 +1,8 @@
 // Reads back the lines that go by the height of the ground, on islands where that's awkward.
 import test_tabs { BrowserTab, css }
-import ./history
-import ./land/grid { center }
+import ./games { amendment, game_in, landmark_id }
+import ./history { Era }
+import ./land/grid { Cell, center }
 import ./land/island { Island }
 import ./law/border
 import ./law/commission { Commission }
@@ -11,9 +12,7 @@ import ./steps { answer, has_line_at, houses, open_game, pass, peace, saved, sig
 
 with test_tabs
 
-fn id_of(name: Str, land: Island) -> Int {
-  land.landmarks.find_where(mark => mark.name == name) else panic("there's no such landmark")
-}
+fn site_of(name: Str, era: Era) -> Cell { era.land.landmarks[landmark_id(name, era)].site }
 
 fn reword(tab: BrowserTab, numeral: Str, phrase: Str, landmark: Str) {
   turn_to(tab, "Treaty")
@@ -23,8 +22,8 @@ fn reword(tab: BrowserTab, numeral: Str, phrase: Str, landmark: Str) {
 
 test "a level line from the shore runs along it to Cape Patience, and the clerk knows that" {
   set_time_limit(3m)
-  land = history.unfold(139)[1].land
-  tab = open_game(Commission(139))
+  era = history.unfold(139)[1]
+  tab = open_game(game_in(1783, island: 139))
   sign(tab)
   answer(tab, "Corvo")
   expect tab.has_text(css(".offers"), "for the Corvo family")
@@ -35,15 +34,15 @@ test "a level line from the shore runs along it to Cape Patience, and the clerk 
   for phrase in ["Level round the mountain", "Following the shore"] {
     reword(tab, "II", phrase, "Cape Patience")
     expect houses(tab) == [30, 1, 11] and peace(tab) == "32 of 42"
-    way = border.trace(saved(tab).wording(), land)[1].way()
-    expect way.last() == land.landmarks[id_of("Cape Patience", land)].site
+    way = border.trace(saved(tab).wording(), era.land)[1].way()
+    expect way.last() == site_of("Cape Patience", era)
     expect way.all(cell => has_line_at(tab, center(cell).x, center(cell).y))
   }
 }
 
 test "a level line from the shore sets off for the Old Windmill, and then divides nothing" {
   set_time_limit(3m)
-  tab = open_game(Commission(254))
+  tab = open_game(game_in(1783, island: 254))
   reword(tab, "II", "Level round the mountain", "the Old Windmill")
   expect houses(tab) == [0, 40, 0] and tab.is_disabled("Sign the treaty")
   expect tab.has_text(css(".objection"), "divides nothing")
@@ -51,12 +50,8 @@ test "a level line from the shore sets off for the Old Windmill, and then divide
 
 test "a saved game whose treaty couldn't be signed today keeps its words, and plays to its report" {
   set_time_limit(3m)
-  var game = Commission(254)
-  level = words(:level, [id_of("the Old Windmill", history.unfold(254)[0].land)])
-  draft = game.wording().with_replaced(1, level) else panic("it doesn't fit")
-  expect game.reword(draft)
-  game.advance()
-
+  level = amendment(1783, "II", :level, ["the Old Windmill"])
+  game = game_in(1808, island: 254, amendments: [level])
   tab = open_game(game)
   expect tab.texts(css("select.blank option:checked")).has("the Old Windmill")
   tab.click("1783")
@@ -64,18 +59,14 @@ test "a saved game whose treaty couldn't be signed today keeps its words, and pl
   tab.click("Return to 1808")
   pass(tab, 6)
   tab.click("Write your report")
-  expect tab.count(css(".report ol li")) == 8 and saved(tab).wordings == List.filled(8, draft)
+  expect tab.count(css(".report ol li")) == 8
+    and saved(tab).wordings == List.filled(8, game.wordings[0])
 }
 
 test "a saved offer that would no longer be made keeps my word, and goes by today's line" {
   set_time_limit(3m)
-  era = history.unfold(139)[1]
-  var game = Commission(139)
-  game.advance()
-  level = words(:level, [id_of("Cape Patience", era.land)])
-  expect game.reword(game.wording().with_replaced(1, level) else panic("it doesn't fit"))
-  game.give_word(era.families.find_where(one => one.surname == "Corvo") else panic("she's gone"))
-
+  level = amendment(1808, "II", :level, ["Cape Patience"], word_to: "Corvo")
+  game = game_in(1808, island: 139, amendments: [level])
   tab = open_game(game)
   turn_to(tab, "Families")
   expect tab.texts(css(".promises li")) == ["Corvo, since 1808."] and peace(tab) == "32 of 42"
@@ -86,45 +77,43 @@ test "a saved offer that would no longer be made keeps my word, and goes by toda
 
 test "a level line from Cape Mercy reaches Cape Herring" {
   set_time_limit(3m)
-  land = history.unfold(639)[0].land
-  tab = open_game(Commission(639))
+  era = history.unfold(639)[0]
+  tab = open_game(game_in(1783))
   reword(tab, "I", "At a cape", "Cape Mercy")
   reword(tab, "II", "Level round the mountain", "Cape Herring")
-  expect border.trace(saved(tab).wording(), land)[1].way().last()
-    == land.landmarks[id_of("Cape Herring", land)].site
+  expect border.trace(saved(tab).wording(), era.land)[1].way().last()
+    == site_of("Cape Herring", era)
   expect houses(tab) == [40, 0, 0] and tab.has_text(css(".objection"), "Matin would get 0% of")
 }
 
 // The height of the lowest ground under Article III, in the game that's saved.
-fn lowest_of_third(tab: BrowserTab, land: Island) -> F64 {
-  cells = route.cells_under(border.trace(saved(tab).wording(), land)[2].way())
+fn lowest_of_third(tab: BrowserTab, era: Era) -> F64 {
+  cells = route.cells_under(border.trace(saved(tab).wording(), era.land)[2].way())
   expect cells.all(cell => has_line_at(tab, center(cell).x, center(cell).y))
-  cells.map(cell => land.ground.heights[cell]).min() else panic("it has no line")
+  cells.map(cell => era.land.ground.heights[cell]).min() else panic("it has no line")
 }
 
-fn height_of(name: Str, land: Island) -> F64 {
-  land.ground.heights[land.landmarks[id_of(name, land)].site]
-}
+fn height_of(name: Str, era: Era) -> F64 { era.land.ground.heights[site_of(name, era)] }
 
 test "the high ground from the summit to the Chimney is never lower than the Chimney" {
   set_time_limit(3m)
-  land = history.unfold(124)[7].land
-  tab = open_game(Commission(124))
+  era = history.unfold(124)[7]
+  tab = open_game(game_in(1783, island: 124))
   tab.click("Add an article")
   reword(tab, "III", "Straight to a place", "the summit")
   sign(tab)
   pass(tab, 6)
   reword(tab, "III", "Along the high ground", "the Chimney")
-  expect lowest_of_third(tab, land) == height_of("the Chimney", land)
+  expect lowest_of_third(tab, era) == height_of("the Chimney", era)
 }
 
 test "the high ground between two springs that are 284 meters up stays at that height or above" {
   set_time_limit(3m)
-  land = history.unfold(108)[0].land
-  tab = open_game(Commission(108))
+  era = history.unfold(108)[0]
+  tab = open_game(game_in(1783, island: 108))
   reword(tab, "II", "Straight to a place", "the spring of the Ouzel")
   tab.click("Add an article")
   reword(tab, "III", "Along the high ground", "the spring of the Merrow")
-  lower = min(height_of("the Ouzel", land), height_of("the Merrow", land))
-  expect lower.round() == 284.0 and lowest_of_third(tab, land) == lower
+  lower = min(height_of("the Ouzel", era), height_of("the Merrow", era))
+  expect lower.round() == 284.0 and lowest_of_third(tab, era) == lower
 }

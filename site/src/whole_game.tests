@@ -3,6 +3,7 @@
 // with the page.
 import json
 import test_tabs { BrowserTab, css, open_tab, wait }
+import ./games { after_the_report, amendment, clause_on, game_in }
 import ./history { Era }
 import ./land/grid { Cell, Layer, center }
 import ./law/border { Leg }
@@ -13,29 +14,9 @@ import ./law/samples { words }
 import ./law/territory { Republic, Standing }
 import ./law/treaty { article }
 import ./settlement
-import ./steps { color, has_line_at, houses, open_game, tally, turn_to }
+import ./steps { color, has_line_at, houses, open_game, peace, saved, tally, turn_to }
 
 with test_tabs
-
-data Amendment { generation: Int, position: Int, clause: Clause }
-
-fn amend(generation: Int, position: Int, clause: Clause) -> Amendment {
-  Amendment { generation, position, clause }
-}
-
-// A game in which the first draft was signed as it stood.
-fn game(island: Int, generations: Int, amendments: List<Amendment> = []) -> Commission {
-  var commission = Commission(island)
-  for generation in 1..generations {
-    commission.advance()
-    made = amendments.first_where(one => one.generation == generation) else continue
-    wording =
-      commission.wording().with_replaced(made.position, made.clause) else panic("it doesn't fit")
-    expect commission.reword(wording)
-  }
-
-  commission
-}
 
 table country(standing: Standing) -> Str {
   :held(:vesper) => "Vesper"
@@ -91,13 +72,13 @@ fn expect_line(tab: BrowserTab, legs: [Leg]) {
 
 test "in every year, the map, the tally, the register and the letters follow that year's words" {
   set_time_limit(5m)
-  amendments = [
-    amend(1, 2, words(:due_south)),
-    amend(3, 0, words(:from_nearest_shore, [12])),
-    amend(4, 1, words(:high_ground, [13])),
-    amend(7, 2, words(:downhill)),
-  ]
-  commission = game(each(639, 2), 8, amendments)
+  (island, chapel) = each((639, "St Florian’s Chapel"), (2, "St Brigid’s Chapel"))
+  commission = game_in(1958, island: island, amendments: [
+    amendment(1808, "III", :due_south),
+    amendment(1858, "I", :from_nearest_shore, ["the summit"]),
+    amendment(1883, "II", :high_ground, [chapel]),
+    amendment(1958, "III", :downhill),
+  ])
   eras = history.unfold(commission.island)
   tab = open_game(commission)
   tab.resize(1280, 2800)
@@ -133,7 +114,7 @@ test "in every year, the map, the tally, the register and the letters follow tha
 
     turn_to(tab, "Families")
     expect tab.texts(css("tbody tr")).sorted() == rows.sorted()
-    expect tab.texts(css(".peace strong")) == ["{rows.size - aggrieved.size} of {rows.size}"]
+    expect peace(tab) == "{rows.size - aggrieved.size} of {rows.size}"
 
     // Everyone who's aggrieved has written about that. An amendment may have changed a family's
     // grievance, and then its earlier letter is there too.
@@ -146,7 +127,7 @@ test "in every year, the map, the tally, the register and the letters follow tha
 
 test "in each frame of an eruption, the line and the tally are those of the lava so far" {
   set_time_limit(3m)
-  (eras, wording) = (history.unfold(639), Commission(639).wording())
+  (eras, wording) = (history.unfold(639), game_in(1783).wording())
   tab = open_tab("/")
   tab.set_frame_rate(4)
   tab.click("Sign the treaty")
@@ -167,13 +148,13 @@ test "in each frame of an eruption, the line and the tally are those of the lava
 
 test "in each frame of an eruption, a gap hands no ground over" {
   set_time_limit(3m)
-  (eras, wording) = (history.unfold(639), Commission(639).wording())
+  (eras, wording) = (history.unfold(639), game_in(1783).wording())
   var holders = List<Republic?>.filled(grid.cell_count, none)
   for era in eras[..7] {
     note_holders(edit holders, standings_under(border.trace(wording, era.land), era, holders))
   }
 
-  tab = open_game(game(639, 7))
+  tab = open_game(game_in(1933))
   tab.set_frame_rate(4)
   tab.click("Let 25 years pass")
 
@@ -190,7 +171,7 @@ test "once the lava has broken the terms, the republics pass only what leaves ne
   set_time_limit(3m)
 
   // On island 35, the first draft leaves Matin 25% of the land after the last eruption.
-  tab = open_game(game(35, 8))
+  tab = open_game(game_in(1958, island: 35))
   expect tally(tab)[2].ends_with("25% land") and tab.is_enabled("Write your report")
 
   tab.type("Phrase of Article I", "At a cape")
@@ -215,7 +196,7 @@ test "once the lava has broken the terms, the republics pass only what leaves ne
 
 test "an earlier generation's amendment stands, though it would now be refused" {
   set_time_limit(3m)
-  commission = game(35, 8, [amend(6, 2, words(:due_north))])
+  commission = game_in(1958, island: 35, amendments: [amendment(1933, "III", :due_north)])
   tab = open_game(commission)
   tab.click("Write your report")
   expect tab.texts(css(".report li span:first-of-type"))[6]
@@ -223,7 +204,9 @@ test "an earlier generation's amendment stands, though it would now be refused" 
 }
 
 // In 1858, the opening has lost a cape and the closing its stream, so no article has a line.
-fn with_two_flags() -> Commission { game(639, 4, [amend(1, 2, words(:downstream, [9]))]) }
+fn with_two_flags() -> Commission {
+  game_in(1858, amendments: [amendment(1808, "III", :downstream, ["the Linnet"])])
+}
 
 fn is_red(tab: BrowserTab, x: F64, y: F64) -> Bool {
   paint = color(tab, "#politics", x, y)
@@ -250,7 +233,7 @@ test "a gap is hatched, and has no line where the lost landmarks would have led"
 
 test "ground that isn't given up is hatched, until the gap is closed" {
   set_time_limit(3m)
-  tab = open_game(game(639, 8))
+  tab = open_game(game_in(1958))
 
   // This was Matin's until the Wend was turned, and it's far from the gap, which is in the north.
   stretch = List.filled_by(20, i => 98.0 + F64(i) / 10.0)
@@ -273,7 +256,10 @@ test "the map crosses out the landmarks that are lost, and no others" {
 
 test "beside the report, the map has the line of an amendment that was later replaced" {
   set_time_limit(3m)
-  commission = game(639, 8, [amend(1, 2, words(:to_cape, [4])), amend(2, 2, words(:due_south))])
+  commission = game_in(1958, amendments: [
+    amendment(1808, "III", :to_cape, ["Wreck Head"]),
+    amendment(1833, "III", :due_south),
+  ])
   tab = open_game(commission)
   legs = border.trace(commission.wordings[1], history.unfold(639)[1].land)
   way = route.cells_under(legs[2].way())
@@ -290,10 +276,10 @@ type Control = phrase | blank | add_article | strike_out | sign | withdraw | pas
 
 fn game_with(control: Control) -> Commission {
   match control {
-    :add_article | :strike_out | :sign => Commission(639)
-    :phrase | :blank | :pass | :sail => game(639, 2)
-    :withdraw => game(639, 2, [amend(1, 2, words(:due_south))])
-    :report => game(639, 8)
+    :add_article | :strike_out | :sign => game_in(1783)
+    :phrase | :blank | :pass | :sail => game_in(1808)
+    :withdraw => game_in(1808, amendments: [amendment(1808, "III", :due_south)])
+    :report => game_in(1958)
   }
 }
 
@@ -323,7 +309,7 @@ test "a tab that hasn't heard of another's move doesn't overwrite it, and shows 
   expect tab.texts(css(".desk")) == stale
 
   use(tab, control)
-  expect json.try_decode<Commission>(tab.stored(:local, "commission") else "") == with_two_flags()
+  expect saved(tab) == with_two_flags()
   shown = tab.texts(css(".desk"))
   tab.reload()
   expect tab.texts(css(".desk")) == shown and shown != stale
@@ -331,8 +317,8 @@ test "a tab that hasn't heard of another's move doesn't overwrite it, and shows 
 
 test "a tab whose move is dropped plays no eruption" {
   set_time_limit(3m)
-  tab = open_game(game(639, 2))
-  tab.store(:local, "commission", json.encode(Commission(7)), is_heard: false)
+  tab = open_game(game_in(1808))
+  tab.store(:local, "commission", json.encode(game_in(1783, island: 7)), is_heard: false)
   tab.click("Let 25 years pass")
   expect not tab.is_visible("Skip") and tab.is_enabled("Sign the treaty")
 }
@@ -341,9 +327,9 @@ test "setting sail doesn't end a game that the tab hasn't heard of" {
   set_time_limit(3m)
   tab = open_tab("/")
   tab.click("Another island")
-  tab.store(:local, "commission", json.encode(game(7, 5)), is_heard: false)
+  tab.store(:local, "commission", json.encode(game_in(1883, island: 7)), is_heard: false)
   tab.click("Set sail")
-  expect json.try_decode<Commission>(tab.stored(:local, "commission") else "") == game(7, 5)
+  expect saved(tab) == game_in(1883, island: 7)
   expect tab.has_text(css("dialog"), "You are now on Tephra, number 7.")
 }
 
@@ -359,15 +345,20 @@ fn buttons(tab: BrowserTab) -> List<Text> {
 }
 
 fn long_draft() -> Commission {
-  var commission = Commission(639)
-  longer = commission.wording().with_added(words(:straight, [14])) else panic("it doesn't fit")
+  var commission = game_in(1783)
+  to_the_tree = clause_on(history.unfold(639)[0], :straight, ["the Dragon Tree"])
+  longer = commission.wording().with_added(to_the_tree) else panic("it's full")
   expect commission.reword(longer)
   commission
 }
 
 test "no button, pressed twice in haste, ends the game, skips a generation or strikes out two articles" {
   set_time_limit(5m)
-  before = each(long_draft(), game(639, 2, [amend(1, 2, words(:due_south))]), game(639, 8))
+  before = each(
+    long_draft(),
+    game_in(1808, amendments: [amendment(1808, "III", :due_south)]),
+    game_in(1958),
+  )
   is_by_key = each(true, false)
   tab = open_game(before)
   names = buttons(tab)
@@ -386,7 +377,7 @@ test "no button, pressed twice in haste, ends the game, skips a generation or st
       tab.double_click(name)
     }
 
-    after = json.decode<Commission>(tab.stored(:local, "commission") else "")
+    after = saved(tab)
     expect after.island == before.island and 0 <= after.generation() - before.generation() <= 1
     expect after.wording().clauses.size >= before.wording().clauses.size - 1
   }
@@ -402,8 +393,8 @@ fn marked_ends(tab: BrowserTab, legs: [Leg]) -> List<Bool> {
 
 test "Tab picks out on the map each article that the pointer does, whether it's open or not" {
   set_time_limit(5m)
-  var commission = game(639, each(1, 2, 8), [amend(1, 0, words(:from_cape, [0]))])
-  if commission.wordings.size == 8 { commission.advance() }
+  year = each(1783, 1808, after_the_report)
+  commission = game_in(year, amendments: [amendment(1808, "I", :from_cape, ["Gull Point"])])
   legs = border.trace(commission.wording(), history.unfold(639)[commission.generation()].land)
   tab = open_game(commission)
   articles = List.filled_by(legs.size, position => ".article:nth-child({position + 1})")

@@ -1,10 +1,5 @@
 import ./clause { Phrase }
-import ./samples { words }
-
-fn amend(edit commission: Commission, position: Int, clause: Clause) -> Bool {
-  wording = commission.wording().with_replaced(position, clause) else return false
-  commission.reword(wording)
-}
+import ./samples { amend, words }
 
 test "a draft can be changed freely" {
   var commission = Commission(1)

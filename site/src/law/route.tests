@@ -1,3 +1,4 @@
+import ../games { landmark_id }
 import ../history
 import ../land/samples { at, brook, chapel, east_cape, island_on, pyramid, pyramid_height }
 import ../land/samples { pyramid_with_pier, shaped, south_cape, summit, west_cape }
@@ -85,10 +86,11 @@ test "a line on the high ground passes up a ridge that dips, for one that doesn'
 }
 
 test "a line on the high ground that's high enough is left as it is, even where two ways tie" {
-  // From the summit of island 1 to Cape Ember, in 1958.
-  land = history.unfold(1)[7].land
-  (from, to) = (at(90, 75), land.landmarks[18].site)
-  expect route_on(land, :high_ground, [18], from)
+  // From the summit of island 1, in 1958.
+  era = history.unfold(1)[7]
+  (land, cape) = (era.land, landmark_id("Cape Ember", era))
+  (from, to) = (at(90, 75), land.landmarks[cape].site)
+  expect route_on(land, :high_ground, [cape], from)
     == cheapest(from, to, cell => valley_cost(cell, land))
 }
 
@@ -99,9 +101,10 @@ test "the cells under a route leave no gap" (from: Cell, to: Cell) {
 }
 
 test "a line that follows the shore keeps its distance, even far inland" {
-  // From the summit of the first island, until abreast of Cape Sorrow.
-  land = history.unfold(639)[0].land
-  way = route_on(land, :with_shore, [5], at(90, 75))
+  // From the summit of the first island.
+  era = history.unfold(639)[0]
+  land = era.land
+  way = route_on(land, :with_shore, [landmark_id("Cape Sorrow", era)], at(90, 75))
   inland = way.map(cell => distance(cell, land.shore.nearest(center(cell))))
   expect way.size > 1 and inland.all(cells => cells.is_near(inland[0], 1.0))
 }

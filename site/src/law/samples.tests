@@ -1,5 +1,6 @@
 import ../land/samples { brook, east_cape, summit, west_cape }
 import ./clause { Clause, Phrase }
+import ./commission { Commission }
 import ./treaty { Treaty }
 
 pub fn words(phrase: Phrase, names: List<Int> = []) -> Clause { Clause { phrase, names } }
@@ -15,4 +16,10 @@ pub fn down_the_middle() -> Treaty {
     words(:straight, [summit]),
     words(:downstream, [brook]),
   ])
+}
+
+// Rewords one article, and returns false if that isn't allowed.
+pub fn amend(edit commission: Commission, position: Int, clause: Clause) -> Bool {
+  wording = commission.wording().with_replaced(position, clause) else return false
+  commission.reword(wording)
 }

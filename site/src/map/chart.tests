@@ -1,7 +1,7 @@
 import test_tabs { BrowserTab, css, open_tab }
+import ../games { game_in }
 import ../history
 import ../land/grid { Cell, center }
-import ../law/commission { Commission }
 import ../steps { color, has_line_at, open_game, sign, turn_to }
 
 with test_tabs
@@ -53,9 +53,7 @@ test "the houses that are ringed are those of the families who write to complain
 
 test "on a phone, no name is printed over the year of the survey" {
   set_time_limit(2m)
-  var commission = Commission(35)
-  for _ in 0..3 { commission.advance() }
-  tab = open_game(commission)
+  tab = open_game(game_in(1858, island: 35))
   tab.resize(390, 800)
 
   // These run through the second half of "as surveyed in 1858", which is on the land's layer.

@@ -1,3 +1,4 @@
+import ../games { game_in }
 import ../history
 import ../law/commission { Commission, IslandNumber }
 import ../naming
@@ -121,11 +122,10 @@ test "the other names don't crowd a country's off a narrow map" {
 
 test "the map has my names without a leading the, and marks one that's lost" {
   eras = history.unfold(639)
-  var commission = Commission(639)
-  commission.advance()
-  naming.give(edit commission, 17, each("the Loaf", "The Loaf"), eras)
-  commission.advance()
-  naming.give(edit commission, 20, "Étoile Point", eras)
+  commission = game_in(1833, names: [
+    ("Red Hill", each("the Loaf", "The Loaf")),
+    ("Clinker Point", "Étoile Point"),
+  ])
 
   texts = [1, 2, 4].map(g => {
     names(eras[g], naming.landmarks(eras[g].land.landmarks, commission)).map(name => name.text)

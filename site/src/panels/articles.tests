@@ -1,10 +1,10 @@
 import random
 import test_tabs { BrowserTab, css, open_tab }
+import ../games { game_in }
 import ../history { Era }
-import ../law/commission { Commission }
 import ../law/treaty { Treaty, article }
 import ../settlement { Settlement }
-import ../steps { has_line_at, houses, open_game, pass, saved, sign, tally, turn_to }
+import ../steps { has_line_at, houses, open_game, pass, peace, saved, sign, tally, turn_to }
 
 with test_tabs
 
@@ -119,7 +119,7 @@ test "a flagged article's new blank is empty, and the old words are in force unt
   tab.type("Landmark in Article I", "the Rush")
   expect blanks(tab, 0) == ["the Rush"] and still_in_force(tab).is_empty() and is_amended(tab)
   expect flagged(tab).is_empty() and houses(tab) == [29, 1, 14]
-  expect tab.texts(css(".peace strong")) == ["34 of 44"]
+  expect peace(tab) == "34 of 44"
 }
 
 test "a half-made choice is dropped when time passes, and is no amendment" {
@@ -310,7 +310,7 @@ test "whatever is tried, a flagged article gains only what's picked, and the tal
 
 test "a sentence above the articles names a port that the line runs through, in the year on show" {
   set_time_limit(3m)
-  tab = open_game(Commission(115))
+  tab = open_game(game_in(1783, island: 115))
   tab.type("Phrase of Article I", "At the shore nearest a place")
   tab.type("Landmark in Article I", "the spring of the Sorrel")
   tab.type("Phrase of Article II", "Along the high ground")

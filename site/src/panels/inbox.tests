@@ -1,12 +1,13 @@
 import test_tabs { css, open_tab }
-import ../steps { adopt, answer, game_of_promises, open_game, pass, sign, turn_to }
+import ../games { game_of_promises }
+import ../steps { adopt, answer, open_game, pass, peace, sign, turn_to }
 
 with test_tabs
 
 test "a draft draws a letter from each family that isn't at peace with it" {
   tab = open_tab("/")
   turn_to(tab, "Letters")
-  expect tab.texts(css(".peace strong")) == ["34 of 40"] and tab.count(css(".letter")) == 6
+  expect peace(tab) == "34 of 40" and tab.count(css(".letter")) == 6
   expect tab.count(css(".gazette")) == 0
 }
 
@@ -23,7 +24,7 @@ test "the first eruption brings news, and a letter from the baker whose oven is 
   ]
   expect tab.texts(css(".letter"))[0]
     .contains("I sleep in Vesper, and my oven is abroad, in Matin.")
-  expect tab.texts(css(".peace strong")) == ["35 of 42"] and tab.count(css(".letter .danger")) == 7
+  expect peace(tab) == "35 of 42" and tab.count(css(".letter .danger")) == 7
 }
 
 test "an amendment marks the letters that it answers, and draws protests of its own" {
@@ -40,7 +41,7 @@ test "an amendment marks the letters that it answers, and draws protests of its 
   expect answered == 7 and protests > 0
   expect letters.size == 9 and tab.texts(css(".letter .body"))[protests..] == letters
   expect tab.texts(css(".gazette li")) == news
-  expect tab.texts(css(".peace strong")) == ["{35 + answered - protests} of 42"]
+  expect peace(tab) == "{35 + answered - protests} of 42"
 }
 
 test "in no year do neighboring letters have the same text" {

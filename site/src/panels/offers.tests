@@ -1,11 +1,12 @@
 import json
 import test_tabs { BrowserTab, css, open_tab, wait }
+import ../games { family_id, game_in, game_of_promises }
 import ../history
 import ../land/grid { center }
-import ../law/commission { Commission }
+import ../people/family { FamilyId }
 import ../steps {
-  adopt, answer, color, game_of_promises, has_line_at, offer_for, offers_for, open_game, pass,
-  peace, saved, sign, tally, turn_to,
+  adopt, answer, color, has_line_at, offer_for, offers_for, open_game, pass, peace, saved, sign,
+  tally, turn_to,
 }
 
 with test_tabs
@@ -14,8 +15,7 @@ const by_wreck_head = "Article II Thence it runs to a point halfway between Wrec
 
 const to_cape_patience = "Article III Lastly it runs straight to the tip of Cape Patience. Puts 6 right: Ashby, Crake, Larkin, Navarro, Pike and Ulloa. Takes nobody’s peace. 41 of 42 would be at peace. The border would have no gap. Adopt, and give my word"
 
-// Ashby's id.
-const baker = 28
+fn baker() -> FamilyId { family_id("Ashby", history.unfold(639)[1]) }
 
 fn open_in_1808() -> BrowserTab {
   tab = open_tab("/")
@@ -104,7 +104,7 @@ test "an offer replaces an amendment made by hand, and only an offer gives my wo
   tab.reload()
   expect tab.texts(css(".sentence"))[0]
     == "The border begins on the shore, halfway between Gull Point and Cape Mercy."
-  expect peace(tab) == "41 of 42" and saved(tab).promised.values() == [baker]
+  expect peace(tab) == "41 of 42" and saved(tab).promised.values() == [baker()]
 
   adopted = saved(tab).wording()
   tab.click("Withdraw the amendment")
@@ -117,7 +117,7 @@ test "an offer replaces an amendment made by hand, and only an offer gives my wo
   expect tab.count(css(".given")) == 0
   adopt(tab, "Ashby", "III")
   pass(tab, 1)
-  expect saved(tab).promised.get(1) == baker and saved(tab).promised.size == 1
+  expect saved(tab).promised.get(1) == baker() and saved(tab).promised.size == 1
 }
 
 test "adopting the same words for another writer moves my word to that family" {
@@ -150,7 +150,7 @@ test "an offer replaces a half-made choice, and keeps the focus once it's adopte
 
 test "the clerk says so when he has no offer" {
   set_time_limit(3m)
-  tab = open_game(Commission(35))
+  tab = open_game(game_in(1783, island: 35))
   sign(tab)
   pass(tab, 2)
   for surname in ["Hale", "Zabala"] { answer(tab, surname) }
@@ -170,7 +170,7 @@ test "a tab that hasn't heard of my word doesn't overwrite it" {
 
   // The other tab's game differs in nothing but the word.
   var theirs = saved(tab)
-  theirs.give_word(baker)
+  theirs.give_word(baker())
   tab.store(:local, "commission", json.encode(theirs), is_heard: false)
   if each(true, false) { adopt(tab, "Pike", "III") } else { tab.click("Let 25 years pass") }
   expect saved(tab) == theirs and tab.count(css(".given")) == 0

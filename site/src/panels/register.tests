@@ -1,9 +1,8 @@
 import test_tabs { BrowserTab, TestColor, css, open_tab }
+import ../games { family_id, game_in, game_of_promises }
 import ../history
 import ../land/grid { Cell, center }
-import ../steps {
-  adopt, answer, color, game_of_promises, open_game, pass, pixel, sign, tally, turn_to,
-}
+import ../steps { adopt, answer, color, open_game, pass, pixel, sign, tally, turn_to }
 
 with test_tabs
 
@@ -65,9 +64,8 @@ test "a click on a house opens its story, which follows an amendment, and a clic
   set_time_limit(2m)
   tab = open_tab("/")
   sign(tab)
-  smith = history.unfold(639)[1].families.first_where(one => one.surname == "Larkin")
-    else panic("he's missing")
-  click_house(tab, smith.house)
+  era = history.unfold(639)[1]
+  click_house(tab, era.families[family_id("Larkin", era)].house)
   expect tab.texts(css(".family-card h2")) == ["Anselm Larkin, smith"]
   expect tab.texts(css(".family-card li")) == ["1783 Mateo Vesper", "1808 Anselm Matin"]
   expect tab.is_visible("Lives in Matin, but is loyal to Vesper.")
@@ -147,7 +145,7 @@ test "the map, the register and the card mark who had my word by the year on sho
 
 test "the marks follow my word as it's given and taken back, even if the line doesn't move" {
   set_time_limit(3m)
-  tab = open_game(game_of_promises(1808))
+  tab = open_game(game_in(1808))
   tab.resize(1280, 2800)
   for surname in ["Ashby", "Pike"] {
     answer(tab, surname)

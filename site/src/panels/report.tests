@@ -1,13 +1,14 @@
 import json
 import test_tabs { css, open_tab }
-import ../steps { game_of_promises, open_game, pass, sign, turn_to }
+import ../games { after_the_report, game_in, game_of_promises, offers_before }
+import ../steps { open_game, pass, peace, sign, turn_to }
 
 with test_tabs
 
 test "the report adds up what each generation showed, and closes the commission" {
   set_time_limit(3m)
   tab = open_tab("/")
-  var shown = tab.texts(css(".peace strong"))
+  var shown: List<Text> = [peace(tab)]
   sign(tab)
   for generation in 1..8 {
     if generation == 2 {
@@ -15,7 +16,7 @@ test "the report adds up what each generation showed, and closes the commission"
       tab.type("Second landmark in Article I", "Clinker Point")
     }
 
-    shown.append(tab.texts(css(".peace strong")))
+    shown.push(peace(tab))
     if generation < 7 { pass(tab, 1) }
   }
 
@@ -52,12 +53,14 @@ const street = "A street is named after you. It runs through both countries."
 
 test "the statue needs five families who have my word, and the report says when that's all it lacks" {
   set_time_limit(3m)
-  tab = open_game(game_of_promises(1983, by_hand: [1808]))
+  tab = open_game(game_of_promises(after_the_report, by_hand: [1808]))
   turn_to(tab, "Report")
   expect tab.is_visible("There is a statue of you in both ports.")
     and tab.count(css(".no-statue")) == 0
 
-  tab.store(:local, "commission", json.encode(game_of_promises(1983, by_hand: [1808, 1958])))
+  tab.store(:local, "commission", json.encode(game_of_promises(after_the_report, by_hand: [
+    1808, 1958,
+  ])))
   expect tab.is_visible(street) and tab.texts(css(".score strong")) == ["94%", "76%"]
   expect tab.texts(css(".no-statue")) == [
     "That is peace enough for a statue. But a statue also needs 5 families who have your word to end at peace, and you have only 4.",
@@ -66,7 +69,7 @@ test "the statue needs five families who have my word, and the report says when 
 
 test "the same amendments, made by hand or read from an older save, earn the street" {
   set_time_limit(3m)
-  by_hand = game_of_promises(1983, by_hand: [1808, 1833, 1858, 1883, 1933, 1958])
+  by_hand = game_of_promises(after_the_report, by_hand: [1808, 1833, 1858, 1883, 1933, 1958])
   tab = open_game(by_hand)
   if each(true, false) {
     older = `{"island":639,"wordings":` + json.encode(by_hand.wordings) + `,"is_closed":true}`
@@ -82,9 +85,7 @@ test "the same amendments, made by hand or read from an older save, earn the str
 
 test "the report says who has my word and ends without peace" {
   set_time_limit(3m)
-  var commission = game_of_promises(1883)
-  for _ in 0..4 { commission.advance() }
-  tab = open_game(commission)
+  tab = open_game(game_in(after_the_report, amendments: offers_before(1883)))
   turn_to(tab, "Report")
   expect tab.texts(css(".promises li")) == [
     "1808 Ashby At peace in 1958",
