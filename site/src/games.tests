@@ -87,6 +87,11 @@ pub fn game_of_promises(year: Int, by_hand: [Int] = []) -> Commission {
   game_in(year, amendments: offers_before(year, by_hand: by_hand))
 }
 
+// In 1858, the opening has lost a cape and the closing its stream, so no article has a line.
+pub fn game_with_two_flags() -> Commission {
+  game_in(1858, amendments: [amendment(1808, "III", :downstream, ["the Linnet"])])
+}
+
 pub fn clause_on(era: Era, phrase: Phrase, landmarks: [Text]) -> Clause {
   words(phrase, landmarks.map(name => landmark_id(name, era)))
 }

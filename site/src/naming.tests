@@ -1,4 +1,4 @@
-import ./games { after_the_report, clause_on, family_id, game_in, landmark_id }
+import ./games { after_the_report, clause_on, family_id, game_in }
 import ./notices
 
 // On island 639, 1808 brings this hill and this cape, and 1833 the next cape.

@@ -28,6 +28,54 @@ fn flagged(tab: BrowserTab) -> List<Text> { tab.texts(css(".flagged h3")) }
 
 fn is_amended(tab: BrowserTab) -> Bool { tab.is_visible("Withdraw the amendment") }
 
+test "a draft takes up to six articles, and those in the middle can be struck out" {
+  set_time_limit(2m)
+  tab = open_tab("/")
+  for _ in 0..3 { tab.click("Add an article") }
+  expect tab.count(css(".article")) == 6 and not tab.is_visible("Add an article")
+
+  for _ in 0..4 { tab.click("Strike out Article II") }
+  expect tab.count(css(".article")) == 2 and tab.count(css(".article button")) == 0
+  expect tab.value("Phrase of Article II") == "downstream"
+}
+
+test "amending one article locks the others, until it's withdrawn" {
+  set_time_limit(2m)
+  tab = open_tab("/")
+  sign(tab)
+  tab.click("Amend an article")
+  before = tally(tab)
+  expect tab.count(css("select.phrase")) == 3 and tab.count(css(".article button")) == 0
+
+  tab.type("Landmark in Article III", "the Sorrel")
+  expect tab.count(css("select.phrase")) == 1 and tally(tab) != before
+  expect tab.texts(css("del")) == ["Lastly it runs along the Wend to its mouth."]
+
+  tab.click("Withdraw the amendment")
+  expect tab.count(css("select.phrase")) == 3 and tally(tab) == before
+}
+
+test "a lost cape flags its article, which keeps the name until another is picked" {
+  set_time_limit(2m)
+  tab = open_tab("/")
+  sign(tab)
+  expect tab.texts(css("[role=tab]"))[0] == "Treaty"
+
+  pass(tab, 1)
+  turn_to(tab, "Treaty")
+  expect tab.has_text(css("[role=tablist]"), "flagged")
+  expect tab.texts(css(".flagged .trouble")) == [
+    "Flagged. Cape Mercy was swallowed by new coast in 1833. No line is drawn here, and nothing takes its place.",
+  ]
+  expect tab.texts(css("select.lost option:checked")) == ["Cape Mercy (lost)"]
+  expect tally(tab)[1] == "7 houses · 12% land"
+  expect List.filled_by(12, i => 87.0 + F64(i) / 2.0).all(x => not has_line_at(tab, x, 69.0))
+
+  tab.type("Second landmark in Article I", "Clinker Point")
+  expect tab.count(css(".trouble")) == 0 and tab.count(css("select.lost")) == 0
+  expect List.filled_by(12, i => 87.0 + F64(i) / 2.0).any(x => has_line_at(tab, x, 69.0))
+}
+
 // Article I has lost a cape and Article III its stream, while Article II has lost nothing.
 fn open_with_two_flags() -> BrowserTab {
   tab = open_tab("/")

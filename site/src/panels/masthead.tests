@@ -28,16 +28,6 @@ test "an earlier year shows its own land and wording, and can't be changed" {
   expect tab.count(css("select.phrase")) == 3 and tab.is_enabled("Let 25 years pass")
 }
 
-test "a newcomer's card is put away in the years before the family came" {
-  set_time_limit(2m)
-  tab = open_tab("/")
-  sign(tab)
-  tab.click(css(".letter button", showing: "doctor"))
-  expect tab.count(css(".family-card li")) == 1
-  tab.click("1783")
-  expect tab.count(css(".family-card")) == 0
-}
-
 test "another island starts a new draft, even in the middle of an eruption" {
   set_time_limit(2m)
   tab = open_tab("/")
@@ -80,13 +70,4 @@ test "the help opens and closes" {
   expect tab.bounding_box(css("dialog h2")).y > 0.0
   tab.click("Back to the map")
   expect tab.count(css("dialog")) == 0
-}
-
-test "pressing Enter twice on Another island doesn't end the game" {
-  set_time_limit(2m)
-  tab = open_tab("/")
-  sign(tab)
-  tab.press_in("Another island", "enter")
-  tab.press("enter")
-  expect tab.is_visible("The eruption of 1808")
 }

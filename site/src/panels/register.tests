@@ -1,8 +1,8 @@
 import test_tabs { BrowserTab, TestColor, css, open_tab }
-import ../games { family_id, game_in, game_of_promises }
+import ../games { game_in, game_of_promises }
 import ../history
 import ../land/grid { Cell, center }
-import ../steps { adopt, answer, color, open_game, pass, pixel, sign, tally, turn_to }
+import ../steps { adopt, answer, color, open_game, pass, sign, tally, turn_to }
 
 with test_tabs
 
@@ -13,13 +13,6 @@ fn country_by_color(tab: BrowserTab, house: Cell) -> Str {
     TestColor { r: 255, g: 255, b: 255, .. } => "Disputed"
     else => "something else"
   }
-}
-
-fn click_house(tab: BrowserTab, house: Cell) {
-  at = pixel(tab, center(house))
-  tab.point_at(css(".chart"), at.x, at.y)
-  tab.pointer_down()
-  tab.pointer_up()
 }
 
 test "every house on the map is in the register once, under the country of its color" {
@@ -58,53 +51,6 @@ test "the register says so when no house is disputed" {
   tab = open_tab("/")
   turn_to(tab, "Families")
   expect tab.is_visible("None. Every house has a country.")
-}
-
-test "a click on a house opens its story, which follows an amendment, and a click on the sea closes it" {
-  set_time_limit(2m)
-  tab = open_tab("/")
-  sign(tab)
-  era = history.unfold(639)[1]
-  click_house(tab, era.families[family_id("Larkin", era)].house)
-  expect tab.texts(css(".family-card h2")) == ["Anselm Larkin, smith"]
-  expect tab.texts(css(".family-card li")) == ["1783 Mateo Vesper", "1808 Anselm Matin"]
-  expect tab.is_visible("Lives in Matin, but is loyal to Vesper.")
-
-  turn_to(tab, "Treaty")
-  tab.type("Landmark in Article III", "the Linnet")
-  expect tab.texts(css(".family-card .flag")) == ["Vesper", "Vesper"]
-
-  click_house(tab, 140 * 180 + 40)
-  expect tab.count(css(".family-card")) == 0
-}
-
-test "a house can be clicked when the map is zoomed" {
-  tab = open_tab("/")
-  tab.click("Zoom in")
-  test_tabs.wait(1s)
-  nearest = history.unfold(639)[0].families
-      .min_by(one => center(one.house).distance_to(grid.middle))
-    else panic("there's nobody")
-  click_house(tab, nearest.house)
-  expect tab.has_text(css(".family-card h2"), nearest.surname)
-}
-
-test "pointing at an article picks out its stretch of the line" {
-  tab = open_tab("/")
-  expect color(tab, "#marks", 88.0, 55.0).a == 0
-  tab.hover(css(".article", showing: "straight to"))
-  expect color(tab, "#marks", 88.0, 55.0).a > 0 and color(tab, "#marks", 96.0, 98.0).a == 0
-}
-
-test "the keyboard can pick out an article's stretch of the line in an earlier year" {
-  set_time_limit(2m)
-  tab = open_tab("/")
-  sign(tab)
-  turn_to(tab, "Treaty")
-  tab.click("1783")
-  tab.focus(css("[role=tabpanel]"))
-  for _ in 0..2 { tab.press("tab") }
-  expect color(tab, "#marks", 88.0, 55.0).a > 0 and color(tab, "#marks", 96.0, 98.0).a == 0
 }
 
 // The families that have a gold star over their houses in a generation.

@@ -1,8 +1,7 @@
 // Plays games in which the treaty has a gap, and reads back who holds what.
 import test_tabs { css, open_tab }
-import ./games { game_in }
-import ./law/commission { Commission }
-import ./steps { houses, open_game, pass, peace, sign, tally, turn_to }
+import ../games { game_in }
+import ../steps { houses, open_game, pass, peace, sign, tally, turn_to }
 
 with test_tabs
 

@@ -1,7 +1,7 @@
 // Plays a whole game by answering letters, and is held to its word.
 import test_tabs { BrowserTab, css, open_tab }
-import ./games { after_the_report, game_in, game_of_promises, offers_before }
-import ./steps {
+import ../games { after_the_report, game_in, game_of_promises, offers_before }
+import ../steps {
   adopt, answer, offer_for, offers_for, open_game, pass, peace, saved, sign, turn_to,
 }
 

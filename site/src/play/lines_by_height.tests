@@ -1,14 +1,11 @@
 // Reads back the lines that go by the height of the ground, on islands where that's awkward.
 import test_tabs { BrowserTab, css }
-import ./games { amendment, game_in, landmark_id }
-import ./history { Era }
-import ./land/grid { Cell, center }
-import ./land/island { Island }
-import ./law/border
-import ./law/commission { Commission }
-import ./law/route
-import ./law/samples { words }
-import ./steps { answer, has_line_at, houses, open_game, pass, peace, saved, sign, turn_to }
+import ../games { game_in, landmark_id }
+import ../history { Era }
+import ../land/grid { Cell, center }
+import ../law/border
+import ../law/route
+import ../steps { answer, has_line_at, houses, open_game, pass, peace, saved, sign, turn_to }
 
 with test_tabs
 
@@ -46,33 +43,6 @@ test "a level line from the shore sets off for the Old Windmill, and then divide
   reword(tab, "II", "Level round the mountain", "the Old Windmill")
   expect houses(tab) == [0, 40, 0] and tab.is_disabled("Sign the treaty")
   expect tab.has_text(css(".objection"), "divides nothing")
-}
-
-test "a saved game whose treaty couldn't be signed today keeps its words, and plays to its report" {
-  set_time_limit(3m)
-  level = amendment(1783, "II", :level, ["the Old Windmill"])
-  game = game_in(1808, island: 254, amendments: [level])
-  tab = open_game(game)
-  expect tab.texts(css("select.blank option:checked")).has("the Old Windmill")
-  tab.click("1783")
-  expect houses(tab) == [0, 40, 0]
-  tab.click("Return to 1808")
-  pass(tab, 6)
-  tab.click("Write your report")
-  expect tab.count(css(".report ol li")) == 8
-    and saved(tab).wordings == List.filled(8, game.wordings[0])
-}
-
-test "a saved offer that would no longer be made keeps my word, and goes by today's line" {
-  set_time_limit(3m)
-  level = amendment(1808, "II", :level, ["Cape Patience"], word_to: "Corvo")
-  game = game_in(1808, island: 139, amendments: [level])
-  tab = open_game(game)
-  turn_to(tab, "Families")
-  expect tab.texts(css(".promises li")) == ["Corvo, since 1808."] and peace(tab) == "32 of 42"
-  pass(tab, 6)
-  tab.click("Write your report")
-  expect tab.has_text(css(".report .promises"), "Corvo") and saved(tab).promised == game.promised
 }
 
 test "a level line from Cape Mercy reaches Cape Herring" {

@@ -1,12 +1,10 @@
 // Names the new landmarks, and reads the names back from every part of the page.
 import json
 import test_tabs { BrowserTab, TestColor, css, open_tab, role }
-import ./games { game_in, game_of_promises, landmark_id, offers_before }
-import ./history
-import ./land/grid { center }
-import ./law/commission { Commission }
-import ./naming
-import ./steps {
+import ../games { game_in, game_of_promises, landmark_id, offers_before }
+import ../history
+import ../land/grid { center }
+import ../steps {
   adopt, answer, color, give_name, offer_for, open_game, pass, peace, saved, sign, tally, turn_to,
 }
 
