@@ -193,6 +193,27 @@ test "the surveyors' name for a landmark that's new, or still to come, is kept f
   }
 }
 
+test "a name that has two faults is refused for the first that's checked" {
+  eras = history.unfold(639)
+  for (typed, reason) in [
+    (".........................", "A name can have 24 characters at most, and that one has 25."),
+    ("Black Head (lost)", "The surveyors are keeping the name Black Head for another landmark."),
+    ("Port Vesper (lost)", "That name could be mistaken for Port Vesper."),
+  ] {
+    expect objection(game_in(1808), cape, typed, eras) == reason
+  }
+}
+
+test "the island's name, the mouth of a stream that it hasn't got and a look-alike are all free" {
+  eras = history.unfold(639)
+  for free in ["Brasa", "the mouth of the Teal", "R\u{435}d Hill"] {
+    expect objection(game_in(1808), cape, free, eras) == ""
+  }
+
+  expect objection(game_in(1808), cape, "the mouth of the Merrow", eras)
+    == "That name could be mistaken for the mouth of the Merrow."
+}
+
 // These clash with each other, with the surveyors' names of every year, or with nothing.
 const favorites: [Str] = [
   "", "the Loaf", "loaf", "Rosa Point", "Red Hill", "Cape Ember", "Anvil", "Clinker Point",

@@ -32,6 +32,12 @@ pub fn answer(tab: BrowserTab, surname: Str) {
   wait(100ms)
 }
 
+// The surname of each letter's writer, of the letters that a selector picks.
+pub fn writers(tab: BrowserTab, letters: Str = ".letter") -> List<Text> {
+  tab.texts(css("{letters} .signature"))
+    .map(signature => "{signature.cut(',').0.cut_last(' ').1 else ""}")
+}
+
 // A selector for the offers to one family.
 pub fn offers_for(surname: Str) -> Text { ".offers[aria-label*=' {surname} ']" }
 

@@ -76,6 +76,34 @@ test "a lost cape flags its article, which keeps the name until another is picke
   expect List.filled_by(12, i => 87.0 + F64(i) / 2.0).any(x => has_line_at(tab, x, 69.0))
 }
 
+test "an article that starts where a flagged one would have ended says so, and the next resumes" {
+  set_time_limit(2m)
+  tab = open_game(game_in(1833))
+  expect flagged(tab) == ["Article I"] and within(tab, 2, ".trouble").is_empty()
+  expect within(tab, 1, ".trouble")
+    == ["No line is drawn, since nobody can say where the article before this one ends."]
+}
+
+fn preamble_of(tab: BrowserTab) -> Text { tab.texts(css(".preamble")).join("") }
+
+test "the sentence above the articles says what can be done with them" {
+  set_time_limit(2m)
+  tab = open_tab("/")
+  tab.click("Sign the treaty")
+  expect preamble_of(tab) == "The mountain is erupting. The words stay the same, so watch the line."
+
+  tab.click("Skip")
+  turn_to(tab, "Treaty")
+  expect preamble_of(tab) == "This generation may amend one article, or leave the words alone."
+
+  tab.type("Phrase of Article III", "Due south to the sea")
+  expect preamble_of(tab)
+    == "This generation has had its one amendment. Withdraw it to amend another article instead."
+
+  tab.click("1783")
+  expect preamble_of(tab) == "The treaty as it stood in this year."
+}
+
 // Article I has lost a cape and Article III its stream, while Article II has lost nothing.
 fn open_with_two_flags() -> BrowserTab {
   tab = open_tab("/")

@@ -1,6 +1,6 @@
-import test_tabs { css, open_tab }
-import ../games { game_of_promises }
-import ../steps { adopt, answer, open_game, pass, peace, sign, turn_to }
+import test_tabs { BrowserTab, css, open_tab }
+import ../games { game_in, game_of_promises }
+import ../steps { adopt, answer, open_game, pass, peace, sign, turn_to, writers }
 
 with test_tabs
 
@@ -72,4 +72,42 @@ test "a letter that recalls my word leads, and giving my word rewords none of th
   // A protest at the amendment goes above them, as ever.
   expect tab.texts(css(".letter .body"))[0].contains("your amendment does")
   expect tab.texts(css(".letter .body"))[1..] == letters
+}
+
+// The writers of the letters that open with these words, in order.
+fn opening_with(tab: BrowserTab, opening: Str) -> List<Text> {
+  (surnames, bodies) = (writers(tab), tab.texts(css(".letter .body")))
+  List
+    .filled_by(bodies.size, i => i)
+    .filter(i => bodies[i].starts_with("Commissioner, {opening}"))
+    .map(i => surnames[i])
+}
+
+test "those who rebuilt and newcomers open by saying so, and only the first can be answered" {
+  set_time_limit(2m)
+  tab = open_game(game_in(1808))
+  turn_to(tab, "Letters")
+  rebuilt = opening_with(tab, "The lava took our house, and we have built again.")
+  newcomers = opening_with(
+    tab,
+    "We have settled on land that was sea when the treaty was signed. By your treaty, that puts us in Matin.",
+  )
+  expect rebuilt == ["Navarro", "Pike", "Zabala"] and newcomers == ["Tallis", "Brandt"]
+
+  answerable = writers(tab, letters: ".letter:has(.answer)")
+  expect rebuilt.all(one => answerable.has(one)) and not newcomers.any(one => answerable.has(one))
+}
+
+test "those whose trouble the lava has ended open by saying so, and can't be answered" {
+  set_time_limit(2m)
+  tab = open_game(game_in(1933))
+  turn_to(tab, "Letters")
+  relieved = opening_with(
+    tab,
+    "The mountain has ended the trouble that I was born to. We are at peace in Matin.",
+  )
+  expect relieved == ["Thorne", "Costa", "Farrow"]
+
+  answerable = writers(tab, letters: ".letter:has(.answer)")
+  expect not answerable.is_empty() and not relieved.any(one => answerable.has(one))
 }

@@ -6,7 +6,7 @@ import ../land/grid { center }
 import ../people/family { FamilyId }
 import ../steps {
   adopt, answer, color, has_line_at, offer_for, offers_for, open_game, pass, peace, saved, sign,
-  tally, turn_to,
+  tally, turn_to, writers,
 }
 
 with test_tabs
@@ -248,12 +248,11 @@ test "any offer keeps its place when it's adopted, whatever letters come or go a
   tab.type("Phrase of Article III", "Due north to the sea")
   expect tab.count(css(".objection")) == 1
   turn_to(tab, "Letters")
-  writers = tab.texts(css(".letter:has(.answer) .signature"))
-    .map(signature => "{signature.cut(',').0.cut_last(' ').1 else ""}")
-  for surname in writers { answer(tab, surname) }
+  complainers = writers(tab, letters: ".letter:has(.answer)")
+  for surname in complainers { answer(tab, surname) }
 
   var letter_counts = Set<Int>()
-  for surname in writers.reversed() {
+  for surname in complainers.reversed() {
     for title in tab.texts(css("{offers_for(surname)} h3")) {
       offer = offer_for(surname, title.replace("Article ", ""))
       letter_counts.add(tab.count(css(".letter")))

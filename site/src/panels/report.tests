@@ -5,6 +5,13 @@ import ../steps { open_game, pass, peace, sign, turn_to }
 
 with test_tabs
 
+// Adds up counts such as "35 of 42".
+fn totals(counts: [Text]) -> (Int, Int) {
+  at_peace = counts.sum(text => text[..2].to_int() else panic("it's not a number"))
+  lived = counts.sum(text => text[6..].to_int() else panic("it's not a number"))
+  (at_peace, lived)
+}
+
 test "the report adds up what each generation showed, and closes the commission" {
   set_time_limit(3m)
   tab = open_tab("/")
@@ -29,8 +36,7 @@ test "the report adds up what each generation showed, and closes the commission"
   ]
 
   // Left alone, the treaty gives 89 grievances among the 376 families of all eight generations.
-  at_peace = shown.sum(text => text[..2].to_int() else panic("it's not a number"))
-  lived = shown.sum(text => text[6..].to_int() else panic("it's not a number"))
+  (at_peace, lived) = totals(shown)
   expect tab.texts(css(".score strong")) == ["{100 * at_peace / lived}%", "76%"]
 
   turn_to(tab, "Treaty")
@@ -47,6 +53,28 @@ test "a treaty that was never amended isn't compared with itself" {
   pass(tab, 6)
   tab.click("Write your report")
   expect tab.texts(css(".score")) == ["Over eight generations, 76% of families were at peace."]
+}
+
+test "left alone, the first island earns the effigy, and says who changed country most" {
+  set_time_limit(3m)
+  tab = open_game(game_in(after_the_report))
+  turn_to(tab, "Report")
+  expect tab.texts(css(".score strong")) == ["76%"]
+  expect tab.texts(css(".report h2"))
+    == ["You are burned in effigy each spring, and it brings the two peoples together."]
+  expect tab.texts(css(".traveled"))
+    == ["The Quill family changed country once, and nobody did so more often."]
+}
+
+test "left alone, island 1 earns the pension, since its 87.5% is rounded down" {
+  set_time_limit(3m)
+  tab = open_game(game_in(after_the_report, island: 1))
+  turn_to(tab, "Report")
+  expect totals(tab.texts(css(".report li .muted"))) == (329, 376)
+  expect tab.texts(css(".score strong")) == ["87%"]
+  expect tab.texts(css(".report h2")) == ["You are given a pension, half in each currency."]
+  expect tab.texts(css(".traveled"))
+    == ["The Costa family changed country twice, and nobody did so more often."]
 }
 
 const street = "A street is named after you. It runs through both countries."

@@ -1,6 +1,10 @@
 // Opens saves that are unreadable or couldn't be made today, and plays where nothing can be saved.
-import test_tabs { css, open_tab }
-import ../games { amendment, game_in }
+import json
+import test_tabs { BrowserTab, css, open_tab }
+import ../games { amendment, clause_on, game_in }
+import ../history
+import ../law/clause { Clause }
+import ../law/samples { words }
 import ../steps { houses, open_game, pass, peace, saved, sign, turn_to }
 
 with test_tabs
@@ -75,4 +79,31 @@ test "a saved offer that would no longer be made keeps my word, and goes by toda
   pass(tab, 6)
   tab.click("Write your report")
   expect tab.has_text(css(".report .promises"), "Corvo") and saved(tab).promised == game.promised
+}
+
+// Opens a save of 1808, in whose text Article II has been given these words in both years.
+fn open_with_article_ii(edited: Clause) -> BrowserTab {
+  game = game_in(1808)
+  text = json.encode(game).replace(json.encode(game.wording().clauses[1]), json.encode(edited))
+  tab = open_tab("/")
+  tab.store(:local, "commission", text)
+  tab.reload()
+  tab
+}
+
+test "a save that names a landmark that never was has that article flagged" {
+  set_time_limit(2m)
+  tab = open_with_article_ii(words(:straight, [99]))
+  expect tab.texts(css(".flagged h3")) == ["Article II"] and houses(tab) == [13, 13, 16]
+  expect tab.texts(css(".flagged .trouble")) == [
+    "Flagged. It names a place that isn’t on the island. No line is drawn here, and nothing takes its place.",
+  ]
+}
+
+test "a save that names a cape for a stream has that article flagged" {
+  set_time_limit(2m)
+  tab = open_with_article_ii(clause_on(history.unfold(639)[1], :upstream, ["Gull Point"]))
+  expect tab.texts(css(".flagged h3")) == ["Article II"] and houses(tab) == [6, 18, 18]
+  expect tab.texts(css(".flagged .trouble"))[0]
+    .starts_with("Flagged. Gull Point can’t be used in this phrase.")
 }
