@@ -36,3 +36,9 @@ pub fn Landmark.point_name(self) -> Text {
 pub fn without_the(name: Str) -> Str {
   name.strip_prefix("the ") else name.strip_prefix("The ") else name
 }
+
+// The map and the articles put this after the name of a landmark that's gone.
+pub const lost_tag = "(lost)"
+
+pub fn with_lost_tag(name: Str) -> Text { "{name} {lost_tag}" }
+pub fn without_lost_tag(name: Str) -> Str { name.strip_suffix(with_lost_tag("")) else name }

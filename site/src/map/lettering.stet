@@ -110,7 +110,7 @@ fn name_of(mark: Landmark, land: Island, year: Int) -> Name? {
   text = if mark.kind == :summit { "Summit" } else { landmark.without_the(mark.name) }
   if mark.lost_in == year {
     style = Style { face: "italic", points: 13.0, color: countries.alarm }
-    Name { text: "{text} (lost)", style, anchor: :beside(mark.site) }
+    Name { text: landmark.with_lost_tag(text), style, anchor: :beside(mark.site) }
   } else if not mark.stands() {
     none
   } else if mark.kind == :stream {

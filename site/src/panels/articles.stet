@@ -3,7 +3,7 @@ import icons { Icon }
 import ../attention
 import ../gazette
 import ../land/grid { Cell }
-import ../land/landmark { LandmarkId }
+import ../land/landmark { LandmarkId, with_lost_tag }
 import ../law/border { Leg }
 import ../law/clause { Clause, Phrase }
 import ../law/drafting
@@ -149,7 +149,9 @@ view Blank(position: Int, shown: Proposal, blank: Int, name: LandmarkId?) {
       <option value="" disabled>"choose a {shown.phrase.blank.name}"</option>
     }
     if @lost is some(id) {
-      <option value={id} disabled>"{shown.phrase.name_of(id, session.landmarks)} (lost)"</option>
+      <option value={id} disabled>
+        {with_lost_tag(shown.phrase.name_of(id, session.landmarks))}
+      </option>
     }
     for choice in @choices {
       <option value={choice}>{shown.phrase.name_of(choice, session.landmarks)}</option>

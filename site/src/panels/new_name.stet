@@ -1,8 +1,8 @@
 // The button that names one of an eruption's landmarks, and its dialog.
 import widgets/dialog
 import ../land/landmark { LandmarkId }
-import ../naming
 import ../session
+import ../spelling
 
 pub view NewName(id: LandmarkId) {
   var is_asking = false
@@ -45,7 +45,7 @@ view Question(id: LandmarkId, title: Str, surveyors_name: Str, on.close) {
       />
     </label>
     <p class="muted">
-      "Up to {naming.most_characters} characters. Leave it empty for the surveyors’ name."
+      "Up to {spelling.most_characters} characters. Leave it empty for the surveyors’ name."
     </p>
     if @refusal is some(reason) { <p class="danger" role="alert">{reason}</p> }
     <footer>
