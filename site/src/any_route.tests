@@ -4,6 +4,7 @@ import ./history
 import ./land/grid { Cell, cell_at, cell_count, center, distance }
 import ./land/island { Island }
 import ./land/landmark { Landmark }
+import ./land/ways { cells_under, end_of }
 import ./law/commission { IslandNumber }
 import ./law/route
 
@@ -40,7 +41,7 @@ test "from near the shore, a level line gets as near its landmark as any coast t
     (land, mark) = (era.land, any_mark(era.land, edit rng))
     from = any_cell(edit rng, cell => 0.0 < land.shore_distances[cell] <= 3.0)
     way = route.follow(:level, [mark], from, land)
-    end = way[way.size - 1]
+    end = end_of(way)
     for shore in land.shore.cells {
       if land.ground.heights[shore] <= land.ground.heights[from] { continue }
       expect distance(end, mark.site) <= distance(shore, mark.site)
@@ -67,7 +68,7 @@ test "where the coast is higher than a level line, the line doesn't climb inland
 }
 
 fn lowest_under(way: [Cell], land: Island) -> F64 {
-  route.cells_under(way).map(cell => land.ground.heights[cell]).min() else panic("it's empty")
+  cells_under(way).map(cell => land.ground.heights[cell]).min() else panic("it's empty")
 }
 
 test "a line along the high ground never goes lower than a straight one would" (

@@ -4,10 +4,10 @@ import ./history { Era }
 import ./land/grid { Cell, center }
 import ./land/island { Island }
 import ./land/landmark { Landmark }
-import ./law/border { Leg }
+import ./land/ways { cells_under }
+import ./law/border
 import ./law/clause { Clause, Part, Phrase }
 import ./law/commission { IslandNumber }
-import ./law/route
 import ./law/samples { treaty_of, words }
 import ./law/territory { Republic }
 import ./law/treaty { Treaty }
@@ -28,7 +28,7 @@ pub fn any_treaty(land: Island, edit rng: random.Rng) -> Treaty {
 
 fn check(wording: Treaty, era: Era) {
   settled = settlement.settle(wording, era, [])
-  ways = settled.legs.map(leg => route.cells_under(leg.way()))
+  ways = settled.legs.map(leg => cells_under(leg.way()))
 
   // The line is unbroken, and both of its ends touch the sea.
   for i in 1..ways.size { expect ways[i].first() == ways[i - 1].last() }

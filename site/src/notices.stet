@@ -2,9 +2,9 @@
 import unicode
 import ./land/island { Island }
 import ./land/landmark { Landmark }
+import ./land/ways { cells_under }
 import ./law/border { Leg }
 import ./law/clause { Clause }
-import ./law/route
 import ./law/territory { Republic }
 
 // Why a clause has no line, or none if it has one. `landmarks` are the land's, as they're called.
@@ -30,7 +30,7 @@ pub fn about_port(republic: Republic, legs: [Leg], land: Island) -> Text? {
     :matin => territory.is_on_the_way(land.ports.east, legs)
   }
 
-  through = legs.filter(leg => route.cells_under(leg.way()).has(republic.port_on(land)))
+  through = legs.filter(leg => cells_under(leg.way()).has(republic.port_on(land)))
   if through.is_empty() { return none }
   what = if through.any(leg => leg is :drawn(_)) { "The line" } else { "The middle of a gap" }
   "{what} runs through {republic.port}, so {republic.title} holds no land."

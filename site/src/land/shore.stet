@@ -1,6 +1,7 @@
 // Measurements along the shore, and inland from it.
 import ./grid { Cell, Layer, Point, all_steps, beside, cell_count, center, columns, distance, rows }
 import ./ground { Ground }
+import ./ways { end_of }
 
 // Its position in `all_steps`.
 const north = 6
@@ -18,7 +19,7 @@ pub fn Shore.new(ground: Ground) -> Shore {
 
   var cells: List<Cell> = [start], facing = north
   loop {
-    here = cells[cells.size - 1]
+    here = end_of(cells)
     facing = next_facing(ground, here, facing) else break
     next = beside(here, all_steps[facing])
     if here == start and cells.get(1) == next {
@@ -95,7 +96,7 @@ pub fn Shore.halfway(self, a: Cell, b: Cell) -> Cell {
     remaining -= stride
   }
 
-  way[way.size - 1]
+  end_of(way)
 }
 
 fn Shore.clockwise(self, from: Int, to: Int) -> List<Cell> {

@@ -94,12 +94,6 @@ test "a line on the high ground that's high enough is left as it is, even where 
     == cheapest(from, to, cell => valley_cost(cell, land))
 }
 
-test "the cells under a route leave no gap" (from: Cell, to: Cell) {
-  cells = cells_under([from, to])
-  expect cells.first() == from and cells.last() == to
-  for i in 1..cells.size { expect 0.0 < distance(cells[i - 1], cells[i]) < 1.5 }
-}
-
 test "a line that follows the shore keeps its distance, even far inland" {
   // From the summit of the first island.
   era = history.unfold(639)[0]

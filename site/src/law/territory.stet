@@ -3,8 +3,8 @@
 import ../land/grid { Cell, Layer, Point, cell_count, center }
 import ../land/island { Island }
 import ../land/walk { are_side_by_side, is_joined }
+import ../land/ways { cells_under, end_of }
 import ./border { Leg }
-import ./route
 
 pub table Republic | title: Str | people: Str | port: Str {
   vesper           | "Vesper"   | "Vesperine" | "Port Vesper"
@@ -120,20 +120,20 @@ pub fn divide(legs: [Leg], land: Island) -> Layer<Standing> {
 }
 
 pub spec fn is_under_line(cell: Cell, legs: [Leg]) -> Bool {
-  any leg in legs { leg is :drawn(way) and route.cells_under(way).has(cell) }
+  any leg in legs { leg is :drawn(way) and cells_under(way).has(cell) }
 }
 
 // Within 550 meters of where a leg that has no line is guessed to run.
 pub spec fn is_near_gap(cell: Cell, legs: [Leg]) -> Bool {
   any leg in legs {
     leg is not :drawn(_)
-      and any spot in route.cells_under(leg.way()) { grid.distance(cell, spot) <= 11.0 }
+      and any spot in cells_under(leg.way()) { grid.distance(cell, spot) <= 11.0 }
   }
 }
 
 // Under the line, or where a leg that has none is guessed to run.
 pub spec fn is_on_the_way(cell: Cell, legs: [Leg]) -> Bool {
-  any leg in legs { route.cells_under(leg.way()).has(cell) }
+  any leg in legs { cells_under(leg.way()).has(cell) }
 }
 
 // The land that can be walked on without crossing the line, or the middle of a gap in it.
@@ -156,7 +156,7 @@ fn walls_of(legs: [Leg]) -> Layer<Bool> {
   claim every cell in 0..cell_count { result[cell] == is_on_the_way(cell, legs) }
 
   var is_wall = List.filled(cell_count, false)
-  for cell in legs.flat_map(leg => route.cells_under(leg.way())) { is_wall[cell] = true }
+  for cell in legs.flat_map(leg => cells_under(leg.way())) { is_wall[cell] = true }
   is_wall
 }
 
@@ -174,7 +174,7 @@ fn disputed_strip(legs: [Leg]) -> Layer<Dispute?> {
     invariant has_only_belts(strip, legs)
 
     if leg is :drawn(_) { continue }
-    for spot in route.cells_under(leg.way()) {
+    for spot in cells_under(leg.way()) {
       from_sure_end = ends.map(end => end.distance_to(center(spot))).min() else F64.infinity()
       for cell in grid.cells_near(
         center(spot),
@@ -198,7 +198,7 @@ fn disputed_strip(legs: [Leg]) -> Layer<Dispute?> {
 
     :drawn(way) = leg else continue
     spec before = strip
-    under = route.cells_under(way)
+    under = cells_under(way)
     for at, cell in under {
       invariant strip.size == cell_count and every other in 0..cell_count {
         strip[other] == if under[..at].has(other) { some(:on_the_line) } else { before[other] }
@@ -221,7 +221,7 @@ fn sure_ends(legs: [Leg]) -> List<Point> {
   var ends = List<Point>()
   for leg in legs {
     :drawn(way) = leg else continue
-    ends.extend([center(way[0]), center(way[way.size - 1])])
+    ends.extend([center(way[0]), center(end_of(way))])
   }
 
   ends

@@ -2,8 +2,8 @@ import test_tabs { BrowserTab, css, open_tab }
 import ../games { amendment, game_in, game_with_two_flags }
 import ../history
 import ../land/grid { Cell, center }
+import ../land/ways { cells_under }
 import ../law/border
-import ../law/route
 import ../steps { color, has_line_at, open_game, sign, turn_to }
 
 with test_tabs
@@ -77,7 +77,7 @@ test "a gap is hatched, and has no line where the lost landmarks would have led"
 
   // A line would make every one of these cells opaque, and the names and symbols make a few so.
   for leg in legs[1..] {
-    guess = route.cells_under(leg.way()).map(center)
+    guess = cells_under(leg.way()).map(center)
     expect guess.count(spot => has_line_at(tab, spot.x, spot.y)) < guess.size / 2
   }
 
@@ -118,7 +118,7 @@ test "beside the report, the map has the line of an amendment that was later rep
   ])
   tab = open_game(commission)
   legs = border.trace(commission.wordings[1], history.unfold(639)[1].land)
-  way = route.cells_under(legs[2].way())
+  way = cells_under(legs[2].way())
   spot = center(way[way.size * 3 / 4])
 
   // The faint line's halo has an opacity of 160, and a country's wash has far less.

@@ -1,8 +1,9 @@
 // Paints the two countries, the land in dispute, and the border between them.
 import browser
-import ../land/grid { Layer, Point, all_steps, beside, cell_count }
+import ../land/grid { Layer, all_steps, beside, cell_count }
 import ../land/ground { Ground }
 import ../land/island { Island }
+import ../land/ways { end_of }
 import ../law/border { Leg }
 import ../law/territory { Republic, Standing }
 import ../settlement { Settlement }
@@ -44,7 +45,7 @@ pub fn paint(pen: Pen, settled: Settlement, former: [Leg], land: Island) {
   stroke(pen, line, sheet.ink, 2.6, dashes: [7.0, 5.5, 0.1, 5.5])
   for leg in settled.legs {
     :drawn(way) = leg else continue
-    post = sheet.circle(sheet.place_cell(way[way.size - 1]), 4.0)
+    post = sheet.circle(sheet.place_cell(end_of(way)), 4.0)
     fill(pen, post, "#fffaf0")
     stroke(pen, post, sheet.ink, 2.0)
   }

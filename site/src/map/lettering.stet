@@ -4,8 +4,8 @@ import ../history { Era }
 import ../land/grid { Cell, Point, heading, middle }
 import ../land/island { Island }
 import ../land/landmark { Landmark }
+import ../land/ways { cells_under }
 import ../law/commission { Promise }
-import ../law/route
 import ../law/territory { Republic }
 import ../settlement { Settlement }
 import ./countries
@@ -72,7 +72,7 @@ fn lay_out(
   cells = era.families.map(one => one.house)
     + land.landmarks.map(mark => mark.site)
     + [land.ports.west, land.ports.east]
-    + settled.legs.flat_map(leg => route.cells_under(leg.way()))
+    + settled.legs.flat_map(leg => cells_under(leg.way()))
   var scribe = Scribe {
     size,
     obstacles: places.covered(era, settled.lots, promises, size) + title,

@@ -3,6 +3,7 @@ import browser
 import ../clerk { Offer }
 import ../land/grid { Point }
 import ../land/island { Island }
+import ../land/ways { end_of }
 import ../law/border { Leg }
 import ../law/clause { Clause }
 import ../people/census { Lot }
@@ -18,7 +19,7 @@ const comfort = "#14753a"
 
 pub fn paint_article(pen: Pen, clause: Clause, leg: Leg, land: Island) {
   stroke(pen, countries.border_line([leg]), "{highlighter}60", 12.0)
-  if leg is :drawn(way) { ring(pen, place_cell(way[way.size - 1]), 8.0) }
+  if leg is :drawn(way) { ring(pen, place_cell(end_of(way)), 8.0) }
   for id in clause.names {
     if land.landmarks.get(id) is some(mark) { ring(pen, place_cell(mark.site), 13.0) }
   }

@@ -28,7 +28,7 @@ test "the keyboard can pick out an article's stretch of the line in an earlier y
 // Whether the marks are painted at the end of each leg.
 fn marked_ends(tab: BrowserTab, legs: [Leg]) -> List<Bool> {
   legs.map(leg => {
-    end = center(leg.way()[leg.way().size - 1])
+    end = center(end_of(leg.way()))
     color(tab, "#marks", end.x + 1.6, end.y).a > 0
   })
 }

@@ -4,6 +4,7 @@ import ../attention
 import ../gazette
 import ../land/grid { Cell }
 import ../land/landmark { LandmarkId, with_lost_tag }
+import ../land/ways { end_of }
 import ../law/border { Leg }
 import ../law/clause { Clause, Phrase }
 import ../law/drafting
@@ -72,7 +73,7 @@ view Article(position: Int, clause: Clause, leg: Leg) {
     <header>
       <h3>{article(position)}</h3>
       if @can_change {
-        <PhrasePicker position={position} shown={@shown} near={end_of(leg)}/>
+        <PhrasePicker position={position} shown={@shown} near={end_of(leg.way())}/>
       }
       if session.is_drafting and clause.phrase.part == :middle {
         <button
@@ -172,7 +173,7 @@ view FormerWords(position: Int) {
 
 fn add_article() {
   legs = session.settled.legs
-  session.make(:add_article(end_of(legs[legs.size - 2])))
+  session.make(:add_article(end_of(legs[legs.size - 2].way())))
 }
 
 // The next article moves up under the pointer and the focus, and a second press mustn't take it
@@ -182,5 +183,3 @@ fn strike_out(position: Int, event: PointerEvent) {
   session.make(:strike_out(position))
   Window.focus("articles")
 }
-
-fn end_of(leg: Leg) -> Cell { leg.way()[leg.way().size - 1] }

@@ -5,8 +5,8 @@ import test_tabs { BrowserTab, css, open_tab, wait }
 import ../games { amendment, game_in }
 import ../history { Era }
 import ../land/grid { Cell, Layer, center }
+import ../land/ways { cells_under }
 import ../law/border { Leg }
-import ../law/route
 import ../law/territory { Republic, Standing }
 import ../law/treaty { article }
 import ../settlement
@@ -59,7 +59,7 @@ fn expect_tally(tab: BrowserTab, standings: Layer<Standing>, era: Era) {
 fn expect_line(tab: BrowserTab, legs: [Leg]) {
   for leg in legs {
     :drawn(way) = leg else continue
-    cells = route.cells_under(way)
+    cells = cells_under(way)
     for i in 0..cells.size by 8 {
       expect has_line_at(tab, center(cells[i]).x, center(cells[i]).y)
     }

@@ -3,8 +3,8 @@ import test_tabs { BrowserTab, css }
 import ../games { game_in, landmark_id }
 import ../history { Era }
 import ../land/grid { Cell, center }
+import ../land/ways { cells_under }
 import ../law/border
-import ../law/route
 import ../steps { answer, has_line_at, houses, open_game, pass, peace, saved, sign, turn_to }
 
 with test_tabs
@@ -58,7 +58,7 @@ test "a level line from Cape Mercy reaches Cape Herring" {
 
 // The height of the lowest ground under Article III, in the game that's saved.
 fn lowest_of_third(tab: BrowserTab, era: Era) -> F64 {
-  cells = route.cells_under(border.trace(saved(tab).wording(), era.land)[2].way())
+  cells = cells_under(border.trace(saved(tab).wording(), era.land)[2].way())
   expect cells.all(cell => has_line_at(tab, center(cell).x, center(cell).y))
   cells.map(cell => era.land.ground.heights[cell]).min() else panic("it has no line")
 }
