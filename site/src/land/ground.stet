@@ -1,5 +1,5 @@
 // The height of every cell, in meters above the sea.
-import ./grid { Cell, Layer, Point, cell_count, center, columns, middle, side_steps }
+import ./grid { Cell, Layer, Point, cell_count, center, columns, side_steps }
 import ./walk
 
 const lagoon_bed = 0.5
@@ -22,7 +22,7 @@ pub fn Ground.new(take heights: Layer<F64>) -> Ground {
 
 pub fn Ground.is_land(self, cell: Cell) -> Bool { @heights[cell] > 0.0 }
 
-// Whether a cell is land with the sea along one of its sides.
+// Whether a cell is land with the sea along one of its sides, even on an islet.
 pub fn Ground.is_shore(self, cell: Cell) -> Bool {
   @is_land(cell) and side_steps.any(step => not @is_land(grid.beside(cell, step)))
 }

@@ -40,6 +40,12 @@ pub spec fn Island.is_surveyed(self) -> Bool {
     and identical(@drainage, Drainage(@ground))
 }
 
+// Whether a cell is one of `shore.cells`, without searching them. An islet's shore isn't, though it
+// is to `Ground.is_shore`.
+pub fn Island.is_on_main_shore(self, cell: Cell) -> Bool {
+  @ground.is_land(cell) and @shore_distances[cell] == 0.0
+}
+
 pub fn Island.add(edit self, take mark: Landmark) {
   proved require every other in @landmarks { other.name != mark.name }
 

@@ -9,7 +9,7 @@ const north = 6
 // It's more than the square of any distance on the map.
 const out_of_reach = columns * columns + rows * rows
 
-// The island's shore cells, in clockwise order.
+// The main island's shore cells, in clockwise order. An islet's aren't among them.
 pub type Shore { pub readonly cells: List<Cell> } where cells.size > 0
 
 pub fn Shore.new(ground: Ground) -> Shore {

@@ -5,6 +5,16 @@ import ../land/landmark { Landmark }
 import ../land/ways { cells_under, cheapest }
 import ./clause { Phrase }
 
+// A line may have to cross water, if it starts in a bay, say, so the sea is dear and isn't barred.
+// Along the high ground, it costs more than twice the deepest valley, which is about 20.
+const sea_cost_for_ridges = 50.0
+
+// Along a contour, it costs as much as straying by 32 cells, which is most of the way inland.
+const sea_cost_for_contours = 1000.0
+
+// About how many meters the ground rises from one cell to the next.
+const usual_rise = 10.0
+
 // `marks` fills the phrase's blanks. An opening ignores `from`, and its route is a single cell.
 pub fn follow(phrase: Phrase, marks: [Landmark], from: Cell, land: Island) -> List<Cell> {
   require marks.size == phrase.blanks
@@ -19,8 +29,7 @@ pub fn follow(phrase: Phrase, marks: [Landmark], from: Cell, land: Island) -> Li
     :high_ground => keep_high(from, marks[0].site, land)
     :upstream => join(from, land.stream(marks[0]).reversed())
     :with_shore => keep_distance(from, marks[0].site, land)
-    :level if is_on_shore(from, land) => keep_distance(from, marks[0].site, land)
-    :level => keep_level(from, marks[0].site, land.ground.heights, 10.0, land)
+    :level => keep_height(from, marks[0].site, land)
     :downstream => join(from, land.stream(marks[0]))
     :to_between_capes => [from, land.shore.halfway(marks[0].site, marks[1].site)]
     :to_cape => [from, nearest_shore(marks[0].site, land)]
@@ -58,12 +67,9 @@ pub spec fn obeys(
     :from_mouth => land.stream(marks[0]).last() == end
     :upstream => end == marks[0].site and runs_along(way, land.stream(marks[0]).reversed())
     :downstream => runs_along(way, land.stream(marks[0]))
-    :with_shore => is_abreast(end, marks[0].site, from, land.shore_distances, land)
-    :level => {
-      kept = if is_on_shore(from, land) { land.shore_distances } else { land.ground.heights }
-      is_abreast(end, marks[0].site, from, kept, land)
-        and goes_far_enough(end, marks[0].site, from, land)
-    }
+    :with_shore => ends_at_its_distance(end, marks[0].site, from, land)
+    :level => ends_at_its_height(end, marks[0].site, from, land)
+      and goes_far_enough(end, marks[0].site, from, land)
     :downhill => way == land.course(from)
     :due_south => is_straight and end == land.ground.last_land(from, Point { x: 0.0, y: 1.0 })
     :due_north => is_straight and end == land.ground.last_land(from, Point { x: 0.0, y: -1.0 })
@@ -87,12 +93,19 @@ spec fn stays_up(way: [Cell], from: Cell, to: Cell, land: Island) -> Bool {
   }
 }
 
-// Of the contour through `from`, no part is nearer to `toward` than `end` is.
-spec fn is_abreast(end: Cell, toward: Cell, from: Cell, values: Layer<F64>, land: Island) -> Bool {
-  (end == from or is_on_contour(end, values[from], values, land)) and every cell in 0..cell_count {
-    if is_on_contour(cell, values[from], values, land) {
-      not (distance(cell, toward) < distance(end, toward))
-    }
+spec fn ends_at_its_distance(end: Cell, toward: Cell, from: Cell, land: Island) -> Bool {
+  is_abreast(end, toward, from, cell => is_as_far_inland(cell, from, land))
+}
+
+spec fn ends_at_its_height(end: Cell, toward: Cell, from: Cell, land: Island) -> Bool {
+  if land.is_on_main_shore(from) { return ends_at_its_distance(end, toward, from, land) }
+  is_abreast(end, toward, from, cell => is_as_high(cell, from, land))
+}
+
+// Of the cells that a line could keep to, none is nearer to `toward` than `end` is.
+spec fn is_abreast(end: Cell, toward: Cell, from: Cell, could_keep_to: fn(Cell) -> Bool) -> Bool {
+  (end == from or could_keep_to(end)) and every cell in 0..cell_count {
+    if could_keep_to(cell) { not (distance(cell, toward) < distance(end, toward)) }
   }
 }
 
@@ -101,14 +114,11 @@ spec fn is_abreast(end: Cell, toward: Cell, from: Cell, values: Layer<F64>, land
 spec fn goes_far_enough(end: Cell, toward: Cell, from: Cell, land: Island) -> Bool {
   heights = land.ground.heights
   every cell in 0..cell_count {
-    if is_on_shore(cell, land) and (is_on_shore(from, land) or heights[cell] > heights[from]) {
+    if land.is_on_main_shore(cell)
+        and (land.is_on_main_shore(from) or heights[cell] > heights[from]) {
       not (distance(cell, toward) < distance(end, toward))
     }
   }
-}
-
-fn is_on_shore(cell: Cell, land: Island) -> Bool {
-  land.ground.is_land(cell) and land.shore_distances[cell] == 0.0
 }
 
 // For a cape that still stands, this is its tip.
@@ -145,55 +155,78 @@ fn keep_high(from: Cell, to: Cell, land: Island) -> List<Cell> {
 
 // A ridge stands above the ground round it, and is cheap. A valley or the sea is dear.
 fn valley_cost(cell: Cell, land: Island) -> F64 {
-  if not land.ground.is_land(cell) { return 50.0 }
+  if not land.ground.is_land(cell) { return sea_cost_for_ridges }
   around = all_steps.sum(step => land.ground.heights[beside(cell, 3 * step)]) / 8.0
   ((around - land.ground.heights[cell]) / 4.0).clamp(-2.0, 3.0).exp()
 }
 
+// Stays as far from the shore as `from` is.
 fn keep_distance(from: Cell, toward: Cell, land: Island) -> List<Cell> {
-  keep_level(from, toward, land.shore_distances, 1.0, land)
+  claim result.first() == from
+  claim result.last() is some(end) and ends_at_its_distance(end, toward, from, land)
+
+  inland = land.shore_distances
+  end = abreast_of(toward, from, cell => is_as_far_inland(cell, from, land))
+  cheapest(from, end, cell => straying_cost(cell, inland[cell] - inland[from], land))
 }
 
-// Follows the contour of `values` that passes through `from`, as far as its nearest point to
-// `toward`. `slack` is about how much the values change from one cell to the next.
-fn keep_level(
-  from: Cell,
-  toward: Cell,
-  values: Layer<F64>,
-  slack: F64,
-  land: Island,
-) -> List<Cell> {
+// Stays as high as `from` is, or on the shore wherever the coast is higher than that.
+fn keep_height(from: Cell, toward: Cell, land: Island) -> List<Cell> {
   claim result.first() == from
-  claim result.last() is some(last) and is_abreast(last, toward, from, values, land)
+  claim result.last() is some(end) and ends_at_its_height(end, toward, from, land)
 
-  level = values[from]
-  var end = from
-  for cell in 0..cell_count {
-    invariant end == from or is_on_contour(end, level, values, land)
-    invariant every tried in 0..cell {
-      if is_on_contour(tried, level, values, land) {
-        not (distance(tried, toward) < distance(end, toward))
-      }
-    }
+  // The shore is the contour at sea level, though its cells' heights vary from beach to cliff. A
+  // line that went by the height of its first cell would wander inland, or find no way on.
+  if land.is_on_main_shore(from) { return keep_distance(from, toward, land) }
 
-    if is_on_contour(cell, level, values, land) and distance(cell, toward) < distance(end, toward) {
-      end = cell
-    }
-  }
+  heights = land.ground.heights
+  level = heights[from]
+  end = abreast_of(toward, from, cell => is_as_high(cell, from, land))
 
   // Behind a coast that's above the level, the line strays by leaving the shore.
-  high_coast = land.shore.cells.filter(shore => values[shore] > level)
+  high_coast = land.shore.cells.filter(shore => heights[shore] > level)
   cheapest(from, end, cell => {
     inland = land.shore_distances[cell]
-    is_behind = values[cell] > level and high_coast.any(shore => distance(cell, shore) <= inland)
-    stray = if is_behind { inland } else { (values[cell] - level) / slack }
-    if land.ground.is_land(cell) { 1.0 + stray * stray } else { 1000.0 }
+    is_behind = heights[cell] > level and high_coast.any(shore => distance(cell, shore) <= inland)
+    straying_cost(cell, if is_behind { inland } else { (heights[cell] - level) / usual_rise }, land)
   })
 }
 
-// Where the coast is above the level, the contour runs along the shore.
-fn is_on_contour(cell: Cell, level: F64, values: Layer<F64>, land: Island) -> Bool {
-  if values[cell] > level { return is_on_shore(cell, land) }
-  land.ground.is_land(cell)
-    and (values[cell] == level or grid.side_steps.any(step => values[beside(cell, step)] > level))
+// `stray` is how many cells this one is from where the line should be.
+fn straying_cost(cell: Cell, stray: F64, land: Island) -> F64 {
+  if land.ground.is_land(cell) { 1.0 + stray * stray } else { sea_cost_for_contours }
+}
+
+// Where a line from `from` comes nearest to `toward`.
+fn abreast_of(toward: Cell, from: Cell, could_keep_to: fn(Cell) -> Bool) -> Cell {
+  claim is_abreast(result, toward, from, could_keep_to)
+
+  var end = from
+  for cell in 0..cell_count {
+    invariant end == from or could_keep_to(end)
+    invariant every tried in 0..cell {
+      if could_keep_to(tried) { not (distance(tried, toward) < distance(end, toward)) }
+    }
+
+    if could_keep_to(cell) and distance(cell, toward) < distance(end, toward) { end = cell }
+  }
+
+  end
+}
+
+fn is_as_far_inland(cell: Cell, from: Cell, land: Island) -> Bool {
+  is_on_contour(cell, land.shore_distances[from], land.shore_distances, land)
+}
+
+// Where the coast is higher than `from`, the shore stands in for the contour.
+fn is_as_high(cell: Cell, from: Cell, land: Island) -> Bool {
+  heights = land.ground.heights
+  if heights[cell] > heights[from] { return land.is_on_main_shore(cell) }
+  is_on_contour(cell, heights[from], heights, land)
+}
+
+// Whether a cell is land that has just this value, or has less and is beside one that has more.
+fn is_on_contour(cell: Cell, value: F64, values: Layer<F64>, land: Island) -> Bool {
+  if values[cell] > value or not land.ground.is_land(cell) { return false }
+  values[cell] == value or grid.side_steps.any(step => values[beside(cell, step)] > value)
 }
