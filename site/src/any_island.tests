@@ -5,6 +5,7 @@ import ./land/island { Island }
 import ./land/walk
 import ./law/commission { Commission, IslandNumber }
 import ./settlement
+import ./terms
 
 // A step off one side of the map comes back on the other, so nobody must be able to take one.
 fn expect_sea_all_round(land: Island) {
@@ -40,7 +41,7 @@ test "any island grows with each eruption, and its first draft can be signed" (
 ) {
   set_time_limit(3m)
   eras = history.unfold(number)
-  expect settlement.settle(Commission(number).wording(), eras[0], []).objection() is none
+  expect terms.fault_in_draft(settlement.settle(Commission(number).wording(), eras[0], [])) is none
   for generation, era in eras {
     expect_sound(era)
     if generation == 0 { continue }

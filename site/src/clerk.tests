@@ -55,7 +55,7 @@ fn trials_that_pass(commission: Commission, eras: [Frozen<Era>]) -> List<Trial> 
       for names in fillings(phrase, eras[now]) {
         clause = words(phrase, names)
         after = settle(inherited.with_replaced(position, clause) else break, eras[now], earlier)
-        if after.objection_in_place_of(before) is not none { continue }
+        if terms.loss_of_land(after, before) is not none { continue }
         if not owed.all(id => peace(after.lots)[id]) { continue }
         var moved = 0
         for cell, was in before.standings {

@@ -7,9 +7,6 @@ import ./law/treaty { Treaty }
 import ./people/census { Census, Lot }
 import ./people/family { Family, FamilyId }
 
-const least_percent = 30
-const divides_nothing = "This line doesn’t run between the two ports, so it divides nothing."
-
 pub type Settlement {
   pub readonly legs: List<Leg>,
   pub readonly standings: Layer<Standing>,
@@ -205,71 +202,4 @@ pub fn Settlement.has_peace(self, id: FamilyId) -> Bool {
   claim result == (0 <= id < @lots.size and @lots[id].grievance() is none)
 
   @lots.get(id) is some(lot) and lot.grievance() is none
-}
-
-// The line parts the two ports, and leaves each republic 30% of the land, with no rounding.
-pub spec fn Settlement.meets_the_terms(self) -> Bool {
-  whole = @shares.vesper + @shares.matin + @shares.disputed
-  not @standings.has(:disputed(:claimed_by_both))
-    and whole > 0
-    and 10 * @shares.vesper >= 3 * whole
-    and 10 * @shares.matin >= 3 * whole
-}
-
-// Why the republics won't sign this wording, or none if they will.
-pub fn Settlement.objection(self) -> Text? {
-  claim (result is none) == @meets_the_terms()
-
-  if not @parts_the_ports() { return divides_nothing }
-  republic = try Republic.all.first_where(one => @is_short(one))
-  @complaint(republic, least_percent)
-}
-
-// Why they won't pass this wording as an amendment, or none if they will. `inherited` is what the
-// words that it replaces make of the same land.
-pub fn Settlement.objection_in_place_of(self, inherited: Settlement) -> Text? {
-  claim (result is none) == @may_replace(inherited)
-
-  republic = try Republic.all.first_where(one => @is_short(one) and @gives_less(one, inherited))
-  complaint = @complaint(republic, min(inherited.percents.of(republic), least_percent))
-  if @parts_the_ports() { complaint } else { "{divides_nothing} {complaint}" }
-}
-
-// Each republic has 30% of the land, or else as large a share as it inherited, with no rounding.
-pub spec fn Settlement.may_replace(self, inherited: Settlement) -> Bool {
-  (now, was) = (@shares, inherited.shares)
-  whole = max(now.vesper + now.matin + now.disputed, 1)
-  whole_before = max(was.vesper + was.matin + was.disputed, 1)
-  (10 * now.vesper >= 3 * whole or now.vesper * whole_before >= was.vesper * whole)
-    and (10 * now.matin >= 3 * whole or now.matin * whole_before >= was.matin * whole)
-}
-
-// An amendment that passes leaves some land to a republic that had any.
-pub proof fn keeps_some_land(proposed: Settlement, inherited: Settlement) {
-  require proposed.may_replace(inherited)
-  claim inherited.shares.vesper == 0 or proposed.shares.vesper > 0
-  claim inherited.shares.matin == 0 or proposed.shares.matin > 0
-}
-
-fn Settlement.parts_the_ports(self) -> Bool { not @standings.has(:disputed(:claimed_by_both)) }
-
-fn Settlement.is_short(self, republic: Republic) -> Bool {
-  100 * @shares.of(republic) < least_percent * max(@shares.total(), 1)
-}
-
-// Two lines cover different amounts of land, so it's the fractions that are compared.
-fn Settlement.gives_less(self, republic: Republic, other: Settlement) -> Bool {
-  @shares.of(republic) * max(other.shares.total(), 1)
-    < other.shares.of(republic) * max(@shares.total(), 1)
-}
-
-// The figures are rounded as the tally's are.
-fn Settlement.complaint(self, republic: Republic, least: Int) -> Text {
-  if least == 0 {
-    return "{republic.title} would get just under the share that it has, which rounds to 0% of the land, and won’t sign for less."
-  }
-
-  percent = @percents.of(republic)
-  share = if percent < least { "{percent}%" } else { "just under {least}%" }
-  "{republic.title} would get {share} of the land, and won’t sign for less than {least}%."
 }

@@ -1,7 +1,86 @@
+import ./games { clause_on }
 import ./land/island { Island }
 import ./land/samples as isle { at, east_cape, island_on, pyramid, summit, west_cape }
 import ./law/clause { Clause }
-import ./law/samples { treaty_of, words }
+import ./law/samples { down_the_middle, treaty_of, words }
+import ./settlement { due_south_from, era_on, with_shares }
+
+test "the republics won't sign a line that's lopsided or divides nothing" {
+  era = era_on(pyramid())
+  expect fault_in_draft(settle(down_the_middle(), era, [])) is none
+
+  lopsided = treaty_of([words(:from_cape, [east_cape]), words(:to_cape, [isle.south_cape])])
+  expect fault_in_draft(settle(lopsided, era, []))
+    == "Matin would get 12% of the land, and won’t sign for less than 30%."
+
+  corner = treaty_of([words(:from_cape, [west_cape]), words(:to_cape, [east_cape])])
+  expect fault_in_draft(settle(corner, era, []))
+    == "This line doesn’t run between the two ports, so it divides nothing."
+}
+
+test "the first draft can be signed as it stands" {
+  number = each(1..=12)
+  expect fault_in_draft(settle(Commission(number).wording(), history.unfold(number)[0], [])) is none
+}
+
+test "30% of the land is enough" {
+  // Without the line, the pyramid is 80 columns wide, and 24 of them are 30%.
+  expect fault_in_draft(due_south_from(each(74, 106))) is none
+  expect fault_in_draft(due_south_from(each(73, 107))) is not none
+}
+
+test "an amendment may leave a republic under 30%, but not with less than it inherited" {
+  // Vesper has x - 50 of the 80 columns, and Matin has the rest.
+  (was, now) = (each(60, 73, 74, 90, 107, 120), each(59, 60, 61, 73, 74, 106, 107, 120, 121))
+  expect (loss_of_land(due_south_from(now), due_south_from(was)) is none)
+    == (min(was, 74) <= now <= max(was, 106))
+}
+
+fn objection_to_moving(from: Int, to: Int) -> Text? {
+  loss_of_land(due_south_from(to), due_south_from(from))
+}
+
+test objection_to_moving {
+  90, 66   => "Vesper would get 20% of the land, and won’t sign for less than 30%."
+  70, 66   => "Vesper would get 20% of the land, and won’t sign for less than 25%."
+  110, 114 => "Matin would get 20% of the land, and won’t sign for less than 25%."
+  110, 66  => "Vesper would get 20% of the land, and won’t sign for less than 30%."
+}
+
+test "shares are compared as fractions of the land, with no rounding" {
+  inherited = with_shares(750, 250)
+  expect loss_of_land(with_shares(747, 249), inherited) is none
+  expect loss_of_land(with_shares(751, 250), inherited)
+    == "Matin would get just under 25% of the land, and won’t sign for less than 25%."
+}
+
+test "a republic that has only a sliver of land won't give that up either" {
+  expect loss_of_land(with_shares(1, 999), with_shares(2, 998))
+    == "Vesper would get just under the share that it has, which rounds to 0% of the land, and won’t sign for less."
+}
+
+test "a line that doesn't part the ports passes only in place of one that gives nothing either" {
+  (beside_the_port, halves) = (due_south_from(51), due_south_from(90))
+  expect loss_of_land(beside_the_port, halves)
+    == "This line doesn’t run between the two ports, so it divides nothing. Vesper would get 0% of the land, and won’t sign for less than 30%."
+  expect loss_of_land(due_south_from(129), beside_the_port) is none
+  expect loss_of_land(due_south_from(60), beside_the_port) is none
+}
+
+test "a share that only rounds up to 30% isn't enough" {
+  // Matin has 2,384 cells of 8,049.
+  era = history.unfold(639)[0]
+  wording = treaty_of([
+    clause_on(era, :from_between_capes, ["Gull Point", "Cape Mercy"]),
+    clause_on(era, :straight, ["Cape Mercy"]),
+    clause_on(era, :straight, ["the Linnet"]),
+    clause_on(era, :downstream, ["the Wend"]),
+  ])
+  settled = settle(wording, era, [])
+  expect settled.percents.matin == 30
+  expect fault_in_draft(settled)
+    == "Matin would get just under 30% of the land, and won’t sign for less than 30%."
+}
 
 fn eras_on(lands: [Island]) -> List<Frozen<Era>> {
   lands.map(land => Frozen.of(Era { year: 1783, land, families: [], flows: [] }))
@@ -47,7 +126,7 @@ test "once the lava has broken the terms, time passes unless an amendment makes 
 
   // The inherited words, and others that draw the same line.
   reword(edit commission, each(words(:due_south), words(:downstream, [isle.brook])))
-  expect settle(commission.wording(), eras[1], []).objection() is not none
+  expect fault_in_draft(settle(commission.wording(), eras[1], [])) is not none
   expect hand_on(edit commission, eras) and commission.generation() == 2
 }
 
