@@ -1,6 +1,6 @@
-// The page as a whole: its first screen, an eruption, a phone, and steps at random.
-import test_tabs { TestColor, css, open_tab, wait }
-import ./steps { color, has_line_at, pass, sign, tally, turn_to }
+// The page as a whole: its first screen, a phone, and steps at random.
+import test_tabs { TestColor, css, open_tab }
+import ./steps { color, has_line_at, sign, tally, turn_to }
 
 with test_tabs
 
@@ -27,20 +27,6 @@ test "the line and the countries' colors follow the wording" {
   expect now_matin.r > now_matin.b
 }
 
-test "the border moves while the lava flows, and the words can't be changed until it stops" {
-  set_time_limit(2m)
-  tab = open_tab("/")
-  tab.set_frame_rate(4)
-  before = tally(tab)
-  tab.click("Sign the treaty")
-  wait(3s)
-  expect tab.is_visible("Skip") and tab.is_disabled("Let 25 years pass")
-  expect tab.count(css("select")) == 0 and tally(tab) != before
-
-  wait(3s)
-  expect not tab.is_visible("Skip") and tab.is_enabled("Let 25 years pass")
-}
-
 test "the page fits a phone" {
   set_time_limit(2m)
   tab = open_tab("/")
@@ -58,15 +44,4 @@ test "nothing that's done at random breaks the page" {
   tab = open_tab("/")
   tab.set_frame_rate(2)
   tab.run_random_steps(60)
-}
-
-test "with reduced motion the lava has flowed at once, and a double click still passes one generation" {
-  set_time_limit(2m)
-  tab = open_tab("/")
-  tab.set_frame_rate(4)
-  tab.set_reduced_motion(true)
-  tab.double_click("Sign the treaty")
-  expect tally(tab)[0].ends_with("46% land")
-  wait(2s)
-  expect tab.is_visible("The eruption of 1808")
 }

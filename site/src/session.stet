@@ -1,5 +1,6 @@
 // The page's state: the saved commission, and all that follows from it.
 import storage
+import ./animation
 import ./attention
 import ./history
 import ./land/landmark { LandmarkId }
@@ -14,29 +15,20 @@ import ./terms
 // On this island, the first eruption comes between the baker and her oven.
 const first_island = 639
 
-const flowing_ms = 4200.0
-
-// The lava has stopped when an eruption's progress is 1, and has cooled when it's this.
-pub const cooled = 1.25
-
 live saved =
   storage.slot("commission", Commission(first_island), on.outside_change: hear_other_tab())
-
-// An eruption is only shown, and the commission has already moved on when it starts. So nothing is
-// lost if it's skipped, or the page is closed.
-pub var eruption_progress: F64? = none
 
 // An earlier generation that's on show in place of the present one.
 var looked_back_at: Int? = none
 
-// A new phrase that still has an empty blank. It isn't saved, and nothing is traced from it.
-var half_made: HalfMade? = none
+// A new phrase that still has an empty blank, and the game that it was begun in, less its names.
+data Unfinished { choice: HalfMade, game: Commission }
 
-// The game that it was begun in, apart from its names.
-var half_made_in: Commission? = none
+// It isn't saved, and nothing is traced from it.
+var unfinished: Unfinished? = none
 
 pub live commission = @saved.value
-pub live sitting = Sitting { commission: @commission, half_made: @half_made }
+pub live sitting = Sitting { commission: @commission, half_made: @unfinished?.choice }
 live island_number = @commission.island
 pub live eras = history.unfold(@island_number)
 
@@ -78,8 +70,7 @@ pub live lots_so_far = @past[..@generation].map(one => one.lots) + [@settled.lot
 // Where the mountain is smoking, which is where it will next break out.
 pub live next_vent = @eras.get(@generation + 1).map(next => next.flows[@generation].vent)
 
-pub live is_erupting = @eruption_progress is not none
-live poured = @eruption_progress.map(progress => min(progress, 1.0))
+pub live is_erupting = animation.is_playing
 
 // Whether the wording on show can be worked on.
 pub live is_open =
@@ -103,7 +94,7 @@ fn settle(words: Treaty) -> Frozen<Settlement> {
 }
 
 fn era_on_show() -> Frozen<history.Era> {
-  share = @poured else return @eras[@generation]
+  share = animation.poured else return @eras[@generation]
   flow = @eras[@generation].flows.last() else return @eras[@generation]
   Frozen.of(@eras[@generation - 1].erupting(flow, share))
 }
@@ -121,10 +112,10 @@ pub fn make(move: Move) {
   var next = copy @sitting
   next.make(move, @era.land)
   if next.commission == @commission {
-    @half_made = next.half_made
-    @half_made_in = @commission.unnamed()
+    game = @commission.unnamed()
+    @unfinished = next.half_made.map(choice => Unfinished { choice, game })
   } else {
-    _ = save(next.commission)
+    _ = reset_view_and_save(next.commission)
   }
 }
 
@@ -133,7 +124,7 @@ pub fn give_name(id: LandmarkId, typed: Str) -> Text? {
   if not @is_open { return naming.Refusal.not_new.reason() }
   var next = copy @commission
   naming.give(edit next, id, typed, @eras) catch refusal { return refusal.reason() }
-  if store(next) {
+  if save(next) {
     none
   } else {
     "Another tab has changed the game, so the name wasn’t given."
@@ -141,7 +132,7 @@ pub fn give_name(id: LandmarkId, typed: Str) -> Text? {
 }
 
 pub fn look_at(chosen: Int) {
-  if chosen != @generation { @half_made = none }
+  if chosen != @generation { @unfinished = none }
   @looked_back_at = if chosen < @commission.generation() { chosen } else { none }
 }
 
@@ -149,22 +140,14 @@ pub fn look_at(chosen: Int) {
 pub fn advance() {
   var next = copy @commission
   if not @is_open or not terms.hand_on(edit next, @eras) { return }
-  if not save(next) { return }
+  if not reset_view_and_save(next) { return }
   attention.turn_to(if @commission.is_closed { :report } else { :letters })
-  if @commission.is_closed { return }
-
-  // Someone who wants less motion sees only the cooling. That pause still keeps a double click from
-  // passing two generations.
-  @eruption_progress = if Window.matches_media("(prefers-reduced-motion: reduce)") {
-    1.0
-  } else {
-    0.0
-  }
+  if not @commission.is_closed { animation.start() }
 }
 
 // Returns false if another tab has changed the game that this would have ended.
 pub fn begin_again(island: IslandNumber) -> Bool {
-  if not save(Commission(island)) { return false }
+  if not reset_view_and_save(Commission(island)) { return false }
   attention.turn_to(:treaty)
   attention.follow(none)
   true
@@ -172,43 +155,25 @@ pub fn begin_again(island: IslandNumber) -> Bool {
 
 // A name that's given there leaves a half-made choice in place, as one that's given here does.
 fn hear_other_tab() {
-  kept = if @half_made_in == @commission.unnamed() { copy @half_made } else { none }
+  if @unfinished?.game != @commission.unnamed() { @unfinished = none }
   show_the_present()
-  @half_made = kept
 }
 
 fn show_the_present() {
-  @half_made = none
   @looked_back_at = none
-  end_eruption()
+  animation.stop()
 }
 
-task play_eruption {
-  run while @is_erupting
-
-  var last_frame = await Window.next_frame(), progress = @eruption_progress else 0.0
-  while progress < cooled {
-    now = await Window.next_frame()
-
-    // A hidden tab gets no frames, so a long gap counts as a short one.
-    progress += min(now - last_frame, 250.0) / flowing_ms
-    last_frame = now
-    @eruption_progress = min(progress, cooled)
-  }
-
-  end_eruption()
-}
-
-pub fn end_eruption() { @eruption_progress = none }
-
-fn save(next: Commission) -> Bool {
+// Every change but a name drops a half-made choice, and goes back to the present.
+fn reset_view_and_save(next: Commission) -> Bool {
+  @unfinished = none
   show_the_present()
-  store(next)
+  save(next)
 }
 
 // Returns false if another tab has changed the commission, and this one hadn't heard. That tab's
 // game is then kept, and shown here.
-fn store(next: Commission) -> Bool {
+fn save(next: Commission) -> Bool {
   seen = @commission
   @saved.change(it => {
     if it != seen { return false }

@@ -1,6 +1,7 @@
 // The map, as it appears on the page. It's a stack of canvases, so that a change repaints only the
 // layer that it touches.
 import browser
+import ../animation
 import ../answers
 import ../attention
 import ../land/grid { Point }
@@ -48,7 +49,7 @@ pub view Chart() {
   }
 
   task paint_fire {
-    restart on session.eruption_progress, session.era
+    restart on animation.progress, session.era
 
     paint_volcano(await pen_for("fire") else return)
   }
@@ -122,8 +123,8 @@ fn pen_for(layer: Str) -> Pen? {
 }
 
 fn paint_volcano(pen: Pen) {
-  if session.eruption_progress is some(progress) {
-    heat = min((session.cooled - progress) / (session.cooled - 1.0), 1.0)
+  if animation.progress is some(progress) {
+    heat = min((animation.cooled - progress) / (animation.cooled - 1.0), 1.0)
     fire.paint_glow(pen, session.era.flows.last() else return, heat)
   } else if session.next_vent is some(vent) {
     fire.paint_warning(pen, vent)

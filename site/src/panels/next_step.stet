@@ -1,4 +1,5 @@
 // The foot of the desk, with the one button that moves time on.
+import ../animation
 import ../history
 import ../law/commission { generations }
 import ../session
@@ -13,7 +14,7 @@ pub view NextStep() {
     <Peace/>
     <div class="row">
       if session.is_erupting {
-        <button class="ghost" on.click={session.end_eruption()}>"Skip"</button>
+        <button class="ghost" on.click={animation.stop()}>"Skip"</button>
       }
 
       // A second click on "Return" mustn't land on the button that moves time on, so it has its own
