@@ -4,7 +4,6 @@ import ./games { game_in }
 import ./law/clause { Phrase }
 import ./law/samples { words }
 import ./people/census { Lot }
-import ./people/letters { country }
 
 fn found_for(commission: Commission, eras: [Frozen<Era>]) -> List<Offer> {
   search(Brief.of(commission) else panic("it's a draft"), eras)
@@ -59,7 +58,7 @@ fn trials_that_pass(commission: Commission, eras: [Frozen<Era>]) -> List<Trial> 
         if not owed.all(id => peace(after.lots)[id]) { continue }
         var moved = 0
         for cell, was in before.standings {
-          if was != after.standings[cell] and country(was) != country(after.standings[cell]) {
+          if was != after.standings[cell] and was.country() != after.standings[cell].country() {
             moved += 1
           }
         }

@@ -32,6 +32,16 @@ pub table Dispute | reason: Str {
 // There's no third case, so nothing can be left unaccounted for.
 pub type Standing = held(Republic) | disputed(Dispute)
 
+// What it's called in a sentence, as in "our house is in Matin".
+pub fn Standing.country(self) -> Str {
+  if self is :held(republic) { republic.title } else { "disputed land" }
+}
+
+// What it's called by itself, in a list.
+pub fn Standing.label(self) -> Str {
+  if self is :held(republic) { republic.title } else { "Disputed" }
+}
+
 // The disputed belt round a gap widens at this rate from the ends of the line, up to this radius.
 const belt_flare = 0.45
 const widest_belt = 11.0

@@ -4,10 +4,9 @@ import ../attention
 import ../history
 import ../land/grid
 import ../people/family { FamilyId }
-import ../people/letters { country }
 import ../people/story
 import ../session
-import ./register { Star }
+import ./pieces { Flag, Star }
 
 pub view FamilyCard(id: FamilyId) {
   live chapters = story.of(id, session.lots_so_far)
@@ -40,13 +39,7 @@ pub view FamilyCard(id: FamilyId) {
         <li>
           <span class="muted">"{history.year_of(chapter.generation)} "</span>
           <span>"{family.head_for(id, chapter.generation)} "</span>
-          <span class="flag {story.flag_class(chapter.lot.house)}">
-            if chapter.lot.house is :disputed(_) {
-              "Disputed"
-            } else {
-              {country(chapter.lot.house)}
-            }
-          </span>
+          <Flag standing={chapter.lot.house}/>
         </li>
       }
     </ol>

@@ -8,7 +8,7 @@ import ../post
 import ../session
 import ./new_name { NewName }
 import ./offers { Offers }
-import ./register { FamilyLink }
+import ./pieces { FamilyLink }
 
 pub view Inbox() {
   if not post.news.is_empty() { <Gazette/> }

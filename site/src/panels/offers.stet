@@ -7,7 +7,7 @@ import ../law/treaty { article }
 import ../notices { listed }
 import ../people/family { FamilyId }
 import ../session
-import ./register { Star }
+import ./pieces { Star }
 
 pub view Offers(writer: FamilyId, surname: Str) {
   live offers = answers.offers_to(writer)

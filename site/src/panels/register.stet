@@ -1,13 +1,10 @@
 // The register of families, with the disputed houses listed first.
 import fields
 import extra/data_table
-import ../attention
 import ../history
-import ../map/symbols
 import ../people/family { FamilyId }
-import ../people/letters { country }
-import ../people/story
 import ../session
+import ./pieces { FamilyLink, Flag, Star }
 
 data Entry { id: FamilyId, family: Text, country: Text, state: Text }
 Entry is fields.Fields
@@ -23,7 +20,7 @@ live entries = List.filled_by(session.era.families.size, id => {
   Entry {
     id,
     family: "{one.surname}, {one.trade.title}",
-    country: if lot.house is :disputed(_) { "Disputed" } else { country(lot.house) },
+    country: lot.house.label(),
     state: lot.grievance()?.label() else "At peace",
   }
 })
@@ -48,7 +45,7 @@ pub view Register() {
           if session.year_promised(entry.id) is not none { <Star label="Has your word"/> }
           <FamilyLink id={entry.id}>{entry.family}</FamilyLink>
         }
-        "country" => <span class="flag {story.flag_class(lot.house)}">{entry.country}</span>
+        "country" => <Flag standing={lot.house}/>
         else => <span class.danger={lot.grievance() is not none}>{entry.state}</span>
       }
     }
@@ -80,30 +77,4 @@ view Promises() {
       </li>
     }
   </ul>
-}
-
-// The map's mark for a family that has the commissioner's word. It needs no label beside words that
-// say so.
-pub view Star(label: Str? = none) {
-  <svg
-    class="star"
-    viewBox="-7 -7.5 14 14"
-    role="img"
-    aria-label={label}
-    aria-hidden={label is none}
-  >
-    <path d={symbols.star}/>
-  </svg>
-}
-
-// A name that points out its house on the map, and opens its family's story.
-pub view FamilyLink(id: FamilyId, children: view()) {
-  <button
-    class="link family-link"
-    on.click={attention.follow(id)}
-    on.pointerenter={attention.point_out(:family(id))}
-    on.pointerleave={attention.point_out(none)}
-  >
-    children()
-  </button>
 }

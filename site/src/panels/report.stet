@@ -4,7 +4,7 @@ import ../law/treaty { article }
 import ../session
 import ../settlement
 import ../verdict
-import ./register { FamilyLink, Star }
+import ./pieces { FamilyLink, Star }
 
 pub view Report() {
   live percent = verdict.percent_at_peace(session.lots_so_far)

@@ -1,7 +1,6 @@
 // The commissioner's post. Every fact in a letter comes from its writer's lot.
 import ../history { year_of }
 import ../law/commission { Promise }
-import ../law/territory { Standing }
 import ./census { Grievance, Lot }
 import ./family { Family, FamilyId }
 import ./voices
@@ -137,12 +136,12 @@ fn Letter.reminder(self) -> Text {
 
 fn Letter.facts(self, writer: Family, lot: Lot) -> Text {
   match @grievance {
-    some(:parted) => "I sleep in {country(lot.house)}, and my {writer.trade.workplace} is abroad, in {country(lot.work)}."
+    some(:parted) => "I sleep in {lot.house.country()}, and my {writer.trade.workplace} is abroad, in {lot.work.country()}."
     some(:uprooted) =>
-      "We are {lot.loyalty?.people else "islanders"}, and our house is in {country(lot.house)}."
+      "We are {lot.loyalty?.people else "islanders"}, and our house is in {lot.house.country()}."
     some(:disputed(dispute)) => "Our house is disputed, because {dispute.reason}."
-    none if @occasion == :relief => "We are at peace in {country(lot.house)}."
-    none => "By your treaty, that puts us in {country(lot.house)}."
+    none if @occasion == :relief => "We are at peace in {lot.house.country()}."
+    none => "By your treaty, that puts us in {lot.house.country()}."
   }
 }
 
@@ -167,12 +166,5 @@ fn Letter.opening(self, generation: Int) -> Text {
     :old_trouble =>
       "{family.head_for(@from, generation - 1)} bore this before me, and I bear it still."
     :relief => "The mountain has ended the trouble that I was born to."
-  }
-}
-
-pub fn country(standing: Standing) -> Str {
-  match standing {
-    :held(republic) => republic.title
-    :disputed(_) => "disputed land"
   }
 }

@@ -1,3 +1,5 @@
+import ../law/territory { Standing }
+
 const west = Standing.held(:vesper)
 const east = Standing.held(:matin)
 

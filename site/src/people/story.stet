@@ -1,8 +1,6 @@
 // One family's fortunes, from generation to generation.
-import ../law/territory { Standing }
 import ./census { Lot }
 import ./family { Family, FamilyId }
-import ./letters { country }
 
 pub data Chapter { generation: Int, lot: Lot }
 
@@ -25,18 +23,11 @@ pub fn changes_of_country(chapters: [Chapter]) -> Int {
 
 pub fn situation(one: Family, lot: Lot) -> Text {
   match lot.grievance() {
-    none => "At peace in {country(lot.house)}."
+    none => "At peace in {lot.house.country()}."
     some(:parted) =>
-      "Lives in {country(lot.house)}, but the {one.trade.workplace} is in {country(lot.work)}."
+      "Lives in {lot.house.country()}, but the {one.trade.workplace} is in {lot.work.country()}."
     some(:uprooted) =>
-      "Lives in {country(lot.house)}, but is loyal to {lot.loyalty?.title else "neither"}."
+      "Lives in {lot.house.country()}, but is loyal to {lot.loyalty?.title else "neither"}."
     some(:disputed(dispute)) => "The house is disputed: {dispute.reason}."
   }
-}
-
-// The class that gives a standing its color in style.css.
-pub table flag_class(standing: Standing) -> Literal {
-  :held(:vesper) => "vesper"
-  :held(:matin)  => "matin"
-  :disputed(_)   => "disputed"
 }

@@ -1,3 +1,5 @@
+import ../law/territory { Standing }
+
 fn living(house: Standing) -> Lot { Lot { house, work: house, loyalty: none } }
 
 test "a newcomer's story starts late, and a spell of dispute isn't a change of country" {
