@@ -13,7 +13,7 @@ import ./terrain
 
 pub const alarm = "#b3261e"
 
-// The same colors are in style.css.
+// A canvas can't use the style sheet's colors, so a test holds these to those in style.css.
 pub table color_of(republic: Republic) -> Str {
   :vesper => "#7d4bb0"
   :matin  => "#d98a0b"
@@ -40,13 +40,13 @@ pub fn paint(pen: Pen, settled: Settlement, former: [Leg], land: Island) {
   // The streams go between the border's halo and its dashes, so that one that it follows still
   // shows.
   line = border_line(settled.legs)
-  stroke(pen, line, "#fffaf0", 6.5)
+  stroke(pen, line, sheet.halo, 6.5)
   terrain.paint_streams(pen, land)
   stroke(pen, line, sheet.ink, 2.6, dashes: [7.0, 5.5, 0.1, 5.5])
   for leg in settled.legs {
     :drawn(way) = leg else continue
     post = sheet.circle(sheet.place_cell(end_of(way)), 4.0)
-    fill(pen, post, "#fffaf0")
+    fill(pen, post, sheet.halo)
     stroke(pen, post, sheet.ink, 2.0)
   }
 }
@@ -94,7 +94,7 @@ fn tint(pen: Pen, country: Path2D, color: Str) {
 fn paint_former_border(pen: Pen, former: [Leg], country: Path2D) {
   pen.save()
   pen.clip(country, :nonzero)
-  stroke(pen, border_line(former), "#fffaf0a0", 3.6)
+  stroke(pen, border_line(former), "{sheet.halo}a0", 3.6)
   stroke(pen, border_line(former), "{sheet.ink}b0", 1.2)
   pen.restore()
 }
@@ -108,7 +108,7 @@ fn hatch(pen: Pen, area: Path2D) {
 
   pen.save()
   pen.clip(area, :nonzero)
-  fill(pen, area, "#fffaf055")
+  fill(pen, area, "{sheet.halo}55")
   stroke(pen, lines, "{alarm}90", 1.2)
   pen.restore()
 }

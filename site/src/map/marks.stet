@@ -40,7 +40,7 @@ pub fn paint_family(pen: Pen, one: Family, lot: Lot, size: F64) {
 // isn't drawn across a gap.
 pub fn paint_offer(pen: Pen, offer: Offer, families: [Family], size: F64) {
   line = countries.border_line(offer.legs)
-  stroke(pen, line, "#fffaf0", 7.0 * size, dashes: [0.1, 9.0 * size])
+  stroke(pen, line, sheet.halo, 7.0 * size, dashes: [0.1, 9.0 * size])
   stroke(pen, line, pencil, 4.6 * size, dashes: [0.1, 9.0 * size])
   for id in offer.put_right { badge(pen, families[id], symbols.tick, comfort, size) }
   for id in offer.upset {
@@ -60,7 +60,7 @@ fn badge(pen: Pen, one: Family, symbol: Str, color: Str, size: F64) {
 }
 
 fn ring(pen: Pen, at: Point, radius: F64, color: Str = highlighter) {
-  stroke(pen, sheet.circle(at, radius), "#fffaf0", 5.5)
+  stroke(pen, sheet.circle(at, radius), sheet.halo, 5.5)
   stroke(pen, sheet.circle(at, radius), color, 3.0)
 }
 

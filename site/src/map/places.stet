@@ -79,7 +79,7 @@ fn paint_house(pen: Pen, one: Family, lot: Lot, size: F64) {
   at = place_cell(one.house)
   if lot.grievance() is not none {
     ring = sheet.circle(at, ring_radius * size)
-    fill(pen, ring, "#fffaf0b0")
+    fill(pen, ring, "{sheet.halo}b0")
     stroke(pen, ring, alarm, 1.6)
   }
 
@@ -88,7 +88,7 @@ fn paint_house(pen: Pen, one: Family, lot: Lot, size: F64) {
 
 pub fn paint_walk_to_work(pen: Pen, one: Family, lot: Lot) {
   walk = sheet.line([grid.center(one.house), grid.center(one.work)])
-  stroke(pen, walk, "#fffaf0c8", 3.5)
+  stroke(pen, walk, "{sheet.halo}c8", 3.5)
   stroke(pen, walk, if lot.grievance() == :parted { alarm } else { sheet.ink }, 1.5, dashes: [
     2.0, 3.0,
   ])

@@ -12,6 +12,9 @@ pub const sharpness = 2.0
 pub const ink = "#33291f"
 pub const paper = "#f6eed9"
 
+// A pale edge or wash, which lets a line or a symbol show on any ground.
+pub const halo = "#fffaf0"
+
 pub const serif =
   "'Iowan Old Style', 'Palatino Linotype', Palatino, Georgia, 'Liberation Serif', serif"
 

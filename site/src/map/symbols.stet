@@ -28,7 +28,7 @@ pub fn stamp(pen: Pen, symbol: Str, at: Point, body: Str, edge: Str = sheet.ink,
   pen.save()
   pen.translate(at.x, at.y)
   pen.scale(size, size)
-  sheet.stroke(pen, path, "#fffaf0c8", 3.6)
+  sheet.stroke(pen, path, "{sheet.halo}c8", 3.6)
   sheet.fill(pen, path, body)
   sheet.stroke(pen, path, edge, 1.1)
   pen.restore()

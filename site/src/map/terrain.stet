@@ -26,7 +26,7 @@ pub fn paint(pen: Pen, era: Era, first_ground: Ground) {
   for i, flow in era.flows { paint_lava(pen, flow, era.flows.size - 1 - i) }
   paint_shading(pen, era.land.ground)
   paint_contours(pen, era.land.ground)
-  stroke(pen, coastline(first_ground), "#fffaf0c0", 1.3, dashes: [1.0, 3.5])
+  stroke(pen, coastline(first_ground), "{sheet.halo}c0", 1.3, dashes: [1.0, 3.5])
   paint_lakes(pen, era.land)
   pen.restore()
 

@@ -16,6 +16,7 @@
 .key li, .caption li { display: flex; align-items: center; gap: 5px }
 svg { width: 26px; border-radius: 2px; background: #d5ccae; fill: none; stroke: var(--ink) }
 .alarm { stroke: var(--alarm); stroke-width: 1.4 }
+.vesper { fill: var(--flag) }
 .gold { fill: var(--gold) }
 
 .frame { position: relative }

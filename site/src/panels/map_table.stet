@@ -60,7 +60,7 @@ view Key() {
       <Sample><path class="alarm" d="M-11 6l12-12m-7 12l12-12m-7 12l12-12"/></Sample>"Disputed"
     </li>
     <li>
-      <Sample><circle class="alarm" r="7.5"/><path d={symbols.house} fill="#7d4bb0"/></Sample>
+      <Sample><circle class="alarm" r="7.5"/><path class="vesper" d={symbols.house}/></Sample>
       "Family with a grievance"
     </li>
     <li><Sample><path class="gold" d={symbols.star}/></Sample>"Has your word"</li>
