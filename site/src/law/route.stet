@@ -94,18 +94,27 @@ spec fn stays_up(way: [Cell], from: Cell, to: Cell, land: Island) -> Bool {
 }
 
 spec fn ends_at_its_distance(end: Cell, toward: Cell, from: Cell, land: Island) -> Bool {
-  is_abreast(end, toward, from, cell => is_as_far_inland(cell, from, land))
+  inland = land.shore_distances
+  is_abreast(end, toward, from, land, cell => is_on_contour(cell, inland[from], inland))
 }
 
 spec fn ends_at_its_height(end: Cell, toward: Cell, from: Cell, land: Island) -> Bool {
   if land.is_on_main_shore(from) { return ends_at_its_distance(end, toward, from, land) }
-  is_abreast(end, toward, from, cell => is_as_high(cell, from, land))
+  is_abreast(end, toward, from, land, cell => is_at_level(cell, land.ground.heights[from], land))
 }
 
-// Of the cells that a line could keep to, none is nearer to `toward` than `end` is.
-spec fn is_abreast(end: Cell, toward: Cell, from: Cell, could_keep_to: fn(Cell) -> Bool) -> Bool {
-  (end == from or could_keep_to(end)) and every cell in 0..cell_count {
-    if could_keep_to(cell) { not (distance(cell, toward) < distance(end, toward)) }
+// Of the land that's on a line's contour, no part is nearer to `toward` than `end` is.
+spec fn is_abreast(
+  end: Cell,
+  toward: Cell,
+  from: Cell,
+  land: Island,
+  fits: fn(Cell) -> Bool,
+) -> Bool {
+  (end == from or (land.ground.is_land(end) and fits(end))) and every cell in 0..cell_count {
+    if land.ground.is_land(cell) and fits(cell) {
+      not (distance(cell, toward) < distance(end, toward))
+    }
   }
 }
 
@@ -166,8 +175,9 @@ fn keep_distance(from: Cell, toward: Cell, land: Island) -> List<Cell> {
   claim result.last() is some(end) and ends_at_its_distance(end, toward, from, land)
 
   inland = land.shore_distances
-  end = abreast_of(toward, from, cell => is_as_far_inland(cell, from, land))
-  cheapest(from, end, cell => straying_cost(cell, inland[cell] - inland[from], land))
+  kept = inland[from]
+  end = abreast_of(toward, from, land, cell => is_on_contour(cell, kept, inland))
+  cheapest(from, end, cell => straying_cost(cell, inland[cell] - kept, land))
 }
 
 // Stays as high as `from` is, or on the shore wherever the coast is higher than that.
@@ -181,7 +191,7 @@ fn keep_height(from: Cell, toward: Cell, land: Island) -> List<Cell> {
 
   heights = land.ground.heights
   level = heights[from]
-  end = abreast_of(toward, from, cell => is_as_high(cell, from, land))
+  end = abreast_of(toward, from, land, cell => is_at_level(cell, level, land))
 
   // Behind a coast that's above the level, the line strays by leaving the shore.
   high_coast = land.shore.cells.filter(shore => heights[shore] > level)
@@ -197,36 +207,35 @@ fn straying_cost(cell: Cell, stray: F64, land: Island) -> F64 {
   if land.ground.is_land(cell) { 1.0 + stray * stray } else { sea_cost_for_contours }
 }
 
-// Where a line from `from` comes nearest to `toward`.
-fn abreast_of(toward: Cell, from: Cell, could_keep_to: fn(Cell) -> Bool) -> Cell {
-  claim is_abreast(result, toward, from, could_keep_to)
+// Of `from` and the land that `fits` a line's contour, the cell that's nearest to `toward`.
+fn abreast_of(toward: Cell, from: Cell, land: Island, fits: fn(Cell) -> Bool) -> Cell {
+  claim is_abreast(result, toward, from, land, fits)
 
   var end = from
   for cell in 0..cell_count {
-    invariant end == from or could_keep_to(end)
+    invariant end == from or (land.ground.is_land(end) and fits(end))
     invariant every tried in 0..cell {
-      if could_keep_to(tried) { not (distance(tried, toward) < distance(end, toward)) }
+      if land.ground.is_land(tried) and fits(tried) {
+        not (distance(tried, toward) < distance(end, toward))
+      }
     }
 
-    if could_keep_to(cell) and distance(cell, toward) < distance(end, toward) { end = cell }
+    if not land.ground.is_land(cell) or not fits(cell) { continue }
+    if distance(cell, toward) < distance(end, toward) { end = cell }
   }
 
   end
 }
 
-fn is_as_far_inland(cell: Cell, from: Cell, land: Island) -> Bool {
-  is_on_contour(cell, land.shore_distances[from], land.shore_distances, land)
-}
-
-// Where the coast is higher than `from`, the shore stands in for the contour.
-fn is_as_high(cell: Cell, from: Cell, land: Island) -> Bool {
+// Where the coast is above the level, the shore stands in for the contour.
+fn is_at_level(cell: Cell, level: F64, land: Island) -> Bool {
   heights = land.ground.heights
-  if heights[cell] > heights[from] { return land.is_on_main_shore(cell) }
-  is_on_contour(cell, heights[from], heights, land)
+  if heights[cell] > level { return land.is_on_main_shore(cell) }
+  is_on_contour(cell, level, heights)
 }
 
-// Whether a cell is land that has just this value, or has less and is beside one that has more.
-fn is_on_contour(cell: Cell, value: F64, values: Layer<F64>, land: Island) -> Bool {
-  if values[cell] > value or not land.ground.is_land(cell) { return false }
+// Whether a cell has just this value, or has less and is beside one that has more.
+fn is_on_contour(cell: Cell, value: F64, values: Layer<F64>) -> Bool {
+  if values[cell] > value { return false }
   values[cell] == value or grid.side_steps.any(step => values[beside(cell, step)] > value)
 }
